@@ -8,14 +8,21 @@ import server/auth
 import server/config
 import server/http
 import server/members
+import server/private_rows
 import server/saved_state
+import ./access
 import ./accounts
+import ./crew_routes
 import ./pour_routes
 import ./state { database }
+
+// A saved pour can only be read with a permit, which only its crew can get.
+claim never uses private_rows.read_as except [access.permit]
 
 fn add_routes(edit router: http.Router<Text>) {
   accounts.add_routes(edit router)
   pour_routes.add_routes(edit router)
+  crew_routes.add_routes(edit router)
   router.health("/healthz", () => true)
 }
 

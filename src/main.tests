@@ -1,4 +1,6 @@
 // These tests run the real server on a simulated network, disk and clock.
+import server/access_test { Customer }
+import server/request_search
 import server/scenarios { TestClient, anonymous, as_user, kill, start, stored_rows }
 
 fn with_server(scenario: fn()) { scenarios.run(main, scenario) }
@@ -31,4 +33,56 @@ test "a plan is saved, unless it can't be followed" with scenarios {
     start([])
     expect stored_rows("pours").size == 1
   })
+}
+
+// A pour and its crew. `path` is the pour's.
+data Site { path: Text, engineer: TestClient, tester: TestClient, foreman: TestClient }
+
+fn open_site(name: Str = "acme") -> Site {
+  engineer = sign_up("{name}-eve")
+  path = "/pours/{engineer.post("/pours", pier.replace("Pier", name)).text_at("id")}"
+  (tester, foreman) = (sign_up("{name}-tom"), sign_up("{name}-fay"))
+  expect engineer.put("{path}/crew/{name}-tom", `{"role":"tester"}`).status() == 204
+  expect engineer.put("{path}/crew/{name}-fay", `{"role":"foreman"}`).status() == 204
+  Site { path, engineer, tester, foreman }
+}
+
+test "the engineer chooses the crew, and nobody else sees the pour" with scenarios {
+  with_server(() => {
+    Site { path, engineer, tester, foreman } = open_site()
+    expect foreman.get("/pours").text_at("pours.0.role") == "foreman"
+    expect foreman.get("{path}/crew").json_at("crew.2") == `{"name":"acme-tom","role":"tester"}`
+    expect foreman.put("{path}/crew/acme-fay", `{"role":"engineer"}`).status() == 403
+    expect engineer.put("{path}/crew/nobody", `{"role":"tester"}`).status() == 404
+    expect engineer.delete("{path}/crew/ACME-eve").text_at("error") == "own_role"
+
+    expect engineer.delete("{path}/crew/acme-tom").status() == 204
+    expect tester.get("{path}/crew").status() == 404
+    expect tester.get("/pours").int_at("pours.size") == 0
+  })
+}
+
+fn set_up_customer(name: Str) -> Customer {
+  Site { path, engineer, tester, foreman } = open_site(name)
+  spare = sign_up("{name}-sam")
+  expect engineer.put("{path}/crew/{name}-sam", `{"role":"engineer"}`).status() == 204
+  Customer {
+    people: [engineer, tester, foreman],
+    refused: [(tester, "PUT DELETE /pours/:id/crew/*"), (foreman, "PUT DELETE /pours/:id/crew/*")],
+    leavers: [(spare, engineer.new_request("DELETE", "{path}/crew/{name}-sam", ""))],
+  }
+}
+
+// This finds each route by itself, and fails if one crew can see or change another's pour.
+test "each route keeps crews apart" with scenarios {
+  set_time_limit(5m)
+
+  // An engineer may put any member on their own crew.
+  access_test.run(with_server, set_up_customer, [:shared_input("/pours/:id/crew/:name", "name")])
+}
+
+// This sends thousands of generated requests, and fails if one breaks a rule in state.stet, causes
+// a panic or gets a 500.
+test "no sequence of requests breaks a rule" (seed: request_search.Seed) with scenarios {
+  request_search.run(with_server, seed, set_up_customer)
 }

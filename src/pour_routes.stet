@@ -3,18 +3,40 @@ import json { Json }
 import server/http { Created, Reply, Request, Response, SignedIn }
 import server/private_rows { Private }
 import server/verbs { Verbs }
+import ./access
 import ./plan { Plan }
 import ./pour { Pour }
-import ./state { database }
+import ./state { database, Role }
 
-pub fn add_routes(edit router: http.Router<Text>) { router.write("POST /pours", create) }
+pub fn add_routes(edit router: http.Router<Text>) {
+  router.write("POST /pours", create)
+  router.read("GET /pours", list)
+}
 
-data PourSummary is Json { id: Text, name: Text }
+data PourSummary is Json { id: Text, name: Text, role: Role }
 
 fn create(caller: SignedIn<Text>, request: Request, plan: Plan) -> Response {
   database.write(request, caller, (state, tx) => {
     id = tx.new_id()
     state.pours.insert(id, Private(id, Pour(plan)))
-    Created(PourSummary { id, name: plan.name }).respond()
+    state.crew.insert((id, tx.user_id), :engineer)
+    state.pours_planned.put(tx.user_id, (state.pours_planned.get(tx.user_id) else 0) + 1)
+    Created(PourSummary { id, name: plan.name, role: :engineer }).respond()
+  })
+}
+
+data Wanted is http.Query { from: Text = "" }
+data Pours is Json { pours: List<PourSummary>, next: Text? }
+
+fn list(caller: SignedIn<Text>, request: Request, wanted: Wanted) -> Pours {
+  database.read(request, state => {
+    seats = state.crew.all_with_key(it => it.member, caller.id).reversed()
+    page = seats.page(wanted.from, 50, ((id, _), role) => (copy id, role))
+    pours = page.items.map(((id, role)) => {
+      name = access.permit(state, caller.id, id, :watch).pour(state).plan.name
+      PourSummary { id, name, role }
+    })
+
+    Pours { pours, next: page.next }
   })
 }

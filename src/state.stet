@@ -1,12 +1,32 @@
 // The stored data, and the rules that every change to it has to pass.
+import json { Json }
 import server/private_rows { Private }
 import server/saved_state { Tx }
 import server/store
 import ./pour { Pour }
 
-// A pour is one row, so its trucks and its zones always change together. The row's key and its
-// owner are both the pour's id.
-pub type State { pub pours: store.Table<Text, Private<Pour>> = store.Table() }
+pub type Role = engineer | tester | foreman
+pub Role is Json
+
+pub data CrewIndexes { member: store.Index<Text> }
+
+pub CrewIndexes is store.Indexes<(Text, Text), Role> {
+  fn add_keys(edit self, key: (Text, Text), _role: Role) { @member.add(key.1) }
+}
+
+pub type State {
+  // A pour is one row, so its trucks and its zones always change together. The row's key and its
+  // owner are both the pour's id.
+  pub pours: store.Table<Text, Private<Pour>> = store.Table(),
+
+  // By pour and member.
+  pub crew: store.Table<(Text, Text), Role, store.InMemory, CrewIndexes> = store.Table(),
+
+  // How many pours each member has planned. Their seats can't be counted for this, since others
+  // can add to those.
+  pub pours_planned: store.Table<Text, Int> = store.Table(),
+}
+
 pub State is store.Tables
 
 pub const database = saved_state.Database<State>.new()
@@ -16,10 +36,37 @@ pub State is saved_state.Stored {
 
   fn rules(before: State, after: State, edit tx: Tx) {
     // A new table won't compile until it's listed here.
-    State { pours } = after
+    State { pours, crew, pours_planned } = after
 
     is_kept =
       pours.all_changes(before.pours, (id, _, row) => row is some(kept) and kept.owner == id)
     tx.guard_rule("a pour is never removed or given to another crew", is_kept)
+
+    by_crew = pours.all_changes(before.pours, (id, _, _) => crew.has((id, tx.user_id)))
+    tx.guard_rule("only its crew can change a pour", by_crew)
+
+    // Whoever changes a crew is still its engineer afterward, so a pour is never left without one.
+    by_engineer = crew.all_changes(before.crew, ((id, _), _, _) => {
+      (before.is_engineer(id, tx.user_id) or not before.pours.has(id))
+        and after.is_engineer(id, tx.user_id)
+    })
+
+    tx.guard_rule("only its engineer can change a crew", by_engineer)
+
+    tx.guard_rule(
+      "a crew has at most 100 people",
+      crew.all_changes(before.crew, ((id, _), _, _) => crew.count_under(id) <= 100),
+      message: "A crew can have at most 100 people.",
+    )
+
+    tx.guard_rule(
+      "a member plans at most 1,000 pours",
+      pours_planned.all_new_values(before.pours_planned, count => count, count => count <= 1_000),
+      message: "You can plan at most 1,000 pours.",
+    )
   }
+}
+
+fn State.is_engineer(self, pour_id: Str, member_id: Str) -> Bool {
+  @crew.get((pour_id, member_id)) == :engineer
 }

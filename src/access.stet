@@ -1,0 +1,34 @@
+// Who may do what. Handlers look inside a pour only through these functions.
+import error
+import server/private_rows { Reader }
+import ./pour { Pour }
+import ./state { Role, State }
+
+pub type Action = watch | choose_crew
+
+table may(role: Role, action: Action) -> Bool {
+  _         | :watch       => true
+  :engineer | :choose_crew => true
+  _         | _            => false
+}
+
+// Shows that a member is on one pour's crew, in a role that allows what they asked to do.
+pub check Permit { reader: Reader }
+
+// Someone who isn't on the crew gets 404, as if the pour didn't exist.
+pub fn permit(state: State, member_id: Str, pour_id: Str, action: Action) -> Permit {
+  claim succeeds == (state.crew.row((pour_id, member_id)) is some(role) and may(role, action))
+  claim if succeeds { result.reader.owner == pour_id }
+
+  role = error.found(state.crew.get((pour_id, member_id)))
+  if not may(role, action) {
+    fail error.forbidden("That isn't the {role}'s job.", code: "wrong_role")
+  }
+
+  Permit { reader: private_rows.read_as(pour_id) }
+}
+
+pub fn Permit.pour(self, state: State) -> Pour {
+  stored = state.pours.get(@reader.owner) else panic("a pour is saved along with its crew")
+  stored.read(@reader) else panic("a pour's owner is its id")
+}
