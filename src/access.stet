@@ -1,15 +1,20 @@
 // Who may do what. Handlers look inside a pour only through these functions.
 import error
-import server/private_rows { Reader }
+import server/http { Request, Response, SignedIn }
+import server/private_rows { Private, Reader }
 import ./pour { Pour }
-import ./state { Role, State }
+import ./refusal { Refusal }
+import ./state { database, Role, State }
 
-pub type Action = watch | choose_crew
+pub type Action = watch | choose_crew | receive | give_verdict | handle_concrete
 
 table may(role: Role, action: Action) -> Bool {
-  _         | :watch       => true
-  :engineer | :choose_crew => true
-  _         | _            => false
+  _                   | :watch           => true
+  :engineer           | :choose_crew     => true
+  :tester or :foreman | :receive         => true
+  :tester             | :give_verdict    => true
+  :foreman            | :handle_concrete => true
+  _                   | _                => false
 }
 
 // Shows that a member is on one pour's crew, in a role that allows what they asked to do.
@@ -31,4 +36,23 @@ pub fn permit(state: State, member_id: Str, pour_id: Str, action: Action) -> Per
 pub fn Permit.pour(self, state: State) -> Pour {
   stored = state.pours.get(@reader.owner) else panic("a pour is saved along with its crew")
   stored.read(@reader) else panic("a pour's owner is its id")
+}
+
+// Every change to a pour goes through here. `change` is given the pour as it stands at this moment,
+// and the caller's name to sign with. If it fails, nothing is saved.
+pub fn change_pour(
+  request: Request,
+  caller: SignedIn<Text>,
+  pour_id: Str,
+  action: Action,
+  change: fn(edit Pour, Str) -> Response fails Refusal,
+) -> Response {
+  database.write(request, caller, (state, tx) => {
+    var pour = permit(state, tx.user_id, pour_id, action).pour(state)
+    member = tx.members.get(tx.user_id) else panic("an account is never deleted")
+    pour.advance_to(tx.now)
+    response = change(edit pour, member.name) catch refusal { fail refusal.to_error() }
+    state.pours.put(pour_id, Private(pour_id, pour))
+    response
+  })
 }

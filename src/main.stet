@@ -13,6 +13,7 @@ import server/saved_state
 import ./access
 import ./accounts
 import ./crew_routes
+import ./load_routes
 import ./pour_routes
 import ./state { database }
 
@@ -23,6 +24,7 @@ fn add_routes(edit router: http.Router<Text>) {
   accounts.add_routes(edit router)
   pour_routes.add_routes(edit router)
   crew_routes.add_routes(edit router)
+  load_routes.add_routes(edit router)
   router.health("/healthz", () => true)
 }
 
@@ -36,10 +38,7 @@ fn main() {
   host = settings.host("HOST") else "127.0.0.1"
   port = settings.port("PORT") else 8080
 
-  http_config = http.Config {
-    max_body: 65_536,
-    logged_params: ["id"],  // The log shows each write's :id, so it mustn't be a secret.
-  }
+  http_config = http.Config { max_body: 65_536, logged_params: ["id", "load"] }
 
   // Check the settings first, since opening the data may upgrade it, and that can't be undone.
   http_config.validate(host)

@@ -1,7 +1,10 @@
 // These tests run the real server on a simulated network, disk and clock.
+import json
 import server/access_test { Customer }
 import server/request_search
-import server/scenarios { TestClient, anonymous, as_user, kill, start, stored_rows }
+import server/scenarios {
+  Reply, TestClient, checkpoint, anonymous, as_user, kill, start, stored_rows,
+}
 
 fn with_server(scenario: fn()) { scenarios.run(main, scenario) }
 
@@ -62,13 +65,49 @@ test "the engineer chooses the crew, and nobody else sees the pour" with scenari
   })
 }
 
+fn now() -> Moment { Moment.from_ms(checkpoint().at) }
+
+fn delivery(ticket: Str, liters: Int) -> Text {
+  json.object().put("ticket", ticket).put("liters", liters).put("batched_at", now() - 1s).finish()
+}
+
+// Delivers a truck that has just been batched, and returns its path.
+fn Site.deliver(self, ticket: Str, liters: Int) -> Text {
+  "{@path}/loads/{@tester.post("{@path}/loads", delivery(ticket, liters)).int_at("load")}"
+}
+
+const approval = `{"verdict":"approved"}`
+
+test "a tester judges a truck, and the foreman discards from it" with scenarios {
+  with_server(() => {
+    site = open_site()
+    load = site.deliver("T1", 8000)
+    expect site.foreman.post("{load}/test", approval).status() == 403
+    expect site.tester.post("{load}/test", approval).text_at("approval.by") == "acme-tom"
+    expect site.tester.post("{load}/test", approval).text_at("error") == "already_approved"
+    expect site.tester.post("{site.path}/loads/2/test", approval).status() == 404
+    expect site.foreman.post("{load}/discards", `{"liters":500}`).json_at("liters")
+      == `{"delivered":8000,"placed":0,"waiting":7500,"discarded":500}`
+  })
+}
+
 fn set_up_customer(name: Str) -> Customer {
-  Site { path, engineer, tester, foreman } = open_site(name)
+  site = open_site(name)
+  Site { path, engineer, tester, foreman } = site
+  load = site.deliver("{name}-1", 8000)
+  expect tester.post("{load}/test", approval).status() == 200
+  expect foreman.post("{load}/discards", `{"liters":1}`).status() == 200
+
   spare = sign_up("{name}-sam")
   expect engineer.put("{path}/crew/{name}-sam", `{"role":"engineer"}`).status() == 204
   Customer {
     people: [engineer, tester, foreman],
-    refused: [(tester, "PUT DELETE /pours/:id/crew/*"), (foreman, "PUT DELETE /pours/:id/crew/*")],
+    refused: [
+      (engineer, "POST /pours/:id/loads/*"),
+      (tester, "POST PUT DELETE /pours/:id/* except /pours/:id/loads /pours/:id/loads/:load/test"),
+      (foreman, "PUT DELETE /pours/:id/crew/*"),
+      (foreman, "POST /pours/:id/loads/:load/test"),
+    ],
     leavers: [(spare, engineer.new_request("DELETE", "{path}/crew/{name}-sam", ""))],
   }
 }

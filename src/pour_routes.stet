@@ -18,7 +18,7 @@ data PourSummary is Json { id: Text, name: Text, role: Role }
 fn create(caller: SignedIn<Text>, request: Request, plan: Plan) -> Response {
   database.write(request, caller, (state, tx) => {
     id = tx.new_id()
-    state.pours.insert(id, Private(id, Pour(plan)))
+    state.pours.insert(id, Private(id, Pour(plan, tx.now)))
     state.crew.insert((id, tx.user_id), :engineer)
     state.pours_planned.put(tx.user_id, (state.pours_planned.get(tx.user_id) else 0) + 1)
     Created(PourSummary { id, name: plan.name, role: :engineer }).respond()

@@ -1,18 +1,12 @@
 // These tests break each rule in `State.rules` on purpose. The routes never do, so nothing else
 // would notice if a rule were weakened or removed.
-import ./plan { Layer, Plan, ZonePlan }
-
-fn named(name: plan.Name) -> Pour {
-  layers: List<Layer> = [Layer { thickness_mm: 300, cover_minutes: 60 }]
-  zones: List<ZonePlan> = [ZonePlan { name: "north", liters: [1] }]
-  Pour(Plan { name, load_life_minutes: 90, max_rise_mm_per_hour: 600, layers, zones })
-}
+import ./sample { at, pier }
 
 // Returns whether the rules let `user_id` make this edit to pour "p", where Eve is the engineer and
 // Fay is the foreman.
 fn is_allowed(user_id: Str, make_edit: fn(edit State)) -> Bool {
   var before = State {}
-  before.pours.insert("p", Private("p", named("Pier 4")))
+  before.pours.insert("p", Private("p", pier()))
   before.crew.insert(("p", "eve"), :engineer)
   before.crew.insert(("p", "fay"), :foreman)
   var after = copy before, tx = saved_state.fake_tx(user_id, Moment.epoch())
@@ -23,11 +17,13 @@ fn is_allowed(user_id: Str, make_edit: fn(edit State)) -> Bool {
 
 test "a pour is never removed or given to another crew" {
   expect not is_allowed("eve", state => state.pours.remove("p"))
-  expect not is_allowed("eve", state => state.pours.put("p", Private("q", named("Pier 4"))))
+  expect not is_allowed("eve", state => state.pours.put("p", Private("q", pier())))
 }
 
 test "only its crew can change a pour" {
-  changed = Private("p", named("Pier 5"))
+  var later = pier()
+  later.advance_to(at(1))
+  changed = Private("p", later)
   expect is_allowed("fay", state => state.pours.put("p", changed))
   expect not is_allowed("sam", state => state.pours.put("p", changed))
 }

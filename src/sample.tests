@@ -1,0 +1,28 @@
+// What several modules' tests start from. Times are in minutes from the start of the pour.
+import ./load { Delivery }
+import ./plan { Layer, Liters, Name, Plan, ZonePlan }
+import ./pour { Pour }
+
+pub fn at(minutes: Int) -> Moment { Moment.from_seconds(1_800_000_000) + 1m * minutes }
+
+// A load lasts 90 minutes, a patch 120, and a zone rests for 30 between its layers. South stops a
+// layer below north.
+pub fn pier() -> Pour {
+  layer = Layer { thickness_mm: 300, cover_minutes: 120 }
+  plan = Plan {
+    name: "Pier 4",
+    load_life_minutes: 90,
+    max_rise_mm_per_hour: 600,
+    layers: [layer, layer, layer],
+    zones: [
+      ZonePlan { name: "north", liters: [5000, 5000, 2000] },
+      ZonePlan { name: "south", liters: [3000, 3000] },
+    ],
+  }
+
+  Pour(plan, at(0))
+}
+
+pub fn truck(ticket: Name, liters: Liters, batched: Int) -> Delivery {
+  Delivery { ticket, liters, batched_at: at(batched) }
+}
