@@ -12,6 +12,14 @@ pub Delivery is Json
 pub data Discard { liters: Liters, signed: Signature }
 pub Discard is Json
 
+// An instruction to put up to `liters` of a load in one patch.
+pub data Assignment { zone: Size, layer: Size, liters: Liters, place_by: Moment, signed: Signature }
+
+// The foreman's report of how much of an assignment went in, which may be none of it. It's late if
+// some did, and by then the assignment had run out or the load had spoiled.
+pub data Placement { assignment: Assignment, liters: Int, is_late: Bool, signed: Signature }
+  where 0 <= liters <= assignment.liters
+
 pub type Load {
   pub readonly delivery: Delivery,
   pub readonly expires_at: Moment,
@@ -19,9 +27,14 @@ pub type Load {
   pub readonly approval: Signature? = none,
   pub readonly rejection: Signature? = none,
   pub readonly discards: List<Discard> = [],
+  pub readonly assignment: Assignment? = none,
+  pub readonly placements: List<Placement> = [],
 }
   // No liter leaves a truck twice.
-  claim @discards.sum(discard => discard.liters) <= @delivery.liters
+  claim @placements.sum(placement => placement.liters)
+      + @discards.sum(discard => discard.liters)
+      + (@assignment?.liters else 0)
+    <= @delivery.liters
 
 pub Load is store.Row
 
@@ -59,25 +72,59 @@ pub fn Load.reject(edit self, take signed: Signature) {
 }
 
 pub fn Load.discard(edit self, liters: Liters, take signed: Signature) {
+  if @assignment is not none { fail Refusal.report_awaited }
   if liters > @tally(signed.at).waiting { fail Refusal.more_than_waiting }
   @discards.push(Discard { liters, signed })
+}
+
+// Why this load can't be assigned now, if it can't.
+pub fn Load.refusal(self, now: Moment) -> Refusal? {
+  match @condition(now) {
+    :untested => :untested
+    :rejected => :rejected
+    :expired => :expired
+    :approved if @assignment is not none => :report_awaited
+    :approved if @tally(now).waiting == 0 => :load_empty
+    :approved => none
+  }
+}
+
+pub fn Load.assign(edit self, take assignment: Assignment) {
+  require @refusal(assignment.signed.at) is none
+  require assignment.liters <= @tally(assignment.signed.at).waiting
+
+  @assignment = assignment
+}
+
+// A load's assignments are numbered from 1, so that a report that's sent twice isn't taken for the
+// next one's.
+pub fn Load.assignment_number(self) -> Int { @placements.size + 1 }
+
+pub fn Load.report(edit self, liters: Int, take signed: Signature) {
+  require @assignment is some(open) and 0 <= liters <= open.liters
+
+  assignment = @assignment.take() else panic("that's required")
+  is_late = liters > 0 and (signed.at > assignment.place_by or @is_spoiled(signed.at))
+  @placements.push(Placement { assignment, liters, is_late, signed })
 }
 
 pub data Tally { delivered: Int, placed: Int, waiting: Int, discarded: Int }
 pub Tally is Json
 
-// What's left of a spoiled load counts as discarded, with no need for anyone to say so.
+// What's left of a spoiled load counts as discarded, with no need for anyone to say so. But while
+// it has an open assignment it's all waiting, since some of it may have gone into the pier.
 pub fn Load.tally(self, now: Moment) -> Tally {
   claim result.delivered == @delivery.liters
   claim result.delivered == result.placed + result.waiting + result.discarded
   claim result.placed >= 0 and result.waiting >= 0 and result.discarded >= 0
 
   thrown_out = @discards.sum(discard => discard.liters)
-  left = @delivery.liters - thrown_out
-  spoiled = if @is_spoiled(now) { left } else { 0 }
+  placed = @placements.sum(placement => placement.liters)
+  left = @delivery.liters - placed - thrown_out
+  spoiled = if @is_spoiled(now) and @assignment is none { left } else { 0 }
   Tally {
     delivered: @delivery.liters,
-    placed: 0,
+    placed,
     waiting: left - spoiled,
     discarded: thrown_out + spoiled,
   }

@@ -11,6 +11,8 @@ import ./views
 pub fn add_routes(edit router: http.Router<Text>) {
   router.write("POST /pours/:id/loads", deliver)
   router.write("POST /pours/:id/loads/:load/test", record_test)
+  router.write("POST /pours/:id/loads/:load/assignments", assign)
+  router.write("POST /pours/:id/loads/:load/placements", report)
   router.write("POST /pours/:id/loads/:load/discards", discard)
 }
 
@@ -39,6 +41,28 @@ fn record_test(
       :rejected => pour.reject(load - 1, by, tested.note)
     }
 
+    http.json_of(200, views.show_load(pour, load - 1))
+  })
+}
+
+fn assign(caller: SignedIn<Text>, request: Request, id: Str, load: LoadNumber) -> Response {
+  access.change_pour(request, caller, id, :handle_concrete, (pour, by) => {
+    pour.assign(load - 1, by)
+    http.json_of(200, views.show_load(pour, load - 1))
+  })
+}
+
+data Report is Json { assignment: Int, liters: Size, note: Note? }
+
+fn report(
+  caller: SignedIn<Text>,
+  request: Request,
+  id: Str,
+  load: LoadNumber,
+  new: Report,
+) -> Response {
+  access.change_pour(request, caller, id, :handle_concrete, (pour, by) => {
+    pour.report(load - 1, new.assignment, new.liters, by, new.note)
     http.json_of(200, views.show_load(pour, load - 1))
   })
 }

@@ -1,5 +1,6 @@
 // These tests run the real server on a simulated network, disk and clock.
 import json
+import tasks
 import server/access_test { Customer }
 import server/request_search
 import server/scenarios {
@@ -91,11 +92,47 @@ test "a tester judges a truck, and the foreman discards from it" with scenarios 
   })
 }
 
+fn Site.approved_load(self, ticket: Str, liters: Int) -> Text {
+  load = @deliver(ticket, liters)
+  expect @tester.post("{load}/test", approval).status() == 200
+  load
+}
+
+fn Site.assign(self, load: Str) -> Reply { @foreman.post("{load}/assignments", "") }
+
+fn Site.report(self, load: Str, assignment: Int, liters: Int) -> Reply {
+  body = json.object().put("assignment", assignment).put("liters", liters).finish()
+  @foreman.post("{load}/placements", body)
+}
+
+test "trucks that ask at the same time are sent to different zones" with scenarios {
+  with_server(() => {
+    site = open_site()
+    loads = ["T1", "T2", "T3"].map(ticket => site.approved_load(ticket, 8000))
+    replies = simulate(only: [], () => tasks.map_index(3, i => site.assign(loads[i])))
+    sent = replies.filter(reply => reply.status() == 200)
+    expect sent.map(reply => reply.text_at("open_assignment.zone")).sorted() == ["north", "south"]
+    expect replies.count(reply => reply.contains("zones_in_use")) == 1
+  })
+}
+
+test "a report that's sent twice at once is counted once" with scenarios {
+  with_server(() => {
+    site = open_site()
+    load = site.approved_load("T1", 8000)
+    expect site.assign(load).int_at("open_assignment.liters") == 5000
+    statuses =
+      simulate(only: [], () => tasks.map_index(2, _ => site.report(load, 1, 2000).status()))
+    expect statuses.sorted() == [200, 409]
+    expect site.assign(load).int_at("liters.placed") == 2000
+  })
+}
+
 fn set_up_customer(name: Str) -> Customer {
   site = open_site(name)
   Site { path, engineer, tester, foreman } = site
-  load = site.deliver("{name}-1", 8000)
-  expect tester.post("{load}/test", approval).status() == 200
+  load = site.approved_load("{name}-1", 8000)
+  expect site.assign(load).status() == 200 and site.report(load, 1, 5000).status() == 200
   expect foreman.post("{load}/discards", `{"liters":1}`).status() == 200
 
   spare = sign_up("{name}-sam")

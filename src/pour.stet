@@ -1,26 +1,30 @@
 // One pour, from its plan to its last placement. Nothing here uses a port.
 import unicode
 import server/store
-import ./load { Delivery, Load }
+import ./load { Assignment, Delivery, Load }
 import ./plan { Liters, Plan }
 import ./refusal { Refusal }
 import ./signature { Note, Signature }
+import ./zone { Zone }
 
 pub const max_loads = 2_000
 
 // The limit on the entries that a crew could otherwise add without end.
 pub const max_entries = 10_000
 
-// A load is known by its position in `loads`. Only the API counts from 1.
+// Loads, zones and layers are known by their positions. Only the API counts from 1.
 pub type Pour {
   pub readonly plan: Plan,
   pub readonly now: Moment,
+  pub readonly zones: List<Zone>,
   pub readonly loads: List<Load> = [],
 }
 
 pub Pour is store.Row
 
-pub fn Pour.new(take plan: Plan, now: Moment) -> Pour { Pour { plan, now } }
+pub fn Pour.new(take plan: Plan, now: Moment) -> Pour {
+  Pour { zones: plan.zones.map(zone => Zone(plan, zone)), plan, now }
+}
 
 // A pour's time never goes back, even if the machine's clock does, so what has expired stays so.
 pub fn Pour.advance_to(edit self, time: Moment) {
@@ -57,6 +61,72 @@ pub fn Pour.discard(edit self, load: Int, liters: Liters, by: Str, note: Note?) 
   @loads[load].discard(liters, @sign(by, note))
 }
 
+// The lowest layer that isn't finished, or none if the pour is complete.
+pub fn Pour.layer(self) -> Size? {
+  @zones.filter_map(zone => if zone.is_done() { none } else { zone.level }).min()
+}
+
+pub type ZoneState = done | waiting_for_layer | in_use | resting | open
+
+pub fn Pour.zone_state(self, position: Int) -> ZoneState {
+  zone = @zones[position]
+  if zone.is_done() { return :done }
+  if @zones.any(other => not other.is_done() and other.level < zone.level) {
+    return :waiting_for_layer
+  }
+
+  if @loads.any(load => load.assignment?.zone == position) { return :in_use }
+  if zone.is_resting(@now) { :resting } else { :open }
+}
+
+// The zone that the next load should go to, or none if no zone can take one now.
+pub fn Pour.next_zone(self) -> Size? {
+  for position in 0..@zones.size {
+    if @zone_state(position) is :open { return position }
+  }
+
+  none
+}
+
+// Why `next_zone` has none.
+fn Pour.holdup(self) -> Refusal {
+  states = List.filled_by(@zones.size, position => @zone_state(position))
+  if states.has(:resting) { return :rise_limit }
+  if states.has(:in_use) { :zones_in_use } else { :pour_complete }
+}
+
+// Chooses where a load goes next, and keeps that zone for it until the foreman reports.
+pub fn Pour.assign(edit self, load: Int, by: Str) {
+  @check_load(load)
+  if @loads[load].refusal(@now) is some(refusal) { fail refusal }
+  position = @next_zone() else fail @holdup()
+  @check_space()
+
+  zone = @zones[position]
+  assignment = Assignment {
+    zone: position,
+    layer: zone.level,
+    liters: min(zone.room(), @loads[load].tally(@now).waiting),
+    place_by: @loads[load].expires_at,
+    signed: @sign(by),
+  }
+
+  @loads[load].assign(assignment)
+}
+
+// Closes a load's assignment. This is taken even if the load has since spoiled, because what's in
+// the pier has to be in the record.
+pub fn Pour.report(edit self, load: Int, number: Int, liters: Size, by: Str, note: Note?) {
+  @check_load(load)
+  assignment = @loads[load].assignment else fail Refusal.no_such_assignment
+  if number != @loads[load].assignment_number() { fail Refusal.no_such_assignment }
+  if liters > assignment.liters { fail Refusal.more_than_assigned }
+
+  signed = @sign(by, note)
+  if liters > 0 { @zones[assignment.zone].place(liters, @now) }
+  @loads[load].report(liters, signed)
+}
+
 fn Pour.sign(self, by: Str, note: Note? = none) -> Signature { Signature { by, at: @now, note } }
 
 fn Pour.check_load(self, load: Int) {
@@ -64,7 +134,9 @@ fn Pour.check_load(self, load: Int) {
 }
 
 fn Pour.check_space(self) {
-  if @loads.sum(load => load.discards.size) >= max_entries { fail Refusal.record_full }
+  if @loads.sum(load => load.discards.size + load.placements.size) >= max_entries {
+    fail Refusal.record_full
+  }
 }
 
 fn is_same_ticket(a: Str, b: Str) -> Bool { unicode.name_key(a) == unicode.name_key(b) }

@@ -1,5 +1,5 @@
 import ./load { Tally }
-import ./sample { at, pier, truck }
+import ./sample { at, fresh_load, pier, pour_truck, report, send, truck }
 
 test "a ticket is delivered once, and not from the future" {
   var pour = pier()
@@ -33,4 +33,70 @@ test "a load's life runs from batching, and setting the clock back doesn't reviv
   expect pour.approve(load, "tom", none) fails Refusal.expired
   expect pour.loads[load].tally(pour.now)
     == Tally { delivered: 8000, placed: 0, waiting: 0, discarded: 8000 }
+}
+
+test "untested, rejected and expired loads aren't assigned" {
+  var pour = pier()
+  load = pour.deliver(truck("T1", 8000, 0), "tom")
+  expect pour.assign(load, "fay") fails Refusal.untested
+  pour.approve(load, "tom", none)
+  pour.advance_to(at(90))
+  expect pour.assign(load, "fay") fails Refusal.expired
+  other = fresh_load(edit pour, 8000)
+  pour.reject(other, "tom", none)
+  expect pour.assign(other, "fay") fails Refusal.rejected
+}
+
+test "a load is split between zones, a report at a time" {
+  var pour = pier()
+  load = fresh_load(edit pour, 6000)
+  expect send(edit pour, load) == (0, 0, 5000)
+  expect pour.assign(load, "fay") fails Refusal.report_awaited
+  expect pour.discard(load, 1, "fay", none) fails Refusal.report_awaited
+  expect report(edit pour, load, 5001) fails Refusal.more_than_assigned
+  report(edit pour, load, 4000)
+
+  expect send(edit pour, load) == (0, 0, 1000)
+  expect pour.report(load, 1, 1000, "fay", none) fails Refusal.no_such_assignment
+  report(edit pour, load, 1000)
+  expect send(edit pour, load) == (1, 0, 1000)
+  report(edit pour, load, 1000)
+  expect pour.assign(load, "fay") fails Refusal.load_empty
+}
+
+test "a layer waits for the whole of the one below, and for the permitted rise" {
+  var pour = pier()
+  pour_truck(edit pour, 0, 5000)
+  (first, second) = (fresh_load(edit pour, 3000), fresh_load(edit pour, 9000))
+  expect send(edit pour, first) == (1, 0, 3000)
+  expect pour.assign(second, "fay") fails Refusal.zones_in_use
+
+  pour.advance_to(at(10))
+  report(edit pour, first, 3000)
+  pour.advance_to(at(30) - 1ms)
+  expect pour.assign(second, "fay") fails Refusal.rise_limit
+  pour.advance_to(at(30))
+  expect send(edit pour, second) == (0, 1, 5000)
+}
+
+test "what went in before a load spoiled is recorded, and the rest is discarded" {
+  var pour = pier()
+  load = fresh_load(edit pour, 8000)
+  _ = send(edit pour, load)
+  if each(false, true) { pour.reject(load, "tom", none) } else { pour.advance_to(at(90)) }
+  expect pour.loads[load].tally(pour.now).waiting == 8000
+
+  report(edit pour, load, 2000)
+  expect pour.loads[load].placements[0].is_late
+  expect pour.loads[load].tally(pour.now)
+    == Tally { delivered: 8000, placed: 2000, waiting: 0, discarded: 6000 }
+}
+
+test "a pour ends when each zone has reached its own top" {
+  var pour = pier()
+  pour_truck(edit pour, 0, 8000)
+  pour_truck(edit pour, 30, 8000)
+  expect pour.layer() == 2
+  expect pour_truck(edit pour, 60, 8000) fails Refusal.pour_complete
+  expect pour.layer() is none and pour.loads[2].tally(pour.now).waiting == 6000
 }

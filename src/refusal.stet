@@ -1,15 +1,23 @@
 // Why a pour may refuse what it's asked. A case's name is the error's code in the API.
 import error
 
-pub table Refusal   | status: u16 | message: Literal {
-  no_such_load      | 404         | "This pour has no load with that number."
-  batched_in_future | 400         | "A load can't have been batched after it arrived."
-  duplicate_ticket  | 409         | "A load with that ticket has already been delivered."
-  already_approved  | 409         | "This load has already been approved."
-  rejected          | 409         | "This load has been rejected."
-  expired           | 409         | "This load has expired."
-  more_than_waiting | 409         | "That's more than is waiting in this load."
-  record_full       | 409         | "This pour's record has reached its size limit."
+pub table Refusal    | status: u16 | message: Literal {
+  no_such_load       | 404         | "This pour has no load with that number."
+  batched_in_future  | 400         | "A load can't have been batched after it arrived."
+  duplicate_ticket   | 409         | "A load with that ticket has already been delivered."
+  already_approved   | 409         | "This load has already been approved."
+  rejected           | 409         | "This load has been rejected."
+  expired            | 409         | "This load has expired."
+  more_than_waiting  | 409         | "That's more than is waiting in this load."
+  untested           | 409         | "A tester has to approve this load first."
+  load_empty         | 409         | "Nothing is waiting in this load."
+  report_awaited     | 409         | "This load has an assignment that has to be reported first."
+  no_such_assignment | 409         | "That isn't this load's open assignment."
+  more_than_assigned | 409         | "That's more than was assigned."
+  pour_complete      | 409         | "Every patch is full."
+  rise_limit         | 409         | "The concrete would rise too fast. The pour's status says when to go on."
+  zones_in_use       | 409         | "Every zone that needs concrete has another truck at it."
+  record_full        | 409         | "This pour's record has reached its size limit."
 }
 
 pub fn Refusal.to_error(self) -> error.Error { error.new(@status, "{@message}", code: "{self}") }

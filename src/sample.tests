@@ -26,3 +26,34 @@ pub fn pier() -> Pour {
 pub fn truck(ticket: Name, liters: Liters, batched: Int) -> Delivery {
   Delivery { ticket, liters, batched_at: at(batched) }
 }
+
+// Delivers a truck that has just been batched, approves it, and returns its position.
+pub fn fresh_load(edit pour: Pour, liters: Liters) -> Int {
+  load = pour.deliver(
+    Delivery { ticket: "fresh {pour.loads.size}", liters, batched_at: pour.now },
+    "tom",
+  )
+  pour.approve(load, "tom", none)
+  load
+}
+
+// Assigns a load, and returns the zone, the layer and the liters.
+pub fn send(edit pour: Pour, load: Int) -> (Int, Int, Int) {
+  pour.assign(load, "fay")
+  assignment = pour.loads[load].assignment else panic("it was just assigned")
+  (assignment.zone, assignment.layer, assignment.liters)
+}
+
+pub fn report(edit pour: Pour, load: Int, liters: Size) {
+  pour.report(load, pour.loads[load].assignment_number(), liters, "fay", none)
+}
+
+// At that minute, a truck comes and is emptied wherever it's sent.
+pub fn pour_truck(edit pour: Pour, minute: Int, liters: Liters) {
+  pour.advance_to(at(minute))
+  load = fresh_load(edit pour, liters)
+  while pour.loads[load].tally(pour.now).waiting > 0 {
+    (_, _, assigned) = send(edit pour, load)
+    report(edit pour, load, assigned)
+  }
+}

@@ -1,8 +1,26 @@
-// What the API shows of a pour. It numbers loads from 1.
+// What the API shows of a pour. It numbers loads and layers from 1, and calls zones by name.
 import json { Json }
-import ./load { Condition, Discard, Tally }
+import ./load { Condition, Discard, Load, Placement, Tally }
 import ./pour { Pour }
 import ./signature { Signature }
+
+pub data AssignmentView {
+  assignment: Int,
+  zone: Text,
+  layer: Int,
+  liters: Int,
+  place_by: Moment,
+  signed: Signature,
+}
+
+pub data PlacementView {
+  zone: Text,
+  layer: Int,
+  liters: Int,
+  is_late: Bool,
+  assigned: Signature,
+  reported: Signature,
+}
 
 pub data LoadView {
   load: Int,
@@ -14,6 +32,8 @@ pub data LoadView {
   arrival: Signature,
   approval: Signature?,
   rejection: Signature?,
+  open_assignment: AssignmentView?,
+  placements: List<PlacementView>,
   discards: List<Discard>,
 }
 
@@ -31,6 +51,34 @@ pub fn show_load(pour: Pour, position: Int) -> LoadView {
     arrival: load.arrival,
     approval: load.approval,
     rejection: load.rejection,
+    open_assignment: show_assignment(pour, load),
+    placements: load.placements.map(placement => show_placement(pour, placement)),
     discards: load.discards,
+  }
+}
+
+fn show_assignment(pour: Pour, load: Load) -> AssignmentView? {
+  open = try load.assignment
+
+  // A rejection cuts an assignment short.
+  place_by = min(open.place_by, load.rejection?.at else open.place_by)
+  AssignmentView {
+    assignment: load.assignment_number(),
+    zone: pour.plan.zones[open.zone].name,
+    layer: open.layer + 1,
+    liters: open.liters,
+    place_by,
+    signed: open.signed,
+  }
+}
+
+fn show_placement(pour: Pour, placement: Placement) -> PlacementView {
+  PlacementView {
+    zone: pour.plan.zones[placement.assignment.zone].name,
+    layer: placement.assignment.layer + 1,
+    liters: placement.liters,
+    is_late: placement.is_late,
+    assigned: placement.assignment.signed,
+    reported: placement.signed,
   }
 }
