@@ -6,15 +6,15 @@ import ./pour { Pour }
 import ./refusal { Refusal }
 import ./state { database, Role, State }
 
-pub type Action = watch | choose_crew | receive | give_verdict | handle_concrete
+pub type Action = watch | choose_crew | receive | give_verdict | handle_concrete | decide
 
 table may(role: Role, action: Action) -> Bool {
-  _                   | :watch           => true
-  :engineer           | :choose_crew     => true
-  :tester or :foreman | :receive         => true
-  :tester             | :give_verdict    => true
-  :foreman            | :handle_concrete => true
-  _                   | _                => false
+  _                   | :watch                  => true
+  :engineer           | :choose_crew or :decide => true
+  :tester or :foreman | :receive                => true
+  :tester             | :give_verdict           => true
+  :foreman            | :handle_concrete        => true
+  _                   | _                       => false
 }
 
 // Shows that a member is on one pour's crew, in a role that allows what they asked to do.

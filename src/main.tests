@@ -4,7 +4,7 @@ import tasks
 import server/access_test { Customer }
 import server/request_search
 import server/scenarios {
-  Reply, TestClient, checkpoint, anonymous, as_user, kill, start, stored_rows,
+  Reply, TestClient, checkpoint, anonymous, as_user, kill, start, stored_rows, move_clock,
 }
 
 fn with_server(scenario: fn()) { scenarios.run(main, scenario) }
@@ -42,9 +42,9 @@ test "a plan is saved, unless it can't be followed" with scenarios {
 // A pour and its crew. `path` is the pour's.
 data Site { path: Text, engineer: TestClient, tester: TestClient, foreman: TestClient }
 
-fn open_site(name: Str = "acme") -> Site {
+fn open_site(name: Str = "acme", plan: Str = pier) -> Site {
   engineer = sign_up("{name}-eve")
-  path = "/pours/{engineer.post("/pours", pier.replace("Pier", name)).text_at("id")}"
+  path = "/pours/{engineer.post("/pours", plan.replace("Pier", name)).text_at("id")}"
   (tester, foreman) = (sign_up("{name}-tom"), sign_up("{name}-fay"))
   expect engineer.put("{path}/crew/{name}-tom", `{"role":"tester"}`).status() == 204
   expect engineer.put("{path}/crew/{name}-fay", `{"role":"foreman"}`).status() == 204
@@ -128,12 +128,37 @@ test "a report that's sent twice at once is counted once" with scenarios {
   })
 }
 
+const decision = `{"zone":"North","layer":1,"cover_minutes":60,"note":"still plastic"}`
+
+test "a deadline that passes while the server is down needs the engineer" with scenarios {
+  with_server(() => {
+    site = open_site()
+    first = site.approved_load("T1", 8000)
+    for number, liters in [5000, 3000] {
+      expect site.assign(first).status() == 200
+      expect site.report(first, number + 1, liters).status() == 200
+    }
+
+    kill()
+    move_clock(3h)
+    start([])
+    second = site.approved_load("T2", 8000)
+    expect site.assign(second).text_at("error") == "needs_decision"
+    expect site.foreman.post("{site.path}/decisions", decision).status() == 403
+    expect site.engineer.post("{site.path}/decisions", decision).status() == 204
+    expect site.assign(second).int_at("open_assignment.layer") == 2
+  })
+}
+
 fn set_up_customer(name: Str) -> Customer {
-  site = open_site(name)
+  // Each set-up moves the clock, so the loads have to last for long enough to be tried afterward.
+  site = open_site(name, pier.replace("90", "10000"))
   Site { path, engineer, tester, foreman } = site
   load = site.approved_load("{name}-1", 8000)
   expect site.assign(load).status() == 200 and site.report(load, 1, 5000).status() == 200
   expect foreman.post("{load}/discards", `{"liters":1}`).status() == 200
+  move_clock(3h)
+  expect engineer.post("{path}/decisions", decision).status() == 204
 
   spare = sign_up("{name}-sam")
   expect engineer.put("{path}/crew/{name}-sam", `{"role":"engineer"}`).status() == 204
@@ -143,7 +168,7 @@ fn set_up_customer(name: Str) -> Customer {
       (engineer, "POST /pours/:id/loads/*"),
       (tester, "POST PUT DELETE /pours/:id/* except /pours/:id/loads /pours/:id/loads/:load/test"),
       (foreman, "PUT DELETE /pours/:id/crew/*"),
-      (foreman, "POST /pours/:id/loads/:load/test"),
+      (foreman, "POST /pours/:id/loads/:load/test /pours/:id/decisions"),
     ],
     leavers: [(spare, engineer.new_request("DELETE", "{path}/crew/{name}-sam", ""))],
   }

@@ -46,6 +46,10 @@ pub fn Layer.rise_time(self, max_rise_mm_per_hour: Millimeters) -> Duration {
   Duration.from_ms((@thickness_mm * 3_600_000).ceil_div(max_rise_mm_per_hour))
 }
 
+pub fn Plan.find_zone(self, name: Str) -> Size? {
+  @zones.find_where(zone => unicode.name_key(zone.name) == unicode.name_key(name))
+}
+
 fn names_differ(zones: [ZonePlan]) -> Bool {
   Set.of(zones.map(zone => unicode.name_key(zone.name))).size == zones.size
 }

@@ -2,7 +2,7 @@
 import unicode
 import server/store
 import ./load { Assignment, Delivery, Load }
-import ./plan { Liters, Plan }
+import ./plan { Liters, Minutes, Plan }
 import ./refusal { Refusal }
 import ./signature { Note, Signature }
 import ./zone { Zone }
@@ -66,11 +66,12 @@ pub fn Pour.layer(self) -> Size? {
   @zones.filter_map(zone => if zone.is_done() { none } else { zone.level }).min()
 }
 
-pub type ZoneState = done | waiting_for_layer | in_use | resting | open
+pub type ZoneState = done | held | waiting_for_layer | in_use | resting | open
 
 pub fn Pour.zone_state(self, position: Int) -> ZoneState {
   zone = @zones[position]
   if zone.is_done() { return :done }
+  if zone.is_held(@now) { return :held }
   if @zones.any(other => not other.is_done() and other.level < zone.level) {
     return :waiting_for_layer
   }
@@ -79,18 +80,33 @@ pub fn Pour.zone_state(self, position: Int) -> ZoneState {
   if zone.is_resting(@now) { :resting } else { :open }
 }
 
-// The zone that the next load should go to, or none if no zone can take one now.
+// The zone that the next load should go to, or none if no zone can take one now. It's the open one
+// whose deadline is first, and a tie goes to the one that's first in the plan.
 pub fn Pour.next_zone(self) -> Size? {
+  var best: Size? = none
   for position in 0..@zones.size {
-    if @zone_state(position) is :open { return position }
+    if @zone_state(position) is not :open { continue }
+    if best is some(so_far) and not is_sooner(@zones[position].due(), @zones[so_far].due()) {
+      continue
+    }
+
+    best = position
   }
 
-  none
+  best
+}
+
+// Any deadline is sooner than none.
+fn is_sooner(a: Moment?, b: Moment?) -> Bool {
+  first = a else return false
+  second = b else return true
+  first < second
 }
 
 // Why `next_zone` has none.
 fn Pour.holdup(self) -> Refusal {
   states = List.filled_by(@zones.size, position => @zone_state(position))
+  if states.has(:held) { return :needs_decision }
   if states.has(:resting) { return :rise_limit }
   if states.has(:in_use) { :zones_in_use } else { :pour_complete }
 }
@@ -103,11 +119,12 @@ pub fn Pour.assign(edit self, load: Int, by: Str) {
   @check_space()
 
   zone = @zones[position]
+  fresh_until = min(@loads[load].expires_at, @now + zone.patches[zone.level].cover_limit)
   assignment = Assignment {
     zone: position,
     layer: zone.level,
     liters: min(zone.room(), @loads[load].tally(@now).waiting),
-    place_by: @loads[load].expires_at,
+    place_by: min(fresh_until, zone.due() else fresh_until),
     signed: @sign(by),
   }
 
@@ -115,7 +132,7 @@ pub fn Pour.assign(edit self, load: Int, by: Str) {
 }
 
 // Closes a load's assignment. This is taken even if the load has since spoiled, because what's in
-// the pier has to be in the record.
+// the pier has to be in the record. Over an overdue patch, it has to wait for the decision.
 pub fn Pour.report(edit self, load: Int, number: Int, liters: Size, by: Str, note: Note?) {
   @check_load(load)
   assignment = @loads[load].assignment else fail Refusal.no_such_assignment
@@ -123,8 +140,18 @@ pub fn Pour.report(edit self, load: Int, number: Int, liters: Size, by: Str, not
   if liters > assignment.liters { fail Refusal.more_than_assigned }
 
   signed = @sign(by, note)
-  if liters > 0 { @zones[assignment.zone].place(liters, @now) }
+  if liters > 0 {
+    @zones[assignment.zone].place(liters, assignment.signed.at, @now)
+  }
+
   @loads[load].report(liters, signed)
+}
+
+// Lets work go on over an overdue patch, which then has `minutes` more to be covered in.
+pub fn Pour.decide(edit self, zone: Int, layer: Int, minutes: Minutes, by: Str, note: Note) {
+  if not 0 <= zone < @zones.size { fail Refusal.no_such_patch }
+  @check_space()
+  @zones[zone].decide(layer, 1m * minutes, @sign(by, note))
 }
 
 fn Pour.sign(self, by: Str, note: Note? = none) -> Signature { Signature { by, at: @now, note } }
@@ -134,9 +161,9 @@ fn Pour.check_load(self, load: Int) {
 }
 
 fn Pour.check_space(self) {
-  if @loads.sum(load => load.discards.size + load.placements.size) >= max_entries {
-    fail Refusal.record_full
-  }
+  entries = @loads.sum(load => load.discards.size + load.placements.size)
+    + @zones.sum(zone => zone.patches.sum(patch => patch.decisions.size))
+  if entries >= max_entries { fail Refusal.record_full }
 }
 
 fn is_same_ticket(a: Str, b: Str) -> Bool { unicode.name_key(a) == unicode.name_key(b) }

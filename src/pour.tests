@@ -100,3 +100,70 @@ test "a pour ends when each zone has reached its own top" {
   expect pour_truck(edit pour, 60, 8000) fails Refusal.pour_complete
   expect pour.layer() is none and pour.loads[2].tally(pour.now).waiting == 6000
 }
+
+test "the patch that will stiffen first is covered first" {
+  var pour = pier()
+  (first, second) = (fresh_load(edit pour, 5000), fresh_load(edit pour, 3000))
+
+  // North's truck can't unload, so south is begun before it.
+  _ = (send(edit pour, first), send(edit pour, second))
+  report(edit pour, first, 0)
+  report(edit pour, second, 3000)
+  pour_truck(edit pour, 10, 5000)
+
+  pour.advance_to(at(60))
+  third = fresh_load(edit pour, 8000)
+  expect send(edit pour, third) == (1, 1, 3000)
+  expect pour.loads[third].assignment?.place_by == at(120)
+}
+
+test "an overdue patch holds its zone until the engineer decides" {
+  var pour = pier()
+  pour_truck(edit pour, 0, 5000)
+  pour_truck(edit pour, 20, 3000)
+  pour.advance_to(at(120))
+  expect pour.next_zone() == 0
+  expect pour.decide(0, 0, 30, "eve", "too early") fails Refusal.not_overdue
+
+  // South isn't overdue, so it's covered in the meantime.
+  pour_truck(edit pour, 121, 3000)
+  load = fresh_load(edit pour, 8000)
+  expect pour.assign(load, "fay") fails Refusal.needs_decision
+  expect pour.decide(0, each(-1, 3), 30, "eve", "where?") fails Refusal.no_such_patch
+  pour.decide(0, 0, 30, "eve", "still plastic")
+  expect send(edit pour, load) == (0, 1, 5000)
+
+  // The new deadline can be missed too, even while a truck is at the zone.
+  pour.advance_to(at(152))
+  expect report(edit pour, load, 5000) fails Refusal.needs_decision
+  pour.decide(0, 0, 30, "eve", "revibrated")
+  report(edit pour, load, 5000)
+  expect pour.loads[load].placements[0].is_late
+  expect pour.zones[0].patches[0].decisions.map(decision => decision.missed) == [at(120), at(151)]
+}
+
+test "a patch that's only partly covered can still miss its deadline" {
+  var pour = pier()
+  pour_truck(edit pour, 0, 8000)
+  pour_truck(edit pour, 60, 4999)
+  pour.advance_to(at(121))
+  expect pour.zone_state(0) == :held
+}
+
+test "a late report doesn't give its concrete more time" {
+  var pour = pier()
+  load = fresh_load(edit pour, 5000)
+  _ = send(edit pour, load)
+  pour.advance_to(at(121))
+  report(edit pour, load, 5000)
+  expect pour.zone_state(0) == :held
+}
+
+test "a long extension doesn't cover the concrete that's added afterward" {
+  var pour = pier()
+  pour_truck(edit pour, 0, 1000)
+  pour.advance_to(at(200))
+  pour.decide(0, 0, 1440, "eve", "joint prepared")
+  pour_truck(edit pour, 300, 1000)
+  expect pour.zones[0].due() == at(420)
+}

@@ -4,13 +4,16 @@ import server/http { Created, Reply, Request, Response, SignedIn }
 import server/private_rows { Private }
 import server/verbs { Verbs }
 import ./access
-import ./plan { Plan }
+import ./plan { Minutes, Name, Plan }
 import ./pour { Pour }
+import ./refusal { Refusal }
+import ./signature { Note }
 import ./state { database, Role }
 
 pub fn add_routes(edit router: http.Router<Text>) {
   router.write("POST /pours", create)
   router.read("GET /pours", list)
+  router.write("POST /pours/:id/decisions", decide)
 }
 
 data PourSummary is Json { id: Text, name: Text, role: Role }
@@ -38,5 +41,16 @@ fn list(caller: SignedIn<Text>, request: Request, wanted: Wanted) -> Pours {
     })
 
     Pours { pours, next: page.next }
+  })
+}
+
+type LayerNumber = Int where it >= 1
+data NewDecision is Json { zone: Name, layer: LayerNumber, cover_minutes: Minutes, note: Note }
+
+fn decide(caller: SignedIn<Text>, request: Request, id: Str, new: NewDecision) -> Response {
+  access.change_pour(request, caller, id, :decide, (pour, by) => {
+    zone = pour.plan.find_zone(new.zone) else fail Refusal.no_such_patch
+    pour.decide(zone, new.layer - 1, new.cover_minutes, by, new.note)
+    http.empty(204)
   })
 }

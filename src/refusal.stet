@@ -3,6 +3,7 @@ import error
 
 pub table Refusal    | status: u16 | message: Literal {
   no_such_load       | 404         | "This pour has no load with that number."
+  no_such_patch      | 404         | "This pour has no such zone and layer."
   batched_in_future  | 400         | "A load can't have been batched after it arrived."
   duplicate_ticket   | 409         | "A load with that ticket has already been delivered."
   already_approved   | 409         | "This load has already been approved."
@@ -15,6 +16,8 @@ pub table Refusal    | status: u16 | message: Literal {
   no_such_assignment | 409         | "That isn't this load's open assignment."
   more_than_assigned | 409         | "That's more than was assigned."
   pour_complete      | 409         | "Every patch is full."
+  needs_decision     | 409         | "A patch has passed its time limit, and the engineer has to decide."
+  not_overdue        | 409         | "That patch isn't past its time limit."
   rise_limit         | 409         | "The concrete would rise too fast. The pour's status says when to go on."
   zones_in_use       | 409         | "Every zone that needs concrete has another truck at it."
   record_full        | 409         | "This pour's record has reached its size limit."

@@ -1,13 +1,25 @@
 // One zone of a pour: a stack of patches, one for each layer, that fills from the bottom.
 import server/store
 import ./plan { Liters, Plan, ZonePlan }
+import ./refusal { Refusal }
+import ./signature { Signature }
+
+// The engineer's leave to go on over a patch that wasn't covered by `missed`.
+pub data Decision { missed: Moment, new_due: Moment, signed: Signature }
 
 pub data Patch {
   liters: Liters,
+  cover_limit: Duration,
   rise_time: Duration,  // How long the patch below has to have been full before this one starts.
   placed: Int = 0,
   filled_at: Moment? = none,
+  due: Moment? = none,  // When it has to be covered by, for as long as it lies uncovered.
+  decisions: List<Decision> = [],
 } where 0 <= placed <= liters
+
+// A missed deadline isn't saved until it's decided. Until then it follows from the time, so it
+// can't depend on a timer, or on the server having been up.
+pub fn Patch.is_overdue(self, now: Moment) -> Bool { @due is some(due) and now > due }
 
 pub type Zone {
   pub readonly patches: List<Patch>,
@@ -19,6 +31,10 @@ pub type Zone {
       and (layer < @level) == (patch.filled_at is not none)
       and (layer <= @level or patch.placed == 0)
   }
+  // A patch has a deadline from its first concrete until the patch that covers it is full.
+  claim every layer, patch in @patches {
+    (patch.due is not none) == (patch.placed > 0 and @level <= min(layer + 1, @patches.size - 1))
+  }
 
 pub Zone is store.Row
 
@@ -27,11 +43,13 @@ pub fn Zone.new(plan: Plan, zone: ZonePlan) -> Zone {
   claim every layer, patch in result.patches {
     patch.placed == 0
       and patch.liters == zone.liters[layer]
+      and patch.cover_limit == 1m * plan.layers[layer].cover_minutes
       and patch.rise_time == plan.layers[layer].rise_time(plan.max_rise_mm_per_hour)
   }
 
   patches = List.filled_by(zone.liters.size, layer => Patch {
     liters: zone.liters[layer],
+    cover_limit: 1m * plan.layers[layer].cover_minutes,
     rise_time: plan.layers[layer].rise_time(plan.max_rise_mm_per_hour),
   })
 
@@ -54,13 +72,39 @@ pub fn Zone.ready_at(self) -> Moment? {
 
 pub fn Zone.is_resting(self, now: Moment) -> Bool { @ready_at() is some(ready) and now < ready }
 
-pub fn Zone.place(edit self, liters: Int, now: Moment) {
+// The layer that has to be full for this one to count as covered. For the top one, that's itself.
+pub fn Zone.covering_layer(self, layer: Size) -> Int { min(layer + 1, @patches.size - 1) }
+
+// The earliest deadline of any patch here.
+pub fn Zone.due(self) -> Moment? { @patches.filter_map(patch => patch.due).min() }
+
+pub fn Zone.is_held(self, now: Moment) -> Bool { @patches.any(patch => patch.is_overdue(now)) }
+
+// The concrete went in at some time from `assigned_at` to `now`. Each limit takes the worse end: it
+// has been setting since the first, and the zone has only been resting since the second.
+pub fn Zone.place(edit self, liters: Int, assigned_at: Moment, now: Moment) {
   require 0 < liters <= @room()
 
+  if @is_held(now) { fail Refusal.needs_decision }
   layer = @level
+  sets_at = assigned_at + @patches[layer].cover_limit
+  @patches[layer].due = min(@patches[layer].due else sets_at, sets_at)
   @patches[layer].placed += liters
-  if @patches[layer].placed == @patches[layer].liters {
-    @patches[layer].filled_at = now
-    @level += 1
-  }
+  if @patches[layer].placed < @patches[layer].liters { return }
+
+  @patches[layer].filled_at = now
+  if layer > 0 { @patches[layer - 1].due = none }
+  if layer == @patches.size - 1 { @patches[layer].due = none }
+  @level += 1
+}
+
+// Gives an overdue patch a new deadline, `extension` from now.
+pub fn Zone.decide(edit self, layer: Int, extension: Duration, take signed: Signature) {
+  if not 0 <= layer < @patches.size { fail Refusal.no_such_patch }
+  missed = @patches[layer].due else fail Refusal.not_overdue
+  if not @patches[layer].is_overdue(signed.at) { fail Refusal.not_overdue }
+
+  new_due = signed.at + extension
+  @patches[layer].due = new_due
+  @patches[layer].decisions.push(Decision { missed, new_due, signed })
 }
