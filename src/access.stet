@@ -38,6 +38,21 @@ pub fn Permit.pour(self, state: State) -> Pour {
   stored.read(@reader) else panic("a pour's owner is its id")
 }
 
+// Shows a pour to one of its crew, as it stands at this moment.
+pub fn watch_pour<View: Owned + Copy>(
+  request: Request,
+  caller: SignedIn<Text>,
+  pour_id: Str,
+  show: fn(Pour) -> View,
+) -> View {
+  now = Clock.now()
+  database.read(request, state => {
+    var pour = permit(state, caller.id, pour_id, :watch).pour(state)
+    pour.advance_to(now)
+    show(pour)
+  })
+}
+
 // Every change to a pour goes through here. `change` is given the pour as it stands at this moment,
 // and the caller's name to sign with. If it fails, nothing is saved.
 pub fn change_pour(

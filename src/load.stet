@@ -100,11 +100,16 @@ pub fn Load.assign(edit self, take assignment: Assignment) {
 // next one's.
 pub fn Load.assignment_number(self) -> Int { @placements.size + 1 }
 
+// Whether it has an assignment that should no longer be acted on, and is still to be reported.
+pub fn Load.has_lapsed_assignment(self, now: Moment) -> Bool {
+  @assignment is some(open) and (now > open.place_by or @is_spoiled(now))
+}
+
 pub fn Load.report(edit self, liters: Int, take signed: Signature) {
   require @assignment is some(open) and 0 <= liters <= open.liters
 
+  is_late = liters > 0 and @has_lapsed_assignment(signed.at)
   assignment = @assignment.take() else panic("that's required")
-  is_late = liters > 0 and (signed.at > assignment.place_by or @is_spoiled(signed.at))
   @placements.push(Placement { assignment, liters, is_late, signed })
 }
 

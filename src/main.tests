@@ -128,6 +128,31 @@ test "a report that's sent twice at once is counted once" with scenarios {
   })
 }
 
+fn Site.warnings(self) -> List<Text> {
+  status = @foreman.get(@path)
+  List.filled_by(status.int_at("warnings.size"), i => status.text_at("warnings.{i}.kind"))
+}
+
+test "the status warns before a deadline is missed, and after" with scenarios {
+  with_server(() => {
+    site = open_site()
+    load = site.approved_load("T1", 8000)
+    expect site.assign(load).status() == 200 and site.report(load, 1, 5000).status() == 200
+    expect site.tester.get(site.path).text_at("next_zone") == "south"
+    expect site.assign(load).status() == 200 and site.warnings() == []
+
+    move_clock(65m)
+    expect site.warnings() == ["deliveries_behind"]
+    status = site.engineer.get(site.path)
+    expect status.int_at("warnings.0.liters_needed") == 8000
+    expect status.int_at("warnings.0.liters_expected") == 3000
+    expect status.int_at("loads_waiting.0.open_assignment.liters") == 3000
+
+    move_clock(1h)
+    expect site.warnings() == ["needs_decision", "report_overdue"]
+  })
+}
+
 const decision = `{"zone":"North","layer":1,"cover_minutes":60,"note":"still plastic"}`
 
 test "a deadline that passes while the server is down needs the engineer" with scenarios {

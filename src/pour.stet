@@ -1,7 +1,7 @@
 // One pour, from its plan to its last placement. Nothing here uses a port.
 import unicode
 import server/store
-import ./load { Assignment, Delivery, Load }
+import ./load { Assignment, Delivery, Load, Tally }
 import ./plan { Liters, Minutes, Plan }
 import ./refusal { Refusal }
 import ./signature { Note, Signature }
@@ -59,6 +59,22 @@ pub fn Pour.discard(edit self, load: Int, liters: Liters, by: Str, note: Note?) 
   @check_load(load)
   @check_space()
   @loads[load].discard(liters, @sign(by, note))
+}
+
+pub fn Pour.tally(self) -> Tally {
+  claim result.delivered == @loads.sum(load => load.delivery.liters)
+  claim result.delivered == result.placed + result.waiting + result.discarded
+
+  var total = Tally { delivered: 0, placed: 0, waiting: 0, discarded: 0 }
+  for load in @loads {
+    tally = load.tally(@now)
+    total.delivered += tally.delivered
+    total.placed += tally.placed
+    total.waiting += tally.waiting
+    total.discarded += tally.discarded
+  }
+
+  total
 }
 
 // The lowest layer that isn't finished, or none if the pour is complete.

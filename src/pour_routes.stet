@@ -9,10 +9,12 @@ import ./pour { Pour }
 import ./refusal { Refusal }
 import ./signature { Note }
 import ./state { database, Role }
+import ./status { Status }
 
 pub fn add_routes(edit router: http.Router<Text>) {
   router.write("POST /pours", create)
   router.read("GET /pours", list)
+  router.read("GET /pours/:id", show_status)
   router.write("POST /pours/:id/decisions", decide)
 }
 
@@ -42,6 +44,10 @@ fn list(caller: SignedIn<Text>, request: Request, wanted: Wanted) -> Pours {
 
     Pours { pours, next: page.next }
   })
+}
+
+fn show_status(caller: SignedIn<Text>, request: Request, id: Str) -> Status {
+  access.watch_pour(request, caller, id, pour => status.show(pour))
 }
 
 type LayerNumber = Int where it >= 1

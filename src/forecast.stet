@@ -1,0 +1,88 @@
+// Whether the concrete on site, and what's likely to come, will cover each patch in time.
+import ./load { Load }
+import ./pour { Pour }
+import ./zone { Zone }
+
+// A deadline that hasn't passed yet.
+pub data Deadline {
+  zone: Size,
+  layer: Size,
+  due: Moment,
+  needed: Int,  // The liters that have to be placed by then, to meet it and every earlier one.
+  expected: Int,  // The liters on site, and those that will come by then at the present rate.
+  is_blocked_by_rise: Bool,  // The zone will still be resting then, however much comes.
+}
+
+pub fn Deadline.is_short(self) -> Bool { @expected < @needed }
+
+// The coming deadlines, soonest first.
+pub fn deadlines(pour: Pour) -> List<Deadline> {
+  (on_site, per_hour) = (liters_on_site(pour), liters_per_hour(pour))
+
+  // How many layers of each zone have to be full to meet the deadlines so far.
+  var heights = List.filled(pour.zones.size, 0), found = List<Deadline>()
+  for (due, position, layer) in coming_deadlines(pour) {
+    zone = pour.zones[position]
+    cover = zone.covering_layer(layer)
+
+    // The covering layer can't start until every zone has finished the one below it.
+    for edit height in heights { height = max(height, cover) }
+    heights[position] = max(heights[position], cover + 1)
+
+    var needed = 0
+    for each_position, each_zone in pour.zones {
+      patches = each_zone.patches.first_items(heights[each_position])
+      needed += patches.sum(patch => patch.liters - patch.placed)
+    }
+
+    to_come = per_hour.mul_div((due - pour.now).ms(), 3_600_000, :down)
+      else panic("a deadline is at most a week away")
+    found.push(Deadline {
+      zone: position,
+      layer,
+      due,
+      needed,
+      expected: on_site + to_come,
+      is_blocked_by_rise: earliest_start(zone, cover, pour.now) > due,
+    })
+  }
+
+  found
+}
+
+fn coming_deadlines(pour: Pour) -> List<(Moment, Size, Size)> {
+  var found = List<(Moment, Size, Size)>()
+  for position, zone in pour.zones {
+    for layer, patch in zone.patches {
+      due = patch.due else continue
+      if not patch.is_overdue(pour.now) { found.push((due, position, layer)) }
+    }
+  }
+
+  found.sorted()
+}
+
+// When the permitted rise would let a layer start, if the one below were filled at once.
+fn earliest_start(zone: Zone, layer: Int, now: Moment) -> Moment {
+  if layer > zone.level { now + zone.patches[layer].rise_time } else { zone.ready_at() else now }
+}
+
+// The concrete that may yet go into the pier, counting what hasn't been tested.
+pub fn liters_on_site(pour: Pour) -> Int { pour.loads.sum(load => usable_liters(load, pour.now)) }
+
+fn usable_liters(load: Load, now: Moment) -> Int {
+  if load.is_spoiled(now) { load.assignment?.liters else 0 } else { load.tally(now).waiting }
+}
+
+// How fast good concrete has come over the last hour. A pour's first hour is measured from its
+// first truck, but as at least half an hour, so that one truck doesn't look like a flood.
+pub fn liters_per_hour(pour: Pour) -> Int {
+  first = pour.loads.first() else return 0
+  span = min(max(pour.now - first.arrival.at, 30m), 1h)
+  liters = pour.loads.sum(load => {
+    was_good = load.rejection is none and load.arrival.at < load.expires_at
+    if was_good and pour.now - load.arrival.at < 1h { load.delivery.liters } else { 0 }
+  })
+
+  liters * 3_600_000 / span.ms()
+}

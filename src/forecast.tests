@@ -1,0 +1,53 @@
+import ./sample { at, fresh_load, pier, pour_truck, truck }
+
+expect deadlines(pier()).is_empty()
+
+test "a deadline needs the rest of its layer, its cover, and the covers that are due sooner" {
+  var pour = pier()
+  pour_truck(edit pour, 0, 5000)
+  pour_truck(edit pour, 10, 1000)
+  expect deadlines(pour).map(deadline => (deadline.zone, deadline.due, deadline.needed))
+    == [(0, at(120), 2000 + 5000), (1, at(130), 2000 + 5000 + 3000)]
+}
+
+test "a top patch only needs its own concrete" {
+  var pour = pier()
+  pour_truck(edit pour, 0, 8000)
+  pour_truck(edit pour, 30, 6000)
+  expect deadlines(pour).map(deadline => (deadline.zone, deadline.layer, deadline.needed))
+    == [(1, 0, 2000), (0, 1, 2000 + 2000), (1, 1, 2000 + 2000)]
+}
+
+fn short_zones(pour: Pour) -> List<Int> {
+  deadlines(pour).filter(deadline => deadline.is_short()).map(deadline => Int(deadline.zone))
+}
+
+test "deliveries fall behind when trucks stop coming, and catch up when one does" {
+  var pour = pier()
+  pour_truck(edit pour, 0, 8000)
+  expect liters_per_hour(pour) == 16_000 and short_zones(pour) == []
+  pour.advance_to(at(59))
+  expect liters_per_hour(pour) == 8135 and short_zones(pour) == []
+  pour.advance_to(at(60))
+  expect liters_per_hour(pour) == 0 and short_zones(pour) == [0, 1]
+
+  pour.advance_to(at(90))
+  load = fresh_load(edit pour, 5000)
+  expect deadlines(pour)[1].expected == 5000 + 2500 and short_zones(pour) == [1]
+
+  // Neither a rejected truck nor one that came too late is any help.
+  pour.reject(load, "tom", none)
+  _ = pour.deliver(truck("stale", 9000, 0), "tom")
+  expect deadlines(pour)[0].expected == 0
+}
+
+test "a patch that's filled too slowly can't be covered within the permitted rise" {
+  var pour = pier()
+  pour_truck(edit pour, 0, 1000)
+  pour.advance_to(at(90))
+  expect not deadlines(pour)[0].is_blocked_by_rise
+  pour.advance_to(at(91))
+  expect deadlines(pour)[0].is_blocked_by_rise
+  pour_truck(edit pour, 91, 4000)
+  expect deadlines(pour)[0].is_blocked_by_rise
+}

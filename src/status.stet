@@ -1,0 +1,110 @@
+// What the crew looks at during a pour: where the next load goes, and what's going wrong.
+import json { Json }
+import ./forecast
+import ./load { Tally }
+import ./pour { Pour, ZoneState }
+import ./views { LoadView }
+
+pub data Status {
+  name: Text,
+  at: Moment,
+  layer: Int?,
+  next_zone: Text?,
+  warnings: List<Warning>,
+  liters: Tally,
+  delivered_per_hour: Int,
+  zones: List<ZoneView>,
+  loads_waiting: List<LoadView>,
+}
+
+pub Status is Json
+
+pub type Warning =
+  | needs_decision(PatchView)
+  | deliveries_behind(Shortfall)
+  | blocked_by_rise(PatchView)
+  | report_overdue(LateReport)
+
+pub Warning is Json { tag = :member("kind") }
+
+pub data PatchView { zone: Text, layer: Int, due: Moment }
+pub data Shortfall { zone: Text, layer: Int, due: Moment, liters_needed: Int, liters_expected: Int }
+pub data LateReport { load: Int, ticket: Text }
+
+pub data ZoneView {
+  zone: Text,
+  state: ZoneState,
+  layers_full: Int,
+  liters_to_fill: Int,
+  ready_at: Moment?,
+  due: Moment?,
+}
+
+pub fn show(pour: Pour) -> Status {
+  var loads_waiting = List<LoadView>()
+  for position, load in pour.loads {
+    if load.tally(pour.now).waiting > 0 { loads_waiting.push(views.show_load(pour, position)) }
+  }
+
+  Status {
+    name: pour.plan.name,
+    at: pour.now,
+    layer: pour.layer().map(layer => layer + 1),
+    next_zone: pour.next_zone().map(zone => copy pour.plan.zones[zone].name),
+    warnings: warnings(pour),
+    liters: pour.tally(),
+    delivered_per_hour: forecast.liters_per_hour(pour),
+    zones: List.filled_by(pour.zones.size, position => show_zone(pour, position)),
+    loads_waiting,
+  }
+}
+
+fn show_zone(pour: Pour, position: Int) -> ZoneView {
+  zone = pour.zones[position]
+  ZoneView {
+    zone: pour.plan.zones[position].name,
+    state: pour.zone_state(position),
+    layers_full: zone.level,
+    liters_to_fill: zone.room(),
+    ready_at: zone.ready_at(),
+    due: zone.due(),
+  }
+}
+
+fn warnings(pour: Pour) -> List<Warning> {
+  var found = List<Warning>()
+  for position, zone in pour.zones {
+    for layer, patch in zone.patches {
+      if patch.due is some(due) and patch.is_overdue(pour.now) {
+        found.push(:needs_decision(show_patch(pour, position, layer, due)))
+      }
+    }
+  }
+
+  for deadline in forecast.deadlines(pour) {
+    patch = show_patch(pour, deadline.zone, deadline.layer, deadline.due)
+    if deadline.is_short() {
+      found.push(:deliveries_behind(Shortfall {
+        zone: patch.zone,
+        layer: patch.layer,
+        due: patch.due,
+        liters_needed: deadline.needed,
+        liters_expected: deadline.expected,
+      }))
+    }
+
+    if deadline.is_blocked_by_rise { found.push(:blocked_by_rise(patch)) }
+  }
+
+  for position, load in pour.loads {
+    if load.has_lapsed_assignment(pour.now) {
+      found.push(:report_overdue(LateReport { load: position + 1, ticket: load.delivery.ticket }))
+    }
+  }
+
+  found
+}
+
+fn show_patch(pour: Pour, zone: Int, layer: Int, due: Moment) -> PatchView {
+  PatchView { zone: pour.plan.zones[zone].name, layer: layer + 1, due }
+}
