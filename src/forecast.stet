@@ -15,8 +15,9 @@ pub data Deadline {
 
 pub fn Deadline.is_short(self) -> Bool { @expected < @needed }
 
-// The coming deadlines, soonest first.
+// The coming deadlines, soonest first. Nobody is trying to meet those of a stopped pour.
 pub fn deadlines(pour: Pour) -> List<Deadline> {
+  if pour.stopped is not none { return [] }
   (on_site, per_hour) = (liters_on_site(pour), liters_per_hour(pour))
 
   // How many layers of each zone have to be full to meet the deadlines so far.

@@ -175,6 +175,58 @@ test "a deadline that passes while the server is down needs the engineer" with s
   })
 }
 
+test "the record has where each load went, and misses whether or not they're decided"
+    with scenarios {
+  with_server(() => {
+    site = open_site()
+    load = site.approved_load("T1", 9000)
+    expect site.assign(load).status() == 200 and site.report(load, 1, 5000).status() == 200
+    expect site.assign(load).status() == 200 and site.report(load, 2, 3000).status() == 200
+    move_clock(3h)
+    expect site.engineer.post("{site.path}/decisions", decision).status() == 204
+    expect site.engineer.post("{site.path}/stop", `{"note":"plant is down"}`).status() == 204
+
+    record = site.tester.get("{site.path}/record")
+    expect record.text_at("phase") == "stopped"
+    expect record.json_at("liters")
+      == `{"delivered":9000,"placed":8000,"waiting":0,"discarded":1000}`
+    expect record.text_at("loads.0.placements.1.zone") == "south"
+    expect record.int_at("loads.0.placements.1.layer") == 1
+    expect record.int_at("loads.0.placements.1.liters") == 3000
+    expect record.text_at("loads.0.placements.1.reported.by") == "acme-fay"
+    expect record.int_at("missed_deadlines.size") == 2
+    expect record.text_at("missed_deadlines.0.decision.by") == "acme-eve"
+    expect record.text_at("missed_deadlines.1.zone") == "south"
+    expect not record.json_at("missed_deadlines.1").contains("decision")
+  })
+}
+
+// This runs many times, with a crash, a power loss or a disk fault at each write in turn.
+test "whatever fails, an acknowledged report is kept, and a retry isn't counted twice"
+    with scenarios {
+  with_server(() => {
+    site = open_site()
+    loads = ["T1", "T2"].map(ticket => site.approved_load(ticket, 2000))
+    for load in loads { expect site.assign(load).status() == 200 }
+
+    replies = simulate(() => tasks.map_index(2, i => site.report_with_key(loads[i])))
+    record = site.foreman.get("{site.path}/record")
+    for i, reply in replies {
+      if reply.end is :status(200) { expect record.int_at("loads.{i}.liters.placed") == 1500 }
+    }
+
+    for load in loads { expect site.report_with_key(load).status() == 200 }
+    status = site.foreman.get(site.path)
+    expect status.int_at("liters.placed") == 3000
+    expect status.int_at("zones.0.liters_to_fill") == 3500
+    expect status.int_at("zones.1.liters_to_fill") == 1500
+  })
+}
+
+fn Site.report_with_key(self, load: Str) -> Reply {
+  Site { ..self, foreman: @foreman.with_header("idempotency-key", load) }.report(load, 1, 1500)
+}
+
 fn set_up_customer(name: Str) -> Customer {
   // Each set-up moves the clock, so the loads have to last for long enough to be tried afterward.
   site = open_site(name, pier.replace("90", "10000"))
@@ -193,7 +245,7 @@ fn set_up_customer(name: Str) -> Customer {
       (engineer, "POST /pours/:id/loads/*"),
       (tester, "POST PUT DELETE /pours/:id/* except /pours/:id/loads /pours/:id/loads/:load/test"),
       (foreman, "PUT DELETE /pours/:id/crew/*"),
-      (foreman, "POST /pours/:id/loads/:load/test /pours/:id/decisions"),
+      (foreman, "POST /pours/:id/loads/:load/test /pours/:id/decisions /pours/:id/stop"),
     ],
     leavers: [(spare, engineer.new_request("DELETE", "{path}/crew/{name}-sam", ""))],
   }

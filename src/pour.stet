@@ -18,6 +18,7 @@ pub type Pour {
   pub readonly now: Moment,
   pub readonly zones: List<Zone>,
   pub readonly loads: List<Load> = [],
+  pub readonly stopped: Signature? = none,
 }
 
 pub Pour is store.Row
@@ -82,12 +83,20 @@ pub fn Pour.layer(self) -> Size? {
   @zones.filter_map(zone => if zone.is_done() { none } else { zone.level }).min()
 }
 
-pub type ZoneState = done | held | waiting_for_layer | in_use | resting | open
+pub type Phase = pouring | complete | stopped
+
+pub fn Pour.phase(self) -> Phase {
+  if @stopped is not none { return :stopped }
+  if @zones.all(zone => zone.is_done()) { :complete } else { :pouring }
+}
+
+pub type ZoneState = done | held | stopped | waiting_for_layer | in_use | resting | open
 
 pub fn Pour.zone_state(self, position: Int) -> ZoneState {
   zone = @zones[position]
   if zone.is_done() { return :done }
   if zone.is_held(@now) { return :held }
+  if @stopped is not none { return :stopped }
   if @zones.any(other => not other.is_done() and other.level < zone.level) {
     return :waiting_for_layer
   }
@@ -121,6 +130,7 @@ fn is_sooner(a: Moment?, b: Moment?) -> Bool {
 
 // Why `next_zone` has none.
 fn Pour.holdup(self) -> Refusal {
+  if @stopped is not none { return :pour_stopped }
   states = List.filled_by(@zones.size, position => @zone_state(position))
   if states.has(:held) { return :needs_decision }
   if states.has(:resting) { return :rise_limit }
@@ -168,6 +178,16 @@ pub fn Pour.decide(edit self, zone: Int, layer: Int, minutes: Minutes, by: Str, 
   if not 0 <= zone < @zones.size { fail Refusal.no_such_patch }
   @check_space()
   @zones[zone].decide(layer, 1m * minutes, @sign(by, note))
+}
+
+// The engineer's decision not to go on. Nothing more is assigned, but trucks and reports are still
+// recorded, and so are the deadlines that the uncovered patches go on to miss.
+pub fn Pour.stop(edit self, by: Str, note: Note) {
+  match @phase() {
+    :pouring => @stopped = @sign(by, note)
+    :complete => fail Refusal.pour_complete
+    :stopped => fail Refusal.pour_stopped
+  }
 }
 
 fn Pour.sign(self, by: Str, note: Note? = none) -> Signature { Signature { by, at: @now, note } }

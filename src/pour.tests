@@ -167,3 +167,14 @@ test "a long extension doesn't cover the concrete that's added afterward" {
   pour_truck(edit pour, 300, 1000)
   expect pour.zones[0].due() == at(420)
 }
+
+test "a stopped pour assigns nothing more, but takes the reports that it's owed" {
+  var pour = pier()
+  load = fresh_load(edit pour, 8000)
+  _ = send(edit pour, load)
+  pour.stop("eve", "the formwork moved")
+  report(edit pour, load, 1200)
+  expect pour.tally().placed == 1200
+  expect pour.assign(load, "fay") fails Refusal.pour_stopped
+  expect pour.stop("eve", "again") fails Refusal.pour_stopped
+}

@@ -6,6 +6,7 @@ import server/verbs { Verbs }
 import ./access
 import ./plan { Minutes, Name, Plan }
 import ./pour { Pour }
+import ./record { Record }
 import ./refusal { Refusal }
 import ./signature { Note }
 import ./state { database, Role }
@@ -15,7 +16,9 @@ pub fn add_routes(edit router: http.Router<Text>) {
   router.write("POST /pours", create)
   router.read("GET /pours", list)
   router.read("GET /pours/:id", show_status)
+  router.read("GET /pours/:id/record", show_record)
   router.write("POST /pours/:id/decisions", decide)
+  router.write("POST /pours/:id/stop", stop)
 }
 
 data PourSummary is Json { id: Text, name: Text, role: Role }
@@ -50,6 +53,10 @@ fn show_status(caller: SignedIn<Text>, request: Request, id: Str) -> Status {
   access.watch_pour(request, caller, id, pour => status.show(pour))
 }
 
+fn show_record(caller: SignedIn<Text>, request: Request, id: Str) -> Record {
+  access.watch_pour(request, caller, id, pour => record.show(pour))
+}
+
 type LayerNumber = Int where it >= 1
 data NewDecision is Json { zone: Name, layer: LayerNumber, cover_minutes: Minutes, note: Note }
 
@@ -57,6 +64,15 @@ fn decide(caller: SignedIn<Text>, request: Request, id: Str, new: NewDecision) -
   access.change_pour(request, caller, id, :decide, (pour, by) => {
     zone = pour.plan.find_zone(new.zone) else fail Refusal.no_such_patch
     pour.decide(zone, new.layer - 1, new.cover_minutes, by, new.note)
+    http.empty(204)
+  })
+}
+
+data Stop is Json { note: Note }
+
+fn stop(caller: SignedIn<Text>, request: Request, id: Str, why: Stop) -> Response {
+  access.change_pour(request, caller, id, :decide, (pour, by) => {
+    pour.stop(by, why.note)
     http.empty(204)
   })
 }

@@ -2,12 +2,13 @@
 import json { Json }
 import ./forecast
 import ./load { Tally }
-import ./pour { Pour, ZoneState }
+import ./pour { Phase, Pour, ZoneState }
 import ./views { LoadView }
 
 pub data Status {
   name: Text,
   at: Moment,
+  phase: Phase,
   layer: Int?,
   next_zone: Text?,
   warnings: List<Warning>,
@@ -49,6 +50,7 @@ pub fn show(pour: Pour) -> Status {
   Status {
     name: pour.plan.name,
     at: pour.now,
+    phase: pour.phase(),
     layer: pour.layer().map(layer => layer + 1),
     next_zone: pour.next_zone().map(zone => copy pour.plan.zones[zone].name),
     warnings: warnings(pour),
