@@ -120,6 +120,7 @@ pub Tally is Json
 // it has an open assignment it's all waiting, since some of it may have gone into the pier.
 pub fn Load.tally(self, now: Moment) -> Tally {
   claim result.delivered == @delivery.liters
+  claim result.placed == @placements.sum(placement => placement.liters)
   claim result.delivered == result.placed + result.waiting + result.discarded
   claim result.placed >= 0 and result.waiting >= 0 and result.discarded >= 0
 

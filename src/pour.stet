@@ -4,6 +4,7 @@ import server/store
 import ./load { Assignment, Delivery, Load, Tally }
 import ./plan { Liters, Minutes, Plan }
 import ./refusal { Refusal }
+import ./safety
 import ./signature { Note, Signature }
 import ./zone { Zone }
 
@@ -20,8 +21,41 @@ pub type Pour {
   pub readonly loads: List<Load> = [],
   pub readonly stopped: Signature? = none,
 }
+  claim @zones.size == @plan.zones.size
+  claim every position, zone in @zones { zone.follows(@plan, @plan.zones[position]) }
+
+  // The liters that left the trucks are the liters in the pier.
+  claim @loads.sum(load => load.placements.sum(placement => placement.liters))
+    == @zones.sum(zone => zone.patches.sum(patch => patch.placed))
+
+  // No layer has concrete in it while any zone has yet to finish a lower one.
+  // allow(slow-guard): a plan has at most 50 zones and 50 layers.
+  claim every zone in @zones {
+    every layer, patch in zone.patches { patch.placed == 0 or have_reached(@zones, layer) }
+  }
+
+  // An open assignment still fits its patch, since no other truck is sent to that zone.
+  // allow(slow-guard): the inner loop runs for at most one load in each zone.
+  claim every position, load in @loads {
+    if load.assignment is some(open) {
+      open.zone < @zones.size
+        and open.layer == @zones[open.zone].level
+        and open.liters <= @zones[open.zone].room()
+        and have_reached(@zones, open.layer)
+        and every other in 0..position { @loads[other].assignment?.zone != open.zone }
+    }
+  }
+
+  claim every method { safety.assigns_safely(old self, self) }
+  claim every method { safety.leaves_overdue_patches_bare(old self, self) }
+  claim every method { safety.keeps_placements(old self, self) }
+  claim every method { safety.keeps_misses(old self, self) }
 
 pub Pour is store.Row
+
+fn have_reached(zones: [Zone], layer: Int) -> Bool {
+  zones.all(zone => zone.is_done() or zone.level >= layer)
+}
 
 pub fn Pour.new(take plan: Plan, now: Moment) -> Pour {
   Pour { zones: plan.zones.map(zone => Zone(plan, zone)), plan, now }
@@ -36,6 +70,13 @@ pub fn Pour.advance_to(edit self, time: Moment) {
 
 // Returns the new load's position.
 pub fn Pour.deliver(edit self, take delivery: Delivery, by: Str) -> Size {
+  claim if succeeds {
+    result == old @loads.size
+      and @loads[result].delivery == delivery
+      and @loads[result].expires_at == delivery.batched_at + 1m * @plan.load_life_minutes
+      and @loads[result].approval is none
+  }
+
   if delivery.batched_at > @now { fail Refusal.batched_in_future }
   if @loads.any(load => is_same_ticket(load.delivery.ticket, delivery.ticket)) {
     fail Refusal.duplicate_ticket
@@ -64,10 +105,16 @@ pub fn Pour.discard(edit self, load: Int, liters: Liters, by: Str, note: Note?) 
 
 pub fn Pour.tally(self) -> Tally {
   claim result.delivered == @loads.sum(load => load.delivery.liters)
+  claim result.placed == @zones.sum(zone => zone.patches.sum(patch => patch.placed))
   claim result.delivered == result.placed + result.waiting + result.discarded
 
   var total = Tally { delivered: 0, placed: 0, waiting: 0, discarded: 0 }
-  for load in @loads {
+  for done, load in @loads {
+    invariant total.delivered == @loads[..done].sum(counted => counted.delivery.liters)
+    invariant total.placed
+      == @loads[..done].sum(counted => counted.placements.sum(placement => placement.liters))
+    invariant total.delivered == total.placed + total.waiting + total.discarded
+
     tally = load.tally(@now)
     total.delivered += tally.delivered
     total.placed += tally.placed
@@ -97,10 +144,7 @@ pub fn Pour.zone_state(self, position: Int) -> ZoneState {
   if zone.is_done() { return :done }
   if zone.is_held(@now) { return :held }
   if @stopped is not none { return :stopped }
-  if @zones.any(other => not other.is_done() and other.level < zone.level) {
-    return :waiting_for_layer
-  }
-
+  if not have_reached(@zones, zone.level) { return :waiting_for_layer }
   if @loads.any(load => load.assignment?.zone == position) { return :in_use }
   if zone.is_resting(@now) { :resting } else { :open }
 }
@@ -108,8 +152,12 @@ pub fn Pour.zone_state(self, position: Int) -> ZoneState {
 // The zone that the next load should go to, or none if no zone can take one now. It's the open one
 // whose deadline is first, and a tie goes to the one that's first in the plan.
 pub fn Pour.next_zone(self) -> Size? {
+  claim @is_best_of_first(@zones.size, result)
+
   var best: Size? = none
   for position in 0..@zones.size {
+    invariant @is_best_of_first(position, best)
+
     if @zone_state(position) is not :open { continue }
     if best is some(so_far) and not is_sooner(@zones[position].due(), @zones[so_far].due()) {
       continue
@@ -119,6 +167,16 @@ pub fn Pour.next_zone(self) -> Size? {
   }
 
   best
+}
+
+// Among the first `count` zones, `choice` is open if any is, and no open one is due before it.
+spec fn Pour.is_best_of_first(self, count: Int, choice: Size?) -> Bool {
+  chosen = choice else return every other in 0..count { @zone_state(other) is not :open }
+  chosen < count and @zone_state(chosen) is :open and every other in 0..count {
+    if @zone_state(other) is :open and @zones[other].due() is some(other_due) {
+      @zones[chosen].due() is some(due) and due <= other_due
+    }
+  }
 }
 
 // Any deadline is sooner than none.
@@ -139,6 +197,16 @@ fn Pour.holdup(self) -> Refusal {
 
 // Chooses where a load goes next, and keeps that zone for it until the foreman reports.
 pub fn Pour.assign(edit self, load: Int, by: Str) {
+  claim if succeeds {
+    @loads[load].assignment is some(made)
+      and (old self).is_best_of_first(@zones.size, made.zone)
+      and made.signed.at == @now
+      and @now <= made.place_by <= @loads[load].expires_at
+      and every patch in @zones[made.zone].patches {
+        made.place_by <= (patch.due else made.place_by)
+      }
+  }
+
   @check_load(load)
   if @loads[load].refusal(@now) is some(refusal) { fail refusal }
   position = @next_zone() else fail @holdup()
@@ -160,6 +228,18 @@ pub fn Pour.assign(edit self, load: Int, by: Str) {
 // Closes a load's assignment. This is taken even if the load has since spoiled, because what's in
 // the pier has to be in the record. Over an overdue patch, it has to wait for the decision.
 pub fn Pour.report(edit self, load: Int, number: Int, liters: Size, by: Str, note: Note?) {
+  // The load's record gains this placement, and the patch that it names gains those liters.
+  claim if succeeds {
+    (old @loads)[load].assignment is some(made)
+      and @loads[load].assignment is none
+      and @loads[load].placements.size == (old @loads)[load].placements.size + 1
+      and @loads[load].placements.last() is some(placement)
+      and placement.assignment == made
+      and placement.liters == liters
+      and @zones[made.zone].patches[made.layer].placed
+        == (old @zones)[made.zone].patches[made.layer].placed + liters
+  }
+
   @check_load(load)
   assignment = @loads[load].assignment else fail Refusal.no_such_assignment
   if number != @loads[load].assignment_number() { fail Refusal.no_such_assignment }

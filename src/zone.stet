@@ -39,13 +39,8 @@ pub type Zone {
 pub Zone is store.Row
 
 pub fn Zone.new(plan: Plan, zone: ZonePlan) -> Zone {
-  claim result.level == 0 and result.patches.size == zone.liters.size
-  claim every layer, patch in result.patches {
-    patch.placed == 0
-      and patch.liters == zone.liters[layer]
-      and patch.cover_limit == 1m * plan.layers[layer].cover_minutes
-      and patch.rise_time == plan.layers[layer].rise_time(plan.max_rise_mm_per_hour)
-  }
+  claim result.follows(plan, zone)
+  claim every patch in result.patches { patch.placed == 0 }
 
   patches = List.filled_by(zone.liters.size, layer => Patch {
     liters: zone.liters[layer],
@@ -54,6 +49,17 @@ pub fn Zone.new(plan: Plan, zone: ZonePlan) -> Zone {
   })
 
   Zone { patches }
+}
+
+// Whether its patches have the volumes and limits that the engineer entered.
+pub fn Zone.follows(self, plan: Plan, zone: ZonePlan) -> Bool {
+  @patches.size == zone.liters.size
+    and @patches.size <= plan.layers.size
+    and every layer, patch in @patches {
+      patch.liters == zone.liters[layer]
+        and patch.cover_limit == 1m * plan.layers[layer].cover_minutes
+        and patch.rise_time == plan.layers[layer].rise_time(plan.max_rise_mm_per_hour)
+    }
 }
 
 pub fn Zone.is_done(self) -> Bool { @level == @patches.size }
@@ -84,6 +90,18 @@ pub fn Zone.is_held(self, now: Moment) -> Bool { @patches.any(patch => patch.is_
 // has been setting since the first, and the zone has only been resting since the second.
 pub fn Zone.place(edit self, liters: Int, assigned_at: Moment, now: Moment) {
   require 0 < liters <= @room()
+  claim if succeeds {
+    @patches[old @level].filled_at is none or @patches[old @level].filled_at == now
+  }
+
+  // Fresh concrete never gets longer than its limit, and never buys time for what's already there.
+  claim if succeeds and @patches[old @level].due is some(due) {
+    due <= assigned_at + @patches[old @level].cover_limit
+  }
+
+  claim every layer, patch in @patches {
+    if patch.due is some(due) and (old @patches)[layer].due is some(old_due) { due <= old_due }
+  }
 
   if @is_held(now) { fail Refusal.needs_decision }
   layer = @level

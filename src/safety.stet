@@ -1,0 +1,97 @@
+// What no change to a pour may do. Every method of Pour is proved to keep to these. They're written
+// from the spec's words, and read only the stored fields, so that a slip in one of the code's
+// helpers isn't repeated here.
+import ./load { Assignment, Load }
+import ./pour { Pour }
+import ./zone { Patch }
+
+// Any assignment that the change made is one that the crew can safely act on.
+pub spec fn assigns_safely(before: Pour, after: Pour) -> Bool {
+  every position, load in after.loads {
+    if load.assignment is some(made) {
+      (position < before.loads.size and before.loads[position].assignment == made)
+        or (is_good_concrete(load, after.now) and is_ready_for(after, made))
+    }
+  }
+}
+
+spec fn is_good_concrete(load: Load, now: Moment) -> Bool {
+  load.approval is not none and load.rejection is none and now < load.expires_at
+}
+
+spec fn is_ready_for(pour: Pour, made: Assignment) -> Bool {
+  pour.stopped is none
+    and made.zone < pour.zones.size
+    and made.layer < pour.zones[made.zone].patches.size
+    and is_finished_below(pour, made.layer)
+    and not has_overdue(pour.zones[made.zone].patches, pour.now)
+    and has_rested(pour.zones[made.zone].patches, made.layer, pour.now)
+}
+
+spec fn is_finished_below(pour: Pour, layer: Int) -> Bool {
+  every zone in pour.zones {
+    every lower, patch in zone.patches { lower >= layer or patch.placed == patch.liters }
+  }
+}
+
+spec fn has_overdue(patches: [Patch], now: Moment) -> Bool {
+  any patch in patches { patch.due is some(due) and now > due }
+}
+
+spec fn has_rested(patches: [Patch], layer: Int, now: Moment) -> Bool {
+  layer <= 0
+    or (layer < patches.size
+      and patches[layer - 1].filled_at is some(filled)
+      and now >= filled + patches[layer].rise_time)
+}
+
+// A zone with an overdue patch gets no concrete.
+pub spec fn leaves_overdue_patches_bare(before: Pour, after: Pour) -> Bool {
+  has_same_shape(before, after) and every position, zone in before.zones {
+    if has_overdue(zone.patches, before.now) {
+      every layer, patch in zone.patches {
+        after.zones[position].patches[layer].placed == patch.placed
+      }
+    }
+  }
+}
+
+// No load is dropped, no rejection is undone, and a load's placements are only added to.
+pub spec fn keeps_placements(before: Pour, after: Pour) -> Bool {
+  before.loads.size <= after.loads.size and every position, load in before.loads {
+    later = after.loads[position]
+    later.delivery == load.delivery
+      and later.expires_at == load.expires_at
+      and (load.rejection is none or later.rejection == load.rejection)
+      and later.placements.size >= load.placements.size
+      and every index, placement in load.placements { later.placements[index] == placement }
+  }
+}
+
+// Time doesn't go back, decisions are only added to, and a deadline that has passed stays as it is
+// until a decision records it.
+pub spec fn keeps_misses(before: Pour, after: Pour) -> Bool {
+  after.now >= before.now
+    and has_same_shape(before, after)
+    and every position, zone in before.zones {
+      every layer, patch in zone.patches {
+        keeps_patch_misses(patch, after.zones[position].patches[layer], before.now)
+      }
+    }
+}
+
+spec fn keeps_patch_misses(patch: Patch, later: Patch, now: Moment) -> Bool {
+  decided = patch.decisions.size
+  later.decisions.size >= decided
+    and every index, decision in patch.decisions { later.decisions[index] == decision }
+    and if patch.due is some(due) and now > due {
+      later.due == due
+        or (later.decisions.size > decided and later.decisions[decided].missed == due)
+    }
+}
+
+spec fn has_same_shape(before: Pour, after: Pour) -> Bool {
+  before.zones.size == after.zones.size and every position, zone in before.zones {
+    after.zones[position].patches.size == zone.patches.size
+  }
+}
