@@ -16,7 +16,7 @@ pub Discard is Json
 pub data Assignment { zone: Size, layer: Size, liters: Liters, place_by: Moment, signed: Signature }
 
 // The foreman's report of how much of an assignment went in, which may be none of it. It's late if
-// some did, and by then the assignment had run out or the load had spoiled.
+// some did, and by then the assignment had lapsed.
 pub data Placement { assignment: Assignment, liters: Int, is_late: Bool, signed: Signature }
   where 0 <= liters <= assignment.liters
 
@@ -100,15 +100,9 @@ pub fn Load.assign(edit self, take assignment: Assignment) {
 // next one's.
 pub fn Load.assignment_number(self) -> Int { @placements.size + 1 }
 
-// Whether it has an assignment that should no longer be acted on, and is still to be reported.
-pub fn Load.has_lapsed_assignment(self, now: Moment) -> Bool {
-  @assignment is some(open) and (now > open.place_by or @is_spoiled(now))
-}
-
-pub fn Load.report(edit self, liters: Int, take signed: Signature) {
+pub fn Load.report(edit self, liters: Int, is_late: Bool, take signed: Signature) {
   require @assignment is some(open) and 0 <= liters <= open.liters
 
-  is_late = liters > 0 and @has_lapsed_assignment(signed.at)
   assignment = @assignment.take() else panic("that's required")
   @placements.push(Placement { assignment, liters, is_late, signed })
 }

@@ -225,6 +225,18 @@ pub fn Pour.assign(edit self, load: Int, by: Str) {
   @loads[load].assign(assignment)
 }
 
+// When a load's open assignment runs out. A rejection or a stop cuts it short.
+pub fn Pour.place_by(self, load: Load) -> Moment? {
+  ends = (try load.assignment).place_by
+  min(ends, min(load.rejection?.at else ends, @stopped?.at else ends))
+}
+
+// Whether a load has an assignment that mustn't be acted on any more, and is still to be reported.
+pub fn Pour.has_lapsed_assignment(self, load: Load) -> Bool {
+  open = load.assignment else return false
+  @now > open.place_by or load.is_spoiled(@now) or @stopped is not none
+}
+
 // Closes a load's assignment. This is taken even if the load has since spoiled, because what's in
 // the pier has to be in the record. Over an overdue patch, it has to wait for the decision.
 pub fn Pour.report(edit self, load: Int, number: Int, liters: Size, by: Str, note: Note?) {
@@ -246,11 +258,12 @@ pub fn Pour.report(edit self, load: Int, number: Int, liters: Size, by: Str, not
   if liters > assignment.liters { fail Refusal.more_than_assigned }
 
   signed = @sign(by, note)
+  is_late = liters > 0 and @has_lapsed_assignment(@loads[load])
   if liters > 0 {
     @zones[assignment.zone].place(liters, assignment.signed.at, @now)
   }
 
-  @loads[load].report(liters, signed)
+  @loads[load].report(liters, is_late, signed)
 }
 
 // Lets work go on over an overdue patch, which then has `minutes` more to be covered in.

@@ -55,6 +55,7 @@ test "a load is split between zones, a report at a time" {
   expect pour.discard(load, 1, "fay", none) fails Refusal.report_awaited
   expect report(edit pour, load, 5001) fails Refusal.more_than_assigned
   report(edit pour, load, 4000)
+  expect not pour.loads[load].placements[0].is_late
 
   expect send(edit pour, load) == (0, 0, 1000)
   expect pour.report(load, 1, 1000, "fay", none) fails Refusal.no_such_assignment
@@ -85,6 +86,7 @@ test "what went in before a load spoiled is recorded, and the rest is discarded"
   _ = send(edit pour, load)
   if each(false, true) { pour.reject(load, "tom", none) } else { pour.advance_to(at(90)) }
   expect pour.loads[load].tally(pour.now).waiting == 8000
+  expect pour.place_by(pour.loads[load]) == pour.now
 
   report(edit pour, load, 2000)
   expect pour.loads[load].placements[0].is_late
@@ -172,9 +174,11 @@ test "a stopped pour assigns nothing more, but takes the reports that it's owed"
   var pour = pier()
   load = fresh_load(edit pour, 8000)
   _ = send(edit pour, load)
+  pour.advance_to(at(5))
   pour.stop("eve", "the formwork moved")
+  expect pour.place_by(pour.loads[load]) == at(5) and pour.has_lapsed_assignment(pour.loads[load])
   report(edit pour, load, 1200)
-  expect pour.tally().placed == 1200
+  expect pour.tally().placed == 1200 and pour.loads[load].placements[0].is_late
   expect pour.assign(load, "fay") fails Refusal.pour_stopped
   expect pour.stop("eve", "again") fails Refusal.pour_stopped
 }

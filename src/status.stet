@@ -99,7 +99,7 @@ fn warnings(pour: Pour) -> List<Warning> {
   }
 
   for position, load in pour.loads {
-    if load.has_lapsed_assignment(pour.now) {
+    if pour.has_lapsed_assignment(load) {
       found.push(:report_overdue(LateReport { load: position + 1, ticket: load.delivery.ticket }))
     }
   }

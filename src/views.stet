@@ -59,15 +59,12 @@ pub fn show_load(pour: Pour, position: Int) -> LoadView {
 
 fn show_assignment(pour: Pour, load: Load) -> AssignmentView? {
   open = try load.assignment
-
-  // A rejection cuts an assignment short.
-  place_by = min(open.place_by, load.rejection?.at else open.place_by)
   AssignmentView {
     assignment: load.assignment_number(),
     zone: pour.plan.zones[open.zone].name,
     layer: open.layer + 1,
     liters: open.liters,
-    place_by,
+    place_by: try pour.place_by(load),
     signed: open.signed,
   }
 }
