@@ -50,6 +50,7 @@ pub type Pour {
   claim every method { safety.leaves_overdue_patches_bare(old self, self) }
   claim every method { safety.keeps_placements(old self, self) }
   claim every method { safety.keeps_misses(old self, self) }
+  claim every method { safety.keeps_limits(old self, self) }
 
 pub Pour is store.Row
 

@@ -90,6 +90,23 @@ spec fn keeps_patch_misses(patch: Patch, later: Patch, now: Moment) -> Bool {
     }
 }
 
+// The times that the other rules go by can't be bent. The plan is fixed, a patch is dated when it
+// fills, and only a deadline that has passed can be put off.
+pub spec fn keeps_limits(before: Pour, after: Pour) -> Bool {
+  after.plan == before.plan
+    and has_same_shape(before, after)
+    and every position, zone in before.zones {
+      every layer, patch in zone.patches {
+        keeps_patch_limits(patch, after.zones[position].patches[layer], after.now)
+      }
+    }
+}
+
+spec fn keeps_patch_limits(patch: Patch, later: Patch, now: Moment) -> Bool {
+  (later.filled_at == patch.filled_at or later.filled_at == now)
+    and if patch.due is some(due) and later.due is some(later_due) { later_due <= due or now > due }
+}
+
 spec fn has_same_shape(before: Pour, after: Pour) -> Bool {
   before.zones.size == after.zones.size and every position, zone in before.zones {
     after.zones[position].patches.size == zone.patches.size

@@ -82,7 +82,14 @@ pub fn Zone.is_resting(self, now: Moment) -> Bool { @ready_at() is some(ready) a
 pub fn Zone.covering_layer(self, layer: Size) -> Int { min(layer + 1, @patches.size - 1) }
 
 // The earliest deadline of any patch here.
-pub fn Zone.due(self) -> Moment? { @patches.filter_map(patch => patch.due).min() }
+pub fn Zone.due(self) -> Moment? {
+  claim result is none or any patch in @patches { patch.due == result }
+  claim every patch in @patches {
+    if patch.due is some(due) { result is some(first) and first <= due }
+  }
+
+  @patches.filter_map(patch => patch.due).min()
+}
 
 pub fn Zone.is_held(self, now: Moment) -> Bool { @patches.any(patch => patch.is_overdue(now)) }
 
