@@ -45,7 +45,7 @@ pub fn watch_pour<View: Owned + Copy>(
   pour_id: Str,
   show: fn(Pour) -> View,
 ) -> View {
-  now = Clock.now()
+  now = Clock.now().round_down(1ms)  // A change is dated in whole milliseconds too.
   database.read(request, state => {
     var pour = permit(state, caller.id, pour_id, :watch).pour(state)
     pour.advance_to(now)
