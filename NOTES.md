@@ -17,3 +17,19 @@ The spec is a brief. Where it could be read two ways, the service takes the one 
 5. The concrete never rises faster than the engineer permitted.
 6. The record never loses a placement or a missed deadline.
 7. Only a pour's crew can see it, and each of them can only do their own job.
+
+## Other rules
+- A person has one role in a pour, so an engineer can't also test or place. A pour may have several engineers, and one can change anyone's role but their own. Accounts and pours are never deleted.
+- A zone takes one truck at a time, and a truck has one assignment at a time. Both stay reserved until the foreman reports, even after the assignment lapses. For two pumps, plan two zones.
+- If zones tie for the earliest deadline, or none has one, the first in the plan is chosen.
+- An assignment lapses at the first of: its load's expiry or rejection, a deadline in its zone, its own patch's time limit, and a stop. It can't be changed, so report 0 liters to give it back.
+- A load has expired at exactly its `expires_at`. A patch is still in time at exactly its deadline.
+- An approved load can still be rejected, and a rejection is final. What's left of a rejected or expired load counts as discarded, as soon as it has no open assignment.
+- A ticket can be delivered once in a pour, whatever its letter case, and can't be batched in the future. An entry can't be corrected, so discard liters that were entered by mistake, with a note.
+- A partly filled patch that passes its limit needs a decision too, even for the rest of its own concrete. A top patch that one assignment fills has no joint, so it can be late but can't miss a deadline.
+- Only an overdue patch can be decided. If its new deadline passes, that's another miss, and needs another decision. Concrete that's added to the patch afterward gets no more than the plan's limit.
+- After a stop, or once the pour is complete, trucks are still recorded. A stopped pour's uncovered patches go on to miss their deadlines, and it has no forecast.
+- The forecast counts untested loads as on site. Its rate is the liters that came in the last hour, leaving out loads that were rejected or arrived expired. In the first hour it's measured from the first truck, over at least 30 minutes.
+- A plan is refused if a zone's rest before a layer would use up the time limit of the layer below.
+- Apart from `batched_at`, times are the server's. A pour's time never goes back before its last change, even if the clock does.
+- Sizes: 50 zones, 50 layers, 2,000 loads and 100 people in a pour, and 1,000 pours planned by one member. Once a pour has 10,000 placements, discards and decisions in all, it takes no new assignment, discard or decision. Names have up to 80 bytes, notes 500, time limits a week, volumes 100,000,000 liters, and a thickness or an hour's rise 100,000 mm.
