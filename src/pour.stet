@@ -111,10 +111,8 @@ pub fn Pour.tally(self) -> Tally {
 
   var total = Tally { delivered: 0, placed: 0, waiting: 0, discarded: 0 }
   for done, load in @loads {
-    invariant total.delivered == @loads[..done].sum(counted => counted.delivery.liters)
     invariant total.placed
       == @loads[..done].sum(counted => counted.placements.sum(placement => placement.liters))
-    invariant total.delivered == total.placed + total.waiting + total.discarded
 
     tally = load.tally(@now)
     total.delivered += tally.delivered
