@@ -83,6 +83,6 @@ A pour can only be read with a permit, and it's proved that one is only given fo
 
 - **Tested:** that a load *is* assigned whenever it can be, the exact deadlines, and the record's placements and misses, against a slow model. The forecast, the warnings and the JSON replies are tested by example. So are requests at the same time, crashes, power losses and disk faults, in simulation.
 - **Checked on every write:** only a pour's crew changes it, only its engineer changes the crew, and no pour is removed.
-- **Size:** a pour is saved whole at each change. At every limit at once (slow/record_limits.sh), the slowest request took 60 ms, and in a pour of 200 trucks a change took at most 10 ms.
+- **Size:** a pour is saved whole at each change. At every limit at once (slow/record_limits.sh), the slowest request took under 0.1 s, and in a pour of 200 trucks a change took at most 10 ms.
 
 The service only knows what it's told, so it can't stop a crew that pours without an assignment. NOTES.md has the choices made where the spec is silent.
