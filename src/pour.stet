@@ -48,7 +48,8 @@ pub type Pour {
 
   claim every method { safety.assigns_safely(old self, self) }
   claim every method { safety.leaves_overdue_patches_bare(old self, self) }
-  claim every method { safety.keeps_placements(old self, self) }
+  claim every method { safety.keeps_loads(old self, self) }
+  claim every method { safety.stays_stopped(old self, self) }
   claim every method { safety.keeps_misses(old self, self) }
   claim every method { safety.keeps_limits(old self, self) }
 

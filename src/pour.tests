@@ -182,3 +182,22 @@ test "a stopped pour assigns nothing more, but takes the reports that it's owed"
   expect pour.assign(load, "fay") fails Refusal.pour_stopped
   expect pour.stop("eve", "again") fails Refusal.pour_stopped
 }
+
+test "a decision doesn't restart a stopped pour" {
+  var pour = pier()
+  pour_truck(edit pour, 0, 1000)
+  pour.stop("eve", "the plant is down")
+  pour.advance_to(at(121))
+  pour.decide(0, 0, 30, "eve", "joint prepared")
+  expect pour.stopped == Signature { by: "eve", at: at(0), note: "the plant is down" }
+  expect pour.assign(fresh_load(edit pour, 1000), "fay") fails Refusal.pour_stopped
+}
+
+test "a rejected load keeps its approval and its discards" {
+  var pour = pier()
+  load = fresh_load(edit pour, 8000)
+  pour.discard(load, 500, "fay", "primed the pump")
+  pour.reject(load, "tom", none)
+  expect pour.loads[load].approval == Signature { by: "tom", at: at(0) }
+  expect pour.loads[load].discards.map(discard => Int(discard.liters)) == [500]
+}

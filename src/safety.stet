@@ -56,16 +56,41 @@ pub spec fn leaves_overdue_patches_bare(before: Pour, after: Pour) -> Bool {
   }
 }
 
-// No load is dropped, no rejection is undone, and a load's placements are only added to.
-pub spec fn keeps_placements(before: Pour, after: Pour) -> Bool {
+// No load is dropped, no verdict is undone, and a load's placements and discards are only added to.
+pub spec fn keeps_loads(before: Pour, after: Pour) -> Bool {
   before.loads.size <= after.loads.size and every position, load in before.loads {
-    later = after.loads[position]
-    later.delivery == load.delivery
-      and later.expires_at == load.expires_at
-      and (load.rejection is none or later.rejection == load.rejection)
-      and later.placements.size >= load.placements.size
-      and every index, placement in load.placements { later.placements[index] == placement }
+    keeps_entries(load, after.loads[position]) and keeps_assignment(load, after.loads[position])
   }
+}
+
+spec fn keeps_entries(load: Load, later: Load) -> Bool {
+  later.delivery == load.delivery
+    and later.expires_at == load.expires_at
+    and later.arrival == load.arrival
+    and (load.approval is none or later.approval == load.approval)
+    and (load.rejection is none or later.rejection == load.rejection)
+    and later.placements.size >= load.placements.size
+    and later.discards.size >= load.discards.size
+    and (every index, placement in load.placements { later.placements[index] == placement })
+    and every index, discard in load.discards { later.discards[index] == discard }
+}
+
+// An open assignment stays as it was given until a placement records it, and there's no other way
+// for a load to gain a placement.
+spec fn keeps_assignment(load: Load, later: Load) -> Bool {
+  reported = load.placements.size
+  if later.placements.size == reported {
+    load.assignment is none or later.assignment == load.assignment
+  } else {
+    later.placements.size == reported + 1
+      and load.assignment == later.placements[reported].assignment
+      and later.assignment is none
+  }
+}
+
+// A stop is for good, and so is the note of who made it, when and why.
+pub spec fn stays_stopped(before: Pour, after: Pour) -> Bool {
+  before.stopped is none or after.stopped == before.stopped
 }
 
 // Time doesn't go back, decisions are only added to, and a deadline that has passed stays as it is
