@@ -4,6 +4,7 @@ import server/http { Request, Response, SignedIn }
 import server/private_rows { Private, Reader }
 import ./pour { Pour }
 import ./refusal { Refusal }
+import ./safety
 import ./state { database, Role, State }
 
 pub type Action = watch | choose_crew | receive | give_verdict | handle_concrete | decide
@@ -65,8 +66,11 @@ pub fn change_pour(
   database.write(request, caller, (state, tx) => {
     var pour = permit(state, tx.user_id, pour_id, action).pour(state)
     member = tx.members.get(tx.user_id) else panic("an account is never deleted")
+    spec saved = pour
     pour.advance_to(tx.now)
+    spec current = pour
     response = change(edit pour, member.name) catch refusal { fail refusal.to_error() }
+    proof safety.waiting_changes_nothing(saved, current, pour)
     state.pours.put(pour_id, Private(pour_id, pour))
     response
   })

@@ -17,8 +17,9 @@ import ./load_routes
 import ./pour_routes
 import ./state { database }
 
-// A saved pour can only be read with a permit, which only its crew can get.
-claim never uses private_rows.read_as except [access.permit]
+// A saved pour can only be read with a permit, which only its crew can get, or by the rules that
+// judge a change to it.
+claim never uses private_rows.read_as except [access.permit, state.State.rules]
 
 fn add_routes(edit router: http.Router<Text>) {
   accounts.add_routes(edit router)

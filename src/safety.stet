@@ -1,25 +1,44 @@
-// What no change to a pour may do. Every method of Pour is proved to keep to these. They're written
-// from the spec's words, and read only the stored fields, so that a slip in one of the code's
-// helpers isn't repeated here.
+// What no change to a pour may do. Every method of Pour is proved to keep to these, and so is every
+// save. They're written from the spec's words, and read only the stored fields, so that a slip in
+// one of the code's helpers isn't repeated here. So the code mustn't call them to decide anything.
 import ./load { Assignment, Load }
 import ./pour { Pour }
 import ./zone { Patch }
 
+// Whether `after` may be saved over `before`. It's judged at its own time, so a deadline that has
+// passed since `before` was saved counts as passed.
+pub fn may_replace(before: Pour, after: Pour) -> Bool {
+  assigns_safely(before, after)
+    and leaves_overdue_patches_bare(before, after)
+    and keeps_loads(before, after)
+    and stays_stopped(before, after)
+    and keeps_misses(before, after)
+    and keeps_limits(before, after)
+}
+
+// Whether nothing has happened in a pour yet.
+pub fn is_new(pour: Pour) -> Bool {
+  pour.loads.is_empty() and pour.stopped is none and pour.zones.all(zone => {
+    zone.patches.all(patch => patch.placed == 0 and patch.decisions.is_empty())
+  })
+}
+
 // Any assignment that the change made is one that the crew can safely act on.
-pub spec fn assigns_safely(before: Pour, after: Pour) -> Bool {
+pub fn assigns_safely(before: Pour, after: Pour) -> Bool {
   every position, load in after.loads {
-    if load.assignment is some(made) {
-      (position < before.loads.size and before.loads[position].assignment == made)
-        or (is_good_concrete(load, after.now) and is_ready_for(after, made))
-    }
+    load.assignment is none
+      or (position < before.loads.size and before.loads[position].assignment == load.assignment)
+      or (is_good_concrete(load, after.now)
+        and load.assignment is some(made)
+        and is_ready_for(after, made))
   }
 }
 
-spec fn is_good_concrete(load: Load, now: Moment) -> Bool {
+fn is_good_concrete(load: Load, now: Moment) -> Bool {
   load.approval is not none and load.rejection is none and now < load.expires_at
 }
 
-spec fn is_ready_for(pour: Pour, made: Assignment) -> Bool {
+fn is_ready_for(pour: Pour, made: Assignment) -> Bool {
   pour.stopped is none
     and made.zone < pour.zones.size
     and made.layer < pour.zones[made.zone].patches.size
@@ -28,17 +47,17 @@ spec fn is_ready_for(pour: Pour, made: Assignment) -> Bool {
     and has_rested(pour.zones[made.zone].patches, made.layer, pour.now)
 }
 
-spec fn is_finished_below(pour: Pour, layer: Int) -> Bool {
-  every zone in pour.zones {
+fn is_finished_below(pour: Pour, layer: Int) -> Bool {
+  every _, zone in pour.zones {
     every lower, patch in zone.patches { lower >= layer or patch.placed == patch.liters }
   }
 }
 
-spec fn has_overdue(patches: [Patch], now: Moment) -> Bool {
-  any patch in patches { patch.due is some(due) and now > due }
+fn has_overdue(patches: [Patch], now: Moment) -> Bool {
+  any _, patch in patches { patch.due is some(due) and now > due }
 }
 
-spec fn has_rested(patches: [Patch], layer: Int, now: Moment) -> Bool {
+fn has_rested(patches: [Patch], layer: Int, now: Moment) -> Bool {
   layer <= 0
     or (layer < patches.size
       and patches[layer - 1].filled_at is some(filled)
@@ -46,24 +65,35 @@ spec fn has_rested(patches: [Patch], layer: Int, now: Moment) -> Bool {
 }
 
 // A zone with an overdue patch gets no concrete.
-pub spec fn leaves_overdue_patches_bare(before: Pour, after: Pour) -> Bool {
+pub fn leaves_overdue_patches_bare(before: Pour, after: Pour) -> Bool {
   has_same_shape(before, after) and every position, zone in before.zones {
-    if has_overdue(zone.patches, before.now) {
-      every layer, patch in zone.patches {
-        after.zones[position].patches[layer].placed == patch.placed
-      }
+    not has_overdue(zone.patches, after.now) or every layer, patch in zone.patches {
+      after.zones[position].patches[layer].placed == patch.placed
     }
   }
 }
 
 // No load is dropped, no verdict is undone, and a load's placements and discards are only added to.
-pub spec fn keeps_loads(before: Pour, after: Pour) -> Bool {
-  before.loads.size <= after.loads.size and every position, load in before.loads {
-    keeps_entries(load, after.loads[position]) and keeps_assignment(load, after.loads[position])
+pub fn keeps_loads(before: Pour, after: Pour) -> Bool {
+  before.loads.size <= after.loads.size and every position, later in after.loads {
+    match before.loads.get(position) {
+      some(load) => keeps_entries(load, later) and keeps_assignment(load, later)
+      none => has_just_arrived(later, after)
+    }
   }
 }
 
-spec fn keeps_entries(load: Load, later: Load) -> Bool {
+fn has_just_arrived(load: Load, pour: Pour) -> Bool {
+  load.arrival.at == pour.now
+    and load.delivery.batched_at <= pour.now
+    and load.expires_at == load.delivery.batched_at + 1m * pour.plan.load_life_minutes
+    and load.approval is none
+    and load.rejection is none
+    and load.placements.is_empty()
+    and load.discards.is_empty()
+}
+
+fn keeps_entries(load: Load, later: Load) -> Bool {
   later.delivery == load.delivery
     and later.expires_at == load.expires_at
     and later.arrival == load.arrival
@@ -77,7 +107,7 @@ spec fn keeps_entries(load: Load, later: Load) -> Bool {
 
 // An open assignment stays as it was given until a placement records it, and there's no other way
 // for a load to gain a placement.
-spec fn keeps_assignment(load: Load, later: Load) -> Bool {
+fn keeps_assignment(load: Load, later: Load) -> Bool {
   reported = load.placements.size
   if later.placements.size == reported {
     load.assignment is none or later.assignment == load.assignment
@@ -89,35 +119,35 @@ spec fn keeps_assignment(load: Load, later: Load) -> Bool {
 }
 
 // A stop is for good, and so is the note of who made it, when and why.
-pub spec fn stays_stopped(before: Pour, after: Pour) -> Bool {
+pub fn stays_stopped(before: Pour, after: Pour) -> Bool {
   before.stopped is none or after.stopped == before.stopped
 }
 
 // Time doesn't go back, decisions are only added to, and a deadline that has passed stays as it is
 // until a decision records it.
-pub spec fn keeps_misses(before: Pour, after: Pour) -> Bool {
+pub fn keeps_misses(before: Pour, after: Pour) -> Bool {
   after.now >= before.now
     and has_same_shape(before, after)
     and every position, zone in before.zones {
       every layer, patch in zone.patches {
-        keeps_patch_misses(patch, after.zones[position].patches[layer], before.now)
+        keeps_patch_misses(patch, after.zones[position].patches[layer], after.now)
       }
     }
 }
 
-spec fn keeps_patch_misses(patch: Patch, later: Patch, now: Moment) -> Bool {
+fn keeps_patch_misses(patch: Patch, later: Patch, now: Moment) -> Bool {
   decided = patch.decisions.size
+  has_passed = patch.due is some(due) and now > due
   later.decisions.size >= decided
     and every index, decision in patch.decisions { later.decisions[index] == decision }
-    and if patch.due is some(due) and now > due {
-      later.due == due
-        or (later.decisions.size > decided and later.decisions[decided].missed == due)
-    }
+    and (not has_passed
+      or later.due == patch.due
+      or (later.decisions.size > decided and patch.due == later.decisions[decided].missed))
 }
 
-// The times that the other rules go by can't be bent. The plan is fixed, a patch is dated when it
-// fills, and only a deadline that has passed can be put off.
-pub spec fn keeps_limits(before: Pour, after: Pour) -> Bool {
+// What the other rules go by can't be bent. The plan is fixed, concrete never leaves a patch, a
+// patch is dated when it fills, and only a deadline that has passed can be put off.
+pub fn keeps_limits(before: Pour, after: Pour) -> Bool {
   after.plan == before.plan
     and has_same_shape(before, after)
     and every position, zone in before.zones {
@@ -127,13 +157,25 @@ pub spec fn keeps_limits(before: Pour, after: Pour) -> Bool {
     }
 }
 
-spec fn keeps_patch_limits(patch: Patch, later: Patch, now: Moment) -> Bool {
-  (later.filled_at == patch.filled_at or later.filled_at == now)
-    and if patch.due is some(due) and later.due is some(later_due) { later_due <= due or now > due }
+fn keeps_patch_limits(patch: Patch, later: Patch, now: Moment) -> Bool {
+  is_put_off_early =
+    patch.due is some(due) and now <= due and later.due is some(later_due) and later_due > due
+  later.placed >= patch.placed
+    and (later.filled_at == patch.filled_at or later.filled_at == now)
+    and not is_put_off_early
 }
 
-spec fn has_same_shape(before: Pour, after: Pour) -> Bool {
+fn has_same_shape(before: Pour, after: Pour) -> Bool {
   before.zones.size == after.zones.size and every position, zone in before.zones {
     after.zones[position].patches.size == zone.patches.size
   }
+}
+
+// A pour is brought up to date before it's changed, and that makes no difference to what may
+// follow.
+pub proof fn waiting_changes_nothing(saved: Pour, current: Pour, after: Pour) {
+  require saved.now <= current.now and saved.plan == current.plan and saved.zones == current.zones
+  require saved.loads == current.loads and saved.stopped == current.stopped
+
+  claim if may_replace(current, after) { may_replace(saved, after) }
 }

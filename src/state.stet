@@ -4,6 +4,7 @@ import server/private_rows { Private }
 import server/saved_state { Tx }
 import server/store
 import ./pour { Pour }
+import ./safety
 
 pub type Role = engineer | tester | foreman
 pub Role is Json
@@ -41,6 +42,19 @@ pub State is saved_state.Stored {
     is_kept =
       pours.all_changes(before.pours, (id, _, row) => row is some(kept) and kept.owner == id)
     tx.guard_rule("a pour is never removed or given to another crew", is_kept)
+
+    // No helper has this `read_as`, since a route could then use it to read any pour.
+    is_safe = pours.all_changes(before.pours, (id, old_row, new_row) => {
+      reader = private_rows.read_as(id)
+      pour = new_row?.read(reader) else return false
+      match old_row?.read(reader) {
+        some(earlier) => pour.now == max(earlier.now, tx.now) and safety.may_replace(earlier, pour)
+        none => pour.now == tx.now and safety.is_new(pour)
+      }
+    })
+
+    kept_is_safe = tx.keeps_rule("a pour follows safely from the one that was saved", is_safe)
+    proved require kept_is_safe
 
     by_crew = pours.all_changes(before.pours, (id, _, _) => crew.has((id, tx.user_id)))
     tx.guard_rule("only its crew can change a pour", by_crew)

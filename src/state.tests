@@ -1,19 +1,26 @@
 // These tests break each rule in `State.rules` on purpose. The routes never do, so nothing else
 // would notice if a rule were weakened or removed.
-import ./sample { at, pier }
+import ./sample { at, fresh_load, pier, pour_truck, send }
 
-// Returns whether the rules let `user_id` make this edit to pour "p", where Eve is the engineer and
-// Fay is the foreman.
-fn is_allowed(user_id: Str, make_edit: fn(edit State)) -> Bool {
+// Returns the rule that `user_id` would break, if any, by making this edit at that minute. `saved`
+// is pour "p", where Eve is the engineer, Tom the tester and Fay the foreman.
+fn broken_rule(saved: Pour, user_id: Str, minute: Int, make_edit: fn(edit State)) -> Text? {
   var before = State {}
-  before.pours.insert("p", Private("p", pier()))
+  before.pours.insert("p", Private("p", saved))
   before.crew.insert(("p", "eve"), :engineer)
+  before.crew.insert(("p", "tom"), :tester)
   before.crew.insert(("p", "fay"), :foreman)
-  var after = copy before, tx = saved_state.fake_tx(user_id, Moment.epoch())
+  var after = copy before, tx = saved_state.fake_tx(user_id, at(minute))
   make_edit(edit after)
   saved_state.run_rules(before, after, edit tx)
-  tx.broken_rule is none
+  copy Str((try tx.broken_rule).text())
 }
+
+fn is_allowed(user_id: Str, make_edit: fn(edit State)) -> Bool {
+  broken_rule(pier(), user_id, 1, make_edit) is none
+}
+
+fn save(edit state: State, id: Str, pour: Pour) { state.pours.put(id, Private(id, pour)) }
 
 test "a pour is never removed or given to another crew" {
   expect not is_allowed("eve", state => state.pours.remove("p"))
@@ -28,6 +35,40 @@ test "only its crew can change a pour" {
   expect not is_allowed("sam", state => state.pours.put("p", changed))
 }
 
+const unsafe_save = "a pour follows safely from the one that was saved"
+
+test "a fresh pour can't be saved over one that has begun" {
+  var begun = pier()
+  pour_truck(edit begun, 0, 1000)
+  expect broken_rule(begun, each("eve", "tom", "fay"), 0, state => save(edit state, "p", pier()))
+    == unsafe_save
+}
+
+test "a change is made at the present time, so it can't assign a load that has since expired" {
+  var saved = pier()
+  load = fresh_load(edit saved, 1000)
+  var assigned = copy saved
+  _ = send(edit assigned, load)
+  expect broken_rule(saved, "fay", 0, state => save(edit state, "p", assigned)) is none
+  expect broken_rule(saved, "fay", 90, state => save(edit state, "p", assigned)) == unsafe_save
+
+  // The clock has been set back.
+  expect broken_rule(saved, "fay", -5, state => save(edit state, "p", assigned)) is none
+}
+
+fn plan_as_sam(edit state: State, pour: Pour) {
+  save(edit state, "q", pour)
+  state.crew.put(("q", "sam"), :engineer)
+}
+
+test "a new pour starts now, with an empty record" {
+  var begun = pier()
+  if each(false, true) { _ = fresh_load(edit begun, 1000) } else { begun.stop("sam", "no") }
+  expect broken_rule(pier(), "sam", 0, state => plan_as_sam(edit state, pier())) is none
+  expect broken_rule(pier(), "sam", -1, state => plan_as_sam(edit state, pier())) == unsafe_save
+  expect broken_rule(pier(), "sam", 0, state => plan_as_sam(edit state, begun)) == unsafe_save
+}
+
 test "only its engineer can change a crew, and they can't leave it without one" {
   expect is_allowed("eve", state => state.crew.remove(("p", "fay")))
   expect not is_allowed("fay", state => state.crew.put(("p", "fay"), :engineer))
@@ -36,8 +77,8 @@ test "only its engineer can change a crew, and they can't leave it without one" 
 }
 
 test "crews and pours have their quotas" {
-  expect is_allowed("eve", state => for n in 2..100 { state.crew.put(("p", "{n}"), :tester) })
-  expect not is_allowed("eve", state => for n in 2..101 { state.crew.put(("p", "{n}"), :tester) })
+  expect is_allowed("eve", state => for n in 3..100 { state.crew.put(("p", "{n}"), :tester) })
+  expect not is_allowed("eve", state => for n in 3..101 { state.crew.put(("p", "{n}"), :tester) })
   expect is_allowed("eve", state => state.pours_planned.put("eve", 1_000))
   expect not is_allowed("eve", state => state.pours_planned.put("eve", 1_001))
 }

@@ -1,0 +1,109 @@
+// A rule that allowed too much would be proved too, so these tests show each one refusing a change.
+// No method makes such a change, so they compare pours that have come about in different ways.
+import ./plan { Plan }
+import ./refusal { Refusal }
+import ./sample { at, fresh_load, pier, pour_truck, report, send, truck }
+import ./signature { Signature }
+
+fn changed(pour: Pour, change: fn(edit Pour) fails Refusal) -> Pour {
+  var later = copy pour
+  change(edit later)
+  later
+}
+
+fn waited(pour: Pour, minute: Int) -> Pour { changed(pour, it => it.advance_to(at(minute))) }
+
+fn with_load() -> Pour {
+  changed(pier(), it => { _ = fresh_load(edit it, 1000) })
+}
+
+fn assigned(pour: Pour) -> Pour { changed(pour, it => it.assign(it.loads.size - 1, "fay")) }
+
+test "a new assignment is refused if its load is bad, or the pour is stopped" {
+  after = assigned(with_load())
+  expect may_replace(with_load(), waited(after, 89))
+  expect not may_replace(with_load(), waited(after, 90))
+  expect not may_replace(with_load(), changed(after, it => it.reject(0, "tom", none)))
+  expect not may_replace(with_load(), changed(after, it => it.stop("eve", "rain")))
+}
+
+test "a patch isn't ready over an unfinished layer, during a rest, or above an overdue patch" {
+  var pour = pier()
+  pour_truck(edit pour, 0, 5000)
+  signed = Signature { by: "fay", at: at(0) }
+  cover = Assignment { zone: 0, layer: 1, liters: 1, place_by: at(120), signed }
+  expect not is_ready_for(waited(pour, 30), cover)
+
+  pour_truck(edit pour, 0, 3000)
+  minute = each(29, 30, 120, 121)
+  expect is_ready_for(waited(pour, minute), cover) == (30 <= minute <= 120)
+}
+
+test "a zone gets no concrete once its deadline has passed, even if it hadn't at the last save" {
+  var before = pier()
+  pour_truck(edit before, 0, 1000)
+  _ = send(edit before, fresh_load(edit before, 1000))
+  after = changed(before, it => report(edit it, 1, 1000))
+  expect may_replace(before, waited(after, 120))
+  expect not may_replace(before, waited(after, 121))
+}
+
+type Entry = delivery | approval | rejection | discard | assignment | placement | stop | decision
+
+// North has a patch that's overdue. Load 1 is untested, 2 is approved, and 3 is assigned to south.
+fn busy_pour() -> Pour {
+  var pour = pier()
+  pour_truck(edit pour, 0, 1000)
+  pour.advance_to(at(121))
+  _ = pour.deliver(truck("untested", 1000, 121), "tom")
+  _ = fresh_load(edit pour, 1000)
+  _ = send(edit pour, fresh_load(edit pour, 1000))
+  pour
+}
+
+fn with_entry(entry: Entry, by: Str) -> Pour {
+  changed(busy_pour(), pour => match entry {
+    :delivery => { _ = pour.deliver(truck("new", 1000, 121), by) }
+    :approval => pour.approve(1, by, none)
+    :rejection => pour.reject(2, by, none)
+    :discard => pour.discard(2, 10, by, none)
+    :assignment => {
+      report(edit pour, 3, 0)
+      pour.assign(2, by)
+    }
+    :placement => pour.report(3, 1, 0, by, none)
+    :stop => pour.stop(by, "rain")
+    :decision => pour.decide(0, 0, 30, by, "still plastic")
+  })
+}
+
+test "an entry can be added, but not removed or rewritten" {
+  entry = each(Entry.all)
+  expect may_replace(busy_pour(), with_entry(entry, "ann"))
+  expect not may_replace(with_entry(entry, "ann"), busy_pour())
+  expect not may_replace(with_entry(entry, "ann"), with_entry(entry, "bo"))
+}
+
+test "a load can't arrive already approved, or be placed without an assignment" {
+  expect not may_replace(pier(), with_load())
+  expect not may_replace(with_load(), changed(assigned(with_load()), it => report(edit it, 0, 1)))
+}
+
+test "a missed deadline can't be moved or cleared without a decision" {
+  missed = Patch { liters: 9, cover_limit: 2h, rise_time: 0s, placed: 1, due: at(120) }
+  expect keeps_patch_misses(missed, Patch { ..missed, due: none }, at(120))
+  expect not keeps_patch_misses(missed, Patch { ..missed, due: none }, at(121))
+  expect not keeps_patch_misses(missed, Patch { ..missed, due: at(each(110, 130)) }, at(121))
+}
+
+test "time doesn't go back, and the plan, a patch's liters and its times can't be bent" {
+  expect not may_replace(waited(pier(), 1), pier())
+  expect not may_replace(pier(), Pour(Plan { ..pier().plan, load_life_minutes: 91 }, at(0)))
+
+  patch = Patch { liters: 9, cover_limit: 2h, rise_time: 0s, placed: 2, due: at(120) }
+  full = Patch { ..patch, placed: 9, filled_at: at(60) }
+  expect keeps_patch_limits(patch, full, at(60))
+  expect not keeps_patch_limits(patch, full, at(61))
+  expect not keeps_patch_limits(patch, Patch { ..patch, placed: 1 }, at(60))
+  expect not keeps_patch_limits(patch, Patch { ..patch, due: at(121) }, at(120))
+}
