@@ -2,6 +2,7 @@
 import error
 import server/http { Request, Response, SignedIn }
 import server/private_rows { Private, Reader }
+import server/saved_state { Tx }
 import ./pour { Pour }
 import ./refusal { Refusal }
 import ./safety
@@ -57,21 +58,19 @@ pub fn watch_pour<View: Owned + Copy>(
 // Every change to a pour goes through here. `change` is given the pour as it stands at this moment,
 // and the caller's name to sign with. If it fails, nothing is saved.
 pub fn change_pour(
-  request: Request,
-  caller: SignedIn<Text>,
+  edit state: State,
+  tx: Tx,
   pour_id: Str,
   action: Action,
   change: fn(edit Pour, Str) -> Response fails Refusal,
 ) -> Response {
-  database.write(request, caller, (state, tx) => {
-    var pour = permit(state, tx.user_id, pour_id, action).pour(state)
-    member = tx.members.get(tx.user_id) else panic("an account is never deleted")
-    spec saved = pour
-    pour.advance_to(tx.now)
-    spec current = pour
-    response = change(edit pour, member.name) catch refusal { fail refusal.to_error() }
-    proof safety.waiting_changes_nothing(saved, current, pour)
-    state.pours.put(pour_id, Private(pour_id, pour))
-    response
-  })
+  var pour = permit(state, tx.user_id, pour_id, action).pour(state)
+  member = tx.members.get(tx.user_id) else panic("an account is never deleted")
+  spec saved = pour
+  pour.advance_to(tx.now)
+  spec current = pour
+  response = change(edit pour, member.name) catch refusal { fail refusal.to_error() }
+  proof safety.waiting_changes_nothing(saved, current, pour)
+  state.pours.put(pour_id, Private(pour_id, pour))
+  response
 }

@@ -6,6 +6,7 @@ import ./access
 import ./load { Delivery }
 import ./plan { Liters }
 import ./signature { Note }
+import ./state { database }
 import ./views
 
 pub fn add_routes(edit router: http.Router<Text>) {
@@ -19,9 +20,11 @@ pub fn add_routes(edit router: http.Router<Text>) {
 type LoadNumber = Int where it >= 1
 
 fn deliver(caller: SignedIn<Text>, request: Request, id: Str, delivery: Delivery) -> Response {
-  access.change_pour(request, caller, id, :receive, (pour, by) => {
-    position = pour.deliver(delivery, by)
-    http.json_of(201, views.show_load(pour, position))
+  database.write(request, caller, (state, tx) => {
+    access.change_pour(edit state, tx, id, :receive, (pour, by) => {
+      position = pour.deliver(delivery, by)
+      http.json_of(201, views.show_load(pour, position))
+    })
   })
 }
 
@@ -35,20 +38,24 @@ fn record_test(
   load: LoadNumber,
   tested: TestResult,
 ) -> Response {
-  access.change_pour(request, caller, id, :give_verdict, (pour, by) => {
-    match tested.verdict {
-      :approved => pour.approve(load - 1, by, tested.note)
-      :rejected => pour.reject(load - 1, by, tested.note)
-    }
+  database.write(request, caller, (state, tx) => {
+    access.change_pour(edit state, tx, id, :give_verdict, (pour, by) => {
+      match tested.verdict {
+        :approved => pour.approve(load - 1, by, tested.note)
+        :rejected => pour.reject(load - 1, by, tested.note)
+      }
 
-    http.json_of(200, views.show_load(pour, load - 1))
+      http.json_of(200, views.show_load(pour, load - 1))
+    })
   })
 }
 
 fn assign(caller: SignedIn<Text>, request: Request, id: Str, load: LoadNumber) -> Response {
-  access.change_pour(request, caller, id, :handle_concrete, (pour, by) => {
-    pour.assign(load - 1, by)
-    http.json_of(200, views.show_load(pour, load - 1))
+  database.write(request, caller, (state, tx) => {
+    access.change_pour(edit state, tx, id, :handle_concrete, (pour, by) => {
+      pour.assign(load - 1, by)
+      http.json_of(200, views.show_load(pour, load - 1))
+    })
   })
 }
 
@@ -61,9 +68,11 @@ fn report(
   load: LoadNumber,
   new: Report,
 ) -> Response {
-  access.change_pour(request, caller, id, :handle_concrete, (pour, by) => {
-    pour.report(load - 1, new.assignment, new.liters, by, new.note)
-    http.json_of(200, views.show_load(pour, load - 1))
+  database.write(request, caller, (state, tx) => {
+    access.change_pour(edit state, tx, id, :handle_concrete, (pour, by) => {
+      pour.report(load - 1, new.assignment, new.liters, by, new.note)
+      http.json_of(200, views.show_load(pour, load - 1))
+    })
   })
 }
 
@@ -76,8 +85,10 @@ fn discard(
   load: LoadNumber,
   new: NewDiscard,
 ) -> Response {
-  access.change_pour(request, caller, id, :handle_concrete, (pour, by) => {
-    pour.discard(load - 1, new.liters, by, new.note)
-    http.json_of(200, views.show_load(pour, load - 1))
+  database.write(request, caller, (state, tx) => {
+    access.change_pour(edit state, tx, id, :handle_concrete, (pour, by) => {
+      pour.discard(load - 1, new.liters, by, new.note)
+      http.json_of(200, views.show_load(pour, load - 1))
+    })
   })
 }

@@ -92,6 +92,15 @@ test "a tester judges a truck, and the foreman discards from it" with scenarios 
   })
 }
 
+test "the foreman can receive a truck too, but the engineer can't" with scenarios {
+  with_server(() => {
+    site = open_site()
+    expect site.engineer.post("{site.path}/loads", delivery("T1", 8000)).status() == 403
+    expect site.foreman.post("{site.path}/loads", delivery("T1", 8000)).text_at("arrival.by")
+      == "acme-fay"
+  })
+}
+
 fn Site.approved_load(self, ticket: Str, liters: Int) -> Text {
   load = @deliver(ticket, liters)
   expect @tester.post("{load}/test", approval).status() == 200

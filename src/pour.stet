@@ -252,6 +252,8 @@ pub fn Pour.report(edit self, load: Int, number: Int, liters: Size, by: Str, not
         == (old @zones)[made.zone].patches[made.layer].placed + liters
   }
 
+  claim safety.has_same_decisions(old self, self)
+
   @check_load(load)
   assignment = @loads[load].assignment else fail Refusal.no_such_assignment
   if number != @loads[load].assignment_number() { fail Refusal.no_such_assignment }

@@ -61,18 +61,22 @@ type LayerNumber = Int where it >= 1
 data NewDecision is Json { zone: Name, layer: LayerNumber, cover_minutes: Minutes, note: Note }
 
 fn decide(caller: SignedIn<Text>, request: Request, id: Str, new: NewDecision) -> Response {
-  access.change_pour(request, caller, id, :decide, (pour, by) => {
-    zone = pour.plan.find_zone(new.zone) else fail Refusal.no_such_patch
-    pour.decide(zone, new.layer - 1, new.cover_minutes, by, new.note)
-    http.empty(204)
+  database.write(request, caller, (state, tx) => {
+    access.change_pour(edit state, tx, id, :decide, (pour, by) => {
+      zone = pour.plan.find_zone(new.zone) else fail Refusal.no_such_patch
+      pour.decide(zone, new.layer - 1, new.cover_minutes, by, new.note)
+      http.empty(204)
+    })
   })
 }
 
 data Stop is Json { note: Note }
 
 fn stop(caller: SignedIn<Text>, request: Request, id: Str, why: Stop) -> Response {
-  access.change_pour(request, caller, id, :decide, (pour, by) => {
-    pour.stop(by, why.note)
-    http.empty(204)
+  database.write(request, caller, (state, tx) => {
+    access.change_pour(edit state, tx, id, :decide, (pour, by) => {
+      pour.stop(by, why.note)
+      http.empty(204)
+    })
   })
 }

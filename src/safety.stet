@@ -165,6 +165,33 @@ fn keeps_patch_limits(patch: Patch, later: Patch, now: Moment) -> Bool {
     and not is_put_off_early
 }
 
+// These three say that a change left the engineer's, the tester's or the foreman's entries alone.
+pub fn has_same_decisions(before: Pour, after: Pour) -> Bool {
+  after.stopped == before.stopped
+    and has_same_shape(before, after)
+    and every position, zone in before.zones {
+      every layer, patch in zone.patches {
+        after.zones[position].patches[layer].decisions == patch.decisions
+      }
+    }
+}
+
+pub fn has_same_verdicts(before: Pour, after: Pour) -> Bool {
+  before.loads.size <= after.loads.size and every position, load in before.loads {
+    later = after.loads[position]
+    later.approval == load.approval and later.rejection == load.rejection
+  }
+}
+
+pub fn has_same_handling(before: Pour, after: Pour) -> Bool {
+  before.loads.size <= after.loads.size and every position, load in before.loads {
+    later = after.loads[position]
+    later.assignment == load.assignment
+      and later.placements == load.placements
+      and later.discards == load.discards
+  }
+}
+
 fn has_same_shape(before: Pour, after: Pour) -> Bool {
   before.zones.size == after.zones.size and every position, zone in before.zones {
     after.zones[position].patches.size == zone.patches.size

@@ -2,7 +2,7 @@
 // No method makes such a change, so they compare pours that have come about in different ways.
 import ./plan { Plan }
 import ./refusal { Refusal }
-import ./sample { at, fresh_load, pier, pour_truck, report, send, truck }
+import ./sample { Entry, at, busy_pour, fresh_load, pier, pour_truck, report, send, with_entry }
 import ./signature { Signature }
 
 fn changed(pour: Pour, change: fn(edit Pour) fails Refusal) -> Pour {
@@ -46,35 +46,6 @@ test "a zone gets no concrete once its deadline has passed, even if it hadn't at
   after = changed(before, it => report(edit it, 1, 1000))
   expect may_replace(before, waited(after, 120))
   expect not may_replace(before, waited(after, 121))
-}
-
-type Entry = delivery | approval | rejection | discard | assignment | placement | stop | decision
-
-// North has a patch that's overdue. Load 1 is untested, 2 is approved, and 3 is assigned to south.
-fn busy_pour() -> Pour {
-  var pour = pier()
-  pour_truck(edit pour, 0, 1000)
-  pour.advance_to(at(121))
-  _ = pour.deliver(truck("untested", 1000, 121), "tom")
-  _ = fresh_load(edit pour, 1000)
-  _ = send(edit pour, fresh_load(edit pour, 1000))
-  pour
-}
-
-fn with_entry(entry: Entry, by: Str) -> Pour {
-  changed(busy_pour(), pour => match entry {
-    :delivery => { _ = pour.deliver(truck("new", 1000, 121), by) }
-    :approval => pour.approve(1, by, none)
-    :rejection => pour.reject(2, by, none)
-    :discard => pour.discard(2, 10, by, none)
-    :assignment => {
-      report(edit pour, 3, 0)
-      pour.assign(2, by)
-    }
-    :placement => pour.report(3, 1, 0, by, none)
-    :stop => pour.stop(by, "rain")
-    :decision => pour.decide(0, 0, 30, by, "still plastic")
-  })
 }
 
 test "an entry can be added, but not removed or rewritten" {

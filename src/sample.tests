@@ -57,3 +57,44 @@ pub fn pour_truck(edit pour: Pour, minute: Int, liters: Liters) {
     report(edit pour, load, assigned)
   }
 }
+
+// North has a patch that's overdue. Load 1 is untested, 2 is approved, and 3 is assigned to south.
+pub fn busy_pour() -> Pour {
+  var pour = pier()
+  pour_truck(edit pour, 0, 1000)
+  pour.advance_to(at(121))
+  _ = pour.deliver(truck("untested", 1000, 121), "tom")
+  _ = fresh_load(edit pour, 1000)
+  _ = send(edit pour, fresh_load(edit pour, 1000))
+  pour
+}
+
+pub type Entry =
+  | delivery
+  | approval
+  | rejection
+  | discard
+  | assignment
+  | placement
+  | stop
+  | decision
+
+// The busy pour, after `by` has made one more entry.
+pub fn with_entry(entry: Entry, by: Str) -> Pour {
+  var pour = busy_pour()
+  match entry {
+    :delivery => { _ = pour.deliver(truck("new", 1000, 121), by) }
+    :approval => pour.approve(1, by, none)
+    :rejection => pour.reject(2, by, none)
+    :discard => pour.discard(2, 10, by, none)
+    :assignment => {
+      report(edit pour, 3, 0)
+      pour.assign(2, by)
+    }
+    :placement => pour.report(3, 1, 0, by, none)
+    :stop => pour.stop(by, "rain")
+    :decision => pour.decide(0, 0, 30, by, "still plastic")
+  }
+
+  pour
+}

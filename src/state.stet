@@ -41,9 +41,10 @@ pub State is saved_state.Stored {
 
     is_kept =
       pours.all_changes(before.pours, (id, _, row) => row is some(kept) and kept.owner == id)
-    tx.guard_rule("a pour is never removed or given to another crew", is_kept)
+    kept_owner = tx.keeps_rule("a pour is never removed or given to another crew", is_kept)
+    proved require kept_owner
 
-    // No helper has this `read_as`, since a route could then use it to read any pour.
+    // `read_as` stays out of helpers, since a route could use one of those to read any pour.
     is_safe = pours.all_changes(before.pours, (id, old_row, new_row) => {
       reader = private_rows.read_as(id)
       pour = new_row?.read(reader) else return false
@@ -57,7 +58,18 @@ pub State is saved_state.Stored {
     proved require kept_is_safe
 
     by_crew = pours.all_changes(before.pours, (id, _, _) => crew.has((id, tx.user_id)))
-    tx.guard_rule("only its crew can change a pour", by_crew)
+    kept_by_crew = tx.keeps_rule("only its crew can change a pour", by_crew)
+    proved require kept_by_crew
+
+    is_own_job = pours.all_changes(before.pours, (id, old_row, new_row) => {
+      reader = private_rows.read_as(id)
+      earlier = old_row?.read(reader) else return true
+      pour = new_row?.read(reader) else return false
+      before.crew.get((id, tx.user_id)) is some(role) and is_job_of(role, earlier, pour)
+    })
+
+    kept_is_own_job = tx.keeps_rule("each of a crew does only their own job", is_own_job)
+    proved require kept_is_own_job
 
     // Whoever changes a crew is still its engineer afterward, so a pour is never left without one.
     by_engineer = crew.all_changes(before.crew, ((id, _), _, _) => {
@@ -65,7 +77,8 @@ pub State is saved_state.Stored {
         and after.is_engineer(id, tx.user_id)
     })
 
-    tx.guard_rule("only its engineer can change a crew", by_engineer)
+    kept_by_engineer = tx.keeps_rule("only its engineer can change a crew", by_engineer)
+    proved require kept_by_engineer
 
     tx.guard_rule(
       "a crew has at most 100 people",
@@ -83,4 +96,12 @@ pub State is saved_state.Stored {
 
 fn State.is_engineer(self, pour_id: Str, member_id: Str) -> Bool {
   @crew.get((pour_id, member_id)) == :engineer
+}
+
+// This judges a change by what it did to the record, and not by the action that its route named.
+fn is_job_of(role: Role, before: Pour, after: Pour) -> Bool {
+  (role is not :engineer or after.loads.size == before.loads.size)
+    and (role is :engineer or safety.has_same_decisions(before, after))
+    and (role is :tester or safety.has_same_verdicts(before, after))
+    and (role is :foreman or safety.has_same_handling(before, after))
 }

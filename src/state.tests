@@ -1,6 +1,6 @@
 // These tests break each rule in `State.rules` on purpose. The routes never do, so nothing else
 // would notice if a rule were weakened or removed.
-import ./sample { at, fresh_load, pier, pour_truck, send }
+import ./sample { Entry, at, busy_pour, fresh_load, pier, pour_truck, send, with_entry }
 
 // Returns the rule that `user_id` would break, if any, by making this edit at that minute. `saved`
 // is pour "p", where Eve is the engineer, Tom the tester and Fay the foreman.
@@ -67,6 +67,25 @@ test "a new pour starts now, with an empty record" {
   expect broken_rule(pier(), "sam", 0, state => plan_as_sam(edit state, pier())) is none
   expect broken_rule(pier(), "sam", -1, state => plan_as_sam(edit state, pier())) == unsafe_save
   expect broken_rule(pier(), "sam", 0, state => plan_as_sam(edit state, begun)) == unsafe_save
+}
+
+table may_enter(name: Str, entry: Entry) -> Bool {
+  "eve"          | :stop or :decision                    => true
+  "tom" or "fay" | :delivery                             => true
+  "tom"          | :approval or :rejection               => true
+  "fay"          | :discard or :assignment or :placement => true
+  _              | _                                     => false
+}
+
+test "each of a crew does only their own job" {
+  (name, entry) = (each("eve", "tom", "fay"), each(Entry.all))
+  broken =
+    broken_rule(busy_pour(), name, 121, state => save(edit state, "p", with_entry(entry, name)))
+  if may_enter(name, entry) {
+    expect broken is none
+  } else {
+    expect broken == "each of a crew does only their own job"
+  }
 }
 
 test "only its engineer can change a crew, and they can't leave it without one" {
