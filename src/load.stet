@@ -36,6 +36,9 @@ pub type Load {
       + (@assignment?.liters else 0)
     <= @delivery.liters
 
+  // Nobody is given until after a load has expired to place it.
+  claim (@assignment?.place_by else @expires_at) <= @expires_at
+
 pub Load is store.Row
 
 pub fn Load.new(take delivery: Delivery, life: Duration, take arrival: Signature) -> Load {
@@ -46,6 +49,9 @@ pub type Condition = untested | approved | rejected | expired
 pub Condition is Json
 
 pub fn Load.condition(self, now: Moment) -> Condition {
+  claim (result is :approved)
+    == (@approval is not none and @rejection is none and now < @expires_at)
+
   if @rejection is not none { return :rejected }
   if now >= @expires_at { return :expired }
   if @approval is none { :untested } else { :approved }
@@ -92,6 +98,7 @@ pub fn Load.refusal(self, now: Moment) -> Refusal? {
 pub fn Load.assign(edit self, take assignment: Assignment) {
   require @refusal(assignment.signed.at) is none
   require assignment.liters <= @tally(assignment.signed.at).waiting
+  require assignment.place_by <= @expires_at
 
   @assignment = assignment
 }
@@ -107,6 +114,13 @@ pub fn Load.report(edit self, liters: Int, is_late: Bool, take signed: Signature
   @placements.push(Placement { assignment, liters, is_late, signed })
 }
 
+// What's still in the truck, whether or not it can be used.
+pub spec fn Load.liters_left(self) -> Int {
+  @delivery.liters
+    - @placements.sum(placement => placement.liters)
+    - @discards.sum(discard => discard.liters)
+}
+
 pub data Tally { delivered: Int, placed: Int, waiting: Int, discarded: Int }
 pub Tally is Json
 
@@ -117,6 +131,12 @@ pub fn Load.tally(self, now: Moment) -> Tally {
   claim result.placed == @placements.sum(placement => placement.liters)
   claim result.delivered == result.placed + result.waiting + result.discarded
   claim result.placed >= 0 and result.waiting >= 0 and result.discarded >= 0
+  claim result.waiting
+    == if @assignment is none and (@rejection is not none or now >= @expires_at) {
+      0
+    } else {
+      @liters_left()
+    }
 
   thrown_out = @discards.sum(discard => discard.liters)
   placed = @placements.sum(placement => placement.liters)

@@ -137,6 +137,55 @@ test "a report that's sent twice at once is counted once" with scenarios {
   })
 }
 
+test "the foreman is told to finish before the load expires, and a later report is marked late"
+    with scenarios {
+  with_server(() => {
+    site = open_site()
+    load = site.approved_load("T1", 8000)
+    told = site.assign(load)
+    expect told.text_at("open_assignment.place_by") == told.text_at("expires_at")
+    expect site.report(load, 1, 1000).json_at("placements.0.is_late") == "false"
+
+    expect site.assign(load).int_at("open_assignment.assignment") == 2
+    move_clock(90m)
+    expect site.report(load, 2, 1000).json_at("placements.1.is_late") == "true"
+  })
+}
+
+test "the record has each note and verdict, and a rejected load's discards" with scenarios {
+  with_server(() => {
+    Site { path, engineer, tester, foreman } = open_site()
+    expect tester.post("{path}/loads", delivery("T1", 8000)).status() == 201
+    steps = [
+      (tester, "loads/1/test", `{"verdict":"approved","note":"slump 90"}`),
+      (foreman, "loads/1/discards", `{"liters":500,"note":"primed the pump"}`),
+      (foreman, "loads/1/assignments", ""),
+      (foreman, "loads/1/placements", `{"assignment":1,"liters":700,"note":"hose split"}`),
+      (tester, "loads/1/test", `{"verdict":"rejected","note":"too wet"}`),
+    ]
+
+    for (client, route, body) in steps {
+      expect client.post("{path}/{route}", body).status() == 200
+    }
+
+    expect engineer.post("{path}/stop", `{"note":"rain"}`).status() == 204
+    kill()
+    start([])
+
+    record = engineer.get("{path}/record")
+    expect record.int_at("loads.0.discards.0.liters") == 500
+    for (entry, by, note) in [
+      ("loads.0.approval", "acme-tom", "slump 90"),
+      ("loads.0.discards.0.signed", "acme-fay", "primed the pump"),
+      ("loads.0.placements.0.reported", "acme-fay", "hose split"),
+      ("loads.0.rejection", "acme-tom", "too wet"),
+      ("stopped", "acme-eve", "rain"),
+    ] {
+      expect record.text_at("{entry}.by") == by and record.text_at("{entry}.note") == note
+    }
+  })
+}
+
 fn Site.warnings(self) -> List<Text> {
   status = @foreman.get(@path)
   List.filled_by(status.int_at("warnings.size"), i => status.text_at("warnings.{i}.kind"))

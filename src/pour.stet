@@ -233,6 +233,8 @@ pub fn Pour.place_by(self, load: Load) -> Moment? {
 
 // Whether a load has an assignment that mustn't be acted on any more, and is still to be reported.
 pub fn Pour.has_lapsed_assignment(self, load: Load) -> Bool {
+  claim result == (load.assignment is some(made) and not safety.is_in_force(self, load, made))
+
   open = load.assignment else return false
   @now > open.place_by or load.is_spoiled(@now) or @stopped is not none
 }
@@ -248,6 +250,8 @@ pub fn Pour.report(edit self, load: Int, number: Int, liters: Size, by: Str, not
       and @loads[load].placements.last() is some(placement)
       and placement.assignment == made
       and placement.liters == liters
+      and placement.is_late
+        == (liters > 0 and not safety.is_in_force(old self, (old @loads)[load], made))
       and @zones[made.zone].patches[made.layer].placed
         == (old @zones)[made.zone].patches[made.layer].placed + liters
   }

@@ -22,6 +22,13 @@ pub Record is Json
 pub data Miss { zone: Text, layer: Int, due: Moment, decision: Signature?, new_due: Moment? }
 
 pub fn show(pour: Pour) -> Record {
+  claim result.plan == pour.plan and result.at == pour.now and result.stopped == pour.stopped
+  claim result.liters == pour.tally()
+
+  // It has every load, with all of its entries.
+  claim result.loads.size == pour.loads.size
+  claim every position, view in result.loads { views.is_true_view(view, pour, position) }
+
   Record {
     plan: pour.plan,
     at: pour.now,

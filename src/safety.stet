@@ -64,6 +64,14 @@ fn has_rested(patches: [Patch], layer: Int, now: Moment) -> Bool {
       and now >= filled + patches[layer].rise_time)
 }
 
+// Whether the crew may still act on a load's open assignment.
+pub spec fn is_in_force(pour: Pour, load: Load, made: Assignment) -> Bool {
+  pour.now <= made.place_by
+    and pour.now < load.expires_at
+    and load.rejection is none
+    and pour.stopped is none
+}
+
 // A zone with an overdue patch gets no concrete.
 pub fn leaves_overdue_patches_bare(before: Pour, after: Pour) -> Bool {
   has_same_shape(before, after) and every position, zone in before.zones {

@@ -1,6 +1,6 @@
 // What the API shows of a pour. It numbers loads and layers from 1, and calls zones by name.
 import json { Json }
-import ./load { Condition, Discard, Load, Placement, Tally }
+import ./load { Assignment, Condition, Discard, Load, Placement, Tally }
 import ./pour { Pour }
 import ./signature { Signature }
 
@@ -40,6 +40,8 @@ pub data LoadView {
 pub LoadView is Json
 
 pub fn show_load(pour: Pour, position: Int) -> LoadView {
+  claim is_true_view(result, pour, position)
+
   load = pour.loads[position]
   LoadView {
     load: position + 1,
@@ -78,4 +80,56 @@ fn show_placement(pour: Pour, placement: Placement) -> PlacementView {
     assigned: placement.assignment.signed,
     reported: placement.signed,
   }
+}
+
+// A view has all of a load's entries as they were stored, and its liters as they stand now.
+pub spec fn is_true_view(view: LoadView, pour: Pour, position: Int) -> Bool {
+  load = pour.loads.get(position) else return false
+  view.load == position + 1
+    and view.ticket == load.delivery.ticket
+    and view.batched_at == load.delivery.batched_at
+    and view.expires_at == load.expires_at
+    and view.arrival == load.arrival
+    and view.approval == load.approval
+    and view.rejection == load.rejection
+    and view.discards == load.discards
+    and view.condition == load.condition(pour.now)
+    and view.liters == load.tally(pour.now)
+    and (view.open_assignment is none) == (load.assignment is none)
+    and (if view.open_assignment is some(told) { is_true_instruction(told, pour, load) })
+    and view.placements.size == load.placements.size
+    and every index, shown in view.placements {
+      is_true_placement(shown, pour, load.placements[index])
+    }
+}
+
+// The foreman is told what was assigned, and has until the first thing that ends the assignment.
+spec fn is_true_instruction(told: AssignmentView, pour: Pour, load: Load) -> Bool {
+  made = load.assignment else return false
+  (rejected_at, stopped_at) = (load.rejection?.at, pour.stopped?.at)
+  names_patch(told.zone, told.layer, pour, made)
+    and told.assignment == load.placements.size + 1
+    and told.liters == made.liters
+    and told.signed == made.signed
+    and told.place_by <= load.expires_at
+    and told.place_by <= made.place_by
+    and told.place_by <= (rejected_at else told.place_by)
+    and told.place_by <= (stopped_at else told.place_by)
+    and (told.place_by == made.place_by
+      or told.place_by == rejected_at
+      or told.place_by == stopped_at)
+}
+
+spec fn is_true_placement(shown: PlacementView, pour: Pour, placement: Placement) -> Bool {
+  names_patch(shown.zone, shown.layer, pour, placement.assignment)
+    and shown.liters == placement.liters
+    and shown.is_late == placement.is_late
+    and shown.assigned == placement.assignment.signed
+    and shown.reported == placement.signed
+}
+
+spec fn names_patch(zone: Str, layer: Int, pour: Pour, made: Assignment) -> Bool {
+  made.zone < pour.plan.zones.size
+    and zone == pour.plan.zones[made.zone].name
+    and layer == made.layer + 1
 }
