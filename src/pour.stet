@@ -1,7 +1,7 @@
 // One pour, from its plan to its last placement. Nothing here uses a port.
 import unicode
 import server/store
-import ./load { Assignment, Delivery, Load, Tally }
+import ./load { Assignment, Delivery, Discard, Load, Tally }
 import ./plan { Liters, Minutes, Plan }
 import ./refusal { Refusal }
 import ./safety
@@ -72,6 +72,11 @@ pub fn Pour.advance_to(edit self, time: Moment) {
 
 // Returns the new load's position.
 pub fn Pour.deliver(edit self, take delivery: Delivery, by: Str) -> Size {
+  claim succeeds
+    == (delivery.batched_at <= @now
+      and old @loads.size < 2_000
+      and every load in old @loads { not is_same_ticket(load.delivery.ticket, delivery.ticket) })
+
   claim if succeeds {
     result == old @loads.size
       and @loads[result].delivery == delivery
@@ -90,16 +95,33 @@ pub fn Pour.deliver(edit self, take delivery: Delivery, by: Str) -> Size {
 }
 
 pub fn Pour.approve(edit self, load: Int, by: Str, note: Note?) {
+  claim succeeds
+    == ((old @loads).get(load) is some(tested)
+      and tested.approval is none
+      and tested.rejection is none
+      and @now < tested.expires_at)
+  claim if succeeds { @loads[load].approval == Signature { by, at: @now, note } }
+
   @check_load(load)
   @loads[load].approve(@sign(by, note))
 }
 
 pub fn Pour.reject(edit self, load: Int, by: Str, note: Note?) {
+  // Nothing keeps a tester from rejecting a load, not even a full record.
+  claim succeeds == ((old @loads).get(load) is some(tested) and tested.rejection is none)
+  claim if succeeds { @loads[load].rejection == Signature { by, at: @now, note } }
+
   @check_load(load)
   @loads[load].reject(@sign(by, note))
 }
 
 pub fn Pour.discard(edit self, load: Int, liters: Liters, by: Str, note: Note?) {
+  claim if succeeds {
+    @loads[load].discards
+      == (old @loads)[load].discards
+        + [Discard { liters, signed: Signature { by, at: @now, note } }]
+  }
+
   @check_load(load)
   @check_space()
   @loads[load].discard(liters, @sign(by, note))
@@ -140,6 +162,9 @@ pub fn Pour.phase(self) -> Phase {
 pub type ZoneState = done | held | stopped | waiting_for_layer | in_use | resting | open
 
 pub fn Pour.zone_state(self, position: Int) -> ZoneState {
+  claim (result is :open) == safety.can_take_concrete(self, position)
+  claim (result is :held) == safety.has_overdue(@zones[position].patches, @now)
+
   zone = @zones[position]
   if zone.is_done() { return :done }
   if zone.is_held(@now) { return :held }
@@ -207,6 +232,16 @@ pub fn Pour.assign(edit self, load: Int, by: Str) {
       }
   }
 
+  // It sends as much as fits, and no longer is given than the patch's own limit.
+  claim if succeeds and @loads[load].assignment is some(made) {
+    patch = @zones[made.zone].patches[made.layer]
+    made.liters == min(patch.liters - patch.placed, @loads[load].liters_left())
+      and made.place_by <= @now + patch.cover_limit
+  }
+
+  // Good concrete is never turned away while a zone can take it, unless the record is full.
+  claim if (old self).can_send(load) { succeeds or fails Refusal.record_full }
+
   @check_load(load)
   if @loads[load].refusal(@now) is some(refusal) { fail refusal }
   position = @next_zone() else fail @holdup()
@@ -223,6 +258,14 @@ pub fn Pour.assign(edit self, load: Int, by: Str) {
   }
 
   @loads[load].assign(assignment)
+}
+
+spec fn Pour.can_send(self, position: Int) -> Bool {
+  load = @loads.get(position) else return false
+  safety.is_good_concrete(load, @now)
+    and load.assignment is none
+    and load.liters_left() > 0
+    and any zone in 0..@zones.size { safety.can_take_concrete(self, zone) }
 }
 
 // When a load's open assignment runs out. A rejection or a stop cuts it short.
@@ -256,6 +299,20 @@ pub fn Pour.report(edit self, load: Int, number: Int, liters: Size, by: Str, not
         == (old @zones)[made.zone].patches[made.layer].placed + liters
   }
 
+  // Its concrete has been setting since it was assigned, however late the report is.
+  claim if succeeds and liters > 0 and (old @loads)[load].assignment is some(made) {
+    patch = @zones[made.zone].patches[made.layer]
+    if patch.due is some(due) { due <= made.signed.at + patch.cover_limit }
+  }
+
+  // A report that fits its assignment is always taken, unless an overdue patch holds the zone.
+  claim succeeds
+    == ((old @loads).get(load) is some(sent)
+      and sent.assignment is some(made)
+      and number == sent.placements.size + 1
+      and liters <= made.liters
+      and (liters == 0 or not safety.has_overdue((old @zones)[made.zone].patches, @now)))
+
   claim safety.has_same_decisions(old self, self)
 
   @check_load(load)
@@ -274,14 +331,41 @@ pub fn Pour.report(edit self, load: Int, number: Int, liters: Size, by: Str, not
 
 // Lets work go on over an overdue patch, which then has `minutes` more to be covered in.
 pub fn Pour.decide(edit self, zone: Int, layer: Int, minutes: Minutes, by: Str, note: Note) {
+  // Just the overdue patches can be decided, unless the record is full.
+  claim if (old self).is_overdue(zone, layer) {
+    succeeds or fails Refusal.record_full
+  } else {
+    fails
+  }
+
+  claim if succeeds {
+    patch = @zones[zone].patches[layer]
+    patch.due == @now + 1m * minutes
+      and patch.decisions.size == (old @zones)[zone].patches[layer].decisions.size + 1
+      and patch.decisions.last() is some(decision)
+      and decision.new_due == patch.due
+      and decision.signed == Signature { by, at: @now, note }
+  }
+
   if not 0 <= zone < @zones.size { fail Refusal.no_such_patch }
   @check_space()
   @zones[zone].decide(layer, 1m * minutes, @sign(by, note))
 }
 
+spec fn Pour.is_overdue(self, zone: Int, layer: Int) -> Bool {
+  @zones.get(zone) is some(column)
+    and column.patches.get(layer) is some(patch)
+    and patch.due is some(due)
+    and @now > due
+}
+
 // The engineer's decision not to go on. Nothing more is assigned, but trucks and reports are still
 // recorded, and so are the deadlines that the uncovered patches go on to miss.
 pub fn Pour.stop(edit self, by: Str, note: Note) {
+  // Nothing keeps the engineer from stopping an unfinished pour.
+  claim succeeds == (old @stopped is none and any zone in @zones { zone.level < zone.patches.size })
+  claim if succeeds { @stopped == Signature { by, at: @now, note } }
+
   match @phase() {
     :pouring => @stopped = @sign(by, note)
     :complete => fail Refusal.pour_complete
@@ -296,6 +380,11 @@ fn Pour.check_load(self, load: Int) {
 }
 
 fn Pour.check_space(self) {
+  claim fails
+    == (@loads.sum(load => load.discards.size + load.placements.size)
+        + @zones.sum(zone => zone.patches.sum(patch => patch.decisions.size))
+      >= 10_000)
+
   entries = @loads.sum(load => load.discards.size + load.placements.size)
     + @zones.sum(zone => zone.patches.sum(patch => patch.decisions.size))
   if entries >= max_entries { fail Refusal.record_full }

@@ -101,6 +101,7 @@ test "a pour ends when each zone has reached its own top" {
   expect pour.layer() == 2
   expect pour_truck(edit pour, 60, 8000) fails Refusal.pour_complete
   expect pour.layer() is none and pour.loads[2].tally(pour.now).waiting == 6000
+  expect pour.stop("eve", "too late") fails Refusal.pour_complete
 }
 
 test "the patch that will stiffen first is covered first" {
@@ -119,6 +120,15 @@ test "the patch that will stiffen first is covered first" {
   expect pour.loads[third].assignment?.place_by == at(120)
 }
 
+test "a zone that has been begun comes before one that hasn't" {
+  var pour = pier()
+  (first, second) = (fresh_load(edit pour, 5000), fresh_load(edit pour, 1000))
+  _ = (send(edit pour, first), send(edit pour, second))
+  report(edit pour, first, 0)
+  report(edit pour, second, 1000)
+  expect send(edit pour, first) == (1, 0, 2000)
+}
+
 test "an overdue patch holds its zone until the engineer decides" {
   var pour = pier()
   pour_truck(edit pour, 0, 5000)
@@ -132,6 +142,7 @@ test "an overdue patch holds its zone until the engineer decides" {
   load = fresh_load(edit pour, 8000)
   expect pour.assign(load, "fay") fails Refusal.needs_decision
   expect pour.decide(0, each(-1, 3), 30, "eve", "where?") fails Refusal.no_such_patch
+  expect pour.decide(each(-1, 2), 0, 30, "eve", "where?") fails Refusal.no_such_patch
   pour.decide(0, 0, 30, "eve", "still plastic")
   expect send(edit pour, load) == (0, 1, 5000)
 

@@ -34,7 +34,7 @@ pub fn assigns_safely(before: Pour, after: Pour) -> Bool {
   }
 }
 
-fn is_good_concrete(load: Load, now: Moment) -> Bool {
+pub fn is_good_concrete(load: Load, now: Moment) -> Bool {
   load.approval is not none and load.rejection is none and now < load.expires_at
 }
 
@@ -53,7 +53,7 @@ fn is_finished_below(pour: Pour, layer: Int) -> Bool {
   }
 }
 
-fn has_overdue(patches: [Patch], now: Moment) -> Bool {
+pub fn has_overdue(patches: [Patch], now: Moment) -> Bool {
   any _, patch in patches { patch.due is some(due) and now > due }
 }
 
@@ -62,6 +62,18 @@ fn has_rested(patches: [Patch], layer: Int, now: Moment) -> Bool {
     or (layer < patches.size
       and patches[layer - 1].filled_at is some(filled)
       and now >= filled + patches[layer].rise_time)
+}
+
+// Whether a zone can be sent a truck now. The code is proved to agree with this, so it never holds
+// back concrete that these rules would allow.
+pub spec fn can_take_concrete(pour: Pour, position: Int) -> Bool {
+  zone = pour.zones.get(position) else return false
+  pour.stopped is none
+    and zone.level < zone.patches.size
+    and is_finished_below(pour, zone.level)
+    and not has_overdue(zone.patches, pour.now)
+    and has_rested(zone.patches, zone.level, pour.now)
+    and every load in pour.loads { load.assignment?.zone != position }
 }
 
 // Whether the crew may still act on a load's open assignment.
