@@ -72,6 +72,14 @@ fn earliest_start(zone: Zone, layer: Int, now: Moment) -> Moment {
 pub fn liters_on_site(pour: Pour) -> Int { pour.loads.sum(load => usable_liters(load, pour.now)) }
 
 fn usable_liters(load: Load, now: Moment) -> Int {
+  // Of a rejected or expired load, only what may already have gone into the pier is counted.
+  claim result
+    == if load.rejection is none and now < load.expires_at {
+      load.liters_left()
+    } else {
+      load.assignment?.liters else 0
+    }
+
   if load.is_spoiled(now) { load.assignment?.liters else 0 } else { load.tally(now).waiting }
 }
 

@@ -1,4 +1,4 @@
-import ./sample { at, fresh_load, pier, pour_truck, truck }
+import ./sample { at, fresh_load, pier, pour_truck, report, send, truck }
 
 expect deadlines(pier()).is_empty()
 
@@ -50,4 +50,15 @@ test "a patch that's filled too slowly can't be covered within the permitted ris
   expect deadlines(pour)[0].is_blocked_by_rise
   pour_truck(edit pour, 91, 4000)
   expect deadlines(pour)[0].is_blocked_by_rise
+}
+
+test "of a spoiled load, only its open assignment counts as on site" {
+  var pour = pier()
+  load = fresh_load(edit pour, 8000)
+  _ = send(edit pour, load)
+  expect liters_on_site(pour) == 8000
+  if each(false, true) { pour.reject(load, "tom", none) } else { pour.advance_to(at(90)) }
+  expect liters_on_site(pour) == 5000
+  report(edit pour, load, 0)
+  expect liters_on_site(pour) == 0
 }

@@ -5,6 +5,7 @@ import ./plan { Plan }
 import ./pour { Phase, Pour }
 import ./signature { Signature }
 import ./views { LoadView }
+import ./zone { Patch }
 
 pub data Record {
   plan: Plan,
@@ -29,6 +30,9 @@ pub fn show(pour: Pour) -> Record {
   claim result.loads.size == pour.loads.size
   claim every position, view in result.loads { views.is_true_view(view, pour, position) }
 
+  // It has every missed deadline, whether or not it has been decided.
+  claim lists_every_miss(result.missed_deadlines, pour)
+
   Record {
     plan: pour.plan,
     at: pour.now,
@@ -42,25 +46,57 @@ pub fn show(pour: Pour) -> Record {
 
 // The earliest is first.
 fn misses(pour: Pour) -> List<Miss> {
+  claim lists_every_miss(result, pour)
+
   var found = List<Miss>()
   for position, zone in pour.zones {
-    name = pour.plan.zones[position].name
     for layer, patch in zone.patches {
-      for decision in patch.decisions {
-        found.push(Miss {
-          zone: name,
-          layer: layer + 1,
-          due: decision.missed,
-          decision: decision.signed,
-          new_due: decision.new_due,
-        })
-      }
-
-      if patch.due is some(due) and patch.is_overdue(pour.now) {
-        found.push(Miss { zone: name, layer: layer + 1, due, decision: none, new_due: none })
-      }
+      found.append(patch_misses(pour.plan.zones[position].name, layer, patch, pour.now))
     }
   }
 
   found.sorted_by(miss => miss.due)
+}
+
+fn patch_misses(zone: Str, layer: Size, patch: Patch, now: Moment) -> List<Miss> {
+  claim lists_misses_of(result, zone, layer, patch, now)
+
+  var found = patch.decisions.map(decision => Miss {
+    zone,
+    layer: layer + 1,
+    due: decision.missed,
+    decision: decision.signed,
+    new_due: decision.new_due,
+  })
+
+  if patch.due is some(due) and patch.is_overdue(now) {
+    found.push(Miss { zone, layer: layer + 1, due, decision: none, new_due: none })
+  }
+
+  found
+}
+
+spec fn lists_every_miss(listed: [Miss], pour: Pour) -> Bool {
+  every position, zone in pour.zones {
+    every layer, patch in zone.patches {
+      lists_misses_of(listed, pour.plan.zones[position].name, layer, patch, pour.now)
+    }
+  }
+}
+
+spec fn lists_misses_of(listed: [Miss], zone: Str, layer: Int, patch: Patch, now: Moment) -> Bool {
+  (every decided in patch.decisions {
+    any miss in listed {
+      miss.zone == zone
+        and miss.layer == layer + 1
+        and miss.due == decided.missed
+        and miss.decision == decided.signed
+        and miss.new_due == decided.new_due
+    }
+  })
+    and if patch.due is some(due) and now > due {
+      any miss in listed {
+        miss.zone == zone and miss.layer == layer + 1 and miss.due == due and miss.decision is none
+      }
+    }
 }

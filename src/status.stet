@@ -1,8 +1,9 @@
 // What the crew looks at during a pour: where the next load goes, and what's going wrong.
 import json { Json }
-import ./forecast
+import ./forecast { Deadline }
 import ./load { Tally }
 import ./pour { Phase, Pour, ZoneState }
+import ./safety
 import ./views { LoadView }
 
 pub data Status {
@@ -42,6 +43,13 @@ pub data ZoneView {
 }
 
 pub fn show(pour: Pour) -> Status {
+  claim result.zones.size == pour.zones.size
+  claim every position, view in result.zones { is_true_zone(view, pour, position) }
+  claim every view in result.loads_waiting { views.is_true_view(view, pour, view.load - 1) }
+  claim result.next_zone == pour.next_zone().map(zone => copy pour.plan.zones[zone].name)
+  claim warns_of_everything(result.warnings, pour)
+  claim every deadline in forecast.deadlines(pour) { warns_of(result.warnings, pour, deadline) }
+
   var loads_waiting = List<LoadView>()
   for position, load in pour.loads {
     if load.tally(pour.now).waiting > 0 { loads_waiting.push(views.show_load(pour, position)) }
@@ -74,6 +82,9 @@ fn show_zone(pour: Pour, position: Int) -> ZoneView {
 }
 
 fn warnings(pour: Pour) -> List<Warning> {
+  claim warns_of_everything(result, pour)
+  claim every deadline in forecast.deadlines(pour) { warns_of(result, pour, deadline) }
+
   var found = List<Warning>()
   for position, zone in pour.zones {
     for layer, patch in zone.patches {
@@ -109,4 +120,65 @@ fn warnings(pour: Pour) -> List<Warning> {
 
 fn show_patch(pour: Pour, zone: Int, layer: Int, due: Moment) -> PatchView {
   PatchView { zone: pour.plan.zones[zone].name, layer: layer + 1, due }
+}
+
+spec fn is_true_zone(view: ZoneView, pour: Pour, position: Int) -> Bool {
+  zone = pour.zones.get(position) else return false
+  view.zone == pour.plan.zones[position].name
+    and (view.state is :open) == safety.can_take_concrete(pour, position)
+    and view.layers_full == zone.level
+    // It's due at the earliest of its patches' deadlines.
+    and (view.due is none or any patch in zone.patches { patch.due == view.due })
+    and (every patch in zone.patches {
+      if patch.due is some(due) { view.due is some(first) and first <= due }
+    })
+    // It's ready once it has rested since the patch below was filled.
+    and if 0 < zone.level < zone.patches.size {
+      zone.patches[zone.level - 1].filled_at is some(filled)
+        and view.ready_at == filled + zone.patches[zone.level].rise_time
+    } else {
+      view.ready_at is none
+    }
+}
+
+spec fn warns_of_everything(warned: [Warning], pour: Pour) -> Bool {
+  (every position, zone in pour.zones {
+    every layer, patch in zone.patches {
+      if patch.due is some(due) and pour.now > due {
+        any warning in warned {
+          warning is :needs_decision(view)
+            and view.zone == pour.plan.zones[position].name
+            and view.layer == layer + 1
+            and view.due == due
+        }
+      }
+    }
+  })
+    and every position, load in pour.loads {
+      if load.assignment is some(made) and not safety.is_in_force(pour, load, made) {
+        any warning in warned {
+          warning is :report_overdue(late) and late.load == position + 1
+        }
+      }
+    }
+}
+
+spec fn warns_of(warned: [Warning], pour: Pour, deadline: Deadline) -> Bool {
+  zone = pour.plan.zones.get(deadline.zone) else return false
+  (if deadline.expected < deadline.needed {
+    any warning in warned {
+      warning is :deliveries_behind(short)
+        and short.zone == zone.name
+        and short.layer == deadline.layer + 1
+        and short.due == deadline.due
+    }
+  })
+    and if deadline.is_blocked_by_rise {
+      any warning in warned {
+        warning is :blocked_by_rise(patch)
+          and patch.zone == zone.name
+          and patch.layer == deadline.layer + 1
+          and patch.due == deadline.due
+      }
+    }
 }
