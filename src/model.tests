@@ -1,41 +1,74 @@
 // Compares a pour with a slow model that's written from SPEC.md and NOTES.md. The model keeps only
 // what happened, in whole minutes, and works everything out again from that.
 import sim { Sim }
-import ./plan { Layer, Plan, ZonePlan }
+import ./plan { Layer, Liters, Plan, ZonePlan }
 import ./pour { Pour }
 import ./record
 import ./refusal
 import ./sample { at, truck }
 import ./status
 
-const zone_names: List<Text> = ["a", "b", "c"]
-const volumes: List<List<Int>> = [[4, 3, 2], [2, 5, 1], [3]]
-const cover_minutes: List<Int> = [60, 90, 40]
-const rest_minutes: List<Int> = [0, 10, 20]
-const life_minutes = 45
+const zone_names: List<Text> = ["a", "b", "c", "d"]
 
-fn small_pour() -> Pour {
-  plan = Plan {
-    name: "small",
-    load_life_minutes: life_minutes,
-    max_rise_mm_per_hour: 600,
-    layers: [
-      Layer { thickness_mm: 500, cover_minutes: 60 },
-      Layer { thickness_mm: 100, cover_minutes: 90 },
-      Layer { thickness_mm: 200, cover_minutes: 40 },
-    ],
-    zones: [
-      ZonePlan { name: "a", liters: [4, 3, 2] },
-      ZonePlan { name: "b", liters: [2, 5, 1] },
-      ZonePlan { name: "c", liters: [3] },
-    ],
-  }
-
-  Pour(plan, at(0))
+// A plan in the model's terms. `volumes` is by zone and then layer, and the other lists by layer.
+data Setup {
+  volumes: List<List<Int>>,
+  cover_minutes: List<Int>,
+  rest_minutes: List<Int>,
+  life_minutes: Int,
+  rise_per_minute: Int,
 }
 
-data Sent { load: Int, zone: Int, layer: Int, liters: Int, minute: Int }
-data Poured { sent: Sent, liters: Int, minute: Int }
+const small_setup = Setup {
+  volumes: [[4, 3, 2], [2, 5, 1], [3]],
+  cover_minutes: [60, 90, 40],
+  rest_minutes: [50, 10, 20],
+  life_minutes: 45,
+  rise_per_minute: 10,
+}
+
+// Its times are multiples of five minutes, as the steps' are, so that they often tie.
+fn random_setup() -> Setup {
+  (zones, layers) = (1 + Sim.below(4), 1 + Sim.below(4))
+  tallest = Sim.below(zones)
+  cover_minutes = List.filled_by(layers, _ => 20 + 20 * Sim.below(5))
+  Setup {
+    volumes: List.filled_by(zones, zone => {
+      List.filled_by(
+        if zone == tallest { layers } else { 1 + Sim.below(layers) },
+        _ => 1 + Sim.below(6),
+      )
+    }),
+    rest_minutes: List.filled_by(
+      layers,
+      layer => 5 + 5 * Sim.below(cover_minutes[max(layer - 1, 0)] / 5 - 1),
+    ),
+    cover_minutes,
+    life_minutes: 30 + 30 * Sim.below(4),
+    rise_per_minute: 1 + Sim.below(20),
+  }
+}
+
+fn Setup.plan(self) -> Plan {
+  Plan {
+    name: "small",
+    load_life_minutes: @life_minutes,
+    max_rise_mm_per_hour: 60 * @rise_per_minute,
+    layers: List.filled_by(@cover_minutes.size, layer => Layer {
+      thickness_mm: @rest_minutes[layer] * @rise_per_minute,
+      cover_minutes: @cover_minutes[layer],
+    }),
+    zones: List.filled_by(@volumes.size, zone => ZonePlan {
+      name: zone_names[zone],
+      liters: @volumes[zone].map(liters => Liters(liters)),
+    }),
+  }
+}
+
+// `limit` is the first of the zone's deadlines and the patch's own time limit.
+data Sent { load: Int, zone: Int, layer: Int, liters: Int, minute: Int, limit: Int }
+
+data Poured { sent: Sent, liters: Int, minute: Int, is_late: Bool }
 data Decided { zone: Int, layer: Int, missed: Int, new_due: Int, placements_before: Int }
 
 data Truck {
@@ -44,11 +77,13 @@ data Truck {
   arrived: Int,
   thrown_out: Int = 0,
   is_approved: Bool,
-  is_rejected: Bool = false,
+  rejected: Int? = none,
 }
 
 type Model {
+  setup: Setup,
   minute: Int = 0,
+  stopped: Int? = none,
   trucks: List<Truck> = [],
   open: List<Sent> = [],
   poured: List<Poured> = [],
@@ -60,15 +95,15 @@ fn Poured.is_in(self, zone: Int, layer: Int) -> Bool {
 }
 
 fn Model.room(self, zone: Int, layer: Int) -> Int {
-  volumes[zone][layer] - @poured.filter(it => it.is_in(zone, layer)).sum(it => it.liters)
+  @setup.volumes[zone][layer] - @poured.filter(it => it.is_in(zone, layer)).sum(it => it.liters)
 }
 
 fn Model.due(self, zone: Int, layer: Int) -> Int? {
-  if @room(zone, min(layer + 1, volumes[zone].size - 1)) == 0 { return none }
+  if @room(zone, min(layer + 1, @setup.volumes[zone].size - 1)) == 0 { return none }
   decision = @decided.last_where(it => it.zone == zone and it.layer == layer)
   var limits = @poured[(decision?.placements_before else 0)..]
     .filter(it => it.is_in(zone, layer))
-    .map(it => it.sent.minute + cover_minutes[layer])
+    .map(it => it.sent.minute + @setup.cover_minutes[layer])
   if decision is some(latest) { limits.push(latest.new_due) }
   limits.min()
 }
@@ -76,7 +111,7 @@ fn Model.due(self, zone: Int, layer: Int) -> Int? {
 // Each overdue patch's zone, layer and deadline.
 fn Model.overdue(self) -> List<(Int, Int, Int)> {
   var found = List<(Int, Int, Int)>()
-  for zone, column in volumes {
+  for zone, column in @setup.volumes {
     for layer in 0..column.size {
       if @due(zone, layer) is some(due) and due < @minute { found.push((zone, layer, due)) }
     }
@@ -87,23 +122,33 @@ fn Model.overdue(self) -> List<(Int, Int, Int)> {
 
 fn Model.is_held(self, zone: Int) -> Bool { @overdue().any(patch => patch.0 == zone) }
 
+fn Model.zone_due(self, zone: Int) -> Int? {
+  List.filled_by(@setup.volumes[zone].size, layer => @due(zone, layer)).filter_map(due => due).min()
+}
+
+// The zones that have yet to fill this layer.
+fn Model.unfinished(self, layer: Int) -> List<Int> {
+  List
+    .filled_by(@setup.volumes.size, zone => Int(zone))
+    .filter(zone => layer < @setup.volumes[zone].size and @room(zone, layer) > 0)
+}
+
+fn Model.is_complete(self) -> Bool { @unfinished(@setup.cover_minutes.size - 1).is_empty() }
+
 fn Model.next_patch(self) -> (Int, Int)? {
-  for layer in 0..3 {
-    unfinished = [0, 1, 2].filter(zone => layer < volumes[zone].size and @room(zone, layer) > 0)
+  if @stopped is not none { return none }
+  for layer in 0..@setup.cover_minutes.size {
+    unfinished = @unfinished(layer)
     if unfinished.is_empty() { continue }
     free = unfinished.filter(zone => {
       rested = @poured.all(it => {
-        not it.is_in(zone, layer - 1) or it.minute + rest_minutes[layer] <= @minute
+        not it.is_in(zone, layer - 1) or it.minute + @setup.rest_minutes[layer] <= @minute
       })
 
       rested and not @is_held(zone) and not @open.any(sent => sent.zone == zone)
     })
 
-    chosen = try free.min_by(zone => {
-      List.filled_by(layer + 1, lower => @due(zone, lower) else Int.max_value()).min() else 0
-    })
-
-    return (chosen, layer)
+    return (try free.min_by(zone => @zone_due(zone) else Int.max_value()), layer)
   }
 
   none
@@ -115,10 +160,24 @@ fn Model.placed(self, load: Int) -> Int {
 
 fn Model.is_out(self, load: Int) -> Bool { @open.any(sent => sent.load == load) }
 
+fn Model.expiry(self, load: Int) -> Int { @trucks[load].batched + @setup.life_minutes }
+
+fn Model.is_bad(self, load: Int) -> Bool {
+  @trucks[load].rejected is not none or @minute >= @expiry(load)
+}
+
 fn Model.waiting(self, load: Int) -> Int {
-  Truck { liters, batched, thrown_out, is_rejected, .. } = @trucks[load]
-  is_bad = is_rejected or @minute >= batched + life_minutes
-  if is_bad and not @is_out(load) { 0 } else { liters - thrown_out - @placed(load) }
+  Truck { liters, thrown_out, .. } = @trucks[load]
+  if @is_bad(load) and not @is_out(load) { 0 } else { liters - thrown_out - @placed(load) }
+}
+
+fn Model.has_lapsed(self, sent: Sent) -> Bool {
+  @minute > sent.limit or @is_bad(sent.load) or @stopped is not none
+}
+
+fn Model.place_by(self, sent: Sent) -> Int {
+  cut_short = min(@trucks[sent.load].rejected else sent.limit, @stopped else sent.limit)
+  min(min(sent.limit, @expiry(sent.load)), cut_short)
 }
 
 // Returns whether the pour allowed it.
@@ -145,7 +204,9 @@ fn Model.assign(edit self, edit pour: Pour, load: Int) {
       and made.zone == zone
       and made.layer == layer
       and made.liters == liters
-    @open.push(Sent { load, zone, layer, liters, minute: @minute })
+    sets_at = @minute + @setup.cover_minutes[layer]
+    limit = min(sets_at, @zone_due(zone) else sets_at)
+    @open.push(Sent { load, zone, layer, liters, minute: @minute, limit })
   }
 }
 
@@ -158,18 +219,26 @@ fn Model.report(edit self, edit pour: Pour) {
   was_allowed = allows(() => pour.report(sent.load, number, liters, "fay", none))
   expect was_allowed == (liters == 0 or (liters <= sent.liters and not @is_held(sent.zone)))
   if was_allowed {
-    @poured.push(Poured { sent: @open.remove(which), liters, minute: @minute })
+    is_late = liters > 0 and @has_lapsed(sent)
+    @poured.push(Poured { sent: @open.remove(which), liters, minute: @minute, is_late })
   }
 }
 
 fn Model.decide(edit self, edit pour: Pour) {
-  (zone, layer, minutes) = (Sim.below(3), Sim.below(3), 10 + 50 * Sim.below(4))
+  (zone, layer) = (Sim.below(@setup.volumes.size), Sim.below(@setup.cover_minutes.size))
+  minutes = 10 + 50 * Sim.below(4)
   overdue = @overdue().filter(patch => patch.0 == zone and patch.1 == layer)
   expect allows(() => pour.decide(zone, layer, minutes, "eve", "go on")) == not overdue.is_empty()
   for (_, _, missed) in overdue {
     new_due = @minute + minutes
     @decided.push(Decided { zone, layer, missed, new_due, placements_before: @poured.size })
   }
+}
+
+fn Model.stop(edit self, edit pour: Pour) {
+  was_allowed = allows(() => pour.stop("eve", "rain"))
+  expect was_allowed == (@stopped is none and not @is_complete())
+  if was_allowed { @stopped = @minute }
 }
 
 fn Model.take_step(edit self, edit pour: Pour) {
@@ -180,8 +249,8 @@ fn Model.take_step(edit self, edit pour: Pour) {
     8..=10 => @report(edit pour)
     11..=14 => @decide(edit pour)
     15 => {
-      expect allows(() => pour.reject(load, "tom", none)) == not @trucks[load].is_rejected
-      @trucks[load].is_rejected = true
+      expect allows(() => pour.reject(load, "tom", none)) == (@trucks[load].rejected is none)
+      @trucks[load].rejected = @trucks[load].rejected else @minute
     }
     16 => {
       was_allowed = allows(() => pour.discard(load, 2, "fay", none))
@@ -191,6 +260,7 @@ fn Model.take_step(edit self, edit pour: Pour) {
     else => {
       @minute += 5 * Sim.below(5)
       pour.advance_to(at(@minute))
+      pour.advance_to(at(@minute - 30))  // Setting the clock back changes nothing.
     }
   }
 }
@@ -199,12 +269,16 @@ fn Model.expect_same_record(self, pour: Pour) {
   shown = record.show(pour)
   for load, view in shown.loads {
     expect (view.liters.placed, view.liters.waiting) == (@placed(load), @waiting(load))
-    expect view.placements.map(it => (copy it.zone, it.layer, it.liters))
+    expect view.discards.sum(it => Int(it.liters)) == @trucks[load].thrown_out
+    expect view.placements.map(it => (copy it.zone, it.layer, it.liters, it.is_late))
       == @poured
         .filter(it => it.sent.load == load)
-        .map(it => (copy zone_names[it.sent.zone], it.sent.layer + 1, it.liters))
+        .map(it => (copy zone_names[it.sent.zone], it.sent.layer + 1, it.liters, it.is_late))
+    expect view.open_assignment?.place_by
+      == @open.first_where(sent => sent.load == load).map(sent => at(@place_by(sent)))
   }
 
+  expect shown.stopped?.at == @stopped.map(minute => at(minute))
   missed = @decided.map(it => (it.zone, it.layer, it.missed)) + @overdue()
   expect shown.missed_deadlines.map(it => (copy it.zone, it.layer, it.due)).sorted()
     == missed.map(((zone, layer, due)) => (copy zone_names[zone], layer + 1, at(due))).sorted()
@@ -213,10 +287,10 @@ fn Model.expect_same_record(self, pour: Pour) {
 
 // Once trucks have stopped coming, a patch that the concrete on site can't cover is warned of.
 fn Model.expect_warnings(self, pour: Pour) {
-  if @trucks.any(it => @minute - it.arrived < 60) { return }
+  if @stopped is not none or @trucks.any(it => @minute - it.arrived < 60) { return }
   on_site = List.filled_by(@trucks.size, load => @waiting(load)).sum()
   warnings = status.show(pour).warnings
-  for zone, column in volumes {
+  for zone, column in @setup.volumes {
     for layer in 0..column.size {
       due = @due(zone, layer) else continue
       if due < @minute or @room(zone, min(layer + 1, column.size - 1)) <= on_site { continue }
@@ -229,12 +303,20 @@ fn Model.expect_warnings(self, pour: Pour) {
   }
 }
 
-test "a pour agrees with the model" (_run: u16) {
-  var pour = small_pour(), model = Model {}
+// The engineer tries to stop the pour at every tenth step from `first_stop` on.
+fn compare(setup: Setup, first_stop: Int) {
+  var pour = Pour(setup.plan(), at(0)), model = Model { setup }
   model.deliver(edit pour)
-  for _ in 0..300 {
+  for step in 0..300 {
+    if step >= first_stop and step % 10 == 0 { model.stop(edit pour) }
     model.take_step(edit pour)
     model.expect_same_record(pour)
     model.expect_warnings(pour)
   }
+}
+
+test "a pour agrees with the model" (_run: u16) { compare(small_setup, first_stop: 300) }
+
+test "a pour agrees with the model on any plan, and after a stop" (_run: u16) {
+  compare(random_setup(), first_stop: Sim.below(500))
 }
