@@ -30,6 +30,7 @@ The spec is a brief. Where it could be read two ways, the service takes the one 
 - Only an overdue patch can be decided. If its new deadline passes, that's another miss, and needs another decision. Concrete that's added to the patch afterward gets no more than the plan's limit.
 - After a stop, or once the pour is complete, trucks are still recorded. A stopped pour's uncovered patches go on to miss their deadlines, and it has no forecast.
 - The forecast counts untested loads as on site. Its rate is the liters that came in the last hour, leaving out loads that were rejected or arrived expired. In the first hour it's measured from the first truck, over at least 30 minutes.
+- `blocked_by_rise` is given when the zone's own rest, or that of a zone which has to finish the layer below first, ends after the deadline.
 - A plan is refused if a zone's rest before a layer would use up the time limit of the layer below.
 - Apart from `batched_at`, times are the server's. A pour's time never goes back before its last change, even if the clock does.
 - Sizes: 50 zones, 50 layers, 2,000 loads and 100 people in a pour, and 1,000 pours planned by one member. Once a pour has 10,000 placements, discards and decisions in all, it takes no new assignment, discard or decision. Names have up to 80 bytes, notes 500, time limits a week, volumes 100,000,000 liters, and a thickness or an hour's rise 100,000 mm.

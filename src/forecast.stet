@@ -10,7 +10,7 @@ pub data Deadline {
   due: Moment,
   needed: Int,  // The liters that have to be placed by then, to meet it and every earlier one.
   expected: Int,  // The liters on site, and those that will come by then at the present rate.
-  is_blocked_by_rise: Bool,  // The zone will still be resting then, however much comes.
+  is_blocked_by_rise: Bool,  // A rest will still hold up its cover then, however much comes.
 }
 
 pub fn Deadline.is_short(self) -> Bool { @expected < @needed }
@@ -44,7 +44,7 @@ pub fn deadlines(pour: Pour) -> List<Deadline> {
       due,
       needed,
       expected: on_site + to_come,
-      is_blocked_by_rise: earliest_start(zone, cover, pour.now) > due,
+      is_blocked_by_rise: earliest_start(pour, zone, cover) > due,
     })
   }
 
@@ -63,9 +63,20 @@ fn coming_deadlines(pour: Pour) -> List<(Moment, Size, Size)> {
   found.sorted()
 }
 
-// When the permitted rise would let a layer start, if the one below were filled at once.
-fn earliest_start(zone: Zone, layer: Int, now: Moment) -> Moment {
-  if layer > zone.level { now + zone.patches[layer].rise_time } else { zone.ready_at() else now }
+// When the permitted rise would let a zone start a layer, if each patch below that were filled as
+// soon as it could be. That includes the other zones', which may be resting too.
+fn earliest_start(pour: Pour, zone: Zone, layer: Int) -> Moment {
+  var start = if layer > zone.level {
+    pour.now + zone.patches[layer].rise_time
+  } else {
+    zone.ready_at() else pour.now
+  }
+
+  for other in pour.zones {
+    if other.level < layer { start = max(start, other.ready_at() else start) }
+  }
+
+  start
 }
 
 // The concrete that may yet go into the pier, counting what hasn't been tested.

@@ -1,3 +1,4 @@
+import ./plan { Layer, Plan }
 import ./sample { at, fresh_load, pier, pour_truck, report, send, truck }
 
 expect deadlines(pier()).is_empty()
@@ -50,6 +51,25 @@ test "a patch that's filled too slowly can't be covered within the permitted ris
   expect deadlines(pour)[0].is_blocked_by_rise
   pour_truck(edit pour, 91, 4000)
   expect deadlines(pour)[0].is_blocked_by_rise
+}
+
+test "a patch can't be covered while another zone rests below its cover" {
+  // The middle layer sets in 20 minutes, and the top one can go on 10 minutes after it.
+  layers = [
+    Layer { thickness_mm: 300, cover_minutes: 120 },
+    Layer { thickness_mm: 300, cover_minutes: 20 },
+    Layer { thickness_mm: 100, cover_minutes: 120 },
+  ]
+
+  // North's middle patch is due at 50. South has to fill its own first, and rests until 50 or 51.
+  south_filled = each(20, 21)
+  var pour = Pour(Plan { ..pier().plan, layers }, at(0))
+  pour_truck(edit pour, 0, 5000)
+  pour_truck(edit pour, south_filled, 3000)
+  pour_truck(edit pour, 30, 5000)
+  first = deadlines(pour)[0]
+  expect (first.zone, first.layer, first.due) == (0, 1, at(50))
+  expect first.is_blocked_by_rise == (south_filled == 21)
 }
 
 test "of a spoiled load, only its open assignment counts as on site" {
