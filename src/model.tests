@@ -2,11 +2,11 @@
 // what happened, in whole minutes, and works everything out again from that.
 import sim { Sim }
 import ./plan { Layer, Liters, Plan, ZonePlan }
-import ./pour { Pour }
+import ./pour { Pour, ZoneState }
 import ./record
 import ./refusal
 import ./sample { at, truck }
-import ./status
+import ./status { LateReport, PatchView, Shortfall, Warning, ZoneView }
 
 const zone_names: List<Text> = ["a", "b", "c", "d"]
 
@@ -166,6 +166,12 @@ fn Model.is_bad(self, load: Int) -> Bool {
   @trucks[load].rejected is not none or @minute >= @expiry(load)
 }
 
+fn Model.condition(self, load: Int) -> Text {
+  if @trucks[load].rejected is not none { return "rejected" }
+  if @minute >= @expiry(load) { return "expired" }
+  if @trucks[load].is_approved { "approved" } else { "untested" }
+}
+
 fn Model.waiting(self, load: Int) -> Int {
   Truck { liters, thrown_out, .. } = @trucks[load]
   if @is_bad(load) and not @is_out(load) { 0 } else { liters - thrown_out - @placed(load) }
@@ -269,6 +275,7 @@ fn Model.expect_same_record(self, pour: Pour) {
   shown = record.show(pour)
   for load, view in shown.loads {
     expect (view.liters.placed, view.liters.waiting) == (@placed(load), @waiting(load))
+    expect view.condition.name == @condition(load)
     expect view.discards.sum(it => Int(it.liters)) == @trucks[load].thrown_out
     expect view.placements.map(it => (copy it.zone, it.layer, it.liters, it.is_late))
       == @poured
@@ -280,9 +287,128 @@ fn Model.expect_same_record(self, pour: Pour) {
 
   expect shown.stopped?.at == @stopped.map(minute => at(minute))
   missed = @decided.map(it => (it.zone, it.layer, it.missed)) + @overdue()
+  expect shown.missed_deadlines.map(it => it.due).is_sorted()
   expect shown.missed_deadlines.map(it => (copy it.zone, it.layer, it.due)).sorted()
     == missed.map(((zone, layer, due)) => (copy zone_names[zone], layer + 1, at(due))).sorted()
   expect status.show(pour).warnings.count(it => it is :needs_decision(_)) == @overdue().size
+}
+
+fn Model.layers_full(self, zone: Int) -> Int {
+  var layer = 0
+  while layer < @setup.volumes[zone].size and @room(zone, layer) == 0 { layer += 1 }
+  layer
+}
+
+// When the rest before this patch ends. It's none until the patch below is full.
+fn Model.rested_at(self, zone: Int, layer: Int) -> Int? {
+  if not 0 < layer < @setup.volumes[zone].size or @room(zone, layer - 1) > 0 { return none }
+  (try @poured.last_where(it => it.is_in(zone, layer - 1))).minute + @setup.rest_minutes[layer]
+}
+
+fn Model.zone_state(self, zone: Int) -> ZoneState {
+  layer = @layers_full(zone)
+  if layer == @setup.volumes[zone].size { return :done }
+  if @is_held(zone) { return :held }
+  if @stopped is not none { return :stopped }
+  if layer > 0 and not @unfinished(layer - 1).is_empty() { return :waiting_for_layer }
+  if @open.any(sent => sent.zone == zone) { return :in_use }
+  if @minute < (@rested_at(zone, layer) else @minute) { :resting } else { :open }
+}
+
+fn Model.zone_view(self, zone: Int) -> ZoneView {
+  layer = @layers_full(zone)
+  ZoneView {
+    zone: zone_names[zone],
+    state: @zone_state(zone),
+    layers_full: layer,
+    liters_to_fill: if layer < @setup.volumes[zone].size { @room(zone, layer) } else { 0 },
+    ready_at: @rested_at(zone, layer).map(minute => at(minute)),
+    due: @zone_due(zone).map(minute => at(minute)),
+  }
+}
+
+fn Model.liters_per_hour(self) -> Int {
+  good = @trucks.filter(it => it.rejected is none and it.arrived < it.batched + @setup.life_minutes)
+  liters = good.filter(it => it.arrived > @minute - 60).sum(it => it.liters)
+  liters * 60 / (@minute - @trucks[0].arrived).clamp(30, 60)
+}
+
+fn Model.liters_on_site(self) -> Int {
+  List.filled_by(@trucks.size, load => if @is_bad(load) { 0 } else { @waiting(load) }).sum()
+    + @open.filter(sent => @is_bad(sent.load)).sum(sent => sent.liters)
+}
+
+// The zone and layer of each patch in the plan.
+fn Model.patches(self) -> List<(Int, Int)> {
+  var found = List<(Int, Int)>()
+  for zone, column in @setup.volumes {
+    for layer in 0..column.size { found.push((zone, layer)) }
+  }
+
+  found
+}
+
+// Whether the rests alone keep this patch from being started by `due`.
+fn Model.is_blocked(self, zone: Int, layer: Int, due: Int) -> Bool {
+  if layer == 0 { return false }
+  (@rested_at(zone, layer) else (@minute + @setup.rest_minutes[layer])) > due
+    or @unfinished(layer - 1).any(other => (@rested_at(other, layer - 1) else due) > due)
+}
+
+fn Model.forecast_warnings(self) -> List<Warning> {
+  if @stopped is not none { return [] }
+  deadlines =
+    @patches().filter_map(((zone, layer)) => @due(zone, layer).map(due => (due, zone, layer)))
+  var found = List<Warning>(), to_fill = Set<(Int, Int)>()
+  for (due, zone, layer) in deadlines.filter(it => it.0 >= @minute).sorted() {
+    cover = min(layer + 1, @setup.volumes[zone].size - 1)
+    to_fill.extend(@patches().filter(patch => patch == (zone, cover) or patch.1 < cover))
+    liters_needed = to_fill.keys().sum(patch => @room(patch.0, patch.1))
+    liters_expected = @liters_on_site() + @liters_per_hour() * (due - @minute) / 60
+    name = zone_names[zone]
+    if liters_expected < liters_needed {
+      found.push(:deliveries_behind(Shortfall {
+        zone: name,
+        layer: layer + 1,
+        due: at(due),
+        liters_needed,
+        liters_expected,
+      }))
+    }
+
+    if @is_blocked(zone, cover, due) {
+      found.push(:blocked_by_rise(PatchView { zone: name, layer: layer + 1, due: at(due) }))
+    }
+  }
+
+  found
+}
+
+fn Model.warnings(self) -> List<Warning> {
+  overdue = @overdue().map(((zone, layer, due)) => {
+    Warning.needs_decision(PatchView { zone: zone_names[zone], layer: layer + 1, due: at(due) })
+  })
+
+  lapsed = @open.filter(sent => @has_lapsed(sent)).sorted_by(sent => sent.load).map(sent => {
+    Warning.report_overdue(LateReport { load: sent.load + 1, ticket: "T{sent.load}" })
+  })
+
+  overdue + @forecast_warnings() + lapsed
+}
+
+fn Model.expect_same_status(self, pour: Pour) {
+  shown = status.show(pour)
+  expect (shown.phase is :stopped, shown.phase is :complete)
+    == (@stopped is not none, @stopped is none and @is_complete())
+  expect shown.layer == @patches().filter(it => @room(it.0, it.1) > 0).map(it => it.1 + 1).min()
+  expect shown.next_zone == @next_patch().map(patch => copy zone_names[patch.0])
+  expect shown.zones == List.filled_by(@setup.volumes.size, zone => @zone_view(zone))
+  expect shown.delivered_per_hour == @liters_per_hour()
+  expect shown.warnings == @warnings()
+
+  waiting = List.filled_by(@trucks.size, load => (load + 1, @waiting(load))).filter(it => it.1 > 0)
+  expect shown.loads_waiting.map(view => (view.load, view.liters.waiting)) == waiting
+  expect shown.liters.waiting == waiting.sum(it => it.1)
 }
 
 // Once trucks have stopped coming, a patch that the concrete on site can't cover is warned of.
@@ -311,6 +437,7 @@ fn compare(setup: Setup, first_stop: Int) {
     if step >= first_stop and step % 10 == 0 { model.stop(edit pour) }
     model.take_step(edit pour)
     model.expect_same_record(pour)
+    model.expect_same_status(pour)
     model.expect_warnings(pour)
   }
 }
