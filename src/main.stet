@@ -15,6 +15,7 @@ import ./accounts
 import ./crew_routes
 import ./load_routes
 import ./pour_routes
+import ./privacy
 import ./state { database }
 
 // A saved pour can only be read with a permit, which only its crew can get, or by the rules that

@@ -6,6 +6,7 @@ import server/request_search
 import server/scenarios {
   Reply, TestClient, checkpoint, anonymous, as_user, kill, start, stored_rows, move_clock,
 }
+import server/two_worlds
 
 fn with_server(scenario: fn()) { scenarios.run(main, scenario) }
 
@@ -315,6 +316,33 @@ test "each route keeps crews apart" with scenarios {
 
   // An engineer may put any member on their own crew.
   access_test.run(with_server, set_up_customer, [:shared_input("/pours/:id/crew/:name", "name")])
+}
+
+// Each of these runs a scene with its secret and without, and compares all that outsiders are sent.
+test "an outsider can't tell what has happened in a pour" with scenarios {
+  two_worlds.run(with_server, worlds => {
+    (site, rival) = (open_site(), open_site("rival"))
+    _ = worlds.secretly(owner: site.engineer, outsiders: [rival.engineer, anonymous()], () => {
+      load = site.approved_load("T1", 8000)
+      expect site.assign(load).status() == 200 and site.report(load, 1, 5000).status() == 200
+      site.engineer.post("{site.path}/stop", `{"note":"rain"}`)
+    })
+
+    expect rival.engineer.post("{site.path}/decisions", decision).status() == 404
+    expect anonymous().post("{site.path}/decisions", decision).status() == 401
+  })
+}
+
+test "an outsider can't tell that a pour has been planned" with scenarios {
+  two_worlds.run(with_server, worlds => {
+    (ann, bo) = (sign_up("ann"), sign_up("bo"))
+    planned =
+      worlds.secretly(owner: ann, outsiders: [bo, anonymous()], () => ann.post("/pours", pier))
+    decisions = "/pours/{planned.text_at("id")}/decisions"
+    expect bo.post(decisions, decision).status() == 404
+    expect anonymous().post(decisions, decision).status() == 401
+    expect bo.post("/pours", pier.replace("Pier", "Abutment")).status() == 201
+  })
 }
 
 // This sends thousands of generated requests, and fails if one breaks a rule in state.stet, causes
