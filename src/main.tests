@@ -1,6 +1,7 @@
 // These tests run the real server on a simulated network, disk and clock.
 import json
 import tasks
+import time
 import server/access_test { Customer }
 import server/request_search
 import server/scenarios {
@@ -126,6 +127,29 @@ test "trucks that ask at the same time are sent to different zones" with scenari
   })
 }
 
+test "a load that's rejected as it's being assigned is refused, or its assignment lapses"
+    with scenarios {
+  with_server(() => {
+    site = open_site()
+    _ = site.approved_load("T1", 8000)
+    load = site.approved_load("T2", 8000)
+    replies = simulate(only: [], () => tasks.map_index(2, i => {
+      if i == 0 {
+        site.assign(load)
+      } else {
+        site.tester.post("{load}/test", `{"verdict":"rejected"}`)
+      }
+    }))
+
+    expect replies[1].text_at("condition") == "rejected"
+    if replies[0].status() == 200 {
+      expect replies[0].text_at("condition") == "approved" and site.warnings() == ["report_overdue"]
+    } else {
+      expect replies[0].text_at("error") == "rejected" and site.warnings() == []
+    }
+  })
+}
+
 test "a report that's sent twice at once is counted once" with scenarios {
   with_server(() => {
     site = open_site()
@@ -234,6 +258,62 @@ test "a deadline that passes while the server is down needs the engineer" with s
   })
 }
 
+fn time_at(reply: Reply, path: Str) -> Moment {
+  time.parse(reply.text_at(path)) else panic("it's a time")
+}
+
+test "a decision is for the patch and the time that it names, and outlasts a clock that's set back"
+    with scenarios {
+  with_server(() => {
+    site = open_site()
+    for ticket, second_liters in [3000, 1000] {
+      load = site.approved_load("T{ticket}", 8000)
+      expect site.assign(load).status() == 200 and site.report(load, 1, 5000).status() == 200
+      expect site.assign(load).status() == 200
+        and site.report(load, 2, second_liters).status() == 200
+      move_clock(40m)
+    }
+
+    // Both of south's patches are overdue by now.
+    move_clock(2h)
+    upper = `{"zone":"south","layer":2,"cover_minutes":45,"note":"joint prepared"}`
+    expect site.engineer.post("{site.path}/decisions", upper).status() == 204
+    asked = now()
+    record = site.foreman.get("{site.path}/record")
+    expect asked <= time_at(record, "at") <= now()
+    expect record.int_at("missed_deadlines.size") == 2
+    expect not record.json_at("missed_deadlines.0").contains("decision")
+    expect record.text_at("missed_deadlines.1.zone") == "south"
+    expect record.int_at("missed_deadlines.1.layer") == 2
+    expect time_at(record, "missed_deadlines.1.new_due")
+      == time_at(record, "missed_deadlines.1.decision.at") + 45m
+
+    move_clock(-3h)
+    expect site.foreman.get("{site.path}/record").json_at("missed_deadlines")
+      == record.json_at("missed_deadlines")
+  })
+}
+
+test "a read sees the pour as it is at that moment" with scenarios {
+  with_server(() => {
+    site = open_site()
+    move_clock(1h)
+    asked = now()
+    expect asked <= time_at(site.foreman.get(site.path), "at") <= now()
+  })
+}
+
+test "a load from long ago arrives expired, and one from the future is refused" with scenarios {
+  with_server(() => {
+    site = open_site()
+    ancient = `{"ticket":"T1","liters":8000,"batched_at":"0001-01-01T00:00:00+23:59"}`
+    expect site.tester.post("{site.path}/loads", ancient).int_at("liters.discarded") == 8000
+    expect site.tester.post("{site.path}/loads", ancient.replace("0001", "9999")).text_at("error")
+      == "batched_in_future"
+    expect site.tester.get("{site.path}/record").text_at("loads.0.condition") == "expired"
+  })
+}
+
 test "the record has where each load went, and misses whether or not they're decided"
     with scenarios {
   with_server(() => {
@@ -284,6 +364,37 @@ test "whatever fails, an acknowledged report is kept, and a retry isn't counted 
 
 fn Site.report_with_key(self, load: Str) -> Reply {
   Site { ..self, foreman: @foreman.with_header("idempotency-key", load) }.report(load, 1, 1500)
+}
+
+test "a repeated request doesn't show its reply to someone who has lost that role" with scenarios {
+  with_server(() => {
+    site = open_site()
+    load = site.approved_load("T1", 8000)
+    expect site.assign(load).status() == 200 and site.report_with_key(load).contains("T1")
+    seat = "{site.path}/crew/acme-fay"
+    changed = if each(false, true) {
+      site.engineer.delete(seat)
+    } else {
+      site.engineer.put(seat, `{"role":"tester"}`)
+    }
+
+    expect changed.status() == 204
+    expect not site.report_with_key(load).contains("T1")
+    expect site.engineer.get(site.path).int_at("liters.placed") == 1500
+  })
+}
+
+test "a member's pours are listed newest first, 50 at a time, and count toward their quota"
+    with scenarios {
+  with_server(() => {
+    ann = sign_up("ann")
+    ids = List.filled_by(51, _ => ann.post("/pours", pier).text_at("id"))
+    first = ann.get("/pours")
+    expect first.int_at("pours.size") == 50 and first.text_at("pours.0.id") == ids[50]
+    last = ann.get("/pours?from={first.text_at("next").percent_encode()}")
+    expect last.int_at("pours.size") == 1 and last.text_at("pours.0.id") == ids[0]
+    expect stored_rows("pours_planned").map(row => copy row.value) == ["51"]
+  })
 }
 
 fn set_up_customer(name: Str) -> Customer {

@@ -2,7 +2,7 @@
 // what happened, in whole minutes, and works everything out again from that.
 import sim { Sim }
 import ./plan { Layer, Liters, Plan, ZonePlan }
-import ./pour { Pour, ZoneState }
+import ./pour { Phase, Pour, ZoneState }
 import ./record
 import ./refusal
 import ./sample { at, truck }
@@ -134,6 +134,10 @@ fn Model.unfinished(self, layer: Int) -> List<Int> {
 }
 
 fn Model.is_complete(self) -> Bool { @unfinished(@setup.cover_minutes.size - 1).is_empty() }
+
+fn Model.phase(self) -> Phase {
+  if @stopped is not none { :stopped } else if @is_complete() { :complete } else { :pouring }
+}
 
 fn Model.next_patch(self) -> (Int, Int)? {
   if @stopped is not none { return none }
@@ -285,6 +289,7 @@ fn Model.expect_same_record(self, pour: Pour) {
       == @open.first_where(sent => sent.load == load).map(sent => at(@place_by(sent)))
   }
 
+  expect shown.at == at(@minute) and shown.phase == @phase()
   expect shown.stopped?.at == @stopped.map(minute => at(minute))
   missed = @decided.map(it => (it.zone, it.layer, it.missed)) + @overdue()
   expect shown.missed_deadlines.map(it => it.due).is_sorted()
@@ -398,8 +403,7 @@ fn Model.warnings(self) -> List<Warning> {
 
 fn Model.expect_same_status(self, pour: Pour) {
   shown = status.show(pour)
-  expect (shown.phase is :stopped, shown.phase is :complete)
-    == (@stopped is not none, @stopped is none and @is_complete())
+  expect shown.at == at(@minute) and shown.phase == @phase()
   expect shown.layer == @patches().filter(it => @room(it.0, it.1) > 0).map(it => it.1 + 1).min()
   expect shown.next_zone == @next_patch().map(patch => copy zone_names[patch.0])
   expect shown.zones == List.filled_by(@setup.volumes.size, zone => @zone_view(zone))
