@@ -39,14 +39,12 @@ pub State is saved_state.Stored {
     // A new table won't compile until it's listed here.
     State { pours, crew, pours_planned } = after
 
-    is_kept =
-      pours.all_changes(before.pours, (id, _, row) => row is some(kept) and kept.owner == id)
-    kept_owner = tx.keeps_rule("a pour is never removed or given to another crew", is_kept)
-    proved require kept_owner
-
+    // Each call of `all_changes` takes milliseconds on a large pour, so its rules share two.
     // `read_as` stays out of helpers, since a route could use one of those to read any pour.
     is_safe = pours.all_changes(before.pours, (id, old_row, new_row) => {
       reader = private_rows.read_as(id)
+
+      // A pour is never removed or given to another crew.
       pour = new_row?.read(reader) else return false
       match old_row?.read(reader) {
         some(earlier) => pour.now == max(earlier.now, tx.now) and safety.may_replace(earlier, pour)
@@ -57,19 +55,16 @@ pub State is saved_state.Stored {
     kept_is_safe = tx.keeps_rule("a pour follows safely from the one that was saved", is_safe)
     proved require kept_is_safe
 
-    by_crew = pours.all_changes(before.pours, (id, _, _) => crew.has((id, tx.user_id)))
-    kept_by_crew = tx.keeps_rule("only its crew can change a pour", by_crew)
-    proved require kept_by_crew
-
-    is_own_job = pours.all_changes(before.pours, (id, old_row, new_row) => {
+    by_crew = pours.all_changes(before.pours, (id, old_row, new_row) => {
+      if not crew.has((id, tx.user_id)) { return false }
       reader = private_rows.read_as(id)
       earlier = old_row?.read(reader) else return true
       pour = new_row?.read(reader) else return false
       before.crew.get((id, tx.user_id)) is some(role) and is_job_of(role, earlier, pour)
     })
 
-    kept_is_own_job = tx.keeps_rule("each of a crew does only their own job", is_own_job)
-    proved require kept_is_own_job
+    kept_by_crew = tx.keeps_rule("only its crew can change a pour, each in their own job", by_crew)
+    proved require kept_by_crew
 
     // Whoever changes a crew is still its engineer afterward, so a pour is never left without one.
     by_engineer = crew.all_changes(before.crew, ((id, _), _, _) => {

@@ -84,7 +84,7 @@ test "each of a crew does only their own job" {
   if may_enter(name, entry) {
     expect broken is none
   } else {
-    expect broken == "each of a crew does only their own job"
+    expect broken == "only its crew can change a pour, each in their own job"
   }
 }
 
