@@ -15,8 +15,10 @@ The spec is a brief. Where it could be read two ways, the service takes the one 
 3. Every delivered liter is placed, waiting or discarded, and the liters that left the trucks are the liters in the pier.
 4. Nothing goes on top of a patch that has passed its time limit until the engineer has decided.
 5. The concrete never rises faster than the engineer permitted.
-6. The record never loses a placement or a missed deadline.
+6. The record never loses a load, a verdict, a placement, a discard, a decision or a missed deadline.
 7. Only a pour's crew can see it, and each of them can only do their own job.
+8. A stop is for good: nothing is assigned after it.
+9. The foreman is never given longer than an assignment lasts, and concrete that's reported after it has lapsed is marked late.
 
 ## Other rules
 - A person has one role in a pour, so an engineer can't also test or place. A pour may have several engineers, and one can change anyone's role but their own. Accounts and pours are never deleted.
@@ -29,7 +31,7 @@ The spec is a brief. Where it could be read two ways, the service takes the one 
 - A partly filled patch that passes its limit needs a decision too, even for the rest of its own concrete. A top patch that one assignment fills has no joint, so it can be late but can't miss a deadline.
 - Only an overdue patch can be decided. If its new deadline passes, that's another miss, and needs another decision. Concrete that's added to the patch afterward gets no more than the plan's limit.
 - After a stop, or once the pour is complete, trucks are still recorded. A stopped pour's uncovered patches go on to miss their deadlines, and it has no forecast.
-- The forecast counts untested loads as on site. Its rate is the liters that came in the last hour, leaving out loads that were rejected or arrived expired. In the first hour it's measured from the first truck, over at least 30 minutes.
+- The forecast counts untested loads as on site, and of a rejected or expired load, only the liters of its open assignment. Its rate is the liters that came in the last hour, leaving out loads that were rejected or arrived expired. In the first hour it's measured from the first truck, over at least 30 minutes.
 - `blocked_by_rise` is given when the zone's own rest, or that of a zone which has to finish the layer below first, ends after the deadline.
 - A plan is refused if a zone's rest before a layer would use up the time limit of the layer below.
 - Apart from `batched_at`, times are the server's. A pour's time never goes back before its last change, even if the clock does.

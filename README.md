@@ -67,22 +67,43 @@ Warnings are in the status, so poll it during a pour. Each has a `kind`:
 
 ## What's proved
 
-These hold for every change to a pour (src/safety.stet, and the claims in src/pour.stet, src/zone.stet and src/load.stet):
+**Every save keeps to these,** whichever route makes it (src/safety.stet, `State.rules` in src/state.stet, and the claims on `Pour`, `Zone` and `Load`):
 
-- A load is only assigned while it's approved, not rejected and not expired.
+- A load is only assigned while it's approved, not rejected and not expired, and never after a stop. A stop can't be undone.
 - No layer is assigned or started while any zone has an unfinished patch below it, and no patch gets more than its volume.
 - Every delivered liter is placed, waiting or discarded, none of those is negative, and the liters placed from the trucks equal the liters in the patches.
-- A patch has a deadline from its first concrete until it's covered, and adding concrete never extends one. A zone with an overdue patch is given no assignment and takes no concrete, and a passed deadline stays until a decision records it.
+- A patch has a deadline from its first concrete until it's covered, and one that's still running is never put off. A zone with an overdue patch is given no assignment and takes no concrete, and a passed deadline stays until a decision records it.
 - A layer isn't assigned in a zone until the patch below has been full for as long as the plan's rise requires.
-- Among the zones that the status calls open, a load goes to one with the earliest deadline.
-- No stored placement, rejection or decision is ever changed or removed.
+- No pour is removed or started afresh. Its plan, deliveries, approvals, rejections, discards, placements and decisions are never changed or removed, and an assignment stays as it was given until it's reported.
+- A change is judged at the server's time, or at that of the pour's last change if that's later.
+- Only a pour's crew changes it. Only a tester gives a verdict, only a foreman assigns, reports or discards, only an engineer decides, stops or changes the crew, and an engineer doesn't receive trucks.
 
-A pour can only be read with a permit, and it's proved that one is only given for a member of its crew whose role allows the action. That each route asks for the right caller and action is only tested.
+**A pour does what it's asked** (src/pour.stet):
+
+- A usable load with no open assignment is assigned whenever some zone can take it, unless the record is full. It goes to such a zone with the earliest deadline, for as much as fits, and isn't given longer than its expiry, that zone's deadlines or its patch's time limit.
+- A report that fits its assignment is taken, unless an overdue patch holds the zone. Its patch is then due no later than the plan's limit from when it was assigned. It's marked late just if some concrete went in and the assignment had lapsed.
+- An overdue patch can be decided unless the record is full, and no other can. A load can always be rejected, once, and an unfinished pour can always be stopped.
+
+**What the crew is shown** (src/views.stet, src/record.stet and src/status.stet):
+
+- An open assignment has the zone, layer and liters that were assigned. Its `place_by` is never after the load's expiry, and a rejection or a stop cuts it short.
+- The record has every load, with its verdicts, discards, placements and their `is_late` as they were stored, and it leaves out no missed deadline.
+- The status has each zone's true `ready_at` and `due`, and calls it `open` just when it can take a truck. It warns of every overdue patch and lapsed assignment, and of every shortfall or blocked patch that the forecast finds. The forecast itself is only tested.
+
+**Outsiders are kept out.** Apart from `State.rules`, code can only read a pour with a permit, and one is only given for a member of its crew whose role allows the action. Planning or changing a pour, or its crew, makes no difference to what an outsider who asks for a permit is given, or to how they're refused (src/privacy.stet).
+
+### Where the proofs stop
+
+- They end at the values that a handler passes in and gets back. That it passes the request's own load, liters and caller, signs with the caller's name, reads at the present time and sends the right JSON is only tested.
+- The privacy proof doesn't cover `GET /pours`, the list of a crew, a reply that's stored for a repeated request, or how long a reply takes. All but the last are tested.
+- They believe the server's clock. A missed deadline or an expiry is only certain to outlast a clock that's set back once a later change to the pour has been saved.
+- They take the store's and the sign-in library's word for what those do, and say nothing of a request that panics, which saves nothing.
 
 ## What's only tested, or checked as it runs
 
-- **Tested:** that a load *is* assigned whenever it can be, the exact deadlines, and the record's placements and misses, against a slow model. The forecast, the warnings and the JSON replies are tested by example. So are requests at the same time, crashes, power losses and disk faults, in simulation.
-- **Checked on every write:** only a pour's crew changes it, only its engineer changes the crew, and no pour is removed.
+- **Tested against a slow model,** on random plans and with a stop: the forecast, each zone's state, the exact deadlines and `place_by`, ties between zones, when a discard is allowed, and that no warning or missed deadline is made up.
+- **Tested on the whole server, in simulation:** each route as each kind of caller, that an outsider's replies are the same with and without another crew's pour, requests at the same time, crashes, power losses and disk faults.
+- **Checked on every write:** the limits of 100 people in a crew and 1,000 pours for a member. `State.rules` also checks its proved rules again, and tests show that they refuse bad changes.
 - **Size:** a pour is saved whole at each change. At every limit at once (slow/record_limits.sh), the slowest request took under 0.1 s, and in a pour of 200 trucks a change took at most 10 ms.
 
 The service only knows what it's told, so it can't stop a crew that pours without an assignment. NOTES.md has the choices made where the spec is silent.

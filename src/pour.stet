@@ -313,6 +313,7 @@ pub fn Pour.report(edit self, load: Int, number: Int, liters: Size, by: Str, not
       and liters <= made.liters
       and (liters == 0 or not safety.has_overdue((old @zones)[made.zone].patches, @now)))
 
+  // State.rules needs this, to show that the foreman makes none of the engineer's entries.
   claim safety.has_same_decisions(old self, self)
 
   @check_load(load)

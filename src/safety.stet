@@ -93,7 +93,8 @@ pub fn leaves_overdue_patches_bare(before: Pour, after: Pour) -> Bool {
   }
 }
 
-// No load is dropped, no verdict is undone, and a load's placements and discards are only added to.
+// A load arrives with nothing done to it, and is never dropped. No verdict is undone, and its
+// placements and discards are only added to.
 pub fn keeps_loads(before: Pour, after: Pour) -> Bool {
   before.loads.size <= after.loads.size and every position, later in after.loads {
     match before.loads.get(position) {
