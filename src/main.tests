@@ -384,6 +384,21 @@ test "a repeated request doesn't show its reply to someone who has lost that rol
   })
 }
 
+test "a foreman who asks again for an assignment isn't told to place a load that's been rejected"
+    with scenarios {
+  with_server(() => {
+    site = open_site()
+    load = site.approved_load("T1", 8000)
+    retrying = Site { ..site, foreman: site.foreman.with_header("idempotency-key", "k") }
+    expect retrying.assign(load).status() == 200  // This reply is lost on its way.
+    expect site.tester.post("{load}/test", `{"verdict":"rejected"}`).status() == 200
+
+    told = retrying.assign(load)
+    expect told.text_at("condition") == "rejected"
+    expect time_at(told, "open_assignment.place_by") <= now()
+  })
+}
+
 test "a member's pours are listed newest first, 50 at a time, and count toward their quota"
     with scenarios {
   with_server(() => {
