@@ -399,6 +399,47 @@ test "a foreman who asks again for an assignment isn't told to place a load that
   })
 }
 
+type Meanwhile = nothing | rejection | expiry | stop
+
+test "a repeated request changes nothing, and shows its load as the record does" with scenarios {
+  with_server(() => {
+    site = open_site()
+    _ = site.deliver("T1", 8000)
+    steps = [
+      (site.tester, "loads", delivery("T2", 8000)),
+      (site.tester, "loads/2/test", approval),
+      (site.foreman, "loads/2/discards", `{"liters":500}`),
+      (site.foreman, "loads/2/assignments", ""),
+      (site.foreman, "loads/2/placements", `{"assignment":1,"liters":700}`),
+      (site.foreman, "loads/2/assignments", ""),
+    ]
+
+    var statuses = List<Int>()
+    for key, (client, route, body) in steps {
+      first = client.with_header("idempotency-key", "{key}").post("{site.path}/{route}", body)
+      statuses.push(first.status())
+    }
+
+    expect statuses == [201, 200, 200, 200, 200, 200]
+    _ = site.deliver("T3", 8000)
+    match each(Meanwhile.all) {
+      :nothing => {}
+      :rejection => {
+        expect site.tester.post("{site.path}/loads/2/test", `{"verdict":"rejected"}`).status()
+          == 200
+      }
+      :expiry => move_clock(90m)
+      :stop => expect site.engineer.post("{site.path}/stop", `{"note":"rain"}`).status() == 204
+    }
+
+    recorded = site.engineer.get("{site.path}/record").json_at("loads.1")
+    for key, (client, route, body) in steps {
+      repeat = client.with_header("idempotency-key", "{key}").post("{site.path}/{route}", body)
+      expect repeat.status() == statuses[key] and repeat.body == recorded
+    }
+  })
+}
+
 test "a member's pours are listed newest first, 50 at a time, and count toward their quota"
     with scenarios {
   with_server(() => {
