@@ -37,7 +37,7 @@ In a plan, a zone lists its liters for each layer from the bottom up, and may st
 
 ## The API
 
-Bodies are JSON, times are RFC 3339, and loads and layers are numbered from 1. A refusal has an `error` code and a `message`. A write can be retried safely under the same `Idempotency-Key` header.
+Bodies are JSON, times are RFC 3339, and loads and layers are numbered from 1. A refusal has an `error` code and a `message`. A write can be retried safely under the same `Idempotency-Key` header. It isn't done again, and a reply that shows a load shows it as it stands now.
 
 | Request | Who | What it takes, or does |
 |-|-|-|

@@ -20,12 +20,14 @@ pub fn add_routes(edit router: http.Router<Text>) {
 type LoadNumber = Int where it >= 1
 
 fn deliver(caller: SignedIn<Text>, request: Request, id: Str, delivery: Delivery) -> Response {
-  database.write(request, caller, (state, tx) => {
+  reply = database.write(request, caller, (state, tx) => {
     access.change_pour(edit state, tx, id, :receive, (pour, by) => {
       position = pour.deliver(delivery, by)
       http.json_of(201, views.show_load(pour, position))
     })
   })
+
+  refresh_repeat(reply, request, caller, id)
 }
 
 type Verdict = approved | rejected
@@ -38,7 +40,7 @@ fn record_test(
   load: LoadNumber,
   tested: TestResult,
 ) -> Response {
-  database.write(request, caller, (state, tx) => {
+  reply = database.write(request, caller, (state, tx) => {
     access.change_pour(edit state, tx, id, :give_verdict, (pour, by) => {
       match tested.verdict {
         :approved => pour.approve(load - 1, by, tested.note)
@@ -48,15 +50,19 @@ fn record_test(
       http.json_of(200, views.show_load(pour, load - 1))
     })
   })
+
+  refresh_repeat(reply, request, caller, id)
 }
 
 fn assign(caller: SignedIn<Text>, request: Request, id: Str, load: LoadNumber) -> Response {
-  database.write(request, caller, (state, tx) => {
+  reply = database.write(request, caller, (state, tx) => {
     access.change_pour(edit state, tx, id, :handle_concrete, (pour, by) => {
       pour.assign(load - 1, by)
       http.json_of(200, views.show_load(pour, load - 1))
     })
   })
+
+  refresh_repeat(reply, request, caller, id)
 }
 
 data Report is Json { assignment: Int, liters: Size, note: Note? }
@@ -68,12 +74,14 @@ fn report(
   load: LoadNumber,
   new: Report,
 ) -> Response {
-  database.write(request, caller, (state, tx) => {
+  reply = database.write(request, caller, (state, tx) => {
     access.change_pour(edit state, tx, id, :handle_concrete, (pour, by) => {
       pour.report(load - 1, new.assignment, new.liters, by, new.note)
       http.json_of(200, views.show_load(pour, load - 1))
     })
   })
+
+  refresh_repeat(reply, request, caller, id)
 }
 
 data NewDiscard is Json { liters: Liters, note: Note? }
@@ -85,10 +93,29 @@ fn discard(
   load: LoadNumber,
   new: NewDiscard,
 ) -> Response {
-  database.write(request, caller, (state, tx) => {
+  reply = database.write(request, caller, (state, tx) => {
     access.change_pour(edit state, tx, id, :handle_concrete, (pour, by) => {
       pour.discard(load - 1, new.liters, by, new.note)
       http.json_of(200, views.show_load(pour, load - 1))
     })
   })
+
+  refresh_repeat(reply, request, caller, id)
+}
+
+data StoredReply is Json { load: LoadNumber }
+
+// The reply that was stored for a repeated request could tell the foreman to place a load that has
+// since been rejected. So a repeat gets that load as it stands now.
+fn refresh_repeat(
+  take reply: Response,
+  request: Request,
+  caller: SignedIn<Text>,
+  id: Str,
+) -> Response {
+  if not reply.is_repeat { return reply }
+  body = reply.bytes() else panic("a stored reply has its body")
+  stored = json.decode<StoredReply>(body) catch _ { panic("a stored reply shows a load") }
+  view = access.watch_pour(request, caller, id, pour => views.show_load(pour, stored.load - 1))
+  http.json_of(reply.status, view).as_repeat()
 }
