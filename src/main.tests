@@ -440,6 +440,20 @@ test "a repeated request changes nothing, and shows its load as the record does"
   })
 }
 
+test "a stranger who dismisses the foreman from another pour doesn't spoil the foreman's retry"
+    with scenarios {
+  with_server(() => {
+    site = open_site()
+    load = site.approved_load("T1", 8000)
+    expect site.assign(load).status() == 200 and site.report_with_key(load).status() == 200
+
+    stranger = sign_up("mal")
+    other = stranger.post("/pours", pier).text_at("id")
+    expect stranger.delete("/pours/{other}/crew/acme-fay").status() == 204
+    expect site.report_with_key(load).status() == 200
+  })
+}
+
 test "a member's pours are listed newest first, 50 at a time, and count toward their quota"
     with scenarios {
   with_server(() => {
