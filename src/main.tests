@@ -8,6 +8,7 @@ import server/scenarios {
   Reply, TestClient, checkpoint, anonymous, as_user, kill, start, stored_rows, move_clock,
 }
 import server/two_worlds
+import ./state { Role }
 
 fn with_server(scenario: fn()) { scenarios.run(main, scenario) }
 
@@ -399,29 +400,47 @@ test "a foreman who asks again for an assignment isn't told to place a load that
   })
 }
 
+// Takes a truck through each of a load's routes, as load 2. Sending these again repeats them.
+fn Site.send_with_keys(self, ticket: Str) -> List<Reply> {
+  steps = [
+    (@tester, "loads", copy ticket),
+    (@tester, "loads/2/test", copy approval),
+    (@foreman, "loads/2/discards", `{"liters":500}`),
+    (@foreman, "loads/2/assignments", ""),
+    (@foreman, "loads/2/placements", `{"assignment":1,"liters":700}`),
+    (@foreman, "loads/2/assignments", ""),
+  ]
+
+  List.filled_by(steps.size, key => {
+    (client, route, body) = steps[key]
+    client.with_header("idempotency-key", "{key}").post("{@path}/{route}", body)
+  })
+}
+
+// Returns the ticket that `send_with_keys` was given.
+fn Site.send_first_time(self) -> Text {
+  _ = @deliver("T1", 8000)
+  ticket = delivery("T2", 8000)
+  expect @send_with_keys(ticket).map(reply => Int(reply.status())) == first_statuses
+  _ = @deliver("T3", 8000)
+  ticket
+}
+
+const first_statuses: List<Int> = [201, 200, 200, 200, 200, 200]
+
+fn Site.expect_true_repeats(self, ticket: Str) {
+  recorded = @engineer.get("{@path}/record").json_at("loads.1")
+  for key, repeat in @send_with_keys(ticket) {
+    expect repeat.status() == first_statuses[key] and repeat.body == recorded
+  }
+}
+
 type Meanwhile = nothing | rejection | expiry | stop
 
 test "a repeated request changes nothing, and shows its load as the record does" with scenarios {
   with_server(() => {
     site = open_site()
-    _ = site.deliver("T1", 8000)
-    steps = [
-      (site.tester, "loads", delivery("T2", 8000)),
-      (site.tester, "loads/2/test", approval),
-      (site.foreman, "loads/2/discards", `{"liters":500}`),
-      (site.foreman, "loads/2/assignments", ""),
-      (site.foreman, "loads/2/placements", `{"assignment":1,"liters":700}`),
-      (site.foreman, "loads/2/assignments", ""),
-    ]
-
-    var statuses = List<Int>()
-    for key, (client, route, body) in steps {
-      first = client.with_header("idempotency-key", "{key}").post("{site.path}/{route}", body)
-      statuses.push(first.status())
-    }
-
-    expect statuses == [201, 200, 200, 200, 200, 200]
-    _ = site.deliver("T3", 8000)
+    ticket = site.send_first_time()
     match each(Meanwhile.all) {
       :nothing => {}
       :rejection => {
@@ -432,11 +451,39 @@ test "a repeated request changes nothing, and shows its load as the record does"
       :stop => expect site.engineer.post("{site.path}/stop", `{"note":"rain"}`).status() == 204
     }
 
-    recorded = site.engineer.get("{site.path}/record").json_at("loads.1")
-    for key, (client, route, body) in steps {
-      repeat = client.with_header("idempotency-key", "{key}").post("{site.path}/{route}", body)
-      expect repeat.status() == statuses[key] and repeat.body == recorded
+    site.expect_true_repeats(ticket)
+  })
+}
+
+// With no role, it dismisses them.
+fn Site.seat(self, name: Str, role: Role?) {
+  seat = "{@path}/crew/{name}"
+  changed = match role {
+    some(given) => @engineer.put(seat, json.object().put("role", given.name).finish())
+    none => @engineer.delete(seat)
+  }
+
+  expect changed.status() == 204
+}
+
+const seats: List<Role?> = [none, :engineer, :tester, :foreman]
+
+test "a repeat is answered just if its caller may still do that job in that pour" with scenarios {
+  with_server(() => {
+    (site, other) = (open_site(), open_site("other"))
+    ticket = site.send_first_time()
+    role = each(seats)
+
+    // Each of them is given that seat in another pour, and then loses it.
+    for seat in [role, none] {
+      for name in ["acme-tom", "acme-fay"] { other.seat(name, seat) }
+      site.expect_true_repeats(ticket)
     }
+
+    for name in ["acme-tom", "acme-fay"] { site.seat(name, role) }
+    (is_tester, is_foreman) = (role == :tester, role == :foreman)
+    expect site.send_with_keys(ticket).map(reply => reply.contains("T2"))
+      == [is_tester or is_foreman, is_tester, is_foreman, is_foreman, is_foreman, is_foreman]
   })
 }
 
