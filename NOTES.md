@@ -22,6 +22,7 @@ The spec is a brief. Where it could be read two ways, the service takes the one 
 
 ## Other rules
 - A person has one role in a pour, so an engineer can't also test or place. A pour may have several engineers, and one can change anyone's role but their own. Accounts and pours are never deleted.
+- A repeat of a load's request is refused once its caller has lost that job. A repeat of any other write still gets its first reply, which has at most the pour's id and name.
 - A zone takes one truck at a time, and a truck has one assignment at a time. Both stay reserved until the foreman reports, even after the assignment lapses. For two pumps, plan two zones.
 - If zones tie for the earliest deadline, or none has one, the first in the plan is chosen.
 - An assignment lapses at the first of: its load's expiry or rejection, a deadline in its zone, its own patch's time limit, and a stop. It can't be changed, so report 0 liters to give it back.

@@ -40,16 +40,17 @@ pub fn Permit.pour(self, state: State) -> Pour {
   stored.read(@reader) else panic("a pour's owner is its id")
 }
 
-// Shows a pour to one of its crew, as it stands at this moment.
-pub fn watch_pour<View: Owned + Copy>(
+// Shows a pour as it stands at this moment, to one of its crew whose role allows the action.
+pub fn read_pour<View: Owned + Copy>(
   request: Request,
   caller: SignedIn<Text>,
   pour_id: Str,
+  action: Action,
   show: fn(Pour) -> View,
 ) -> View {
   now = Clock.now().round_down(1ms)  // A change is dated in whole milliseconds too.
   database.read(request, state => {
-    var pour = permit(state, caller.id, pour_id, :watch).pour(state)
+    var pour = permit(state, caller.id, pour_id, action).pour(state)
     pour.advance_to(now)
     show(pour)
   })

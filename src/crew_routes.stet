@@ -44,7 +44,6 @@ fn give_role(
     _ = access.permit(state, tx.user_id, id, :choose_crew)
     member_id = someone_else(tx, name)
     state.crew.put((id, member_id), new.role)
-    tx.withhold_stored_responses(member_id)
     http.empty(204)
   })
 }
@@ -54,7 +53,6 @@ fn dismiss(caller: SignedIn<Text>, request: Request, id: Str, name: Str) -> Resp
     _ = access.permit(state, tx.user_id, id, :choose_crew)
     member_id = someone_else(tx, name)
     state.crew.remove((id, member_id))
-    tx.withhold_stored_responses(member_id)
     http.empty(204)
   })
 }

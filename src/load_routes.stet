@@ -2,7 +2,7 @@
 import json { Json }
 import server/http { Request, Response, SignedIn }
 import server/verbs { Verbs }
-import ./access
+import ./access { Action }
 import ./load { Delivery }
 import ./plan { Liters }
 import ./signature { Note }
@@ -27,7 +27,7 @@ fn deliver(caller: SignedIn<Text>, request: Request, id: Str, delivery: Delivery
     })
   })
 
-  refresh_repeat(reply, request, caller, id)
+  refresh_repeat(reply, request, caller, id, :receive)
 }
 
 type Verdict = approved | rejected
@@ -51,7 +51,7 @@ fn record_test(
     })
   })
 
-  refresh_repeat(reply, request, caller, id)
+  refresh_repeat(reply, request, caller, id, :give_verdict)
 }
 
 fn assign(caller: SignedIn<Text>, request: Request, id: Str, load: LoadNumber) -> Response {
@@ -62,7 +62,7 @@ fn assign(caller: SignedIn<Text>, request: Request, id: Str, load: LoadNumber) -
     })
   })
 
-  refresh_repeat(reply, request, caller, id)
+  refresh_repeat(reply, request, caller, id, :handle_concrete)
 }
 
 data Report is Json { assignment: Int, liters: Size, note: Note? }
@@ -81,7 +81,7 @@ fn report(
     })
   })
 
-  refresh_repeat(reply, request, caller, id)
+  refresh_repeat(reply, request, caller, id, :handle_concrete)
 }
 
 data NewDiscard is Json { liters: Liters, note: Note? }
@@ -100,22 +100,25 @@ fn discard(
     })
   })
 
-  refresh_repeat(reply, request, caller, id)
+  refresh_repeat(reply, request, caller, id, :handle_concrete)
 }
 
 data StoredReply is Json { load: LoadNumber }
 
 // The reply that was stored for a repeated request could tell the foreman to place a load that has
-// since been rejected. So a repeat gets that load as it stands now.
+// since been rejected. So a repeat gets that load as it stands now, if its caller may still do
+// that job.
 fn refresh_repeat(
   take reply: Response,
   request: Request,
   caller: SignedIn<Text>,
   id: Str,
+  action: Action,
 ) -> Response {
   if not reply.is_repeat { return reply }
   body = reply.bytes() else panic("a stored reply has its body")
   stored = json.decode<StoredReply>(body) catch _ { panic("a stored reply shows a load") }
-  view = access.watch_pour(request, caller, id, pour => views.show_load(pour, stored.load - 1))
+  view =
+    access.read_pour(request, caller, id, action, pour => views.show_load(pour, stored.load - 1))
   http.json_of(reply.status, view).as_repeat()
 }

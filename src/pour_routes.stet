@@ -50,11 +50,11 @@ fn list(caller: SignedIn<Text>, request: Request, wanted: Wanted) -> Pours {
 }
 
 fn show_status(caller: SignedIn<Text>, request: Request, id: Str) -> Status {
-  access.watch_pour(request, caller, id, pour => status.show(pour))
+  access.read_pour(request, caller, id, :watch, pour => status.show(pour))
 }
 
 fn show_record(caller: SignedIn<Text>, request: Request, id: Str) -> Record {
-  access.watch_pour(request, caller, id, pour => record.show(pour))
+  access.read_pour(request, caller, id, :watch, pour => record.show(pour))
 }
 
 type LayerNumber = Int where it >= 1
