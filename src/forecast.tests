@@ -82,3 +82,12 @@ test "of a spoiled load, only its open assignment counts as on site" {
   report(edit pour, load, 0)
   expect liters_on_site(pour) == 0
 }
+
+test "liters that were entered by mistake, and discarded, don't hide that deliveries are behind" {
+  var pour = pier()
+  pour_truck(edit pour, 0, 8000)
+  pour.advance_to(at(70))
+  load = pour.deliver(truck("800 liters", 80_000, 70), "tom")
+  pour.discard(load, 79_200, "fay", "entered by mistake")
+  expect short_zones(pour) == [0, 1]
+}
