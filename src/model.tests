@@ -1,6 +1,7 @@
 // Compares a pour with a slow model that's written from SPEC.md and NOTES.md. The model keeps only
 // what happened, in whole minutes, and works everything out again from that.
 import sim { Sim }
+import ./forecast
 import ./plan { Layer, Liters, Plan, ZonePlan }
 import ./pour { Phase, Pour, ZoneState }
 import ./record
@@ -433,6 +434,18 @@ fn Model.expect_warnings(self, pour: Pour) {
   }
 }
 
+// A ticket that overstates its load, and is put right with a discard, leaves the same forecast as a
+// true one.
+fn Model.expect_mistakes_mended(self, pour: Pour) {
+  (liters, extra) = (1 + Sim.below(6), 1 + Sim.below(60))
+  var right = copy pour, mended = copy pour
+  _ = right.deliver(truck("next", liters, @minute), "tom")
+  load = mended.deliver(truck("next", liters + extra, @minute), "tom")
+  mended.discard(load, extra, "fay", "entered by mistake")
+  expect forecast.liters_per_hour(mended) == forecast.liters_per_hour(right)
+  expect forecast.deadlines(mended) == forecast.deadlines(right)
+}
+
 // The engineer tries to stop the pour at every tenth step from `first_stop` on.
 fn compare(setup: Setup, first_stop: Int) {
   var pour = Pour(setup.plan(), at(0)), model = Model { setup }
@@ -443,6 +456,7 @@ fn compare(setup: Setup, first_stop: Int) {
     model.expect_same_record(pour)
     model.expect_same_status(pour)
     model.expect_warnings(pour)
+    if step % 10 == 0 { model.expect_mistakes_mended(pour) }
   }
 }
 
