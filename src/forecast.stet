@@ -101,7 +101,10 @@ pub fn liters_per_hour(pour: Pour) -> Int {
   span = min(max(pour.now - first.arrival.at, 30m), 1h)
   liters = pour.loads.sum(load => {
     was_good = load.rejection is none and load.arrival.at < load.expires_at
-    if was_good and pour.now - load.arrival.at < 1h { load.delivery.liters } else { 0 }
+    if not was_good or pour.now - load.arrival.at >= 1h { return 0 }
+
+    // A discard is also how a mistyped ticket is put right, so those liters may never have come.
+    load.delivery.liters - load.discards.sum(discard => discard.liters)
   })
 
   liters * 3_600_000 / span.ms()

@@ -335,7 +335,7 @@ fn Model.zone_view(self, zone: Int) -> ZoneView {
 
 fn Model.liters_per_hour(self) -> Int {
   good = @trucks.filter(it => it.rejected is none and it.arrived < it.batched + @setup.life_minutes)
-  liters = good.filter(it => it.arrived > @minute - 60).sum(it => it.liters)
+  liters = good.filter(it => it.arrived > @minute - 60).sum(it => it.liters - it.thrown_out)
   liters * 60 / (@minute - @trucks[0].arrived).clamp(30, 60)
 }
 
