@@ -91,3 +91,27 @@ test "liters that were entered by mistake, and discarded, don't hide that delive
   pour.discard(load, 79_200, "fay", "entered by mistake")
   expect short_zones(pour) == [0, 1]
 }
+
+test "a load that will expire while the zones rest won't cover them" {
+  var pour = pier()
+  load = fresh_load(edit pour, 16_000)
+
+  // The load expires at 90, and the zones rest until 89 or 90.
+  filled = each(59, 60)
+  pour.advance_to(at(filled))
+  for _ in pour.plan.zones { report(edit pour, load, send(edit pour, load).2) }
+  pour.advance_to(at(60))
+  expect short_zones(pour) == if filled == 59 { [] } else { [0, 1] }
+}
+
+test "concrete that's going into one zone won't cover another" {
+  var pour = pier()
+  pour_truck(edit pour, 0, 8000)
+  pour.advance_to(at(30))
+  expect send(edit pour, fresh_load(edit pour, 1000)) == (0, 1, 1000)
+  expect send(edit pour, fresh_load(edit pour, 4000)) == (1, 1, 3000)
+
+  pour.advance_to(at(90))
+  north = deadlines(pour)[0]
+  expect (north.zone, north.needed, north.expected) == (0, 5000, 1000 + 1000)
+}
