@@ -339,9 +339,40 @@ fn Model.liters_per_hour(self) -> Int {
   liters * 60 / (@minute - @trucks[0].arrived).clamp(30, 60)
 }
 
-fn Model.liters_on_site(self) -> Int {
-  List.filled_by(@trucks.size, load => if @is_bad(load) { 0 } else { @waiting(load) }).sum()
-    + @open.filter(sent => @is_bad(sent.load)).sum(sent => sent.liters)
+// When the rests alone would let this patch be started.
+fn Model.earliest_start(self, zone: Int, layer: Int) -> Int {
+  if layer == 0 { return @minute }
+  var starts = @unfinished(layer - 1).filter_map(other => @rested_at(other, layer - 1))
+  starts.push(@rested_at(zone, layer) else (@minute + @setup.rest_minutes[layer]))
+  max(@minute, starts.max() else panic("one was just added"))
+}
+
+// How many of the liters on site can go into these patches. An assigned liter goes where it was
+// sent, and each other one is paired with a space that it will last until.
+fn Model.liters_on_site(self, to_fill: Set<(Int, Int)>) -> Int {
+  var expiries = List<Int>(), starts = List<Int>()
+  for load in 0..@trucks.size {
+    assigned = @open.filter(sent => sent.load == load).sum(sent => sent.liters)
+    if not @is_bad(load) { expiries.grow_by(@waiting(load) - assigned, @expiry(load)) }
+  }
+
+  var found = 0
+  for (zone, layer) in to_fill {
+    assigned = @open.filter(sent => sent.zone == zone and sent.layer == layer).sum(it => it.liters)
+    found += assigned
+    starts.grow_by(@room(zone, layer) - assigned, @earliest_start(zone, layer))
+  }
+
+  // The space that opens last is the hardest to fill, so it gets the freshest liter.
+  expiries.sort()
+  for start in starts.sorted().reversed() {
+    if expiries.last() is some(expiry) and start < expiry {
+      _ = expiries.pop()
+      found += 1
+    }
+  }
+
+  found
 }
 
 // The zone and layer of each patch in the plan.
@@ -354,13 +385,6 @@ fn Model.patches(self) -> List<(Int, Int)> {
   found
 }
 
-// Whether the rests alone keep this patch from being started by `due`.
-fn Model.is_blocked(self, zone: Int, layer: Int, due: Int) -> Bool {
-  if layer == 0 { return false }
-  (@rested_at(zone, layer) else (@minute + @setup.rest_minutes[layer])) > due
-    or @unfinished(layer - 1).any(other => (@rested_at(other, layer - 1) else due) > due)
-}
-
 fn Model.forecast_warnings(self) -> List<Warning> {
   if @stopped is not none { return [] }
   deadlines =
@@ -370,7 +394,7 @@ fn Model.forecast_warnings(self) -> List<Warning> {
     cover = min(layer + 1, @setup.volumes[zone].size - 1)
     to_fill.extend(@patches().filter(patch => patch == (zone, cover) or patch.1 < cover))
     liters_needed = to_fill.keys().sum(patch => @room(patch.0, patch.1))
-    liters_expected = @liters_on_site() + @liters_per_hour() * (due - @minute) / 60
+    liters_expected = @liters_on_site(to_fill) + @liters_per_hour() * (due - @minute) / 60
     name = zone_names[zone]
     if liters_expected < liters_needed {
       found.push(:deliveries_behind(Shortfall {
@@ -382,7 +406,7 @@ fn Model.forecast_warnings(self) -> List<Warning> {
       }))
     }
 
-    if @is_blocked(zone, cover, due) {
+    if @earliest_start(zone, cover) > due {
       found.push(:blocked_by_rise(PatchView { zone: name, layer: layer + 1, due: at(due) }))
     }
   }
