@@ -32,7 +32,8 @@ The spec is a brief. Where it could be read two ways, the service takes the one 
 - A partly filled patch that passes its limit needs a decision too, even for the rest of its own concrete. A top patch that one assignment fills has no joint, so it can be late but can't miss a deadline.
 - Only an overdue patch can be decided. If its new deadline passes, that's another miss, and needs another decision. Concrete that's added to the patch afterward gets no more than the plan's limit.
 - After a stop, or once the pour is complete, trucks are still recorded. A stopped pour's uncovered patches go on to miss their deadlines, and it has no forecast.
-- The forecast counts untested loads as on site, and of a rejected or expired load, only the liters of its open assignment. Its rate is the liters that came in the last hour, leaving out what the foreman discarded, and loads that were rejected or arrived expired. In the first hour it's measured from the first truck, over at least 30 minutes.
+- The forecast counts an open assignment toward its own patch alone, even if its load has been rejected or has expired. Other concrete on site, tested or not, counts toward the patches that can be started before it expires. Placing is taken to need no time, and what's still to come is taken to last until it's needed.
+- The forecast's rate is the liters that came in the last hour, leaving out what the foreman discarded, and loads that were rejected or arrived expired. In the first hour it's measured from the first truck, over at least 30 minutes.
 - `blocked_by_rise` is given when the zone's own rest, or that of a zone which has to finish the layer below first, ends after the deadline.
 - A plan is refused if a zone's rest before a layer would use up the time limit of the layer below.
 - Apart from `batched_at`, times are the server's. A pour's time never goes back before its last change, even if the clock does.

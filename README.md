@@ -60,7 +60,7 @@ Warnings are in the status, so poll it during a pour. Each has a `kind`:
 
 | Kind | Meaning |
 |-|-|
-| `deliveries_behind` | What's on site, and what will come at the present rate, won't cover this patch in time |
+| `deliveries_behind` | What's on site and can be used, and what will come at the present rate, won't cover this patch in time |
 | `blocked_by_rise` | The permitted rise won't let this patch be covered in time, however much comes |
 | `needs_decision` | This patch has passed its limit, and its zone is held for the engineer |
 | `report_overdue` | This load's assignment has lapsed. Stop placing it, and report what went in |

@@ -9,7 +9,7 @@ pub data Deadline {
   layer: Size,
   due: Moment,
   needed: Int,  // The liters that have to be placed by then, to meet it and every earlier one.
-  expected: Int,  // The liters on site, and those that will come by then at the present rate.
+  expected: Int,  // The liters on site that can be used, and those that will come by then.
   is_blocked_by_rise: Bool,  // A rest will still hold up its cover then, however much comes.
 }
 
@@ -18,7 +18,7 @@ pub fn Deadline.is_short(self) -> Bool { @expected < @needed }
 // The coming deadlines, soonest first. Nobody is trying to meet those of a stopped pour.
 pub fn deadlines(pour: Pour) -> List<Deadline> {
   if pour.stopped is not none { return [] }
-  (on_site, per_hour) = (liters_on_site(pour), liters_per_hour(pour))
+  per_hour = liters_per_hour(pour)
 
   // How many layers of each zone have to be full to meet the deadlines so far.
   var heights = List.filled(pour.zones.size, 0), found = List<Deadline>()
@@ -43,7 +43,7 @@ pub fn deadlines(pour: Pour) -> List<Deadline> {
       layer,
       due,
       needed,
-      expected: on_site + to_come,
+      expected: liters_on_site(pour, heights) + to_come,
       is_blocked_by_rise: earliest_start(pour, zone, cover) > due,
     })
   }
@@ -79,19 +79,44 @@ fn earliest_start(pour: Pour, zone: Zone, layer: Int) -> Moment {
   start
 }
 
-// The concrete that may yet go into the pier, counting what hasn't been tested.
-pub fn liters_on_site(pour: Pour) -> Int { pour.loads.sum(load => usable_liters(load, pour.now)) }
+// How much of the concrete on site can go into filling each zone to that height. An assigned liter
+// goes where it was sent, and any other only into a patch that can be started before it expires.
+fn liters_on_site(pour: Pour, heights: [Int]) -> Int {
+  var spaces = List<(Moment, Int)>()
+  for position, zone in pour.zones {
+    for layer in zone.level..min(heights[position], zone.patches.size) {
+      patch = zone.patches[layer]
+      spaces.push((earliest_start(pour, zone, layer), patch.liters - patch.placed))
+    }
+  }
 
-fn usable_liters(load: Load, now: Moment) -> Int {
-  // Of a rejected or expired load, only what may already have gone into the pier is counted.
+  var usable = 0, supplies = List<(Moment, Int)>()
+  for load in pour.loads {
+    if load.assignment is some(open) and open.layer < heights[open.zone] { usable += open.liters }
+    spare = spare_liters(load, pour.now)
+    if spare > 0 { supplies.push((load.expires_at, spare)) }
+  }
+
+  // A load that lasts longer can go wherever an older one can, so the older is used first.
+  for (expires_at, spare) in supplies.sorted() {
+    room = spaces.sum(((start, liters)) => if start < expires_at { liters } else { 0 })
+    usable = min(usable + spare, room)
+  }
+
+  usable
+}
+
+// What a load could yet be assigned, even if it hasn't been tested.
+fn spare_liters(load: Load, now: Moment) -> Int {
+  // A rejected or expired load has nothing to spare.
   claim result
     == if load.rejection is none and now < load.expires_at {
-      load.liters_left()
+      load.liters_left() - (load.assignment?.liters else 0)
     } else {
-      load.assignment?.liters else 0
+      0
     }
 
-  if load.is_spoiled(now) { load.assignment?.liters else 0 } else { load.tally(now).waiting }
+  if load.is_spoiled(now) { 0 } else { load.tally(now).waiting - (load.assignment?.liters else 0) }
 }
 
 // How fast good concrete has come over the last hour. A pour's first hour is measured from its

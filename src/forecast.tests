@@ -76,11 +76,11 @@ test "of a spoiled load, only its open assignment counts as on site" {
   var pour = pier()
   load = fresh_load(edit pour, 8000)
   _ = send(edit pour, load)
-  expect liters_on_site(pour) == 8000
+  expect liters_on_site(pour, heights: [1, 1]) == 8000
   if each(false, true) { pour.reject(load, "tom", none) } else { pour.advance_to(at(90)) }
-  expect liters_on_site(pour) == 5000
+  expect liters_on_site(pour, heights: [1, 1]) == 5000
   report(edit pour, load, 0)
-  expect liters_on_site(pour) == 0
+  expect liters_on_site(pour, heights: [1, 1]) == 0
 }
 
 test "liters that were entered by mistake, and discarded, don't hide that deliveries are behind" {
