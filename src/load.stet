@@ -51,6 +51,8 @@ pub Condition is Json
 pub fn Load.condition(self, now: Moment) -> Condition {
   claim (result is :approved)
     == (@approval is not none and @rejection is none and now < @expires_at)
+  claim (result is :rejected) == (@rejection is not none)
+  claim (result is :expired) == (@rejection is none and now >= @expires_at)
 
   if @rejection is not none { return :rejected }
   if now >= @expires_at { return :expired }

@@ -130,6 +130,7 @@ pub fn Pour.discard(edit self, load: Int, liters: Liters, by: Str, note: Note?) 
 pub fn Pour.tally(self) -> Tally {
   claim result.delivered == @loads.sum(load => load.delivery.liters)
   claim result.placed == @zones.sum(zone => zone.patches.sum(patch => patch.placed))
+  claim result.waiting == @loads.sum(load => load.tally(@now).waiting)
   claim result.delivered == result.placed + result.waiting + result.discarded
 
   var total = Tally { delivered: 0, placed: 0, waiting: 0, discarded: 0 }
@@ -240,7 +241,7 @@ pub fn Pour.assign(edit self, load: Int, by: Str) {
   }
 
   // Good concrete is never turned away while a zone can take it, unless the record is full.
-  claim if (old self).can_send(load) { succeeds or fails Refusal.record_full }
+  claim if (old self).can_send(load) { succeeds == not (old self).is_full() }
 
   @check_load(load)
   if @loads[load].refusal(@now) is some(refusal) { fail refusal }
@@ -333,11 +334,7 @@ pub fn Pour.report(edit self, load: Int, number: Int, liters: Size, by: Str, not
 // Lets work go on over an overdue patch, which then has `minutes` more to be covered in.
 pub fn Pour.decide(edit self, zone: Int, layer: Int, minutes: Minutes, by: Str, note: Note) {
   // Just the overdue patches can be decided, unless the record is full.
-  claim if (old self).is_overdue(zone, layer) {
-    succeeds or fails Refusal.record_full
-  } else {
-    fails
-  }
+  claim succeeds == ((old self).is_overdue(zone, layer) and not (old self).is_full())
 
   claim if succeeds {
     patch = @zones[zone].patches[layer]
@@ -380,11 +377,14 @@ fn Pour.check_load(self, load: Int) {
   if not 0 <= load < @loads.size { fail Refusal.no_such_load }
 }
 
+spec fn Pour.is_full(self) -> Bool {
+  @loads.sum(load => load.discards.size + load.placements.size)
+      + @zones.sum(zone => zone.patches.sum(patch => patch.decisions.size))
+    >= 10_000
+}
+
 fn Pour.check_space(self) {
-  claim fails
-    == (@loads.sum(load => load.discards.size + load.placements.size)
-        + @zones.sum(zone => zone.patches.sum(patch => patch.decisions.size))
-      >= 10_000)
+  claim fails == @is_full()
 
   entries = @loads.sum(load => load.discards.size + load.placements.size)
     + @zones.sum(zone => zone.patches.sum(patch => patch.decisions.size))

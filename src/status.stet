@@ -43,6 +43,7 @@ pub data ZoneView {
 }
 
 pub fn show(pour: Pour) -> Status {
+  claim result.liters == pour.tally()
   claim result.zones.size == pour.zones.size
   claim every position, view in result.zones { is_true_zone(view, pour, position) }
   claim every view in result.loads_waiting { views.is_true_view(view, pour, view.load - 1) }
@@ -127,6 +128,8 @@ spec fn is_true_zone(view: ZoneView, pour: Pour, position: Int) -> Bool {
   view.zone == pour.plan.zones[position].name
     and (view.state is :open) == safety.can_take_concrete(pour, position)
     and view.layers_full == zone.level
+    and view.liters_to_fill
+      == (zone.patches.get(zone.level).map(it => it.liters - it.placed) else 0)
     // It's due at the earliest of its patches' deadlines.
     and (view.due is none or any patch in zone.patches { patch.due == view.due })
     and (every patch in zone.patches {
