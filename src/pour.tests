@@ -212,3 +212,18 @@ test "a rejected load keeps its approval and its discards" {
   expect pour.loads[load].approval == Signature { by: "tom", at: at(0) }
   expect pour.loads[load].discards.map(discard => Int(discard.liters)) == [500]
 }
+
+test "a full record doesn't keep out concrete that's already in the pier" {
+  var pour = pier()
+  pour_truck(edit pour, 0, 1000)
+  (placed, spare) = (fresh_load(edit pour, 1000), fresh_load(edit pour, 20_000))
+  _ = send(edit pour, placed)
+  for _ in 1..10_000 { pour.discard(spare, 1, "fay", none) }
+  expect pour.discard(spare, 1, "fay", none) fails Refusal.record_full
+
+  pour.advance_to(at(121))
+  expect report(edit pour, placed, 1000) fails Refusal.needs_decision
+  pour.decide(0, 0, 30, "eve", "still plastic")
+  report(edit pour, placed, 1000)
+  expect pour.tally().placed == 2000
+}
