@@ -336,6 +336,9 @@ pub fn Pour.decide(edit self, zone: Int, layer: Int, minutes: Minutes, by: Str, 
   // Just the overdue patches can be decided, unless the record is full.
   claim succeeds == ((old self).is_overdue(zone, layer) and not (old self).is_full())
 
+  // Nothing that the rest of the crew enters can take away the engineer's first 1,000 decisions.
+  claim if (old self).is_overdue(zone, layer) and (old self).decisions_made() < 1_000 { succeeds }
+
   claim if succeeds {
     patch = @zones[zone].patches[layer]
     patch.due == @now + 1m * minutes
@@ -377,10 +380,12 @@ fn Pour.check_load(self, load: Int) {
   if not 0 <= load < @loads.size { fail Refusal.no_such_load }
 }
 
+spec fn Pour.decisions_made(self) -> Int {
+  @zones.sum(zone => zone.patches.sum(patch => patch.decisions.size))
+}
+
 spec fn Pour.is_full(self) -> Bool {
-  @loads.sum(load => load.discards.size + load.placements.size)
-      + @zones.sum(zone => zone.patches.sum(patch => patch.decisions.size))
-    >= 10_000
+  @loads.sum(load => load.discards.size + load.placements.size) + @decisions_made() >= 10_000
 }
 
 fn Pour.check_space(self) {
