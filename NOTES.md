@@ -37,4 +37,4 @@ The spec is a brief. Where it could be read two ways, the service takes the one 
 - `blocked_by_rise` is given when the zone's own rest, or that of a zone which has to finish the layer below first, ends after the deadline.
 - A plan is refused if a zone's rest before a layer would use up the time limit of the layer below.
 - Apart from `batched_at`, times are the server's. A pour's time never goes back before its last change, even if the clock does.
-- Sizes: 50 zones, 50 layers, 2,000 loads and 100 people in a pour, and 1,000 pours planned by one member. Once a pour has 10,000 placements, discards and decisions in all, it takes no new assignment, discard or decision. Names have up to 80 bytes, notes 500, time limits a week, volumes 100,000,000 liters, and a thickness or an hour's rise 100,000 mm.
+- Sizes: 50 zones, 50 layers, 2,000 loads and 100 people in a pour, and 1,000 pours planned by one member. Once a pour has 10,000 placements, discards and decisions in all, it takes no new assignment or discard, and no decision after its first 1,000. Names have up to 80 bytes, notes 500, time limits a week, volumes 100,000,000 liters, and a thickness or an hour's rise 100,000 mm.

@@ -82,7 +82,7 @@ Warnings are in the status, so poll it during a pour. Each has a `kind`:
 
 - A usable load with no open assignment is assigned whenever some zone can take it, unless the record is full. It goes to such a zone with the earliest deadline, for as much as fits, and isn't given longer than its expiry, that zone's deadlines or its patch's time limit.
 - A report that fits its assignment is taken, unless an overdue patch holds the zone. Its patch is then due no later than the plan's limit from when it was assigned. It's marked late just if some concrete went in and the assignment had lapsed.
-- An overdue patch can be decided unless the record is full, and no other can. A load can always be rejected, once, and an unfinished pour can always be stopped.
+- An overdue patch can be decided, unless the record is full and has 1,000 decisions, and no other can. A load can always be rejected, once, and an unfinished pour can always be stopped.
 
 **What the crew is shown** (src/views.stet, src/record.stet and src/status.stet):
 

@@ -13,6 +13,9 @@ pub const max_loads = 2_000
 // The limit on the entries that a crew could otherwise add without end.
 pub const max_entries = 10_000
 
+// A full record still takes decisions until it has this many, since a report may be waiting on one.
+const reserved_decisions = 1_000
+
 // Loads, zones and layers are known by their positions. Only the API counts from 1.
 pub type Pour {
   pub readonly plan: Plan,
@@ -333,11 +336,13 @@ pub fn Pour.report(edit self, load: Int, number: Int, liters: Size, by: Str, not
 
 // Lets work go on over an overdue patch, which then has `minutes` more to be covered in.
 pub fn Pour.decide(edit self, zone: Int, layer: Int, minutes: Minutes, by: Str, note: Note) {
-  // Just the overdue patches can be decided, unless the record is full.
-  claim succeeds == ((old self).is_overdue(zone, layer) and not (old self).is_full())
+  // Only an overdue patch can be decided, and it can be for as long as the record has room.
+  claim if succeeds { (old self).is_overdue(zone, layer) }
+  claim if (old self).is_overdue(zone, layer) and not (old self).is_full() { succeeds }
 
   // Nothing that the rest of the crew enters can take away the engineer's first 1,000 decisions.
   claim if (old self).is_overdue(zone, layer) and (old self).decisions_made() < 1_000 { succeeds }
+  claim if (old self).is_full() and (old self).decisions_made() >= 1_000 { fails }
 
   claim if succeeds {
     patch = @zones[zone].patches[layer]
@@ -349,7 +354,7 @@ pub fn Pour.decide(edit self, zone: Int, layer: Int, minutes: Minutes, by: Str, 
   }
 
   if not 0 <= zone < @zones.size { fail Refusal.no_such_patch }
-  @check_space()
+  if @count_decisions() >= reserved_decisions { @check_space() }
   @zones[zone].decide(layer, 1m * minutes, @sign(by, note))
 }
 
@@ -391,9 +396,14 @@ spec fn Pour.is_full(self) -> Bool {
 fn Pour.check_space(self) {
   claim fails == @is_full()
 
-  entries = @loads.sum(load => load.discards.size + load.placements.size)
-    + @zones.sum(zone => zone.patches.sum(patch => patch.decisions.size))
+  entries = @loads.sum(load => load.discards.size + load.placements.size) + @count_decisions()
   if entries >= max_entries { fail Refusal.record_full }
+}
+
+fn Pour.count_decisions(self) -> Int {
+  claim result == @decisions_made()
+
+  @zones.sum(zone => zone.patches.sum(patch => patch.decisions.size))
 }
 
 fn is_same_ticket(a: Str, b: Str) -> Bool { unicode.name_key(a) == unicode.name_key(b) }
