@@ -315,6 +315,14 @@ test "a load from long ago arrives expired, and one from the future is refused" 
   })
 }
 
+test "a time that RFC 3339 can't give in UTC is kept out of the record" with scenarios {
+  with_server(() => {
+    site = open_site()
+    ticket = `{"ticket":"T1","liters":8000,"batched_at":"0000-01-01T00:00:00+00:01"}`
+    expect site.tester.post("{site.path}/loads", ticket).status() == 400
+  })
+}
+
 test "the record has where each load went, and misses whether or not they're decided"
     with scenarios {
   with_server(() => {
