@@ -1,3 +1,4 @@
+import json
 import ./load { Tally }
 import ./sample { at, fresh_load, pier, pour_truck, report, send, truck }
 
@@ -226,4 +227,17 @@ test "a full record doesn't keep out concrete that's already in the pier" {
   pour.decide(0, 0, 30, "eve", "still plastic")
   report(edit pour, placed, 1000)
   expect pour.tally().placed == 2000
+}
+
+fn is_rfc_3339(moment: Moment) -> Bool { json.encode(moment).bytes[1..5].all(it => it.is_digit()) }
+
+test "a load is refused, or its times can be sent" (batched_at: Moment) {
+  var pour = pier()
+  load = pour.deliver(Delivery { ticket: "T1", liters: 1, batched_at }, "tom") catch _ {
+    expect batched_at > pour.now or not is_rfc_3339(batched_at)
+    return
+  }
+
+  expect is_rfc_3339(pour.loads[load].delivery.batched_at)
+  expect is_rfc_3339(pour.loads[load].expires_at)
 }
