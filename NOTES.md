@@ -28,7 +28,7 @@ The spec is a brief. Where it could be read two ways, the service takes the one 
 - An assignment lapses at the first of: its load's expiry or rejection, a deadline in its zone, its own patch's time limit, and a stop. It can't be changed, so report 0 liters to give it back.
 - A load has expired at exactly its `expires_at`. A patch is still in time at exactly its deadline.
 - An approved load can still be rejected, and a rejection is final. What's left of a rejected or expired load counts as discarded, as soon as it has no open assignment.
-- A ticket can be delivered once in a pour, whatever its letter case, and can't be batched in the future. An entry can't be corrected, so discard liters that were entered by mistake, with a note.
+- A ticket can be delivered once in a pour, whatever its letter case, and can't be batched in the future or before the year 0. An entry can't be corrected, so discard liters that were entered by mistake, with a note.
 - A partly filled patch that passes its limit needs a decision too, even for the rest of its own concrete. A top patch that one assignment fills has no joint, so it can be late but can't miss a deadline.
 - Only an overdue patch can be decided. If its new deadline passes, that's another miss, and needs another decision. Concrete that's added to the patch afterward gets no more than the plan's limit.
 - After a stop, or once the pour is complete, trucks are still recorded. A stopped pour's uncovered patches go on to miss their deadlines, and it has no forecast.

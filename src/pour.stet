@@ -16,6 +16,9 @@ pub const max_entries = 10_000
 // A full record still takes decisions until it has this many, since a report may be waiting on one.
 const reserved_decisions = 1_000
 
+// RFC 3339 has no way to write an earlier time in UTC.
+const year_zero = Moment.from_seconds(-62_167_219_200)
+
 // Loads, zones and layers are known by their positions. Only the API counts from 1.
 pub type Pour {
   pub readonly plan: Plan,
@@ -76,7 +79,7 @@ pub fn Pour.advance_to(edit self, time: Moment) {
 // Returns the new load's position.
 pub fn Pour.deliver(edit self, take delivery: Delivery, by: Str) -> Size {
   claim succeeds
-    == (delivery.batched_at <= @now
+    == (year_zero <= delivery.batched_at <= @now
       and old @loads.size < 2_000
       and every load in old @loads { not is_same_ticket(load.delivery.ticket, delivery.ticket) })
 
@@ -88,6 +91,7 @@ pub fn Pour.deliver(edit self, take delivery: Delivery, by: Str) -> Size {
   }
 
   if delivery.batched_at > @now { fail Refusal.batched_in_future }
+  if delivery.batched_at < year_zero { fail Refusal.batched_too_early }
   if @loads.any(load => is_same_ticket(load.delivery.ticket, delivery.ticket)) {
     fail Refusal.duplicate_ticket
   }

@@ -5,6 +5,7 @@ pub table Refusal    | status: u16 | message: Literal {
   no_such_load       | 404         | "This pour has no load with that number."
   no_such_patch      | 404         | "This pour has no such zone and layer."
   batched_in_future  | 400         | "A load can't have been batched after it arrived."
+  batched_too_early  | 400         | "A load can't have been batched before the year 0."
   duplicate_ticket   | 409         | "A load with that ticket has already been delivered."
   already_approved   | 409         | "This load has already been approved."
   rejected           | 409         | "This load has been rejected."
