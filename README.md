@@ -73,7 +73,7 @@ Warnings are in the status, so poll it during a pour. Each has a `kind`:
 - No layer is assigned or started while any zone has an unfinished patch below it, and no patch gets more than its volume.
 - Every delivered liter is placed, waiting or discarded, none of those is negative, and the liters placed from the trucks equal the liters in the patches.
 - A patch has a deadline from its first concrete until it's covered, and one that's still running is never put off. A zone with an overdue patch is given no assignment and takes no concrete, and a passed deadline stays until a decision records it.
-- A layer isn't assigned in a zone until the patch below has been full for as long as the plan's rise requires.
+- A layer isn't assigned in a zone until the patch below has been full for as long as the plan's rise requires. That's the only limit on the rise.
 - No pour is removed or started afresh. Its plan, deliveries, approvals, rejections, discards, placements and decisions are never changed or removed, and an assignment stays as it was given until it's reported.
 - A change is judged at the server's time, or at that of the pour's last change if that's later.
 - Only a pour's crew changes it. Only a tester gives a verdict, only a foreman assigns, reports or discards, only an engineer decides, stops or changes the crew, and an engineer doesn't receive trucks.
@@ -88,7 +88,8 @@ Warnings are in the status, so poll it during a pour. Each has a `kind`:
 
 - An open assignment has the zone, layer and liters that were assigned. Its `place_by` is never after the load's expiry, and a rejection or a stop cuts it short.
 - The record has every load, with its verdicts, discards, placements and their `is_late` as they were stored, and it leaves out no missed deadline.
-- The status has each zone's true `ready_at` and `due`, and calls it `open` just when it can take a truck. It warns of every overdue patch and lapsed assignment, and of every shortfall or blocked patch that the forecast finds. The forecast itself is only tested.
+- The totals of placed, waiting and discarded liters are those of the loads.
+- The status has each zone's true `ready_at`, `due` and `liters_to_fill`, and calls it `open` just when it can take a truck. It warns of every overdue patch and lapsed assignment, and of every shortfall or blocked patch that the forecast finds. The forecast itself is only tested.
 
 **Outsiders are kept out.** Apart from `State.rules`, code can only read a pour with a permit, and one is only given for a member of its crew whose role allows the action. Planning or changing a pour, or its crew, makes no difference to what an outsider who asks for a permit is given, or to how they're refused (src/privacy.stet).
 
@@ -96,13 +97,13 @@ Warnings are in the status, so poll it during a pour. Each has a `kind`:
 
 - They end at the values that a handler passes in and gets back. That it passes the request's own load, liters and caller, signs with the caller's name, reads at the present time and sends the right JSON is only tested.
 - The privacy proof doesn't cover `GET /pours`, the list of a crew, a reply that's stored for a repeated request, or how long a reply takes. All but the last are tested.
-- They believe the server's clock. A missed deadline or an expiry is only certain to outlast a clock that's set back once a later change to the pour has been saved.
+- They believe the server's clock. A missed deadline or an expiry is only certain to outlast a clock that's set back once a later change to the pour has been saved. NOTES.md says what else a wrong clock does.
 - They take the store's and the sign-in library's word for what those do, and say nothing of a request that panics, which saves nothing.
 
 ## What's only tested, or checked as it runs
 
 - **Tested against a slow model,** on random plans and with a stop: the forecast, each zone's state, the exact deadlines and `place_by`, ties between zones, when a discard is allowed, and that no warning or missed deadline is made up.
-- **Tested on the whole server, in simulation:** each route as each kind of caller, that an outsider's replies are the same with and without another crew's pour, requests at the same time, crashes, power losses and disk faults.
+- **Tested on the whole server, in simulation:** each route as each kind of caller, that an outsider's replies are the same with and without another crew's pour, requests at the same time, what a repeated request is shown, crashes, power losses and disk faults.
 - **Checked on every write:** the limits of 100 people in a crew and 1,000 pours for a member. `State.rules` also checks its proved rules again, and tests show that they refuse bad changes.
 - **Size:** a pour is saved whole at each change. At every limit at once (slow/record_limits.sh), the slowest request took under 0.1 s, and in a pour of 200 trucks a change took at most 10 ms.
 
