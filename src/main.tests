@@ -349,6 +349,73 @@ test "the record has where each load went, and misses whether or not they're dec
   })
 }
 
+// A truck comes, and is emptied wherever it's sent. Returns its path.
+fn Site.pour_truck(self, ticket: Str, liters: Int) -> Text {
+  load = @approved_load(ticket, liters)
+  loop {
+    told = @assign(load)
+    number = told.int_at("open_assignment.assignment")
+    reported = @report(load, number, told.int_at("open_assignment.liters"))
+    if reported.int_at("liters.waiting") == 0 { return load }
+  }
+}
+
+fn Site.reject(self, load: Str) {
+  expect @tester.post("{load}/test", `{"verdict":"rejected"}`).status() == 200
+}
+
+fn Site.zone_states(self) -> List<Text> {
+  status = @foreman.get(@path)
+  List.filled_by(status.int_at("zones.size"), i => status.text_at("zones.{i}.state"))
+}
+
+// Each warning of that kind, as JSON.
+fn Site.warnings_of(self, kind: Str) -> List<Text> {
+  status = @foreman.get(@path)
+  List
+    .filled_by(status.int_at("warnings.size"), i => status.json_at("warnings.{i}"))
+    .filter(warning => warning.contains(kind))
+}
+
+test "a load that's rejected once it's in the pier is warned of, and isn't built over"
+    with scenarios {
+  with_server(() => {
+    site = open_site()
+    first = site.pour_truck("T1", 8000)
+    move_clock(20m)
+    site.reject(first)
+    move_clock(20m)
+    second = site.approved_load("T2", 8000)
+    refused = site.assign(second)
+    expect refused.status() == 409 and refused.text_at("error") == "needs_decision"
+    expect site.zone_states() == ["held", "held"]
+    expect site.warnings_of("rejected_in_pier") == [
+      `{"kind":"rejected_in_pier","load":1,"ticket":"T1","zone":"north","layer":1,"liters":5000}`,
+      `{"kind":"rejected_in_pier","load":1,"ticket":"T1","zone":"south","layer":1,"liters":3000}`,
+    ]
+  })
+}
+
+test "a truck that's on its way over a load has to stop when that load is rejected" with scenarios {
+  with_server(() => {
+    site = open_site()
+    first = site.pour_truck("T1", 8000)
+    move_clock(40m)
+    second = site.approved_load("T2", 8000)
+    expect site.assign(second).text_at("open_assignment.zone") == "north"
+    move_clock(5m)
+    site.reject(first)
+
+    record = site.foreman.get("{site.path}/record")
+    expect record.text_at("loads.1.open_assignment.place_by")
+      == record.text_at("loads.0.rejection.at")
+    expect site.warnings_of("report_overdue")
+      == [`{"kind":"report_overdue","load":2,"ticket":"T2"}`]
+    move_clock(10m)
+    expect site.report(second, 1, 5000).json_at("placements.0.is_late") == "true"
+  })
+}
+
 // This runs many times, with a crash, a power loss or a disk fault at each write in turn.
 test "whatever fails, an acknowledged report is kept, and a retry isn't counted twice"
     with scenarios {
