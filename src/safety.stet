@@ -44,6 +44,7 @@ fn is_ready_for(pour: Pour, made: Assignment) -> Bool {
     and made.layer < pour.zones[made.zone].patches.size
     and is_finished_below(pour, made.layer)
     and not has_overdue(pour.zones[made.zone].patches, pour.now)
+    and not has_rejected_concrete(pour, made.zone)
     and has_rested(pour.zones[made.zone].patches, made.layer, pour.now)
 }
 
@@ -55,6 +56,14 @@ fn is_finished_below(pour: Pour, layer: Int) -> Bool {
 
 pub fn has_overdue(patches: [Patch], now: Moment) -> Bool {
   any _, patch in patches { patch.due is some(due) and now > due }
+}
+
+pub fn has_rejected_concrete(pour: Pour, zone: Int) -> Bool {
+  any _, load in pour.loads {
+    load.rejection is not none and any _, placement in load.placements {
+      placement.assignment.zone == zone and placement.liters > 0
+    }
+  }
 }
 
 fn has_rested(patches: [Patch], layer: Int, now: Moment) -> Bool {
@@ -72,6 +81,7 @@ pub spec fn can_take_concrete(pour: Pour, position: Int) -> Bool {
     and zone.level < zone.patches.size
     and is_finished_below(pour, zone.level)
     and not has_overdue(zone.patches, pour.now)
+    and not has_rejected_concrete(pour, position)
     and has_rested(zone.patches, zone.level, pour.now)
     and every load in pour.loads { load.assignment?.zone != position }
 }
@@ -82,6 +92,7 @@ pub spec fn is_in_force(pour: Pour, load: Load, made: Assignment) -> Bool {
     and pour.now < load.expires_at
     and load.rejection is none
     and pour.stopped is none
+    and not has_rejected_concrete(pour, made.zone)
 }
 
 // A zone with an overdue patch gets no concrete.

@@ -23,6 +23,7 @@ pub Status is Json
 
 pub type Warning =
   | needs_decision(PatchView)
+  | rejected_in_pier(RejectedConcrete)
   | deliveries_behind(Shortfall)
   | blocked_by_rise(PatchView)
   | report_overdue(LateReport)
@@ -31,6 +32,7 @@ pub Warning is Json { tag = :member("kind") }
 
 pub data PatchView { zone: Text, layer: Int, due: Moment }
 pub data Shortfall { zone: Text, layer: Int, due: Moment, liters_needed: Int, liters_expected: Int }
+pub data RejectedConcrete { load: Int, ticket: Text, zone: Text, layer: Int, liters: Int }
 pub data LateReport { load: Int, ticket: Text }
 
 pub data ZoneView {
@@ -49,6 +51,7 @@ pub fn show(pour: Pour) -> Status {
   claim every view in result.loads_waiting { views.is_true_view(view, pour, view.load - 1) }
   claim result.next_zone == pour.next_zone().map(zone => copy pour.plan.zones[zone].name)
   claim warns_of_everything(result.warnings, pour)
+  claim warns_of_rejected_concrete(result.warnings, pour)
   claim every deadline in forecast.deadlines(pour) { warns_of(result.warnings, pour, deadline) }
 
   var loads_waiting = List<LoadView>()
@@ -84,6 +87,7 @@ fn show_zone(pour: Pour, position: Int) -> ZoneView {
 
 fn warnings(pour: Pour) -> List<Warning> {
   claim warns_of_everything(result, pour)
+  claim warns_of_rejected_concrete(result, pour)
   claim every deadline in forecast.deadlines(pour) { warns_of(result, pour, deadline) }
 
   var found = List<Warning>()
@@ -164,6 +168,20 @@ spec fn warns_of_everything(warned: [Warning], pour: Pour) -> Bool {
         }
       }
     }
+}
+
+spec fn warns_of_rejected_concrete(warned: [Warning], pour: Pour) -> Bool {
+  every position, load in pour.loads {
+    every placement in load.placements {
+      if load.rejection is not none and placement.liters > 0 {
+        any warning in warned {
+          warning is :rejected_in_pier(bad)
+            and bad.load == position + 1
+            and views.names_patch(bad.zone, bad.layer, pour, placement.assignment)
+        }
+      }
+    }
+  }
 }
 
 spec fn warns_of(warned: [Warning], pour: Pour, deadline: Deadline) -> Bool {

@@ -128,7 +128,7 @@ spec fn is_true_placement(shown: PlacementView, pour: Pour, placement: Placement
     and shown.reported == placement.signed
 }
 
-spec fn names_patch(zone: Str, layer: Int, pour: Pour, made: Assignment) -> Bool {
+pub spec fn names_patch(zone: Str, layer: Int, pour: Pour, made: Assignment) -> Bool {
   made.zone < pour.plan.zones.size
     and zone == pour.plan.zones[made.zone].name
     and layer == made.layer + 1
