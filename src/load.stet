@@ -20,6 +20,8 @@ pub data Assignment { zone: Size, layer: Size, liters: Liters, place_by: Moment,
 pub data Placement { assignment: Assignment, liters: Int, is_late: Bool, signed: Signature }
   where 0 <= liters <= assignment.liters
 
+pub fn Placement.patch(self) -> (Size, Size) { (@assignment.zone, @assignment.layer) }
+
 pub type Load {
   pub readonly delivery: Delivery,
   pub readonly expires_at: Moment,
@@ -77,6 +79,31 @@ pub fn Load.reject(edit self, take signed: Signature) {
 
   if @rejection is not none { fail Refusal.rejected }
   @rejection = signed
+}
+
+// Whether this load keeps other concrete out of a zone, by being rejected and lying in it.
+pub fn Load.holds(self, zone: Int) -> Bool {
+  @rejection is not none
+    and @placements.any(placement => placement.liters > 0 and placement.assignment.zone == zone)
+}
+
+// How much of it is in each patch that got any, by zone and layer.
+pub fn Load.liters_by_patch(self) -> Map<(Size, Size), Int> {
+  claim every placement in @placements { placement.liters == 0 or result.has(placement.patch()) }
+  claim every patch, liters in result { liters > 0 and liters == @liters_in(patch) }
+
+  var found = Map<(Size, Size), Int>()
+  for placement in @placements {
+    if placement.liters > 0 {
+      found.get_or_insert(placement.patch(), 0) += placement.liters
+    }
+  }
+
+  found
+}
+
+pub spec fn Load.liters_in(self, patch: (Size, Size)) -> Int {
+  @placements.sum(placement => if placement.patch() == patch { placement.liters } else { 0 })
 }
 
 pub fn Load.discard(edit self, liters: Liters, take signed: Signature) {

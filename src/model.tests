@@ -7,7 +7,7 @@ import ./pour { Phase, Pour, ZoneState }
 import ./record
 import ./refusal
 import ./sample { at, truck }
-import ./status { LateReport, PatchView, Shortfall, Warning, ZoneView }
+import ./status { LateReport, PatchView, RejectedConcrete, Shortfall, Warning, ZoneView }
 
 const zone_names: List<Text> = ["a", "b", "c", "d"]
 
@@ -66,8 +66,17 @@ fn Setup.plan(self) -> Plan {
   }
 }
 
-// `limit` is the first of the zone's deadlines and the patch's own time limit.
-data Sent { load: Int, zone: Int, layer: Int, liters: Int, minute: Int, limit: Int }
+// `limit` is the first of the zone's deadlines and the patch's own time limit. `cut_short` is when
+// a load in that zone was first rejected.
+data Sent {
+  load: Int,
+  zone: Int,
+  layer: Int,
+  liters: Int,
+  minute: Int,
+  limit: Int,
+  cut_short: Int? = none,
+}
 
 data Poured { sent: Sent, liters: Int, minute: Int, is_late: Bool }
 data Decided { zone: Int, layer: Int, missed: Int, new_due: Int, placements_before: Int }
@@ -121,7 +130,16 @@ fn Model.overdue(self) -> List<(Int, Int, Int)> {
   found
 }
 
-fn Model.is_held(self, zone: Int) -> Bool { @overdue().any(patch => patch.0 == zone) }
+fn Model.has_overdue(self, zone: Int) -> Bool { @overdue().any(patch => patch.0 == zone) }
+
+// The placements that put rejected concrete in the pier.
+fn Model.rejected_in_pier(self) -> List<Poured> {
+  @poured.filter(it => it.liters > 0 and @trucks[it.sent.load].rejected is not none)
+}
+
+fn Model.is_held(self, zone: Int) -> Bool {
+  @has_overdue(zone) or @rejected_in_pier().any(it => it.sent.zone == zone)
+}
 
 fn Model.zone_due(self, zone: Int) -> Int? {
   List.filled_by(@setup.volumes[zone].size, layer => @due(zone, layer)).filter_map(due => due).min()
@@ -183,12 +201,12 @@ fn Model.waiting(self, load: Int) -> Int {
 }
 
 fn Model.has_lapsed(self, sent: Sent) -> Bool {
-  @minute > sent.limit or @is_bad(sent.load) or @stopped is not none
+  @minute > sent.limit or @is_bad(sent.load) or @stopped is not none or sent.cut_short is not none
 }
 
 fn Model.place_by(self, sent: Sent) -> Int {
   cut_short = min(@trucks[sent.load].rejected else sent.limit, @stopped else sent.limit)
-  min(min(sent.limit, @expiry(sent.load)), cut_short)
+  min(min(sent.cut_short else sent.limit, @expiry(sent.load)), min(sent.limit, cut_short))
 }
 
 // Returns whether the pour allowed it.
@@ -228,7 +246,7 @@ fn Model.report(edit self, edit pour: Pour) {
   liters = if Sim.below(3) > 0 { sent.liters } else { Sim.below(sent.liters + 2) }
   number = 1 + @poured.count(it => it.sent.load == sent.load)
   was_allowed = allows(() => pour.report(sent.load, number, liters, "fay", none))
-  expect was_allowed == (liters == 0 or (liters <= sent.liters and not @is_held(sent.zone)))
+  expect was_allowed == (liters == 0 or (liters <= sent.liters and not @has_overdue(sent.zone)))
   if was_allowed {
     is_late = liters > 0 and @has_lapsed(sent)
     @poured.push(Poured { sent: @open.remove(which), liters, minute: @minute, is_late })
@@ -246,6 +264,17 @@ fn Model.decide(edit self, edit pour: Pour) {
   }
 }
 
+fn Model.reject(edit self, edit pour: Pour, load: Int) {
+  was_allowed = allows(() => pour.reject(load, "tom", none))
+  expect was_allowed == (@trucks[load].rejected is none)
+  if not was_allowed { return }
+  @trucks[load].rejected = @minute
+  zones = @poured.filter(it => it.sent.load == load and it.liters > 0).map(it => it.sent.zone)
+  for edit sent in @open {
+    if zones.has(sent.zone) { sent.cut_short = sent.cut_short else @minute }
+  }
+}
+
 fn Model.stop(edit self, edit pour: Pour) {
   was_allowed = allows(() => pour.stop("eve", "rain"))
   expect was_allowed == (@stopped is none and not @is_complete())
@@ -259,10 +288,7 @@ fn Model.take_step(edit self, edit pour: Pour) {
     3..=7 => @assign(edit pour, load)
     8..=10 => @report(edit pour)
     11..=14 => @decide(edit pour)
-    15 => {
-      expect allows(() => pour.reject(load, "tom", none)) == (@trucks[load].rejected is none)
-      @trucks[load].rejected = @trucks[load].rejected else @minute
-    }
+    15 => @reject(edit pour, load)
     16 => {
       was_allowed = allows(() => pour.discard(load, 2, "fay", none))
       expect was_allowed == (not @is_out(load) and @waiting(load) >= 2)
@@ -414,6 +440,24 @@ fn Model.forecast_warnings(self) -> List<Warning> {
   found
 }
 
+// They're by load, and then in the order that its patches got their first of it.
+fn Model.rejection_warnings(self) -> List<Warning> {
+  var found = List<Warning>()
+  bad = @rejected_in_pier().sorted_by(it => it.sent.load)
+  for poured in bad {
+    Sent { load, zone, layer, .. } = poured.sent
+    found.push_unique(:rejected_in_pier(RejectedConcrete {
+      load: load + 1,
+      ticket: "T{load}",
+      zone: zone_names[zone],
+      layer: layer + 1,
+      liters: bad.filter(it => it.sent.load == load and it.is_in(zone, layer)).sum(it => it.liters),
+    }))
+  }
+
+  found
+}
+
 fn Model.warnings(self) -> List<Warning> {
   overdue = @overdue().map(((zone, layer, due)) => {
     Warning.needs_decision(PatchView { zone: zone_names[zone], layer: layer + 1, due: at(due) })
@@ -423,7 +467,7 @@ fn Model.warnings(self) -> List<Warning> {
     Warning.report_overdue(LateReport { load: sent.load + 1, ticket: "T{sent.load}" })
   })
 
-  overdue + @forecast_warnings() + lapsed
+  overdue + @rejection_warnings() + @forecast_warnings() + lapsed
 }
 
 fn Model.expect_same_status(self, pour: Pour) {

@@ -171,15 +171,34 @@ pub type ZoneState = done | held | stopped | waiting_for_layer | in_use | restin
 
 pub fn Pour.zone_state(self, position: Int) -> ZoneState {
   claim (result is :open) == safety.can_take_concrete(self, position)
-  claim (result is :held) == safety.has_overdue(@zones[position].patches, @now)
+  claim (result is :held)
+    == (safety.has_overdue(@zones[position].patches, @now)
+      or (safety.has_rejected_concrete(self, position)
+        and @zones[position].level < @zones[position].patches.size))
 
   zone = @zones[position]
   if zone.is_done() { return :done }
-  if zone.is_held(@now) { return :held }
+  if zone.is_held(@now) or @held_since(position) is not none { return :held }
   if @stopped is not none { return :stopped }
   if not have_reached(@zones, zone.level) { return :waiting_for_layer }
   if @loads.any(load => load.assignment?.zone == position) { return :in_use }
   if zone.is_resting(@now) { :resting } else { :open }
+}
+
+// The first rejection of any load that holds this zone.
+fn Pour.held_since(self, zone: Int) -> Moment? {
+  claim (result is not none) == safety.has_rejected_concrete(self, zone)
+  claim result is none or any load in @loads {
+    safety.is_rejected_in(load, zone) and load.rejection?.at == result
+  }
+
+  claim every load in @loads {
+    if safety.is_rejected_in(load, zone) and load.rejection is some(rejection) {
+      result is some(first) and first <= rejection.at
+    }
+  }
+
+  @loads.filter_map(load => if load.holds(zone) { load.rejection?.at } else { none }).min()
 }
 
 // The zone that the next load should go to, or none if no zone can take one now. It's the open one
@@ -276,9 +295,11 @@ spec fn Pour.can_send(self, position: Int) -> Bool {
     and any zone in 0..@zones.size { safety.can_take_concrete(self, zone) }
 }
 
-// When a load's open assignment runs out. A rejection or a stop cuts it short.
+// When a load's open assignment runs out. A stop cuts it short, and so does the rejection of that
+// load, or of one that's in its zone.
 pub fn Pour.place_by(self, load: Load) -> Moment? {
-  ends = (try load.assignment).place_by
+  open = try load.assignment
+  ends = min(open.place_by, @held_since(open.zone) else open.place_by)
   min(ends, min(load.rejection?.at else ends, @stopped?.at else ends))
 }
 
@@ -287,11 +308,15 @@ pub fn Pour.has_lapsed_assignment(self, load: Load) -> Bool {
   claim result == (load.assignment is some(made) and not safety.is_in_force(self, load, made))
 
   open = load.assignment else return false
-  @now > open.place_by or load.is_spoiled(@now) or @stopped is not none
+  @now > open.place_by
+    or load.is_spoiled(@now)
+    or @stopped is not none
+    or @held_since(open.zone) is not none
 }
 
-// Closes a load's assignment. This is taken even if the load has since spoiled, because what's in
-// the pier has to be in the record. Over an overdue patch, it has to wait for the decision.
+// Closes a load's assignment. This is taken even if the load, or one under it, has since spoiled,
+// because what's in the pier has to be in the record. Over an overdue patch, it has to wait for the
+// decision.
 pub fn Pour.report(edit self, load: Int, number: Int, liters: Size, by: Str, note: Note?) {
   // The load's record gains this placement, and the patch that it names gains those liters.
   claim if succeeds {

@@ -59,10 +59,12 @@ pub fn has_overdue(patches: [Patch], now: Moment) -> Bool {
 }
 
 pub fn has_rejected_concrete(pour: Pour, zone: Int) -> Bool {
-  any _, load in pour.loads {
-    load.rejection is not none and any _, placement in load.placements {
-      placement.assignment.zone == zone and placement.liters > 0
-    }
+  any _, load in pour.loads { is_rejected_in(load, zone) }
+}
+
+pub fn is_rejected_in(load: Load, zone: Int) -> Bool {
+  load.rejection is not none and any _, placement in load.placements {
+    placement.assignment.zone == zone and placement.liters > 0
   }
 }
 

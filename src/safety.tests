@@ -39,6 +39,16 @@ test "a patch isn't ready over an unfinished layer, during a rest, or above an o
   expect is_ready_for(waited(pour, minute), cover) == (30 <= minute <= 120)
 }
 
+test "a patch isn't ready in a zone that has rejected concrete in it" {
+  var pour = pier()
+  pour_truck(edit pour, 0, 1000)
+  pour.reject(0, "tom", none)
+  zone = each(0, 1)
+  signed = Signature { by: "fay", at: at(0) }
+  made = Assignment { zone: Size(zone), layer: 0, liters: 1, place_by: at(120), signed }
+  expect is_ready_for(pour, made) == (zone == 1)
+}
+
 test "a zone gets no concrete once its deadline has passed, even if it hadn't at the last save" {
   var before = pier()
   pour_truck(edit before, 0, 1000)

@@ -99,6 +99,8 @@ fn warnings(pour: Pour) -> List<Warning> {
     }
   }
 
+  found.append(rejected_concrete(pour))
+
   for deadline in forecast.deadlines(pour) {
     patch = show_patch(pour, deadline.zone, deadline.layer, deadline.due)
     if deadline.is_short() {
@@ -117,6 +119,26 @@ fn warnings(pour: Pour) -> List<Warning> {
   for position, load in pour.loads {
     if pour.has_lapsed_assignment(load) {
       found.push(:report_overdue(LateReport { load: position + 1, ticket: load.delivery.ticket }))
+    }
+  }
+
+  found
+}
+
+fn rejected_concrete(pour: Pour) -> List<Warning> {
+  claim warns_of_rejected_concrete(result, pour)
+
+  var found = List<Warning>()
+  for position, load in pour.loads {
+    if load.rejection is none { continue }
+    for (zone, layer), liters in load.liters_by_patch() {
+      found.push(:rejected_in_pier(RejectedConcrete {
+        load: position + 1,
+        ticket: load.delivery.ticket,
+        zone: pour.plan.zones[zone].name,
+        layer: layer + 1,
+        liters,
+      }))
     }
   }
 
@@ -178,6 +200,7 @@ spec fn warns_of_rejected_concrete(warned: [Warning], pour: Pour) -> Bool {
           warning is :rejected_in_pier(bad)
             and bad.load == position + 1
             and views.names_patch(bad.zone, bad.layer, pour, placement.assignment)
+            and bad.liters == load.liters_in(placement.patch())
         }
       }
     }

@@ -2,6 +2,7 @@
 import json { Json }
 import ./load { Assignment, Condition, Discard, Load, Placement, Tally }
 import ./pour { Pour }
+import ./safety
 import ./signature { Signature }
 
 pub data AssignmentView {
@@ -115,9 +116,17 @@ spec fn is_true_instruction(told: AssignmentView, pour: Pour, load: Load) -> Boo
     and told.place_by <= made.place_by
     and told.place_by <= (rejected_at else told.place_by)
     and told.place_by <= (stopped_at else told.place_by)
+    and (every under in pour.loads {
+      if safety.is_rejected_in(under, made.zone) {
+        told.place_by <= (under.rejection?.at else told.place_by)
+      }
+    })
     and (told.place_by == made.place_by
       or told.place_by == rejected_at
-      or told.place_by == stopped_at)
+      or told.place_by == stopped_at
+      or any under in pour.loads {
+        safety.is_rejected_in(under, made.zone) and told.place_by == under.rejection?.at
+      })
 }
 
 spec fn is_true_placement(shown: PlacementView, pour: Pour, placement: Placement) -> Bool {
