@@ -31,6 +31,13 @@ pub type Load {
   pub readonly discards: List<Discard> = [],
   pub readonly assignment: Assignment? = none,
   pub readonly placements: List<Placement> = [],
+
+  // The engineer's leave to build over what went into the pier, though the load was rejected.
+  pub readonly acceptance: Signature? = none,
+
+  // When the open assignment lapsed, if that was at the rejection of a load that's since been
+  // accepted.
+  pub readonly cut_short_at: Moment? = none,
 }
   // No liter leaves a truck twice.
   claim @placements.sum(placement => placement.liters)
@@ -40,6 +47,9 @@ pub type Load {
 
   // Nobody is given until after a load has expired to place it.
   claim (@assignment?.place_by else @expires_at) <= @expires_at
+
+  // A lapse isn't carried over to the next assignment.
+  claim @cut_short_at is none or @assignment is not none
 
 pub Load is store.Row
 
@@ -81,10 +91,31 @@ pub fn Load.reject(edit self, take signed: Signature) {
   @rejection = signed
 }
 
-// Whether this load keeps other concrete out of a zone, by being rejected and lying in it.
+// An open assignment has to be reported first, so that the engineer knows all that went in.
+pub fn Load.accept(edit self, take signed: Signature) {
+  if @rejection is none { fail Refusal.not_rejected }
+  if @assignment is not none { fail Refusal.report_awaited }
+  if @placements.all(placement => placement.liters == 0) { fail Refusal.nothing_placed }
+  if @acceptance is not none { fail Refusal.already_accepted }
+  @acceptance = signed
+}
+
+// Whether the engineer has yet to accept whatever of it is in the pier.
+pub fn Load.needs_acceptance(self) -> Bool { @rejection is not none and @acceptance is none }
+
+// Whether this load keeps other concrete out of a zone.
 pub fn Load.holds(self, zone: Int) -> Bool {
-  @rejection is not none
+  @needs_acceptance()
     and @placements.any(placement => placement.liters > 0 and placement.assignment.zone == zone)
+}
+
+// This load, with its open assignment cut short if `under` holds that zone.
+pub fn Load.cut_short_by(take self, under: Load) -> Load {
+  if @assignment is some(open) and under.holds(open.zone) and under.rejection is some(rejection) {
+    @cut_short_at = min(@cut_short_at else rejection.at, rejection.at)
+  }
+
+  self
 }
 
 // How much of it is in each patch that got any, by zone and layer.
@@ -141,6 +172,7 @@ pub fn Load.report(edit self, liters: Int, is_late: Bool, take signed: Signature
 
   assignment = @assignment.take() else panic("that's required")
   @placements.push(Placement { assignment, liters, is_late, signed })
+  @cut_short_at = none
 }
 
 // What's still in the truck, whether or not it can be used.

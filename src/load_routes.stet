@@ -1,4 +1,4 @@
-// The routes that take a truck from its arrival until it's empty.
+// The routes for one truckload, from its arrival on.
 import json { Json }
 import server/http { Request, Response, SignedIn }
 import server/verbs { Verbs }
@@ -15,6 +15,7 @@ pub fn add_routes(edit router: http.Router<Text>) {
   router.write("POST /pours/:id/loads/:load/assignments", assign)
   router.write("POST /pours/:id/loads/:load/placements", report)
   router.write("POST /pours/:id/loads/:load/discards", discard)
+  router.write("POST /pours/:id/loads/:load/acceptance", accept)
 }
 
 type LoadNumber = Int where it >= 1
@@ -101,6 +102,25 @@ fn discard(
   })
 
   refresh_repeat(reply, request, caller, id, :handle_concrete)
+}
+
+data NewAcceptance is Json { note: Note }
+
+fn accept(
+  caller: SignedIn<Text>,
+  request: Request,
+  id: Str,
+  load: LoadNumber,
+  new: NewAcceptance,
+) -> Response {
+  reply = database.write(request, caller, (state, tx) => {
+    access.change_pour(edit state, tx, id, :decide, (pour, by) => {
+      pour.accept(load - 1, by, new.note)
+      http.json_of(200, views.show_load(pour, load - 1))
+    })
+  })
+
+  refresh_repeat(reply, request, caller, id, :decide)
 }
 
 data StoredReply is Json { load: LoadNumber }

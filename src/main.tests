@@ -360,6 +360,16 @@ fn Site.pour_truck(self, ticket: Str, liters: Int) -> Text {
   }
 }
 
+// Assigns a load, and returns the zone, the layer and the liters.
+fn Site.destination(self, load: Str) -> (Text, Int, Int) {
+  told = @assign(load)
+  (
+    told.text_at("open_assignment.zone"),
+    told.int_at("open_assignment.layer"),
+    told.int_at("open_assignment.liters"),
+  )
+}
+
 fn Site.reject(self, load: Str) {
   expect @tester.post("{load}/test", `{"verdict":"rejected"}`).status() == 200
 }
@@ -369,6 +379,10 @@ fn Site.zone_states(self) -> List<Text> {
   List.filled_by(status.int_at("zones.size"), i => status.text_at("zones.{i}.state"))
 }
 
+fn Site.accept(self, load: Str) -> Reply { @engineer.post("{load}/acceptance", acceptance) }
+
+const acceptance = `{"note":"cores are sound"}`
+
 // Each warning of that kind, as JSON.
 fn Site.warnings_of(self, kind: Str) -> List<Text> {
   status = @foreman.get(@path)
@@ -377,7 +391,7 @@ fn Site.warnings_of(self, kind: Str) -> List<Text> {
     .filter(warning => warning.contains(kind))
 }
 
-test "a load that's rejected once it's in the pier is warned of, and isn't built over"
+test "a load that's rejected once it's in the pier is warned of, and isn't built over until it's accepted"
     with scenarios {
   with_server(() => {
     site = open_site()
@@ -393,6 +407,25 @@ test "a load that's rejected once it's in the pier is warned of, and isn't built
       `{"kind":"rejected_in_pier","load":1,"ticket":"T1","zone":"north","layer":1,"liters":5000}`,
       `{"kind":"rejected_in_pier","load":1,"ticket":"T1","zone":"south","layer":1,"liters":3000}`,
     ]
+
+    for client in [site.foreman, site.tester] {
+      expect client.post("{first}/acceptance", acceptance).status() == 403
+    }
+
+    expect site.engineer.post("{first}/acceptance", `{}`).status() == 400
+    accepted = site.accept(first)
+    expect accepted.status() == 200 and accepted.text_at("condition") == "rejected"
+    expect accepted.text_at("acceptance.by") == "acme-eve"
+    expect accepted.text_at("acceptance.note") == "cores are sound"
+    expect now() - 1s < time_at(accepted, "acceptance.at") <= now()
+    expect site.accept(first).text_at("error") == "already_accepted"
+
+    kill()
+    start([])
+    expect site.tester.get("{site.path}/record").json_at("loads.0.acceptance")
+      == accepted.json_at("acceptance")
+    expect site.warnings_of("rejected_in_pier") == []
+    expect site.destination(second) == ("north", 2, 5000)
   })
 }
 
@@ -405,13 +438,15 @@ test "a truck that's on its way over a load has to stop when that load is reject
     expect site.assign(second).text_at("open_assignment.zone") == "north"
     move_clock(5m)
     site.reject(first)
+    move_clock(5m)
+    if each(false, true) { expect site.accept(first).status() == 200 }
 
     record = site.foreman.get("{site.path}/record")
     expect record.text_at("loads.1.open_assignment.place_by")
       == record.text_at("loads.0.rejection.at")
     expect site.warnings_of("report_overdue")
       == [`{"kind":"report_overdue","load":2,"ticket":"T2"}`]
-    move_clock(10m)
+    move_clock(5m)
     expect site.report(second, 1, 5000).json_at("placements.0.is_late") == "true"
   })
 }
@@ -593,20 +628,24 @@ fn set_up_customer(name: Str) -> Customer {
   // Each set-up moves the clock, so the loads have to last for long enough to be tried afterward.
   site = open_site(name, pier.replace("90", "10000"))
   Site { path, engineer, tester, foreman } = site
+  retested = site.pour_truck("{name}-0", 1000)
   load = site.approved_load("{name}-1", 8000)
-  expect site.assign(load).status() == 200 and site.report(load, 1, 5000).status() == 200
+  expect site.assign(load).status() == 200 and site.report(load, 1, 4000).status() == 200
   expect foreman.post("{load}/discards", `{"liters":1}`).status() == 200
+  site.reject(retested)
   move_clock(3h)
   expect engineer.post("{path}/decisions", decision).status() == 204
+  expect site.accept(retested).status() == 200
 
   spare = sign_up("{name}-sam")
   expect engineer.put("{path}/crew/{name}-sam", `{"role":"engineer"}`).status() == 204
   Customer {
     people: [engineer, tester, foreman],
     refused: [
-      (engineer, "POST /pours/:id/loads/*"),
+      (engineer, "POST /pours/:id/loads/* except /pours/:id/loads/:load/acceptance"),
       (tester, "POST PUT DELETE /pours/:id/* except /pours/:id/loads /pours/:id/loads/:load/test"),
       (foreman, "PUT DELETE /pours/:id/crew/*"),
+      (foreman, "POST /pours/:id/loads/:load/acceptance"),
       (foreman, "POST /pours/:id/loads/:load/test /pours/:id/decisions /pours/:id/stop"),
     ],
     leavers: [(spare, engineer.new_request("DELETE", "{path}/crew/{name}-sam", ""))],
@@ -628,11 +667,14 @@ test "an outsider can't tell what has happened in a pour" with scenarios {
     _ = worlds.secretly(owner: site.engineer, outsiders: [rival.engineer, anonymous()], () => {
       load = site.approved_load("T1", 8000)
       expect site.assign(load).status() == 200 and site.report(load, 1, 5000).status() == 200
+      site.reject(load)
       site.engineer.post("{site.path}/stop", `{"note":"rain"}`)
     })
 
     expect rival.engineer.post("{site.path}/decisions", decision).status() == 404
     expect anonymous().post("{site.path}/decisions", decision).status() == 401
+    expect rival.engineer.post("{site.path}/loads/1/acceptance", acceptance).status() == 404
+    expect anonymous().post("{site.path}/loads/1/acceptance", acceptance).status() == 401
   })
 }
 

@@ -88,6 +88,7 @@ data Truck {
   thrown_out: Int = 0,
   is_approved: Bool,
   rejected: Int? = none,
+  accepted: Int? = none,
 }
 
 type Model {
@@ -132,9 +133,12 @@ fn Model.overdue(self) -> List<(Int, Int, Int)> {
 
 fn Model.has_overdue(self, zone: Int) -> Bool { @overdue().any(patch => patch.0 == zone) }
 
-// The placements that put rejected concrete in the pier.
+// The placements that put rejected concrete in the pier, unless the engineer has accepted it.
 fn Model.rejected_in_pier(self) -> List<Poured> {
-  @poured.filter(it => it.liters > 0 and @trucks[it.sent.load].rejected is not none)
+  @poured.filter(it => {
+    Truck { rejected, accepted, .. } = @trucks[it.sent.load]
+    it.liters > 0 and rejected is not none and accepted is none
+  })
 }
 
 fn Model.is_held(self, zone: Int) -> Bool {
@@ -275,6 +279,20 @@ fn Model.reject(edit self, edit pour: Pour, load: Int) {
   }
 }
 
+// The engineer mostly tries a load that's been warned of.
+fn Model.accept(edit self, edit pour: Pour) {
+  bad = @rejected_in_pier()
+  load = if bad.is_empty() or Sim.below(4) == 0 {
+    Sim.below(@trucks.size)
+  } else {
+    bad[Sim.below(bad.size)].sent.load
+  }
+
+  was_allowed = allows(() => pour.accept(load, "eve", "cores are sound"))
+  expect was_allowed == (bad.any(it => it.sent.load == load) and not @is_out(load))
+  if was_allowed { @trucks[load].accepted = @minute }
+}
+
 fn Model.stop(edit self, edit pour: Pour) {
   was_allowed = allows(() => pour.stop("eve", "rain"))
   expect was_allowed == (@stopped is none and not @is_complete())
@@ -283,7 +301,7 @@ fn Model.stop(edit self, edit pour: Pour) {
 
 fn Model.take_step(edit self, edit pour: Pour) {
   load = @trucks.size - 1 - Sim.below(min(@trucks.size, 3))
-  match Sim.below(20) {
+  match Sim.below(23) {
     0..=2 => @deliver(edit pour)
     3..=7 => @assign(edit pour, load)
     8..=10 => @report(edit pour)
@@ -294,6 +312,8 @@ fn Model.take_step(edit self, edit pour: Pour) {
       expect was_allowed == (not @is_out(load) and @waiting(load) >= 2)
       if was_allowed { @trucks[load].thrown_out += 2 }
     }
+    17 => @reject(edit pour, Sim.below(@trucks.size))
+    18..=19 => @accept(edit pour)
     else => {
       @minute += 5 * Sim.below(5)
       pour.advance_to(at(@minute))
@@ -307,6 +327,7 @@ fn Model.expect_same_record(self, pour: Pour) {
   for load, view in shown.loads {
     expect (view.liters.placed, view.liters.waiting) == (@placed(load), @waiting(load))
     expect view.condition.name == @condition(load)
+    expect view.acceptance?.at == @trucks[load].accepted.map(minute => at(minute))
     expect view.discards.sum(it => Int(it.liters)) == @trucks[load].thrown_out
     expect view.placements.map(it => (copy it.zone, it.layer, it.liters, it.is_late))
       == @poured

@@ -55,6 +55,7 @@ pub type Pour {
   claim every method { safety.assigns_safely(old self, self) }
   claim every method { safety.leaves_overdue_patches_bare(old self, self) }
   claim every method { safety.keeps_loads(old self, self) }
+  claim every method { safety.keeps_lapses(old self, self) }
   claim every method { safety.stays_stopped(old self, self) }
   claim every method { safety.keeps_misses(old self, self) }
   claim every method { safety.keeps_limits(old self, self) }
@@ -120,6 +121,35 @@ pub fn Pour.reject(edit self, load: Int, by: Str, note: Note?) {
 
   @check_load(load)
   @loads[load].reject(@sign(by, note))
+}
+
+// Lets work go on over a rejected load that's in the pier.
+pub fn Pour.accept(edit self, load: Int, by: Str, note: Note) {
+  // Neither a stop, nor the end of the pour, nor a full record keeps the engineer from this.
+  claim succeeds
+    == ((old @loads).get(load) is some(bad)
+      and bad.rejection is not none
+      and bad.assignment is none
+      and bad.acceptance is none
+      and any placement in bad.placements { placement.liters > 0 })
+  claim if succeeds { @loads[load].acceptance == Signature { by, at: @now, note } }
+
+  // It decides no overdue patch, and accepts no other load.
+  claim @zones == old @zones
+  claim every position, other in old @loads {
+    position == load or @loads[position].acceptance == other.acceptance
+  }
+
+  // State.rules needs this, to show that the engineer makes none of the others' entries.
+  claim safety.has_same_verdicts(old self, self) and safety.has_same_handling(old self, self)
+
+  @check_load(load)
+  unaccepted = copy @loads[load]
+  @loads[load].accept(@sign(by, note))
+
+  // The hold ends here, but the assignments that lapsed under it stay lapsed. Times can't tell them
+  // from later ones, since a rejection, an acceptance and an assignment may all have the same.
+  @loads = @loads.map(other => other.cut_short_by(unaccepted))
 }
 
 pub fn Pour.discard(edit self, load: Int, liters: Liters, by: Str, note: Note?) {
@@ -259,6 +289,10 @@ pub fn Pour.assign(edit self, load: Int, by: Str) {
       }
   }
 
+  claim if succeeds and @loads[load].assignment is some(made) {
+    safety.is_in_force(self, @loads[load], made)
+  }
+
   // It sends as much as fits, and no longer is given than the patch's own limit.
   claim if succeeds and @loads[load].assignment is some(made) {
     patch = @zones[made.zone].patches[made.layer]
@@ -268,6 +302,9 @@ pub fn Pour.assign(edit self, load: Int, by: Str) {
 
   // Good concrete is never turned away while a zone can take it, unless the record is full.
   claim if (old self).can_send(load) { succeeds == not (old self).is_full() }
+
+  // State.rules needs this, to show that the foreman makes none of the others' entries.
+  claim safety.has_same_verdicts(old self, self) and safety.has_same_decisions(old self, self)
 
   @check_load(load)
   if @loads[load].refusal(@now) is some(refusal) { fail refusal }
@@ -299,8 +336,9 @@ spec fn Pour.can_send(self, position: Int) -> Bool {
 // load, or of one that's in its zone.
 pub fn Pour.place_by(self, load: Load) -> Moment? {
   open = try load.assignment
-  ends = min(open.place_by, @held_since(open.zone) else open.place_by)
-  min(ends, min(load.rejection?.at else ends, @stopped?.at else ends))
+  ends = min(open.place_by, load.cut_short_at else open.place_by)
+  rejected_at = min(load.rejection?.at else ends, @held_since(open.zone) else ends)
+  min(ends, min(rejected_at, @stopped?.at else ends))
 }
 
 // Whether a load has an assignment that mustn't be acted on any more, and is still to be reported.
@@ -312,6 +350,7 @@ pub fn Pour.has_lapsed_assignment(self, load: Load) -> Bool {
     or load.is_spoiled(@now)
     or @stopped is not none
     or @held_since(open.zone) is not none
+    or load.cut_short_at is not none
 }
 
 // Closes a load's assignment. This is taken even if the load, or one under it, has since spoiled,
@@ -372,6 +411,9 @@ pub fn Pour.decide(edit self, zone: Int, layer: Int, minutes: Minutes, by: Str, 
   // Nothing that the rest of the crew enters can take away the engineer's first 1,000 decisions.
   claim if (old self).is_overdue(zone, layer) and (old self).decisions_made() < 1_000 { succeeds }
   claim if (old self).is_full() and (old self).decisions_made() >= 1_000 { fails }
+
+  // It accepts no load.
+  claim @loads == old @loads
 
   claim if succeeds {
     patch = @zones[zone].patches[layer]

@@ -22,6 +22,9 @@ pub table Refusal    | status: u16 | message: Literal {
   not_overdue        | 409         | "That patch isn't past its time limit."
   rise_limit         | 409         | "The concrete would rise too fast. The pour's status says when to go on."
   zones_in_use       | 409         | "Every zone that needs concrete has another truck at it."
+  not_rejected       | 409         | "This load hasn't been rejected."
+  nothing_placed     | 409         | "None of this load is in the pier."
+  already_accepted   | 409         | "This load has already been accepted."
   record_full        | 409         | "This pour's record has reached its size limit."
 }
 

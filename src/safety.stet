@@ -11,6 +11,7 @@ pub fn may_replace(before: Pour, after: Pour) -> Bool {
   assigns_safely(before, after)
     and leaves_overdue_patches_bare(before, after)
     and keeps_loads(before, after)
+    and keeps_lapses(before, after)
     and stays_stopped(before, after)
     and keeps_misses(before, after)
     and keeps_limits(before, after)
@@ -58,12 +59,13 @@ pub fn has_overdue(patches: [Patch], now: Moment) -> Bool {
   any _, patch in patches { patch.due is some(due) and now > due }
 }
 
+// This leaves out concrete that the engineer has accepted.
 pub fn has_rejected_concrete(pour: Pour, zone: Int) -> Bool {
   any _, load in pour.loads { is_rejected_in(load, zone) }
 }
 
 pub fn is_rejected_in(load: Load, zone: Int) -> Bool {
-  load.rejection is not none and any _, placement in load.placements {
+  load.rejection is not none and load.acceptance is none and any _, placement in load.placements {
     placement.assignment.zone == zone and placement.liters > 0
   }
 }
@@ -94,7 +96,21 @@ pub spec fn is_in_force(pour: Pour, load: Load, made: Assignment) -> Bool {
     and pour.now < load.expires_at
     and load.rejection is none
     and pour.stopped is none
-    and not has_rejected_concrete(pour, made.zone)
+    and not is_cut_short(pour, load, made)
+}
+
+fn is_cut_short(pour: Pour, load: Load, made: Assignment) -> Bool {
+  load.cut_short_at is not none or has_rejected_concrete(pour, made.zone)
+}
+
+// An assignment that has lapsed over rejected concrete stays lapsed until it's reported.
+pub fn keeps_lapses(before: Pour, after: Pour) -> Bool {
+  before.loads.size <= after.loads.size and every position, load in before.loads {
+    later = after.loads[position]
+    had_lapsed = load.assignment is some(made) and is_cut_short(before, load, made)
+    is_revived = later.assignment is some(open) and not is_cut_short(after, later, open)
+    not (had_lapsed and is_revived)
+  }
 }
 
 // A zone with an overdue patch gets no concrete.
@@ -106,12 +122,14 @@ pub fn leaves_overdue_patches_bare(before: Pour, after: Pour) -> Bool {
   }
 }
 
-// A load arrives with nothing done to it, and is never dropped. No verdict is undone, and its
-// placements and discards are only added to.
+// A load arrives with nothing done to it, and is never dropped. No verdict or acceptance is
+// undone, and its placements and discards are only added to.
 pub fn keeps_loads(before: Pour, after: Pour) -> Bool {
   before.loads.size <= after.loads.size and every position, later in after.loads {
     match before.loads.get(position) {
-      some(load) => keeps_entries(load, later) and keeps_assignment(load, later)
+      some(load) => keeps_entries(load, later)
+        and keeps_assignment(load, later)
+        and keeps_acceptance(load, later)
       none => has_just_arrived(later, after)
     }
   }
@@ -123,6 +141,7 @@ fn has_just_arrived(load: Load, pour: Pour) -> Bool {
     and load.expires_at == load.delivery.batched_at + 1m * pour.plan.load_life_minutes
     and load.approval is none
     and load.rejection is none
+    and load.acceptance is none
     and load.placements.is_empty()
     and load.discards.is_empty()
 }
@@ -150,6 +169,13 @@ fn keeps_assignment(load: Load, later: Load) -> Bool {
       and load.assignment == later.placements[reported].assignment
       and later.assignment is none
   }
+}
+
+// A load is only accepted once it's rejected and all that went in has been reported, so that an
+// acceptance never covers concrete that the engineer didn't know of.
+fn keeps_acceptance(load: Load, later: Load) -> Bool {
+  later.acceptance == load.acceptance
+    or (load.acceptance is none and load.rejection is not none and load.assignment is none)
 }
 
 // A stop is for good, and so is the note of who made it, when and why.
@@ -202,6 +228,10 @@ fn keeps_patch_limits(patch: Patch, later: Patch, now: Moment) -> Bool {
 // These three say that a change left the engineer's, the tester's or the foreman's entries alone.
 pub fn has_same_decisions(before: Pour, after: Pour) -> Bool {
   after.stopped == before.stopped
+    and before.loads.size <= after.loads.size
+    and (every position, load in before.loads {
+      after.loads[position].acceptance == load.acceptance
+    })
     and has_same_shape(before, after)
     and every position, zone in before.zones {
       every layer, patch in zone.patches {

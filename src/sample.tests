@@ -58,10 +58,12 @@ pub fn pour_truck(edit pour: Pour, minute: Int, liters: Liters) {
   }
 }
 
-// North has a patch that's overdue. Load 1 is untested, 2 is approved, and 3 is assigned to south.
+// North has a patch that's overdue, and load 0 in it has been rejected. Load 1 is untested, 2 is
+// approved, and 3 is assigned to south.
 pub fn busy_pour() -> Pour {
   var pour = pier()
   pour_truck(edit pour, 0, 1000)
+  pour.reject(0, "tom", none)
   pour.advance_to(at(121))
   _ = pour.deliver(truck("untested", 1000, 121), "tom")
   _ = fresh_load(edit pour, 1000)
@@ -78,6 +80,7 @@ pub type Entry =
   | placement
   | stop
   | decision
+  | acceptance
 
 // The busy pour, after `by` has made one more entry.
 pub fn with_entry(entry: Entry, by: Str) -> Pour {
@@ -94,6 +97,7 @@ pub fn with_entry(entry: Entry, by: Str) -> Pour {
     :placement => pour.report(3, 1, 0, by, none)
     :stop => pour.stop(by, "rain")
     :decision => pour.decide(0, 0, 30, by, "still plastic")
+    :acceptance => pour.accept(0, by, "cores are sound")
   }
 
   pour

@@ -70,7 +70,7 @@ test "a new pour starts now, with an empty record" {
 }
 
 table may_enter(name: Str, entry: Entry) -> Bool {
-  "eve"          | :stop or :decision                    => true
+  "eve"          | :stop or :decision or :acceptance     => true
   "tom" or "fay" | :delivery                             => true
   "tom"          | :approval or :rejection               => true
   "fay"          | :discard or :assignment or :placement => true

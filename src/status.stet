@@ -130,7 +130,7 @@ fn rejected_concrete(pour: Pour) -> List<Warning> {
 
   var found = List<Warning>()
   for position, load in pour.loads {
-    if load.rejection is none { continue }
+    if not load.needs_acceptance() { continue }
     for (zone, layer), liters in load.liters_by_patch() {
       found.push(:rejected_in_pier(RejectedConcrete {
         load: position + 1,
@@ -195,7 +195,7 @@ spec fn warns_of_everything(warned: [Warning], pour: Pour) -> Bool {
 spec fn warns_of_rejected_concrete(warned: [Warning], pour: Pour) -> Bool {
   every position, load in pour.loads {
     every placement in load.placements {
-      if load.rejection is not none and placement.liters > 0 {
+      if load.rejection is not none and load.acceptance is none and placement.liters > 0 {
         any warning in warned {
           warning is :rejected_in_pier(bad)
             and bad.load == position + 1

@@ -33,6 +33,7 @@ pub data LoadView {
   arrival: Signature,
   approval: Signature?,
   rejection: Signature?,
+  acceptance: Signature?,
   open_assignment: AssignmentView?,
   placements: List<PlacementView>,
   discards: List<Discard>,
@@ -54,6 +55,7 @@ pub fn show_load(pour: Pour, position: Int) -> LoadView {
     arrival: load.arrival,
     approval: load.approval,
     rejection: load.rejection,
+    acceptance: load.acceptance,
     open_assignment: show_assignment(pour, load),
     placements: load.placements.map(placement => show_placement(pour, placement)),
     discards: load.discards,
@@ -93,6 +95,7 @@ pub spec fn is_true_view(view: LoadView, pour: Pour, position: Int) -> Bool {
     and view.arrival == load.arrival
     and view.approval == load.approval
     and view.rejection == load.rejection
+    and view.acceptance == load.acceptance
     and view.discards == load.discards
     and view.condition == load.condition(pour.now)
     and view.liters == load.tally(pour.now)
@@ -116,6 +119,7 @@ spec fn is_true_instruction(told: AssignmentView, pour: Pour, load: Load) -> Boo
     and told.place_by <= made.place_by
     and told.place_by <= (rejected_at else told.place_by)
     and told.place_by <= (stopped_at else told.place_by)
+    and told.place_by <= (load.cut_short_at else told.place_by)
     and (every under in pour.loads {
       if safety.is_rejected_in(under, made.zone) {
         told.place_by <= (under.rejection?.at else told.place_by)
@@ -124,6 +128,7 @@ spec fn is_true_instruction(told: AssignmentView, pour: Pour, load: Load) -> Boo
     and (told.place_by == made.place_by
       or told.place_by == rejected_at
       or told.place_by == stopped_at
+      or told.place_by == load.cut_short_at
       or any under in pour.loads {
         safety.is_rejected_in(under, made.zone) and told.place_by == under.rejection?.at
       })
