@@ -229,6 +229,52 @@ test "a full record doesn't keep out concrete that's already in the pier" {
   expect pour.tally().placed == 2000
 }
 
+test "an acceptance is taken in a stopped pour whose record is full" {
+  var pour = pier()
+  pour_truck(edit pour, 0, 1000)
+  spare = fresh_load(edit pour, 20_000)
+  for _ in 1..10_000 { pour.discard(spare, 1, "fay", none) }
+  expect pour.discard(spare, 1, "fay", none) fails Refusal.record_full
+  pour.reject(0, "tom", none)
+  pour.stop("eve", "rain")
+  expect pour.zone_state(0) == :held
+  pour.accept(0, "eve", "cores are sound")
+  expect pour.zone_state(0) == :stopped
+}
+
+test "only an assignment from before the rejection lapses, even if no time has passed" {
+  var pour = pier()
+  pour_truck(edit pour, 0, 1000)
+  load = fresh_load(edit pour, 8000)
+  _ = send(edit pour, load)
+  pour.reject(0, "tom", none)
+  pour.accept(0, "eve", "cores are sound")
+  report(edit pour, load, 1000)
+  expect send(edit pour, load) == (0, 0, 3000)
+  report(edit pour, load, 1000)
+  expect pour.loads[load].placements.map(placement => placement.is_late) == [true, false]
+}
+
+test "each rejected load in a zone has to be accepted, and the first rejection ends an assignment" {
+  var pour = pier()
+  for _ in 0..2 { pour_truck(edit pour, 0, 1000) }
+  load = fresh_load(edit pour, 1000)
+  _ = send(edit pour, load)
+  for bad in 0..2 {
+    pour.advance_to(at(5 + bad))
+    pour.reject(bad, "tom", none)
+  }
+
+  first = each(0, 1)
+  for bad in [first, 1 - first] {
+    expect pour.zone_state(0) == :held
+    pour.accept(bad, "eve", "cores are sound")
+    expect pour.place_by(pour.loads[load]) == at(5)
+  }
+
+  expect pour.zone_state(0) == :in_use
+}
+
 fn is_rfc_3339(moment: Moment) -> Bool { json.encode(moment).bytes[1..5].all(it => it.is_digit()) }
 
 test "a load is refused, or its times can be sent" (batched_at: Moment) {

@@ -70,6 +70,34 @@ test "a load can't arrive already approved, or be placed without an assignment" 
   expect not may_replace(with_load(), changed(assigned(with_load()), it => report(edit it, 0, 1)))
 }
 
+test "a load can't be accepted along with its rejection or its last report" {
+  var sent = assigned(with_load())
+  placed = changed(sent, it => report(edit it, 0, 1))
+  rejected = changed(placed, it => it.reject(0, "tom", none))
+  accepted = changed(rejected, it => it.accept(0, "eve", "cores are sound"))
+  expect may_replace(rejected, accepted)
+  expect not may_replace(placed, accepted)
+  sent.reject(0, "tom", none)
+  expect not may_replace(sent, accepted)
+}
+
+fn with_accepted_load(pour: Pour) -> Pour {
+  changed(pour, it => {
+    it.reject(0, "tom", none)
+    it.accept(0, "eve", "cores are sound")
+  })
+}
+
+test "an assignment that lapsed over rejected concrete can't come back" {
+  var pour = pier()
+  pour_truck(edit pour, 0, 1000)
+  _ = fresh_load(edit pour, 1000)
+  held = changed(assigned(pour), it => it.reject(0, "tom", none))
+  (lapsed, in_force) = (with_accepted_load(assigned(pour)), assigned(with_accepted_load(pour)))
+  expect may_replace(held, lapsed)
+  expect not may_replace(held, in_force) and not may_replace(lapsed, in_force)
+}
+
 test "a missed deadline can't be moved or cleared without a decision" {
   missed = Patch { liters: 9, cover_limit: 2h, rise_time: 0s, placed: 1, due: at(120) }
   expect keeps_patch_misses(missed, Patch { ..missed, due: none }, at(120))
