@@ -579,6 +579,36 @@ test "a repeated acceptance is answered only while its caller is an engineer" wi
   })
 }
 
+// A scene saved these before loads could be accepted. Its pour is `pier`, but with a first layer of
+// 3,000 mm. T1 put 1,000 liters in north and was rejected, and T2 was then assigned over it.
+const old_data: [(Str, [u8])] = embed "../test/old_data/"
+
+fn log_in(name: Str) -> TestClient {
+  as_user(name)
+    .with_login(anonymous().post("/login", "name={name}&password={name}+password", :form))
+}
+
+test "a pour that an earlier release saved is held for its rejected load, and then goes on"
+    with scenarios {
+  scenarios.run(main, autostart: false, () => {
+    for (name, bytes) in old_data { scenarios.write_file("data/{name}", bytes) }
+    start([])
+    move_clock(10m)
+    engineer = log_in("acme-eve")
+    path = "/pours/{engineer.get("/pours").text_at("pours.0.id")}"
+    site = Site { path, engineer, tester: log_in("acme-tom"), foreman: log_in("acme-fay") }
+    expect site.engineer.get("{site.path}/record").int_at("plan.layers.0.thickness_mm") == 3000
+    expect site.zone_states() == ["held", "open"]
+    expect site.warnings_of("rejected_in_pier") == [
+      `{"kind":"rejected_in_pier","load":1,"ticket":"T1","zone":"north","layer":1,"liters":1000}`,
+    ]
+
+    expect site.accept("{site.path}/loads/1").status() == 200
+    expect site.report("{site.path}/loads/2", 1, 1000).json_at("placements.0.is_late") == "true"
+    expect site.destination(site.approved_load("T3", 8000)) == ("north", 1, 3000)
+  })
+}
+
 // This runs many times, with a crash, a power loss or a disk fault at each write in turn.
 test "whatever fails, an acknowledged report is kept, and a retry isn't counted twice"
     with scenarios {

@@ -1,0 +1,2 @@
+
+3687232282 11506 19 2 4279
