@@ -42,6 +42,26 @@ test "a plan is saved, unless it can't be followed" with scenarios {
   })
 }
 
+// The pier, with one of its layers this thick.
+fn pier_with(layer: Int, thickness_mm: Int) -> Text {
+  parts = pier.split_text(" 300,").list()
+  (first, second) = if layer == 1 { (thickness_mm, 300) } else { (300, thickness_mm) }
+  "{parts[0]} {first},{parts[1]} {second},{parts[2]}"
+}
+
+test "a layer that's thicker than an hour's rise has to be split" with scenarios {
+  with_server(() => {
+    ann = sign_up("ann")
+    for layer in [1, 2] {
+      expect ann.post("/pours", pier_with(layer, 600)).status() == 201
+      for thickness_mm in [3000, 601] {
+        refused = ann.post("/pours", pier_with(layer, thickness_mm))
+        expect refused.status() == 400 and refused.text_at("message").contains("split the layer")
+      }
+    }
+  })
+}
+
 // A pour and its crew. `path` is the pour's.
 data Site { path: Text, engineer: TestClient, tester: TestClient, foreman: TestClient }
 
