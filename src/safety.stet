@@ -24,6 +24,53 @@ pub fn is_new(pour: Pour) -> Bool {
   })
 }
 
+// Whether a layer could go in all at once, and be no more than an hour's permitted rise.
+pub fn has_thin_layers(pour: Pour) -> Bool {
+  pour.plan.layers.all(layer => layer.thickness_mm <= pour.plan.max_rise_mm_per_hour)
+}
+
+// With thin layers, the rests keep a zone's rise over any stretch of time within what's permitted
+// for that time and one hour more. Say that the layers from `low` to `high` get concrete in it. So
+// `low` wasn't full when it began, and each of the others was assigned after its rest.
+pub proof fn rests_limit_the_rise(
+  pour: Pour,
+  zone: Size,
+  low: Size,
+  high: Size,
+  from: Moment,
+  to: Moment,
+) {
+  require has_thin_layers(pour) and zone < pour.zones.size
+
+  // After the year 9999, sums of times may be clamped.
+  require from <= to < Moment.from_seconds(253_402_300_800)
+  require low <= high < pour.zones[zone].patches.size
+
+  spec patches = pour.zones[zone].patches
+
+  require (patches[low].filled_at else from) >= from
+  require every layer in low + 1..high {
+    patches[layer].filled_at is some(filled) and has_rested(patches, layer, filled)
+  }
+
+  require high == low or has_rested(patches, high, to)
+
+  claim pour.plan.layers[low..high + 1].sum(layer => layer.thickness_mm) * 3_600_000_000
+    <= pour.plan.max_rise_mm_per_hour * (to.micros() - from.micros() + 3_600_000_000)
+
+  decreases high
+
+  if low < high and patches[high - 1].filled_at is some(filled) {
+    spec rise = pour.plan.max_rise_mm_per_hour
+    spec layers = pour.plan.layers
+    rests_limit_the_rise(pour, zone, low, high - 1, from, filled)
+    prove patches[high].rise_time.micros() * rise >= layers[high].thickness_mm * 3_600_000_000
+    prove (to.micros() - filled.micros()) * rise >= layers[high].thickness_mm * 3_600_000_000
+    prove layers[low..high + 1].sum(layer => layer.thickness_mm)
+      == layers[low..high].sum(layer => layer.thickness_mm) + layers[high].thickness_mm
+  }
+}
+
 // Any assignment that the change made is one that the crew can safely act on.
 pub fn assigns_safely(before: Pour, after: Pour) -> Bool {
   every position, load in after.loads {

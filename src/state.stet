@@ -48,7 +48,7 @@ pub State is saved_state.Stored {
       pour = new_row?.read(reader) else return false
       match old_row?.read(reader) {
         some(earlier) => pour.now == max(earlier.now, tx.now) and safety.may_replace(earlier, pour)
-        none => pour.now == tx.now and safety.is_new(pour)
+        none => pour.now == tx.now and safety.is_new(pour) and safety.has_thin_layers(pour)
       }
     })
 

@@ -1,6 +1,7 @@
 // These tests break each rule in `State.rules` on purpose. The routes never do, so nothing else
 // would notice if a rule were weakened or removed.
-import ./sample { Entry, at, busy_pour, fresh_load, pier, pour_truck, send, with_entry }
+import ./plan { Plan }
+import ./sample { Entry, at, busy_pour, fresh_load, pier, pour_truck, send, truck, with_entry }
 
 // Returns the rule that `user_id` would break, if any, by making this edit at that minute. `saved`
 // is pour "p", where Eve is the engineer, Tom the tester and Fay the foreman.
@@ -67,6 +68,17 @@ test "a new pour starts now, with an empty record" {
   expect broken_rule(pier(), "sam", 0, state => plan_as_sam(edit state, pier())) is none
   expect broken_rule(pier(), "sam", -1, state => plan_as_sam(edit state, pier())) == unsafe_save
   expect broken_rule(pier(), "sam", 0, state => plan_as_sam(edit state, begun)) == unsafe_save
+}
+
+test "a new pour has no layer thicker than an hour's rise, but a saved one may" {
+  rise = each(299, 300)
+  pour = Pour(Plan { ..pier().plan, max_rise_mm_per_hour: rise }, at(0))
+  expect (broken_rule(pier(), "sam", 0, state => plan_as_sam(edit state, pour)) is none)
+    == (rise == 300)
+
+  var later = copy pour
+  _ = later.deliver(truck("T1", 1000, 0), "tom")
+  expect broken_rule(pour, "tom", 0, state => save(edit state, "p", later)) is none
 }
 
 table may_enter(name: Str, entry: Entry) -> Bool {
