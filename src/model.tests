@@ -535,6 +535,21 @@ fn Model.expect_mistakes_mended(self, pour: Pour) {
   expect forecast.deadlines(mended) == forecast.deadlines(right)
 }
 
+// Between any two placements, a zone rises no more than is permitted for that time and one hour
+// more, even if the first went in as it was reported, and the last as soon as it was assigned.
+fn expect_permitted_rise(pour: Pour) {
+  placements = pour.loads.flat_map(load => load.placements.filter(it => it.liters > 0))
+  for first in placements {
+    for last in placements {
+      (low, high) = (first.assignment.layer, last.assignment.layer)
+      if first.assignment.zone != last.assignment.zone or low > high { continue }
+      risen = pour.plan.layers[low..high + 1].sum(layer => Int(layer.thickness_mm))
+      taken = max(last.assignment.signed.at - first.signed.at, 0s)
+      expect risen * 3_600_000 <= pour.plan.max_rise_mm_per_hour * (taken + 1h).ms()
+    }
+  }
+}
+
 // The engineer tries to stop the pour at every tenth step from `first_stop` on.
 fn compare(setup: Setup, first_stop: Int) {
   var pour = Pour(setup.plan(), at(0)), model = Model { setup }
@@ -547,6 +562,8 @@ fn compare(setup: Setup, first_stop: Int) {
     model.expect_warnings(pour)
     if step % 10 == 0 { model.expect_mistakes_mended(pour) }
   }
+
+  if not pour.plan.has_thick_layer() { expect_permitted_rise(pour) }
 }
 
 test "a pour agrees with the model" (_run: u16) { compare(small_setup, first_stop: 300) }

@@ -33,9 +33,17 @@ pub data Plan {
     zones.any(zone => zone.liters.size == layers.size), "no zone has a volume for the top layer",
     names_differ(zones), "two zones have the same name",
     can_cover_in_time(layers, max_rise_mm_per_hour),
-    "at this rise, a layer would pass its time limit before the next could start"
+    "at this rise, a layer would pass its time limit before the next could start, so split the layer above it"
 
 pub Plan is Json
+
+// Nothing paces the concrete within a patch, so its thickness is how far a zone can rise at once.
+// A new plan is refused for this. It isn't a `where`, since saved pours may have such a layer.
+pub fn Plan.has_thick_layer(self) -> Bool {
+  claim result == any layer in @layers { layer.rise_time(@max_rise_mm_per_hour) > 1h }
+
+  @layers.any(layer => layer.thickness_mm > @max_rise_mm_per_hour)
+}
 
 // How long a zone has to rest before this layer goes on, to keep within the permitted rise.
 pub fn Layer.rise_time(self, max_rise_mm_per_hour: Millimeters) -> Duration {

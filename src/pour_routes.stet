@@ -1,4 +1,5 @@
 // The routes for a pour as a whole.
+import error
 import json { Json }
 import server/http { Created, Reply, Request, Response, SignedIn }
 import server/private_rows { Private }
@@ -25,6 +26,12 @@ data PourSummary is Json { id: Text, name: Text, role: Role }
 
 fn create(caller: SignedIn<Text>, request: Request, plan: Plan) -> Response {
   database.write(request, caller, (state, tx) => {
+    if plan.has_thick_layer() {
+      fail error.bad_request(
+        "a layer is thicker than one hour's permitted rise, so split the layer"
+      )
+    }
+
     id = tx.new_id()
     state.pours.insert(id, Private(id, Pour(plan, tx.now)))
     state.crew.insert((id, tx.user_id), :engineer)
