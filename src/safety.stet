@@ -82,6 +82,15 @@ pub fn assigns_safely(before: Pour, after: Pour) -> Bool {
   }
 }
 
+// A clock that's behind the pour's last change can't tell what has expired, so nothing is assigned
+// once that's by more than a minute.
+pub fn heeds_clock(before: Pour, after: Pour, clock: Moment) -> Bool {
+  before.now - clock <= 60s or every position, load in after.loads {
+    load.assignment is none
+      or (position < before.loads.size and before.loads[position].assignment == load.assignment)
+  }
+}
+
 pub fn is_good_concrete(load: Load, now: Moment) -> Bool {
   load.approval is not none and load.rejection is none and now < load.expires_at
 }

@@ -47,7 +47,9 @@ pub State is saved_state.Stored {
       // A pour is never removed or given to another crew.
       pour = new_row?.read(reader) else return false
       match old_row?.read(reader) {
-        some(earlier) => pour.now == max(earlier.now, tx.now) and safety.may_replace(earlier, pour)
+        some(earlier) => pour.now == max(earlier.now, tx.now)
+          and safety.may_replace(earlier, pour)
+          and safety.heeds_clock(earlier, pour, tx.now)
         none => pour.now == tx.now and safety.is_new(pour) and safety.has_thin_layers(pour)
       }
     })

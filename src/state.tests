@@ -54,7 +54,9 @@ test "a change is made at the present time, so it can't assign a load that has s
   expect broken_rule(saved, "fay", 90, state => save(edit state, "p", assigned)) == unsafe_save
 
   // The clock has been set back.
-  expect broken_rule(saved, "fay", -5, state => save(edit state, "p", assigned)) is none
+  expect broken_rule(saved, "fay", -1, state => save(edit state, "p", assigned)) is none
+  expect broken_rule(saved, "fay", each(-2, -5), state => save(edit state, "p", assigned))
+    == unsafe_save
 }
 
 fn plan_as_sam(edit state: State, pour: Pour) {
@@ -98,6 +100,13 @@ test "each of a crew does only their own job" {
   } else {
     expect broken == "only its crew can change a pour, each in their own job"
   }
+}
+
+test "every entry but an assignment can be made while the clock is behind" {
+  (name, entry) = (each("eve", "tom", "fay"), each(Entry.all))
+  broken =
+    broken_rule(busy_pour(), name, 0, state => save(edit state, "p", with_entry(entry, name)))
+  expect (broken is none) == (may_enter(name, entry) and entry is not :assignment)
 }
 
 test "only its engineer can change a crew, and they can't leave it without one" {
