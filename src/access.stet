@@ -40,19 +40,23 @@ pub fn Permit.pour(self, state: State) -> Pour {
   stored.read(@reader) else panic("a pour's owner is its id")
 }
 
-// Shows a pour as it stands at this moment, to one of its crew whose role allows the action.
+// The server's time, in whole milliseconds as a change is dated.
+pub fn read_clock() -> Moment { Clock.now().round_down(1ms) }
+
+// Shows a pour as it stands at this moment, to one of its crew whose role allows the action. `show`
+// is also given the server's time, which is before the pour's if the clock has been set back.
 pub fn read_pour<View: Owned + Copy>(
   request: Request,
   caller: SignedIn<Text>,
   pour_id: Str,
   action: Action,
-  show: fn(Pour) -> View,
+  show: fn(Pour, Moment) -> View,
 ) -> View {
-  now = Clock.now().round_down(1ms)  // A change is dated in whole milliseconds too.
+  clock = read_clock()
   database.read(request, state => {
     var pour = permit(state, caller.id, pour_id, action).pour(state)
-    pour.advance_to(now)
-    show(pour)
+    pour.advance_to(clock)
+    show(pour, clock)
   })
 }
 

@@ -56,9 +56,11 @@ fn record_test(
 }
 
 fn assign(caller: SignedIn<Text>, request: Request, id: Str, load: LoadNumber) -> Response {
+  // `tx.now` stands still through a step back of up to a minute, so it may be ahead of the clock.
+  clock = access.read_clock()
   reply = database.write(request, caller, (state, tx) => {
     access.change_pour(edit state, tx, id, :handle_concrete, (pour, by) => {
-      pour.assign(load - 1, by)
+      pour.assign(load - 1, by, min(clock, tx.now))
       http.json_of(200, views.show_load(pour, load - 1))
     })
   })
@@ -138,7 +140,12 @@ fn refresh_repeat(
   if not reply.is_repeat { return reply }
   body = reply.bytes() else panic("a stored reply has its body")
   stored = json.decode<StoredReply>(body) catch _ { panic("a stored reply shows a load") }
-  view =
-    access.read_pour(request, caller, id, action, pour => views.show_load(pour, stored.load - 1))
+  view = access.read_pour(
+    request,
+    caller,
+    id,
+    action,
+    (pour, _) => views.show_load(pour, stored.load - 1),
+  )
   http.json_of(reply.status, view).as_repeat()
 }

@@ -7,7 +7,9 @@ import ./pour { Phase, Pour, ZoneState }
 import ./record
 import ./refusal
 import ./sample { at, truck }
-import ./status { LateReport, PatchView, RejectedConcrete, Shortfall, Warning, ZoneView }
+import ./status {
+  LateReport, PatchView, RejectedConcrete, ServerTime, Shortfall, Warning, ZoneView,
+}
 
 const zone_names: List<Text> = ["a", "b", "c", "d"]
 
@@ -94,12 +96,15 @@ data Truck {
 type Model {
   setup: Setup,
   minute: Int = 0,
+  set_back: Duration = 0s,  // How far the server's clock is behind that minute.
   stopped: Int? = none,
   trucks: List<Truck> = [],
   open: List<Sent> = [],
   poured: List<Poured> = [],
   decided: List<Decided> = [],
 }
+
+fn Model.clock(self) -> Moment { at(@minute) - @set_back }
 
 fn Poured.is_in(self, zone: Int, layer: Int) -> Bool {
   @liters > 0 and @sent.zone == zone and @sent.layer == layer
@@ -228,9 +233,9 @@ fn Model.deliver(edit self, edit pour: Pour) {
 }
 
 fn Model.assign(edit self, edit pour: Pour, load: Int) {
-  was_allowed = allows(() => pour.assign(load, "fay"))
+  was_allowed = allows(() => pour.assign(load, "fay", @clock()))
   is_usable = @trucks[load].is_approved and not @is_out(load) and @waiting(load) > 0
-  expect was_allowed == (is_usable and @next_patch() is not none)
+  expect was_allowed == (is_usable and @next_patch() is not none and @set_back <= 60s)
   if was_allowed and @next_patch() is some((zone, layer)) {
     liters = min(@waiting(load), @room(zone, layer))
     expect pour.loads[load].assignment is some(made)
@@ -317,7 +322,8 @@ fn Model.take_step(edit self, edit pour: Pour) {
     else => {
       @minute += 5 * Sim.below(5)
       pour.advance_to(at(@minute))
-      pour.advance_to(at(@minute - 30))  // Setting the clock back changes nothing.
+      pour.advance_to(at(@minute - 30))  // Setting the clock back doesn't move the pour's time.
+      @set_back = if Sim.below(5) > 0 { 0s } else { [60s, 60_001ms, 30m][Sim.below(3)] }
     }
   }
 }
@@ -343,7 +349,8 @@ fn Model.expect_same_record(self, pour: Pour) {
   expect shown.missed_deadlines.map(it => it.due).is_sorted()
   expect shown.missed_deadlines.map(it => (copy it.zone, it.layer, it.due)).sorted()
     == missed.map(((zone, layer, due)) => (copy zone_names[zone], layer + 1, at(due))).sorted()
-  expect status.show(pour).warnings.count(it => it is :needs_decision(_)) == @overdue().size
+  expect status.show(pour, @clock()).warnings.count(it => it is :needs_decision(_))
+    == @overdue().size
 }
 
 fn Model.layers_full(self, zone: Int) -> Int {
@@ -488,11 +495,17 @@ fn Model.warnings(self) -> List<Warning> {
     Warning.report_overdue(LateReport { load: sent.load + 1, ticket: "T{sent.load}" })
   })
 
-  overdue + @rejection_warnings() + @forecast_warnings() + lapsed
+  clock: List<Warning> = if @set_back > 60s {
+    [:clock_behind(ServerTime { clock: @clock() })]
+  } else {
+    []
+  }
+
+  clock + overdue + @rejection_warnings() + @forecast_warnings() + lapsed
 }
 
 fn Model.expect_same_status(self, pour: Pour) {
-  shown = status.show(pour)
+  shown = status.show(pour, @clock())
   expect shown.at == at(@minute) and shown.phase == @phase()
   expect shown.layer == @patches().filter(it => @room(it.0, it.1) > 0).map(it => it.1 + 1).min()
   expect shown.next_zone == @next_patch().map(patch => copy zone_names[patch.0])
@@ -509,7 +522,7 @@ fn Model.expect_same_status(self, pour: Pour) {
 fn Model.expect_warnings(self, pour: Pour) {
   if @stopped is not none or @trucks.any(it => @minute - it.arrived < 60) { return }
   on_site = List.filled_by(@trucks.size, load => @waiting(load)).sum()
-  warnings = status.show(pour).warnings
+  warnings = status.show(pour, @clock()).warnings
   for zone, column in @setup.volumes {
     for layer in 0..column.size {
       due = @due(zone, layer) else continue

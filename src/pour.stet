@@ -77,6 +77,9 @@ pub fn Pour.advance_to(edit self, time: Moment) {
   @now = max(@now, time)
 }
 
+// Whether the server's clock has been set back, or was ahead when this pour was last changed.
+pub fn Pour.is_clock_behind(self, clock: Moment) -> Bool { @now - clock > 1m }
+
 // Returns the new load's position.
 pub fn Pour.deliver(edit self, take delivery: Delivery, by: Str) -> Size {
   claim succeeds
@@ -278,7 +281,7 @@ fn Pour.holdup(self) -> Refusal {
 }
 
 // Chooses where a load goes next, and keeps that zone for it until the foreman reports.
-pub fn Pour.assign(edit self, load: Int, by: Str) {
+pub fn Pour.assign(edit self, load: Int, by: Str, clock: Moment) {
   claim if succeeds {
     @loads[load].assignment is some(made)
       and (old self).is_best_of_first(@zones.size, made.zone)
@@ -300,8 +303,11 @@ pub fn Pour.assign(edit self, load: Int, by: Str) {
       and made.place_by <= @now + patch.cover_limit
   }
 
-  // Good concrete is never turned away while a zone can take it, unless the record is full.
-  claim if (old self).can_send(load) { succeeds == not (old self).is_full() }
+  // Good concrete is never turned away while a zone can take it, unless the record is full or the
+  // clock is behind. The clock is only blamed if nothing else is in the way.
+  spec would_be_given = (old self).can_send(load) and not (old self).is_full()
+  claim succeeds == (would_be_given and @now - clock <= 60s)
+  claim (fails Refusal.clock_behind) == (would_be_given and @now - clock > 60s)
 
   // State.rules needs this, to show that the foreman makes none of the others' entries.
   claim safety.has_same_verdicts(old self, self) and safety.has_same_decisions(old self, self)
@@ -310,6 +316,7 @@ pub fn Pour.assign(edit self, load: Int, by: Str) {
   if @loads[load].refusal(@now) is some(refusal) { fail refusal }
   position = @next_zone() else fail @holdup()
   @check_space()
+  if @is_clock_behind(clock) { fail Refusal.clock_behind }
 
   zone = @zones[position]
   fresh_until = min(@loads[load].expires_at, @now + zone.patches[zone.level].cover_limit)

@@ -39,20 +39,20 @@ test "a load's life runs from batching, and setting the clock back doesn't reviv
 test "untested, rejected and expired loads aren't assigned" {
   var pour = pier()
   load = pour.deliver(truck("T1", 8000, 0), "tom")
-  expect pour.assign(load, "fay") fails Refusal.untested
+  expect pour.assign(load, "fay", pour.now) fails Refusal.untested
   pour.approve(load, "tom", none)
   pour.advance_to(at(90))
-  expect pour.assign(load, "fay") fails Refusal.expired
+  expect pour.assign(load, "fay", pour.now) fails Refusal.expired
   other = fresh_load(edit pour, 8000)
   pour.reject(other, "tom", none)
-  expect pour.assign(other, "fay") fails Refusal.rejected
+  expect pour.assign(other, "fay", pour.now) fails Refusal.rejected
 }
 
 test "a load is split between zones, a report at a time" {
   var pour = pier()
   load = fresh_load(edit pour, 6000)
   expect send(edit pour, load) == (0, 0, 5000)
-  expect pour.assign(load, "fay") fails Refusal.report_awaited
+  expect pour.assign(load, "fay", pour.now) fails Refusal.report_awaited
   expect pour.discard(load, 1, "fay", none) fails Refusal.report_awaited
   expect report(edit pour, load, 5001) fails Refusal.more_than_assigned
   report(edit pour, load, 4000)
@@ -63,7 +63,7 @@ test "a load is split between zones, a report at a time" {
   report(edit pour, load, 1000)
   expect send(edit pour, load) == (1, 0, 1000)
   report(edit pour, load, 1000)
-  expect pour.assign(load, "fay") fails Refusal.load_empty
+  expect pour.assign(load, "fay", pour.now) fails Refusal.load_empty
 }
 
 test "a layer waits for the whole of the one below, and for the permitted rise" {
@@ -71,12 +71,12 @@ test "a layer waits for the whole of the one below, and for the permitted rise" 
   pour_truck(edit pour, 0, 5000)
   (first, second) = (fresh_load(edit pour, 3000), fresh_load(edit pour, 9000))
   expect send(edit pour, first) == (1, 0, 3000)
-  expect pour.assign(second, "fay") fails Refusal.zones_in_use
+  expect pour.assign(second, "fay", pour.now) fails Refusal.zones_in_use
 
   pour.advance_to(at(10))
   report(edit pour, first, 3000)
   pour.advance_to(at(30) - 1ms)
-  expect pour.assign(second, "fay") fails Refusal.rise_limit
+  expect pour.assign(second, "fay", pour.now) fails Refusal.rise_limit
   pour.advance_to(at(30))
   expect send(edit pour, second) == (0, 1, 5000)
 }
@@ -141,7 +141,7 @@ test "an overdue patch holds its zone until the engineer decides" {
   // South isn't overdue, so it's covered in the meantime.
   pour_truck(edit pour, 121, 3000)
   load = fresh_load(edit pour, 8000)
-  expect pour.assign(load, "fay") fails Refusal.needs_decision
+  expect pour.assign(load, "fay", pour.now) fails Refusal.needs_decision
   expect pour.decide(0, each(-1, 3), 30, "eve", "where?") fails Refusal.no_such_patch
   expect pour.decide(each(-1, 2), 0, 30, "eve", "where?") fails Refusal.no_such_patch
   pour.decide(0, 0, 30, "eve", "still plastic")
@@ -191,7 +191,7 @@ test "a stopped pour assigns nothing more, but takes the reports that it's owed"
   expect pour.place_by(pour.loads[load]) == at(5) and pour.has_lapsed_assignment(pour.loads[load])
   report(edit pour, load, 1200)
   expect pour.tally().placed == 1200 and pour.loads[load].placements[0].is_late
-  expect pour.assign(load, "fay") fails Refusal.pour_stopped
+  expect pour.assign(load, "fay", pour.now) fails Refusal.pour_stopped
   expect pour.stop("eve", "again") fails Refusal.pour_stopped
 }
 
@@ -202,7 +202,7 @@ test "a decision doesn't restart a stopped pour" {
   pour.advance_to(at(121))
   pour.decide(0, 0, 30, "eve", "joint prepared")
   expect pour.stopped == Signature { by: "eve", at: at(0), note: "the plant is down" }
-  expect pour.assign(fresh_load(edit pour, 1000), "fay") fails Refusal.pour_stopped
+  expect pour.assign(fresh_load(edit pour, 1000), "fay", pour.now) fails Refusal.pour_stopped
 }
 
 test "a rejected load keeps its approval and its discards" {

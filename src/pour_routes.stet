@@ -57,11 +57,11 @@ fn list(caller: SignedIn<Text>, request: Request, wanted: Wanted) -> Pours {
 }
 
 fn show_status(caller: SignedIn<Text>, request: Request, id: Str) -> Status {
-  access.read_pour(request, caller, id, :watch, pour => status.show(pour))
+  access.read_pour(request, caller, id, :watch, (pour, clock) => status.show(pour, clock))
 }
 
 fn show_record(caller: SignedIn<Text>, request: Request, id: Str) -> Record {
-  access.read_pour(request, caller, id, :watch, pour => record.show(pour))
+  access.read_pour(request, caller, id, :watch, (pour, _) => record.show(pour))
 }
 
 type LayerNumber = Int where it >= 1

@@ -25,6 +25,7 @@ pub table Refusal    | status: u16 | message: Literal {
   not_rejected       | 409         | "This load hasn't been rejected."
   nothing_placed     | 409         | "None of this load is in the pier."
   already_accepted   | 409         | "This load has already been accepted."
+  clock_behind       | 409         | "The server's clock is more than a minute behind this pour's last change."
   record_full        | 409         | "This pour's record has reached its size limit."
 }
 

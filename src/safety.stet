@@ -325,4 +325,7 @@ pub proof fn waiting_changes_nothing(saved: Pour, current: Pour, after: Pour) {
   require saved.loads == current.loads and saved.stopped == current.stopped
 
   claim if may_replace(current, after) { may_replace(saved, after) }
+  claim if has_same_decisions(current, after) { has_same_decisions(saved, after) }
+  claim if has_same_verdicts(current, after) { has_same_verdicts(saved, after) }
+  claim if has_same_handling(current, after) { has_same_handling(saved, after) }
 }

@@ -17,7 +17,9 @@ fn with_load() -> Pour {
   changed(pier(), it => { _ = fresh_load(edit it, 1000) })
 }
 
-fn assigned(pour: Pour) -> Pour { changed(pour, it => it.assign(it.loads.size - 1, "fay")) }
+fn assigned(pour: Pour) -> Pour {
+  changed(pour, it => it.assign(it.loads.size - 1, "fay", it.now))
+}
 
 test "a new assignment is refused if its load is bad, or the pour is stopped" {
   after = assigned(with_load())

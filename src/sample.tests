@@ -39,7 +39,7 @@ pub fn fresh_load(edit pour: Pour, liters: Liters) -> Int {
 
 // Assigns a load, and returns the zone, the layer and the liters.
 pub fn send(edit pour: Pour, load: Int) -> (Int, Int, Int) {
-  pour.assign(load, "fay")
+  pour.assign(load, "fay", pour.now)
   assignment = pour.loads[load].assignment else panic("it was just assigned")
   (assignment.zone, assignment.layer, assignment.liters)
 }
@@ -92,7 +92,7 @@ pub fn with_entry(entry: Entry, by: Str) -> Pour {
     :discard => pour.discard(2, 10, by, none)
     :assignment => {
       report(edit pour, 3, 0)
-      pour.assign(2, by)
+      pour.assign(2, by, pour.now)
     }
     :placement => pour.report(3, 1, 0, by, none)
     :stop => pour.stop(by, "rain")

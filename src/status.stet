@@ -22,6 +22,7 @@ pub data Status {
 pub Status is Json
 
 pub type Warning =
+  | clock_behind(ServerTime)
   | needs_decision(PatchView)
   | rejected_in_pier(RejectedConcrete)
   | deliveries_behind(Shortfall)
@@ -30,6 +31,7 @@ pub type Warning =
 
 pub Warning is Json { tag = :member("kind") }
 
+pub data ServerTime { clock: Moment }
 pub data PatchView { zone: Text, layer: Int, due: Moment }
 pub data Shortfall { zone: Text, layer: Int, due: Moment, liters_needed: Int, liters_expected: Int }
 pub data RejectedConcrete { load: Int, ticket: Text, zone: Text, layer: Int, liters: Int }
@@ -44,13 +46,15 @@ pub data ZoneView {
   due: Moment?,
 }
 
-pub fn show(pour: Pour) -> Status {
+pub fn show(pour: Pour, clock: Moment) -> Status {
   claim result.liters == pour.tally()
   claim result.zones.size == pour.zones.size
   claim every position, view in result.zones { is_true_zone(view, pour, position) }
   claim every view in result.loads_waiting { views.is_true_view(view, pour, view.load - 1) }
   claim result.next_zone == pour.next_zone().map(zone => copy pour.plan.zones[zone].name)
-  claim warns_of_everything(result.warnings, pour)
+  claim warns_of_clock(result.warnings, pour, clock)
+  claim warns_of_overdue_patches(result.warnings, pour)
+  claim warns_of_lapses(result.warnings, pour)
   claim warns_of_rejected_concrete(result.warnings, pour)
   claim every deadline in forecast.deadlines(pour) { warns_of(result.warnings, pour, deadline) }
 
@@ -65,7 +69,7 @@ pub fn show(pour: Pour) -> Status {
     phase: pour.phase(),
     layer: pour.layer().map(layer => layer + 1),
     next_zone: pour.next_zone().map(zone => copy pour.plan.zones[zone].name),
-    warnings: warnings(pour),
+    warnings: warnings(pour, clock),
     liters: pour.tally(),
     delivered_per_hour: forecast.liters_per_hour(pour),
     zones: List.filled_by(pour.zones.size, position => show_zone(pour, position)),
@@ -85,10 +89,26 @@ fn show_zone(pour: Pour, position: Int) -> ZoneView {
   }
 }
 
-fn warnings(pour: Pour) -> List<Warning> {
-  claim warns_of_everything(result, pour)
+fn warnings(pour: Pour, clock: Moment) -> List<Warning> {
+  claim warns_of_clock(result, pour, clock)
+  claim warns_of_overdue_patches(result, pour)
   claim warns_of_rejected_concrete(result, pour)
   claim every deadline in forecast.deadlines(pour) { warns_of(result, pour, deadline) }
+  claim warns_of_lapses(result, pour)
+
+  wrong_clock(pour, clock)
+    + overdue_patches(pour)
+    + rejected_concrete(pour)
+    + coming_misses(pour)
+    + lapses(pour)
+}
+
+fn wrong_clock(pour: Pour, clock: Moment) -> List<Warning> {
+  if pour.is_clock_behind(clock) { [:clock_behind(ServerTime { clock })] } else { [] }
+}
+
+fn overdue_patches(pour: Pour) -> List<Warning> {
+  claim warns_of_overdue_patches(result, pour)
 
   var found = List<Warning>()
   for position, zone in pour.zones {
@@ -96,29 +116,6 @@ fn warnings(pour: Pour) -> List<Warning> {
       if patch.due is some(due) and patch.is_overdue(pour.now) {
         found.push(:needs_decision(show_patch(pour, position, layer, due)))
       }
-    }
-  }
-
-  found.append(rejected_concrete(pour))
-
-  for deadline in forecast.deadlines(pour) {
-    patch = show_patch(pour, deadline.zone, deadline.layer, deadline.due)
-    if deadline.is_short() {
-      found.push(:deliveries_behind(Shortfall {
-        zone: patch.zone,
-        layer: patch.layer,
-        due: patch.due,
-        liters_needed: deadline.needed,
-        liters_expected: deadline.expected,
-      }))
-    }
-
-    if deadline.is_blocked_by_rise { found.push(:blocked_by_rise(patch)) }
-  }
-
-  for position, load in pour.loads {
-    if pour.has_lapsed_assignment(load) {
-      found.push(:report_overdue(LateReport { load: position + 1, ticket: load.delivery.ticket }))
     }
   }
 
@@ -139,6 +136,41 @@ fn rejected_concrete(pour: Pour) -> List<Warning> {
         layer: layer + 1,
         liters,
       }))
+    }
+  }
+
+  found
+}
+
+fn coming_misses(pour: Pour) -> List<Warning> {
+  claim every deadline in forecast.deadlines(pour) { warns_of(result, pour, deadline) }
+
+  var found = List<Warning>()
+  for deadline in forecast.deadlines(pour) {
+    patch = show_patch(pour, deadline.zone, deadline.layer, deadline.due)
+    if deadline.is_short() {
+      found.push(:deliveries_behind(Shortfall {
+        zone: patch.zone,
+        layer: patch.layer,
+        due: patch.due,
+        liters_needed: deadline.needed,
+        liters_expected: deadline.expected,
+      }))
+    }
+
+    if deadline.is_blocked_by_rise { found.push(:blocked_by_rise(patch)) }
+  }
+
+  found
+}
+
+fn lapses(pour: Pour) -> List<Warning> {
+  claim warns_of_lapses(result, pour)
+
+  var found = List<Warning>()
+  for position, load in pour.loads {
+    if pour.has_lapsed_assignment(load) {
+      found.push(:report_overdue(LateReport { load: position + 1, ticket: load.delivery.ticket }))
     }
   }
 
@@ -170,8 +202,13 @@ spec fn is_true_zone(view: ZoneView, pour: Pour, position: Int) -> Bool {
     }
 }
 
-spec fn warns_of_everything(warned: [Warning], pour: Pour) -> Bool {
-  (every position, zone in pour.zones {
+spec fn warns_of_clock(warned: [Warning], pour: Pour, clock: Moment) -> Bool {
+  pour.now - clock <= 60s
+    or any warning in warned { warning is :clock_behind(server) and server.clock == clock }
+}
+
+spec fn warns_of_overdue_patches(warned: [Warning], pour: Pour) -> Bool {
+  every position, zone in pour.zones {
     every layer, patch in zone.patches {
       if patch.due is some(due) and pour.now > due {
         any warning in warned {
@@ -182,14 +219,17 @@ spec fn warns_of_everything(warned: [Warning], pour: Pour) -> Bool {
         }
       }
     }
-  })
-    and every position, load in pour.loads {
-      if load.assignment is some(made) and not safety.is_in_force(pour, load, made) {
-        any warning in warned {
-          warning is :report_overdue(late) and late.load == position + 1
-        }
+  }
+}
+
+spec fn warns_of_lapses(warned: [Warning], pour: Pour) -> Bool {
+  every position, load in pour.loads {
+    if load.assignment is some(made) and not safety.is_in_force(pour, load, made) {
+      any warning in warned {
+        warning is :report_overdue(late) and late.load == position + 1
       }
     }
+  }
 }
 
 spec fn warns_of_rejected_concrete(warned: [Warning], pour: Pour) -> Bool {
