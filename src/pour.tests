@@ -242,6 +242,17 @@ test "an acceptance is taken in a stopped pour whose record is full" {
   expect pour.zone_state(0) == :stopped
 }
 
+test "an acceptance's refusals come in their order" {
+  var pour = pier()
+  load = fresh_load(edit pour, 8000)
+  _ = send(edit pour, load)
+  expect pour.accept(load, "eve", "sound") fails Refusal.not_rejected
+  pour.reject(load, "tom", none)
+  expect pour.accept(load, "eve", "sound") fails Refusal.report_awaited
+  report(edit pour, load, 0)
+  expect pour.accept(load, "eve", "sound") fails Refusal.nothing_placed
+}
+
 test "only an assignment from before the rejection lapses, even if no time has passed" {
   var pour = pier()
   pour_truck(edit pour, 0, 1000)
