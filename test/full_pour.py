@@ -64,6 +64,11 @@ def empty_truck(load):
             return count
 
 
+def rejected_liters():
+    warnings = call(foreman, "GET", pour)["warnings"]
+    return sum(warning["liters"] for warning in warnings if warning["kind"] == "rejected_in_pier")
+
+
 server = start()
 try:
     engineer, tester, foreman = (
@@ -114,6 +119,16 @@ try:
     layers = [placed["layer"] for load in record["loads"] for placed in load["placements"]]
     assert len(layers) == entries and layers == sorted(layers)
     assert record["missed_deadlines"] == []
+
+    # Every load fails its retest, and the engineer accepts each one that's in the pier.
+    for number in range(1, LOADS + 1):
+        call(tester, "POST", f"{pour}/loads/{number}/test", {"verdict": "rejected", "note": NOTE})
+    assert rejected_liters() == 8000 * (LOADS - 1)
+    for number in range(1, LOADS):
+        call(engineer, "POST", f"{pour}/loads/{number}/acceptance", {"note": NOTE})
+    assert rejected_liters() == 0
+    record = call(engineer, "GET", f"{pour}/record")
+    assert sum("acceptance" in load for load in record["loads"]) == LOADS - 1
     print("slowest, in seconds:", slowest)
 
     server.terminate()
