@@ -7,7 +7,7 @@ An HTTP service that tells a viaduct crew where each arriving load of concrete s
     stet build
     tmp/main
 
-It listens on `HOST` and `PORT` (127.0.0.1:8080), and keeps its data in the folder `DATA` (data/). Anyone who can reach it can make an account, so keep it on the site's own network.
+It listens on `HOST` and `PORT` (127.0.0.1:8080), and keeps its data in the folder `DATA` (data/). Anyone who can reach it can make an account, and one member's pours can take 250 MB of memory, so keep it on the site's own network.
 
 This takes one truck through a pour:
 
@@ -33,7 +33,7 @@ send $fay GET $pour                         # warns that deliveries are behind
 send $eve GET $pour/record
 ```
 
-In a plan, a zone lists its liters for each layer from the bottom up, and may stop below the top. `cover_minutes` is how long a patch of that layer may lie uncovered, and `load_life_minutes` is how long a load lasts from batching.
+In a plan, a zone lists its liters for each layer from the bottom up, and may stop below the top. `cover_minutes` is how long a patch of that layer may lie uncovered, and `load_life_minutes` is how long a load lasts from batching. No layer may be thicker than `max_rise_mm_per_hour`, so split one that is.
 
 ## The API
 
@@ -53,6 +53,7 @@ Bodies are JSON, times are RFC 3339, and loads and layers are numbered from 1. A
 | `POST /pours/:id/loads/:load/assignments` | foreman | Chooses a zone. The reply's `open_assignment` says where, how much, and by when |
 | `POST /pours/:id/loads/:load/placements` | foreman | `assignment` (its number), the `liters` that went in, which may be 0, and an optional `note` |
 | `POST /pours/:id/loads/:load/discards` | foreman | `liters`, and an optional `note` |
+| `POST /pours/:id/loads/:load/acceptance` | engineer | `note`. Lets work go on over a rejected load that's in the pier. The load stays rejected, and shows its `acceptance` |
 | `POST /pours/:id/decisions` | engineer | `zone`, `layer`, `cover_minutes`, `note`. Gives an overdue patch that much longer |
 | `POST /pours/:id/stop` | engineer | `note`. Ends the pour for good |
 
@@ -63,7 +64,18 @@ Warnings are in the status, so poll it during a pour. Each has a `kind`:
 | `deliveries_behind` | What's on site and can be used, and what will come at the present rate, won't cover this patch in time |
 | `blocked_by_rise` | The permitted rise won't let this patch be covered in time, however much comes |
 | `needs_decision` | This patch has passed its limit, and its zone is held for the engineer |
+| `rejected_in_pier` | This patch has these `liters` of a rejected load. Unless its zone is finished, it's held until the engineer accepts the load |
+| `clock_behind` | The server's `clock` is more than 60 seconds behind the pour's last change, and nothing is assigned until it isn't |
 | `report_overdue` | This load's assignment has lapsed. Stop placing it, and report what went in |
+
+### What a wrong clock can still do
+
+The service can't know the true time. It only notices a clock that's more than a minute behind a pour's last change, so keep the server's clock right.
+
+- **A clock that's set back may give no warning.** It gives none if it stays within a minute of the last change, or after it, and the warning ends as soon as it has caught up, though it's as wrong as before. A load that has really expired can then be assigned, even one that was refused as expired, and a deadline that was missed since that change looks unmissed.
+- **While it's behind, the pour's time stands still.** No load expires, no rest ends, and no deadline or open assignment runs out. Entries are dated at the last change, so a late report may not be marked late, and a truck that was batched since then is refused as `batched_in_future`.
+- **A clock that jumps ahead gives no warning,** even when it's being put right. Loads expire and deadlines pass early. Rests end early too, so the concrete can really rise faster than is permitted.
+- **A change that's saved while it's ahead keeps that date.** Once the clock is put right, that pour has `clock_behind` until the date comes, and if it was ahead by more than a load's life, every truck arrives expired. Nobody can correct a pour's time.
 
 ## What's proved
 
@@ -73,23 +85,25 @@ Warnings are in the status, so poll it during a pour. Each has a `kind`:
 - No layer is assigned or started while any zone has an unfinished patch below it, and no patch gets more than its volume.
 - Every delivered liter is placed, waiting or discarded, none of those is negative, and the liters placed from the trucks equal the liters in the patches.
 - A patch has a deadline from its first concrete until it's covered, and one that's still running is never put off. A zone with an overdue patch is given no assignment and takes no concrete, and a passed deadline stays until a decision records it.
-- A layer isn't assigned in a zone until the patch below has been full for as long as the plan's rise requires. That's the only limit on the rise.
-- No pour is removed or started afresh. Its plan, deliveries, approvals, rejections, discards, placements and decisions are never changed or removed, and an assignment stays as it was given until it's reported.
-- A change is judged at the server's time, or at that of the pour's last change if that's later.
-- Only a pour's crew changes it. Only a tester gives a verdict, only a foreman assigns, reports or discards, only an engineer decides, stops or changes the crew, and an engineer doesn't receive trucks.
+- Nothing is assigned to a zone that has any of a rejected load in it until that load is accepted, which it can only be once it's rejected and has no report to come. An assignment that lapsed over such a load stays lapsed.
+- A layer isn't assigned in a zone until the patch below has been full for as long as the plan's rise requires, and a new pour has no layer thicker than one hour's rise. A lemma shows that such layers and rests keep a zone's rise, over any stretch of time, within what's permitted for that time and one hour more. That a whole pour's history fits the lemma is only tested.
+- No pour is removed or started afresh. Its plan, deliveries, approvals, rejections, acceptances, discards, placements and decisions are never changed or removed, and an assignment stays as it was given until it's reported.
+- A change is judged at the server's time, or at that of the pour's last change if that's later. If it's later by more than a minute, nothing is assigned.
+- Only a pour's crew changes it. Only a tester gives a verdict, only a foreman assigns, reports or discards, only an engineer decides, accepts, stops or changes the crew, and an engineer doesn't receive trucks.
 
 **A pour does what it's asked** (src/pour.stet):
 
-- A usable load with no open assignment is assigned whenever some zone can take it, unless the record is full. It goes to such a zone with the earliest deadline, for as much as fits, and isn't given longer than its expiry, that zone's deadlines or its patch's time limit.
+- A usable load with no open assignment is assigned whenever some zone can take it, unless the record is full or the clock is behind. It goes to such a zone with the earliest deadline, for as much as fits, and isn't given longer than its expiry, that zone's deadlines or its patch's time limit.
 - A report that fits its assignment is taken, unless an overdue patch holds the zone. Its patch is then due no later than the plan's limit from when it was assigned. It's marked late just if some concrete went in and the assignment had lapsed.
 - An overdue patch can be decided, unless the record is full and has 1,000 decisions, and no other can. A load can always be rejected, once, and an unfinished pour can always be stopped.
+- A rejected load with liters placed and no open assignment can always be accepted, once. That decides no overdue patch and accepts no other load, and a decision accepts none.
 
 **What the crew is shown** (src/views.stet, src/record.stet and src/status.stet):
 
-- An open assignment has the zone, layer and liters that were assigned. Its `place_by` is never after the load's expiry, and a rejection or a stop cuts it short.
-- The record has every load, with its verdicts, discards, placements and their `is_late` as they were stored, and it leaves out no missed deadline.
+- An open assignment has the zone, layer and liters that were assigned. Its `place_by` is never after the load's expiry, and it's cut short by a stop, or by the rejection of that load or of one that holds its zone. That it stays at that time after an acceptance is only tested.
+- The record has every load, with its verdicts, acceptance, discards, placements and their `is_late` as they were stored, and it leaves out no missed deadline.
 - The totals of placed, waiting and discarded liters are those of the loads.
-- The status has each zone's true `ready_at`, `due` and `liters_to_fill`, and calls it `open` just when it can take a truck. It warns of every overdue patch and lapsed assignment, and of every shortfall or blocked patch that the forecast finds. The forecast itself is only tested.
+- The status has each zone's true `ready_at`, `due` and `liters_to_fill`, and calls it `open` just when it can take a truck, leaving the clock aside. It warns of a clock that's behind, of every overdue patch and lapsed assignment, of each patch's liters of every rejected load that hasn't been accepted, and of every shortfall or blocked patch that the forecast finds. The forecast itself is only tested.
 
 **Outsiders are kept out.** Apart from `State.rules`, code can only read a pour with a permit, and one is only given for a member of its crew whose role allows the action. Planning or changing a pour, or its crew, makes no difference to what an outsider who asks for a permit is given, or to how they're refused (src/privacy.stet).
 
@@ -97,13 +111,13 @@ Warnings are in the status, so poll it during a pour. Each has a `kind`:
 
 - They end at the values that a handler passes in and gets back. That it passes the request's own load, liters and caller, signs with the caller's name, reads at the present time and sends the right JSON is only tested.
 - The privacy proof doesn't cover `GET /pours`, the list of a crew, a reply that's stored for a repeated request, or how long a reply takes. All but the last are tested.
-- They believe the server's clock. A missed deadline or an expiry is only certain to outlast a clock that's set back once a later change to the pour has been saved. NOTES.md says what else a wrong clock does.
+- They believe the server's clock. A missed deadline or an expiry is only certain to outlast a clock that's set back once a later change to the pour has been saved. The rule on saves goes by the store's time, which stands still through a step back of up to a minute. That an assignment is also checked against the clock itself is only tested.
 - They take the store's and the sign-in library's word for what those do, and say nothing of a request that panics, which saves nothing.
 
 ## What's only tested, or checked as it runs
 
-- **Tested against a slow model,** on random plans and with a stop: the forecast, each zone's state, the exact deadlines and `place_by`, ties between zones, when a discard is allowed, and that no warning or missed deadline is made up.
-- **Tested on the whole server, in simulation:** each route as each kind of caller, that an outsider's replies are the same with and without another crew's pour, requests at the same time, what a repeated request is shown, crashes, power losses and disk faults.
+- **Tested against a slow model,** on random plans and with a stop: the forecast, each zone's state, the exact deadlines and `place_by`, ties between zones, when a discard is allowed, the rise itself, and that no warning or missed deadline is made up.
+- **Tested on the whole server, in simulation:** each route as each kind of caller, that an outsider's replies are the same with and without another crew's pour, requests at the same time, what a repeated request is shown, a pour that an earlier release saved, crashes, power losses and disk faults.
 - **Checked on every write:** the limits of 100 people in a crew and 1,000 pours for a member. `State.rules` also checks its proved rules again, and tests show that they refuse bad changes.
 - **Size:** a pour is saved whole at each change. At every limit at once (slow/record_limits.sh), the slowest request took under 0.1 s, and in a pour of 200 trucks a change took at most 10 ms.
 
