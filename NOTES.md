@@ -1,26 +1,33 @@
 # Notes
 
 ## Open questions about the spec
-- **What if the crew pours somewhere else, or a patch takes more than was planned?** That can't be reported. Planned volumes are taken as exact, and a plan can't be edited.
+- **May the engineer revise a patch to 0 liters?** The ticket gives no range. For now that gets 400, as it does in a plan, since an empty patch would count as covering the one below and end its deadline. So a patch that's measured at 0 has to be given some concrete, or the pour stopped.
 
 ## Rules that must always hold
 1. Concrete that is untested, rejected or expired is never assigned.
-2. No layer is started over an unfinished one, and no patch gets more than its volume.
+2. No layer is started over an unfinished one, and no patch is assigned more than it still needs.
 3. Every delivered liter is placed, waiting or discarded, and the liters that left the trucks are the liters in the pier.
 4. Nothing goes on top of a patch that has passed its time limit until the engineer has decided.
 5. No zone starts a layer sooner than the permitted rise allows, counted from when the patch below was full. Over any stretch of time, no zone rises by more than is permitted for that time and one hour more, unless its pour was planned before thick layers were refused.
-6. The record never loses a load, a verdict, a placement, a discard, a decision, an acceptance or a missed deadline.
+6. The record never loses a load, a verdict, a placement, a measure, a discard, a decision, a revision, an acceptance or a missed deadline.
 7. Only a pour's crew can see it, and each of them can only do their own job.
 8. A stop is for good: nothing is assigned after it.
 9. The foreman is never given longer than an assignment lasts, and concrete that's reported after it has lapsed is marked late.
 10. Nothing is assigned to a zone with rejected concrete in it until the engineer has accepted that load.
 11. Nothing is assigned while the clock is more than a minute behind the pour's last change.
+12. A patch is only full when what's in it is within tolerance of its approved volume, and nothing is assigned to a zone whose volume is in doubt.
+13. No measure or revision changes what's in a full patch, reopens it, or removes a missed deadline.
 
 ## Other rules
 - Layers are whole: no zone starts a layer until every zone has finished the one below. So a stepped (advancing face) pour isn't possible, and one held zone ends up holding the pour.
 - A patch's time limit starts when the first concrete that went into it was assigned, which is the earliest that it can have been poured. It ends when the patch above is full, not just begun. A zone's top patch has to be filled within its own limit.
-- After a patch is reported full, its zone rests for as long as the next layer's thickness takes at the permitted rise. Nobody can waive that. Nothing paces the concrete within a patch.
+- After a report or a revision makes a patch full, its zone rests for as long as the next layer's planned thickness takes at the permitted rise. Nobody can waive that. Nothing paces the concrete within a patch.
 - A report that comes after its assignment has lapsed is taken and marked late, since the concrete is in the pier either way. It only waits if a patch in that zone has passed its limit, and then until the engineer's decision.
+- The crew pours only where it's sent, so concrete that went anywhere else can't be reported.
+- A report with `liters_to_fill` may give anything from 0 to all that's left in the truck, and waits for the decision on an overdue patch even with 0 liters. One without it can't exceed its assignment, and fills the patch if it meets the remaining need. A report of 0 liters is never late, and starts no time limit.
+- A patch needs what its latest measure or revision left it needing, less what has gone in since. The status and the forecast go by that even while its volume is in doubt.
+- A volume in doubt holds its zone until the engineer revises that patch, even in a stopped pour. Other zones go on, deadlines keep running, and the refusal is `needs_decision`. No decision or acceptance ends a doubt, and a revision neither decides an overdue patch nor accepts a load.
+- Any patch that isn't full can be revised, begun or not, even in a stopped pour. A revision is refused with the first of `no_such_patch`, `already_full`, `report_awaited`, `less_than_placed`, `needs_decision` and `record_full` that applies. One to just what's in the patch makes it full as of then.
 - A truck is never held back while a zone can take it. So a patch is begun even when another zone's rest makes its miss certain, which gives `blocked_by_rise`, and the last truck can go to a less urgent zone while the most urgent one rests.
 - Anyone on the site's own network can make an account, and put any member on the crew of a pour that they plan. A member can't leave a crew.
 - A person has one role in a pour, so an engineer can't also test or place. A pour may have several engineers, and one can change anyone's role but their own. Accounts and pours are never deleted.
@@ -42,4 +49,4 @@
 - `blocked_by_rise` is given when the zone's own rest, or that of a zone which has to finish the layer below first, ends after the deadline.
 - A plan is refused if a zone's rest before a layer would use up the time limit of the layer below. A new plan is also refused if any layer is thicker than one hour's permitted rise.
 - Apart from `batched_at`, times are the server's. A pour's time never goes back before its last change, even if the clock does, and every write but an assignment is then taken and dated at that change. A change to the crew doesn't count as one. `clock_behind` is only the refusal if the assignment would otherwise be given.
-- Sizes: 50 zones, 50 layers, 2,000 loads and 100 people in a pour, and 1,000 pours planned by one member. Once a pour has 10,000 placements, discards and decisions in all, it takes no new assignment or discard, and no decision after its first 1,000. A request's body has up to 64 KiB, names 80 bytes, notes 500, time limits a week, volumes 100,000,000 liters, and a thickness or an hour's rise 100,000 mm.
+- Sizes: 50 zones, 50 layers, 2,000 loads and 100 people in a pour, and 1,000 pours planned by one member. Once a pour has 10,000 placements, discards and decisions in all, it takes no new assignment or discard, and no decision after its first 1,000. A revision counts as a decision. A request's body has up to 64 KiB, names 80 bytes, notes 500, time limits a week, volumes (a revision's and `liters_to_fill` too) 100,000,000 liters, and a thickness or an hour's rise 100,000 mm.
