@@ -657,15 +657,20 @@ fn log_in(name: Str) -> TestClient {
     .with_login(anonymous().post("/login", "name={name}&password={name}+password", :form))
 }
 
+// Starts the server on these files, and returns their one pour.
+fn reopen_site(files: [(Str, [u8])]) -> Site {
+  for (name, bytes) in files { scenarios.write_file("data/{name}", bytes) }
+  start([])
+  move_clock(10m)
+  engineer = log_in("acme-eve")
+  path = "/pours/{engineer.get("/pours").text_at("pours.0.id")}"
+  Site { path, engineer, tester: log_in("acme-tom"), foreman: log_in("acme-fay") }
+}
+
 test "a pour that an earlier release saved is held for its rejected load, and then goes on"
     with scenarios {
   scenarios.run(main, autostart: false, () => {
-    for (name, bytes) in old_data { scenarios.write_file("data/{name}", bytes) }
-    start([])
-    move_clock(10m)
-    engineer = log_in("acme-eve")
-    path = "/pours/{engineer.get("/pours").text_at("pours.0.id")}"
-    site = Site { path, engineer, tester: log_in("acme-tom"), foreman: log_in("acme-fay") }
+    site = reopen_site(old_data)
     expect site.engineer.get("{site.path}/record").int_at("plan.layers.0.thickness_mm") == 3000
     expect site.zone_states() == ["held", "open"]
     expect site.warnings_of("rejected_in_pier") == [
@@ -675,6 +680,24 @@ test "a pour that an earlier release saved is held for its rejected load, and th
     expect site.accept("{site.path}/loads/1").status() == 200
     expect site.report("{site.path}/loads/2", 1, 1000).json_at("placements.0.is_late") == "true"
     expect site.destination(site.approved_load("T3", 8000)) == ("north", 1, 3000)
+  })
+}
+
+// The last release before tolerances saved these. Its pour is `pier`. T1 filled north's first
+// layer, and was then assigned to south's.
+const old_full_patch: [(Str, [u8])] = embed "../test/old_full_patch/"
+
+test "the record of a pour that an earlier release saved has its patches" with scenarios {
+  scenarios.run(main, autostart: false, () => {
+    site = reopen_site(old_full_patch)
+    record = site.tester.get("{site.path}/record")
+    filled_at = record.json_at("loads.0.placements.0.reported.at")
+    expect List.filled_by(record.int_at("patches.size"), i => record.json_at("patches.{i}")) == [
+      `{"zone":"north","layer":1,"planned":5000,"placed":5000,"filled_at":` + filled_at + "}",
+      `{"zone":"north","layer":2,"planned":5000,"placed":0}`,
+      `{"zone":"south","layer":1,"planned":3000,"placed":0}`,
+      `{"zone":"south","layer":2,"planned":3000,"placed":0}`,
+    ]
   })
 }
 

@@ -4,7 +4,7 @@ import sim { Sim }
 import ./forecast
 import ./plan { Layer, Liters, Plan, ZonePlan }
 import ./pour { Phase, Pour, ZoneState }
-import ./record
+import ./record { PatchRecord }
 import ./refusal
 import ./sample { at, truck }
 import ./status {
@@ -110,8 +110,18 @@ fn Poured.is_in(self, zone: Int, layer: Int) -> Bool {
   @liters > 0 and @sent.zone == zone and @sent.layer == layer
 }
 
+fn Model.liters_in(self, zone: Int, layer: Int) -> Int {
+  @poured.filter(it => it.is_in(zone, layer)).sum(it => it.liters)
+}
+
 fn Model.room(self, zone: Int, layer: Int) -> Int {
-  @setup.volumes[zone][layer] - @poured.filter(it => it.is_in(zone, layer)).sum(it => it.liters)
+  @setup.volumes[zone][layer] - @liters_in(zone, layer)
+}
+
+// The minute at which a patch became full, if it has.
+fn Model.filled(self, zone: Int, layer: Int) -> Int? {
+  if @room(zone, layer) > 0 { return none }
+  @poured.last_where(it => it.is_in(zone, layer))?.minute
 }
 
 fn Model.due(self, zone: Int, layer: Int) -> Int? {
@@ -328,6 +338,16 @@ fn Model.take_step(edit self, edit pour: Pour) {
   }
 }
 
+fn Model.patch_record(self, zone: Int, layer: Int) -> PatchRecord {
+  PatchRecord {
+    zone: zone_names[zone],
+    layer: layer + 1,
+    planned: @setup.volumes[zone][layer],
+    placed: @liters_in(zone, layer),
+    filled_at: @filled(zone, layer).map(minute => at(minute)),
+  }
+}
+
 fn Model.expect_same_record(self, pour: Pour) {
   shown = record.show(pour)
   for load, view in shown.loads {
@@ -343,6 +363,7 @@ fn Model.expect_same_record(self, pour: Pour) {
       == @open.first_where(sent => sent.load == load).map(sent => at(@place_by(sent)))
   }
 
+  expect shown.patches == @patches().map(((zone, layer)) => @patch_record(zone, layer))
   expect shown.at == at(@minute) and shown.phase == @phase()
   expect shown.stopped?.at == @stopped.map(minute => at(minute))
   missed = @decided.map(it => (it.zone, it.layer, it.missed)) + @overdue()

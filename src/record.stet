@@ -1,4 +1,4 @@
-// The record of a pour: which load went where, and every deadline that was missed.
+// The record of a pour: which load went where, what each patch took, and every missed deadline.
 import json { Json }
 import ./load { Tally }
 import ./plan { Plan }
@@ -14,10 +14,13 @@ pub data Record {
   stopped: Signature?,
   liters: Tally,
   loads: List<LoadView>,
+  patches: List<PatchRecord>,
   missed_deadlines: List<Miss>,
 }
 
 pub Record is Json
+
+pub data PatchRecord { zone: Text, layer: Int, planned: Int, placed: Int, filled_at: Moment? }
 
 // It has a `decision` and a `new_due` once the engineer has decided.
 pub data Miss { zone: Text, layer: Int, due: Moment, decision: Signature?, new_due: Moment? }
@@ -30,6 +33,9 @@ pub fn show(pour: Pour) -> Record {
   claim result.loads.size == pour.loads.size
   claim every position, view in result.loads { views.is_true_view(view, pour, position) }
 
+  // It has every patch.
+  claim lists_every_patch(result.patches, pour)
+
   // It has every missed deadline, whether or not it has been decided.
   claim lists_every_miss(result.missed_deadlines, pour)
 
@@ -40,8 +46,29 @@ pub fn show(pour: Pour) -> Record {
     stopped: pour.stopped,
     liters: pour.tally(),
     loads: List.filled_by(pour.loads.size, position => views.show_load(pour, position)),
+    patches: patches(pour),
     missed_deadlines: misses(pour),
   }
+}
+
+// They're in the plan's order of zones, each from the bottom up.
+fn patches(pour: Pour) -> List<PatchRecord> {
+  claim lists_every_patch(result, pour)
+
+  var found = List<PatchRecord>()
+  for position, zone in pour.zones {
+    for layer, patch in zone.patches {
+      found.push(PatchRecord {
+        zone: pour.plan.zones[position].name,
+        layer: layer + 1,
+        planned: patch.liters,
+        placed: patch.placed,
+        filled_at: patch.filled_at,
+      })
+    }
+  }
+
+  found
 }
 
 // The earliest is first.
@@ -74,6 +101,20 @@ fn patch_misses(zone: Str, layer: Size, patch: Patch, now: Moment) -> List<Miss>
   }
 
   found
+}
+
+spec fn lists_every_patch(listed: [PatchRecord], pour: Pour) -> Bool {
+  every position, zone in pour.zones {
+    every layer, patch in zone.patches {
+      any shown in listed {
+        shown.zone == pour.plan.zones[position].name
+          and shown.layer == layer + 1
+          and shown.planned == patch.liters
+          and shown.placed == patch.placed
+          and shown.filled_at == patch.filled_at
+      }
+    }
+  }
 }
 
 spec fn lists_every_miss(listed: [Miss], pour: Pour) -> Bool {
