@@ -33,7 +33,7 @@ pub fn deadlines(pour: Pour) -> List<Deadline> {
     var needed = 0
     for each_position, each_zone in pour.zones {
       patches = each_zone.patches.first_items(heights[each_position])
-      needed += patches.sum(patch => patch.liters - patch.placed)
+      needed += patches.sum(patch => patch.need())
     }
 
     to_come = per_hour.mul_div((due - pour.now).ms(), 3_600_000, :down)
@@ -85,8 +85,7 @@ fn liters_on_site(pour: Pour, heights: [Int]) -> Int {
   var spaces = List<(Moment, Int)>()
   for position, zone in pour.zones {
     for layer in zone.level..min(heights[position], zone.patches.size) {
-      patch = zone.patches[layer]
-      spaces.push((earliest_start(pour, zone, layer), patch.liters - patch.placed))
+      spaces.push((earliest_start(pour, zone, layer), zone.patches[layer].need()))
     }
   }
 

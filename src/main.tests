@@ -648,6 +648,67 @@ test "a repeated acceptance is answered only while its caller is an engineer" wi
   })
 }
 
+fn revision(zone: Str, layer: Int, liters: Int) -> Text {
+  json.object()
+    .put("zone", zone)
+    .put("layer", layer)
+    .put("liters", liters)
+    .put("note", "resurveyed")
+    .finish()
+}
+
+fn Site.revise(self, zone: Str, layer: Int, liters: Int) -> Reply {
+  @engineer.post("{@path}/volumes", revision(zone, layer, liters))
+}
+
+test "only the engineer revises a volume, with a note, and the record keeps each revision"
+    with scenarios {
+  with_server(() => {
+    site = open_site()
+    (route, wider) = ("{site.path}/volumes", revision("north", 2, 6000))
+    for client in [site.foreman, site.tester] { expect client.post(route, wider).status() == 403 }
+    expect site.engineer.post(route, `{"zone":"north","layer":2,"liters":6000}`).status() == 400
+    for liters in [-1, 0, 100_000_001] { expect site.revise("north", 2, liters).status() == 400 }
+    for refused in [site.revise("west", 1, 6000), site.revise("north", 3, 6000)] {
+      expect refused.status() == 404 and refused.text_at("error") == "no_such_patch"
+    }
+
+    retrying = site.engineer.with_header("idempotency-key", "k")
+    for _ in 0..2 { expect retrying.post(route, wider).status() == 204 }
+    expect site.revise("NORTH", 2, 5500).status() == 204
+    kill()
+    start([])
+
+    record = site.foreman.get("{site.path}/record")
+    expect record.json_at("plan.zones.0.liters") == "[5000,5000]"
+    expect (record.int_at("patches.1.planned"), record.int_at("patches.1.approved")) == (5000, 5500)
+    expect record.int_at("patches.1.revisions.size") == 2
+    for i, liters in [6000, 5500] {
+      expect record.int_at("patches.1.revisions.{i}.liters") == liters
+      expect record.text_at("patches.1.revisions.{i}.signed.by") == "acme-eve"
+      expect record.text_at("patches.1.revisions.{i}.signed.note") == "resurveyed"
+    }
+  })
+}
+
+test "a truck that asks as its patch is revised gets the new volume, or keeps the revision out"
+    with scenarios {
+  with_server(() => {
+    site = open_site()
+    load = site.approved_load("T1", 8000)
+    (told, revised) = simulate(
+      only: [],
+      () => tasks.all(() => site.destination(load), () => site.revise("north", 1, 4000)),
+    )
+
+    if revised.status() == 204 {
+      expect told == ("north", 1, 4000)
+    } else {
+      expect revised.text_at("error") == "report_awaited" and told == ("north", 1, 5000)
+    }
+  })
+}
+
 // A scene saved these before loads could be accepted. Its pour is `pier`, but with a first layer of
 // 3,000 mm. T1 put 1,000 liters in north and was rejected, and T2 was then assigned over it.
 const old_data: [(Str, [u8])] = embed "../test/old_data/"
@@ -693,10 +754,12 @@ test "the record of a pour that an earlier release saved has its patches" with s
     record = site.tester.get("{site.path}/record")
     filled_at = record.json_at("loads.0.placements.0.reported.at")
     expect List.filled_by(record.int_at("patches.size"), i => record.json_at("patches.{i}")) == [
-      `{"zone":"north","layer":1,"planned":5000,"placed":5000,"filled_at":` + filled_at + "}",
-      `{"zone":"north","layer":2,"planned":5000,"placed":0}`,
-      `{"zone":"south","layer":1,"planned":3000,"placed":0}`,
-      `{"zone":"south","layer":2,"planned":3000,"placed":0}`,
+      `{"zone":"north","layer":1,"planned":5000,"approved":5000,"placed":5000,"filled_at":`
+        + filled_at
+        + `,"revisions":[]}`,
+      `{"zone":"north","layer":2,"planned":5000,"approved":5000,"placed":0,"revisions":[]}`,
+      `{"zone":"south","layer":1,"planned":3000,"approved":3000,"placed":0,"revisions":[]}`,
+      `{"zone":"south","layer":2,"planned":3000,"approved":3000,"placed":0,"revisions":[]}`,
     ]
   })
 }
@@ -886,6 +949,7 @@ fn set_up_customer(name: Str) -> Customer {
   move_clock(3h)
   expect engineer.post("{path}/decisions", decision).status() == 204
   expect site.accept(retested).status() == 200
+  expect site.revise("south", 2, 3100).status() == 204
 
   spare = sign_up("{name}-sam")
   expect engineer.put("{path}/crew/{name}-sam", `{"role":"engineer"}`).status() == 204
@@ -895,7 +959,7 @@ fn set_up_customer(name: Str) -> Customer {
       (engineer, "POST /pours/:id/loads/* except /pours/:id/loads/:load/acceptance"),
       (tester, "POST PUT DELETE /pours/:id/* except /pours/:id/loads /pours/:id/loads/:load/test"),
       (foreman, "PUT DELETE /pours/:id/crew/*"),
-      (foreman, "POST /pours/:id/loads/:load/acceptance"),
+      (foreman, "POST /pours/:id/loads/:load/acceptance /pours/:id/volumes"),
       (foreman, "POST /pours/:id/loads/:load/test /pours/:id/decisions /pours/:id/stop"),
     ],
     leavers: [(spare, engineer.new_request("DELETE", "{path}/crew/{name}-sam", ""))],
@@ -925,6 +989,8 @@ test "an outsider can't tell what has happened in a pour" with scenarios {
     expect anonymous().post("{site.path}/decisions", decision).status() == 401
     expect rival.engineer.post("{site.path}/loads/1/acceptance", acceptance).status() == 404
     expect anonymous().post("{site.path}/loads/1/acceptance", acceptance).status() == 401
+    expect rival.engineer.post("{site.path}/volumes", revision("north", 1, 1)).status() == 404
+    expect anonymous().post("{site.path}/volumes", revision("north", 1, 1)).status() == 401
   })
 }
 

@@ -7,9 +7,11 @@ import ./pour { Phase, Pour, ZoneState }
 import ./record { PatchRecord }
 import ./refusal
 import ./sample { at, truck }
+import ./signature { Signature }
 import ./status {
   LateReport, PatchView, RejectedConcrete, ServerTime, Shortfall, Warning, ZoneView,
 }
+import ./zone { Revision }
 
 const zone_names: List<Text> = ["a", "b", "c", "d"]
 
@@ -82,6 +84,7 @@ data Sent {
 
 data Poured { sent: Sent, liters: Int, minute: Int, is_late: Bool }
 data Decided { zone: Int, layer: Int, missed: Int, new_due: Int, placements_before: Int }
+data Revised { zone: Int, layer: Int, liters: Int, minute: Int }
 
 data Truck {
   liters: Int,
@@ -102,6 +105,7 @@ type Model {
   open: List<Sent> = [],
   poured: List<Poured> = [],
   decided: List<Decided> = [],
+  revised: List<Revised> = [],
 }
 
 fn Model.clock(self) -> Moment { at(@minute) - @set_back }
@@ -114,14 +118,23 @@ fn Model.liters_in(self, zone: Int, layer: Int) -> Int {
   @poured.filter(it => it.is_in(zone, layer)).sum(it => it.liters)
 }
 
+fn Model.revisions(self, zone: Int, layer: Int) -> List<Revised> {
+  @revised.filter(it => it.zone == zone and it.layer == layer)
+}
+
+fn Model.approved(self, zone: Int, layer: Int) -> Int {
+  @revisions(zone, layer).last()?.liters else @setup.volumes[zone][layer]
+}
+
 fn Model.room(self, zone: Int, layer: Int) -> Int {
-  @setup.volumes[zone][layer] - @liters_in(zone, layer)
+  @approved(zone, layer) - @liters_in(zone, layer)
 }
 
 // The minute at which a patch became full, if it has.
 fn Model.filled(self, zone: Int, layer: Int) -> Int? {
   if @room(zone, layer) > 0 { return none }
-  @poured.last_where(it => it.is_in(zone, layer))?.minute
+  reported = (try @poured.last_where(it => it.is_in(zone, layer))).minute
+  max(reported, @revisions(zone, layer).last()?.minute else reported)
 }
 
 fn Model.due(self, zone: Int, layer: Int) -> Int? {
@@ -183,10 +196,7 @@ fn Model.next_patch(self) -> (Int, Int)? {
     unfinished = @unfinished(layer)
     if unfinished.is_empty() { continue }
     free = unfinished.filter(zone => {
-      rested = @poured.all(it => {
-        not it.is_in(zone, layer - 1) or it.minute + @setup.rest_minutes[layer] <= @minute
-      })
-
+      rested = layer == 0 or (@rested_at(zone, layer) is some(end) and end <= @minute)
       rested and not @is_held(zone) and not @open.any(sent => sent.zone == zone)
     })
 
@@ -283,6 +293,23 @@ fn Model.decide(edit self, edit pour: Pour) {
   }
 }
 
+// The engineer tries any patch, and often for about what's in it.
+fn Model.revise(edit self, edit pour: Pour) {
+  (zone, layer) = (Sim.below(@setup.volumes.size), Sim.below(@setup.cover_minutes.size))
+  placed = @liters_in(zone, layer)
+  liters = max(1, placed - 1 + Sim.below(if Sim.below(2) == 0 { 3 } else { 8 }))
+  was_allowed = allows(() => pour.revise(zone, layer, liters, "eve", "resurveyed"))
+  expect was_allowed
+    == (layer < @setup.volumes[zone].size
+      and @filled(zone, layer) is none
+      and not @open.any(sent => sent.zone == zone and sent.layer == layer)
+      and liters >= placed
+      and not @has_overdue(zone))
+  if was_allowed {
+    @revised.push(Revised { zone, layer, liters, minute: @minute })
+  }
+}
+
 fn Model.reject(edit self, edit pour: Pour, load: Int) {
   was_allowed = allows(() => pour.reject(load, "tom", none))
   expect was_allowed == (@trucks[load].rejected is none)
@@ -316,7 +343,7 @@ fn Model.stop(edit self, edit pour: Pour) {
 
 fn Model.take_step(edit self, edit pour: Pour) {
   load = @trucks.size - 1 - Sim.below(min(@trucks.size, 3))
-  match Sim.below(23) {
+  match Sim.below(25) {
     0..=2 => @deliver(edit pour)
     3..=7 => @assign(edit pour, load)
     8..=10 => @report(edit pour)
@@ -329,6 +356,7 @@ fn Model.take_step(edit self, edit pour: Pour) {
     }
     17 => @reject(edit pour, Sim.below(@trucks.size))
     18..=19 => @accept(edit pour)
+    20..=21 => @revise(edit pour)
     else => {
       @minute += 5 * Sim.below(5)
       pour.advance_to(at(@minute))
@@ -343,8 +371,13 @@ fn Model.patch_record(self, zone: Int, layer: Int) -> PatchRecord {
     zone: zone_names[zone],
     layer: layer + 1,
     planned: @setup.volumes[zone][layer],
+    approved: @approved(zone, layer),
     placed: @liters_in(zone, layer),
     filled_at: @filled(zone, layer).map(minute => at(minute)),
+    revisions: @revisions(zone, layer).map(it => Revision {
+      liters: it.liters,
+      signed: Signature { by: "eve", at: at(it.minute), note: "resurveyed" },
+    }),
   }
 }
 
@@ -382,8 +415,8 @@ fn Model.layers_full(self, zone: Int) -> Int {
 
 // When the rest before this patch ends. It's none until the patch below is full.
 fn Model.rested_at(self, zone: Int, layer: Int) -> Int? {
-  if not 0 < layer < @setup.volumes[zone].size or @room(zone, layer - 1) > 0 { return none }
-  (try @poured.last_where(it => it.is_in(zone, layer - 1))).minute + @setup.rest_minutes[layer]
+  if not 0 < layer < @setup.volumes[zone].size { return none }
+  (try @filled(zone, layer - 1)) + @setup.rest_minutes[layer]
 }
 
 fn Model.zone_state(self, zone: Int) -> ZoneState {

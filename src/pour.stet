@@ -6,7 +6,7 @@ import ./plan { Liters, Minutes, Plan }
 import ./refusal { Refusal }
 import ./safety
 import ./signature { Note, Signature }
-import ./zone { Zone }
+import ./zone { Revision, Zone }
 
 pub const max_loads = 2_000
 
@@ -14,6 +14,7 @@ pub const max_loads = 2_000
 pub const max_entries = 10_000
 
 // A full record still takes decisions until it has this many, since a report may be waiting on one.
+// A revision counts as one.
 const reserved_decisions = 1_000
 
 // RFC 3339 has no way to write an earlier time in UTC.
@@ -59,6 +60,7 @@ pub type Pour {
   claim every method { safety.stays_stopped(old self, self) }
   claim every method { safety.keeps_misses(old self, self) }
   claim every method { safety.keeps_limits(old self, self) }
+  claim every method { safety.keeps_volumes(old self, self) }
 
 pub Pour is store.Row
 
@@ -299,7 +301,7 @@ pub fn Pour.assign(edit self, load: Int, by: Str, clock: Moment) {
   // It sends as much as fits, and no longer is given than the patch's own limit.
   claim if succeeds and @loads[load].assignment is some(made) {
     patch = @zones[made.zone].patches[made.layer]
-    made.liters == min(patch.liters - patch.placed, @loads[load].liters_left())
+    made.liters == min(safety.still_needs(patch), @loads[load].liters_left())
       and made.place_by <= @now + patch.cover_limit
   }
 
@@ -432,8 +434,61 @@ pub fn Pour.decide(edit self, zone: Int, layer: Int, minutes: Minutes, by: Str, 
   }
 
   if not 0 <= zone < @zones.size { fail Refusal.no_such_patch }
-  if @count_decisions() >= reserved_decisions { @check_space() }
+  @check_space_for_decision()
   @zones[zone].decide(layer, 1m * minutes, @sign(by, note))
+}
+
+// Sets the approved volume of a patch that isn't full.
+pub fn Pour.revise(edit self, zone: Int, layer: Int, liters: Liters, by: Str, note: Note) {
+  // Neither a stop nor rejected concrete keeps the engineer from this.
+  claim succeeds
+    == ((old self).can_revise(zone, layer, liters)
+      and (not (old self).is_full() or (old self).decisions_made() < 1_000))
+
+  // The patch then needs those liters less what's in it, and is full from now if that's none.
+  claim if succeeds {
+    (was, patch) = ((old @zones)[zone].patches[layer], @zones[zone].patches[layer])
+    patch.revisions.size == was.revisions.size + 1
+      and patch.revisions.last() is some(revision)
+      and revision.liters == liters
+      and revision.signed == Signature { by, at: @now, note }
+      and patch.placed == was.placed
+      and safety.still_needs(patch) == liters - was.placed
+      and if liters == was.placed { patch.filled_at == @now } else { patch.filled_at is none }
+  }
+
+  // It accepts no load, and decides no overdue patch.
+  claim @loads == old @loads
+  claim every position, column in old @zones {
+    every level, patch in column.patches {
+      @zones[position].patches[level].decisions == patch.decisions
+    }
+  }
+
+  if not (0 <= zone < @zones.size and 0 <= layer < @zones[zone].patches.size) {
+    fail Refusal.no_such_patch
+  }
+
+  if layer < @zones[zone].level { fail Refusal.already_full }
+  if @loads.any(load => load.assignment?.zone == zone and load.assignment?.layer == layer) {
+    fail Refusal.report_awaited
+  }
+
+  if liters < @zones[zone].patches[layer].placed { fail Refusal.less_than_placed }
+  if @zones[zone].is_held(@now) { fail Refusal.needs_decision }
+  @check_space_for_decision()
+  @zones[zone].revise(layer, Revision { liters, signed: @sign(by, note) })
+}
+
+spec fn Pour.can_revise(self, zone: Int, layer: Int, liters: Int) -> Bool {
+  @zones.get(zone) is some(column)
+    and column.patches.get(layer) is some(patch)
+    and patch.filled_at is none
+    and liters >= patch.placed
+    and not safety.has_overdue(column.patches, @now)
+    and every load in @loads {
+      if load.assignment is some(open) { open.zone != zone or open.layer != layer }
+    }
 }
 
 spec fn Pour.is_overdue(self, zone: Int, layer: Int) -> Bool {
@@ -464,7 +519,7 @@ fn Pour.check_load(self, load: Int) {
 }
 
 spec fn Pour.decisions_made(self) -> Int {
-  @zones.sum(zone => zone.patches.sum(patch => patch.decisions.size))
+  @zones.sum(zone => zone.patches.sum(patch => patch.decisions.size + patch.revisions.size))
 }
 
 spec fn Pour.is_full(self) -> Bool {
@@ -478,10 +533,14 @@ fn Pour.check_space(self) {
   if entries >= max_entries { fail Refusal.record_full }
 }
 
+fn Pour.check_space_for_decision(self) {
+  if @count_decisions() >= reserved_decisions { @check_space() }
+}
+
 fn Pour.count_decisions(self) -> Int {
   claim result == @decisions_made()
 
-  @zones.sum(zone => zone.patches.sum(patch => patch.decisions.size))
+  @zones.sum(zone => zone.patches.sum(patch => patch.decisions.size + patch.revisions.size))
 }
 
 fn is_same_ticket(a: Str, b: Str) -> Bool { unicode.name_key(a) == unicode.name_key(b) }

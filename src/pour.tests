@@ -286,6 +286,43 @@ test "each rejected load in a zone has to be accepted, and the first rejection e
   expect pour.zone_state(0) == :in_use
 }
 
+test "a revision's refusals come in their order" {
+  var pour = pier()
+  pour_truck(edit pour, 0, 8000)
+  pour_truck(edit pour, 30, 1000)
+  load = fresh_load(edit pour, 1000)
+  expect send(edit pour, load) == (0, 1, 1000)
+  pour.advance_to(at(121))
+  (zone, layer) = each((-1, 0), (2, 0), (0, -1), (1, 2))
+  expect pour.revise(zone, layer, 999, "eve", "where?") fails Refusal.no_such_patch
+  expect pour.revise(0, 0, 999, "eve", "narrower") fails Refusal.already_full
+  expect pour.revise(0, 1, 999, "eve", "narrower") fails Refusal.report_awaited
+  report(edit pour, load, 0)
+  expect pour.revise(0, 1, 999, "eve", "narrower") fails Refusal.less_than_placed
+  expect pour.revise(0, each(1, 2), 1000, "eve", "narrower") fails Refusal.needs_decision
+
+  // That covers the patch below, whose miss is still on record.
+  pour.decide(0, 0, 30, "eve", "still plastic")
+  pour.revise(0, 1, 1000, "eve", "narrower")
+  expect pour.zones[0].ready_at() == at(151) and pour.zones[0].patches[0].due is none
+  expect pour.zones[0].patches[0].decisions.map(decision => decision.missed) == [at(120)]
+}
+
+test "revisions count as decisions toward the record's size, even in a stopped pour" {
+  var pour = pier()
+  pour_truck(edit pour, 0, 1000)
+  spare = fresh_load(edit pour, 20_000)
+  pour.stop("eve", "rain")
+  for _ in 0..999 { pour.revise(1, 0, 3100, "eve", "wider form") }
+  for _ in 0..9000 { pour.discard(spare, 1, "fay", none) }
+  expect pour.discard(spare, 1, "fay", none) fails Refusal.record_full
+
+  pour.revise(1, 0, 3200, "eve", "wider still")
+  expect pour.revise(1, 0, 3300, "eve", "and again") fails Refusal.record_full
+  pour.advance_to(at(121))
+  expect pour.decide(0, 0, 30, "eve", "still plastic") fails Refusal.record_full
+}
+
 fn is_rfc_3339(moment: Moment) -> Bool { json.encode(moment).bytes[1..5].all(it => it.is_digit()) }
 
 test "a load is refused, or its times can be sent" (batched_at: Moment) {

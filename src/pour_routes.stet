@@ -5,7 +5,7 @@ import server/http { Created, Reply, Request, Response, SignedIn }
 import server/private_rows { Private }
 import server/verbs { Verbs }
 import ./access
-import ./plan { Minutes, Name, Plan }
+import ./plan { Liters, Minutes, Name, Plan }
 import ./pour { Pour }
 import ./record { Record }
 import ./refusal { Refusal }
@@ -19,6 +19,7 @@ pub fn add_routes(edit router: http.Router<Text>) {
   router.read("GET /pours/:id", show_status)
   router.read("GET /pours/:id/record", show_record)
   router.write("POST /pours/:id/decisions", decide)
+  router.write("POST /pours/:id/volumes", revise)
   router.write("POST /pours/:id/stop", stop)
 }
 
@@ -72,6 +73,18 @@ fn decide(caller: SignedIn<Text>, request: Request, id: Str, new: NewDecision) -
     access.change_pour(edit state, tx, id, :decide, (pour, by) => {
       zone = pour.plan.find_zone(new.zone) else fail Refusal.no_such_patch
       pour.decide(zone, new.layer - 1, new.cover_minutes, by, new.note)
+      http.empty(204)
+    })
+  })
+}
+
+data NewRevision is Json { zone: Name, layer: LayerNumber, liters: Liters, note: Note }
+
+fn revise(caller: SignedIn<Text>, request: Request, id: Str, new: NewRevision) -> Response {
+  database.write(request, caller, (state, tx) => {
+    access.change_pour(edit state, tx, id, :decide, (pour, by) => {
+      zone = pour.plan.find_zone(new.zone) else fail Refusal.no_such_patch
+      pour.revise(zone, new.layer - 1, new.liters, by, new.note)
       http.empty(204)
     })
   })

@@ -3,9 +3,10 @@ import json { Json }
 import ./load { Tally }
 import ./plan { Plan }
 import ./pour { Phase, Pour }
+import ./safety
 import ./signature { Signature }
 import ./views { LoadView }
-import ./zone { Patch }
+import ./zone { Patch, Revision }
 
 pub data Record {
   plan: Plan,
@@ -20,7 +21,15 @@ pub data Record {
 
 pub Record is Json
 
-pub data PatchRecord { zone: Text, layer: Int, planned: Int, placed: Int, filled_at: Moment? }
+pub data PatchRecord {
+  zone: Text,
+  layer: Int,
+  planned: Int,
+  approved: Int,
+  placed: Int,
+  filled_at: Moment?,
+  revisions: List<Revision>,
+}
 
 // It has a `decision` and a `new_due` once the engineer has decided.
 pub data Miss { zone: Text, layer: Int, due: Moment, decision: Signature?, new_due: Moment? }
@@ -33,7 +42,7 @@ pub fn show(pour: Pour) -> Record {
   claim result.loads.size == pour.loads.size
   claim every position, view in result.loads { views.is_true_view(view, pour, position) }
 
-  // It has every patch.
+  // It has every patch, with all of its revisions.
   claim lists_every_patch(result.patches, pour)
 
   // It has every missed deadline, whether or not it has been decided.
@@ -62,8 +71,10 @@ fn patches(pour: Pour) -> List<PatchRecord> {
         zone: pour.plan.zones[position].name,
         layer: layer + 1,
         planned: patch.liters,
+        approved: patch.approved(),
         placed: patch.placed,
         filled_at: patch.filled_at,
+        revisions: patch.revisions,
       })
     }
   }
@@ -110,8 +121,10 @@ spec fn lists_every_patch(listed: [PatchRecord], pour: Pour) -> Bool {
         shown.zone == pour.plan.zones[position].name
           and shown.layer == layer + 1
           and shown.planned == patch.liters
+          and shown.approved == safety.approved_volume(patch)
           and shown.placed == patch.placed
           and shown.filled_at == patch.filled_at
+          and shown.revisions == patch.revisions
       }
     }
   }

@@ -13,7 +13,7 @@ pub table Refusal    | status: u16 | message: Literal {
   more_than_waiting  | 409         | "That's more than is waiting in this load."
   untested           | 409         | "A tester has to approve this load first."
   load_empty         | 409         | "Nothing is waiting in this load."
-  report_awaited     | 409         | "This load has an assignment that has to be reported first."
+  report_awaited     | 409         | "This load or patch has an assignment that has to be reported first."
   no_such_assignment | 409         | "That isn't this load's open assignment."
   more_than_assigned | 409         | "That's more than was assigned."
   pour_complete      | 409         | "Every patch is full."
@@ -25,6 +25,8 @@ pub table Refusal    | status: u16 | message: Literal {
   not_rejected       | 409         | "This load hasn't been rejected."
   nothing_placed     | 409         | "None of this load is in the pier."
   already_accepted   | 409         | "This load has already been accepted."
+  already_full       | 409         | "That patch is already full."
+  less_than_placed   | 409         | "That's less than is already in the patch."
   clock_behind       | 409         | "The server's clock is more than a minute behind this pour's last change."
   record_full        | 409         | "This pour's record has reached its size limit."
 }

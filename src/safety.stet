@@ -15,12 +15,15 @@ pub fn may_replace(before: Pour, after: Pour) -> Bool {
     and stays_stopped(before, after)
     and keeps_misses(before, after)
     and keeps_limits(before, after)
+    and keeps_volumes(before, after)
 }
 
 // Whether nothing has happened in a pour yet.
 pub fn is_new(pour: Pour) -> Bool {
   pour.loads.is_empty() and pour.stopped is none and pour.zones.all(zone => {
-    zone.patches.all(patch => patch.placed == 0 and patch.decisions.is_empty())
+    zone.patches.all(
+      patch => patch.placed == 0 and patch.decisions.is_empty() and patch.revisions.is_empty()
+    )
   })
 }
 
@@ -99,6 +102,7 @@ fn is_ready_for(pour: Pour, made: Assignment) -> Bool {
   pour.stopped is none
     and made.zone < pour.zones.size
     and made.layer < pour.zones[made.zone].patches.size
+    and made.liters <= still_needs(pour.zones[made.zone].patches[made.layer])
     and is_finished_below(pour, made.layer)
     and not has_overdue(pour.zones[made.zone].patches, pour.now)
     and not has_rejected_concrete(pour, made.zone)
@@ -107,9 +111,19 @@ fn is_ready_for(pour: Pour, made: Assignment) -> Bool {
 
 fn is_finished_below(pour: Pour, layer: Int) -> Bool {
   every _, zone in pour.zones {
-    every lower, patch in zone.patches { lower >= layer or patch.placed == patch.liters }
+    every lower, patch in zone.patches { lower >= layer or patch.filled_at is not none }
   }
 }
+
+pub fn approved_volume(patch: Patch) -> Int {
+  if patch.revisions.is_empty() {
+    patch.liters
+  } else {
+    patch.revisions[patch.revisions.size - 1].liters
+  }
+}
+
+pub fn still_needs(patch: Patch) -> Int { approved_volume(patch) - patch.placed }
 
 pub fn has_overdue(patches: [Patch], now: Moment) -> Bool {
   any _, patch in patches { patch.due is some(due) and now > due }
@@ -281,6 +295,25 @@ fn keeps_patch_limits(patch: Patch, later: Patch, now: Moment) -> Bool {
     and not is_put_off_early
 }
 
+// Revisions are only added to, and a patch that's full has its approved volume and stays as it is.
+pub fn keeps_volumes(before: Pour, after: Pour) -> Bool {
+  has_same_shape(before, after) and every position, zone in before.zones {
+    every layer, patch in zone.patches {
+      keeps_patch_volume(patch, after.zones[position].patches[layer])
+    }
+  }
+}
+
+fn keeps_patch_volume(patch: Patch, later: Patch) -> Bool {
+  is_unchanged = later.placed == patch.placed
+    and later.filled_at == patch.filled_at
+    and later.revisions.size == patch.revisions.size
+  later.revisions.size >= patch.revisions.size
+    and (every index, revision in patch.revisions { later.revisions[index] == revision })
+    and (patch.filled_at is none or is_unchanged)
+    and (later.filled_at is none or later.placed == approved_volume(later))
+}
+
 // These three say that a change left the engineer's, the tester's or the foreman's entries alone.
 pub fn has_same_decisions(before: Pour, after: Pour) -> Bool {
   after.stopped == before.stopped
@@ -291,7 +324,8 @@ pub fn has_same_decisions(before: Pour, after: Pour) -> Bool {
     and has_same_shape(before, after)
     and every position, zone in before.zones {
       every layer, patch in zone.patches {
-        after.zones[position].patches[layer].decisions == patch.decisions
+        later = after.zones[position].patches[layer]
+        later.decisions == patch.decisions and later.revisions == patch.revisions
       }
     }
 }

@@ -4,6 +4,7 @@ import ./plan { Plan }
 import ./refusal { Refusal }
 import ./sample { Entry, at, busy_pour, fresh_load, pier, pour_truck, report, send, with_entry }
 import ./signature { Signature }
+import ./zone { Revision }
 
 fn changed(pour: Pour, change: fn(edit Pour) fails Refusal) -> Pour {
   var later = copy pour
@@ -117,4 +118,24 @@ test "time doesn't go back, and the plan, a patch's liters and its times can't b
   expect not keeps_patch_limits(patch, full, at(61))
   expect not keeps_patch_limits(patch, Patch { ..patch, placed: 1 }, at(60))
   expect not keeps_patch_limits(patch, Patch { ..patch, due: at(121) }, at(120))
+}
+
+test "no patch is assigned more than it still needs" {
+  var pour = pier()
+  pour_truck(edit pour, 0, 1000)
+  pour.revise(0, 0, 6000, "eve", "wider form")
+  liters = each(5000, 5001)
+  signed = Signature { by: "fay", at: at(0) }
+  made = Assignment { zone: 0, layer: 0, liters, place_by: at(120), signed }
+  expect is_ready_for(pour, made) == (liters == 5000)
+}
+
+test "a full patch isn't added to, revised, redated or reopened" {
+  full = Patch { liters: 100, cover_limit: 2h, rise_time: 0s, placed: 100, filled_at: at(60) }
+  revision = Revision { liters: 100, signed: Signature { by: "eve", at: at(70) } }
+  expect keeps_patch_volume(full, full)
+  expect not keeps_patch_volume(full, Patch { ..full, placed: 101 })
+  expect not keeps_patch_volume(full, Patch { ..full, revisions: [revision] })
+  expect not keeps_patch_volume(full, Patch { ..full, filled_at: at(70) })
+  expect not keeps_patch_volume(full, Patch { ..full, filled_at: none })
 }

@@ -81,6 +81,7 @@ pub type Entry =
   | stop
   | decision
   | acceptance
+  | revision
 
 // The busy pour, after `by` has made one more entry.
 pub fn with_entry(entry: Entry, by: Str) -> Pour {
@@ -98,6 +99,7 @@ pub fn with_entry(entry: Entry, by: Str) -> Pour {
     :stop => pour.stop(by, "rain")
     :decision => pour.decide(0, 0, 30, by, "still plastic")
     :acceptance => pour.accept(0, by, "cores are sound")
+    :revision => pour.revise(1, 1, 3100, by, "wider form")
   }
 
   pour

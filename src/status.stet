@@ -187,7 +187,7 @@ spec fn is_true_zone(view: ZoneView, pour: Pour, position: Int) -> Bool {
     and (view.state is :open) == safety.can_take_concrete(pour, position)
     and view.layers_full == zone.level
     and view.liters_to_fill
-      == (zone.patches.get(zone.level).map(it => it.liters - it.placed) else 0)
+      == (zone.patches.get(zone.level).map(it => safety.still_needs(it)) else 0)
     // It's due at the earliest of its patches' deadlines.
     and (view.due is none or any patch in zone.patches { patch.due == view.due })
     and (every patch in zone.patches {

@@ -1,4 +1,5 @@
 // One zone of a pour: a stack of patches, one for each layer, that fills from the bottom.
+import json { Json }
 import server/store
 import ./plan { Liters, Plan, ZonePlan }
 import ./refusal { Refusal }
@@ -7,15 +8,25 @@ import ./signature { Signature }
 // The engineer's leave to go on over a patch that wasn't covered by `missed`.
 pub data Decision { missed: Moment, new_due: Moment, signed: Signature }
 
+// The engineer's new approved volume for a patch.
+pub data Revision { liters: Liters, signed: Signature }
+pub Revision is Json
+
 pub data Patch {
-  liters: Liters,
+  liters: Liters,  // As planned.
   cover_limit: Duration,
   rise_time: Duration,  // How long the patch below has to have been full before this one starts.
   placed: Int = 0,
   filled_at: Moment? = none,
   due: Moment? = none,  // When it has to be covered by, for as long as it lies uncovered.
   decisions: List<Decision> = [],
-} where 0 <= placed <= liters
+  revisions: List<Revision> = [],
+} where 0 <= placed
+
+pub fn Patch.approved(self) -> Liters { @revisions.last()?.liters else @liters }
+
+// How many more liters it takes.
+pub fn Patch.need(self) -> Int { @approved() - @placed }
 
 // A missed deadline isn't saved until it's decided. Until then it follows from the time, so it
 // can't depend on a timer, or on the server having been up.
@@ -27,7 +38,8 @@ pub type Zone {
 }
   claim @level <= @patches.size
   claim every layer, patch in @patches {
-    (layer < @level) == (patch.placed == patch.liters)
+    patch.placed <= patch.approved()
+      and (layer < @level) == (patch.placed == patch.approved())
       and (layer < @level) == (patch.filled_at is not none)
       and (layer <= @level or patch.placed == 0)
   }
@@ -40,7 +52,7 @@ pub Zone is store.Row
 
 pub fn Zone.new(plan: Plan, zone: ZonePlan) -> Zone {
   claim result.follows(plan, zone)
-  claim every patch in result.patches { patch.placed == 0 }
+  claim every patch in result.patches { patch.placed == 0 and patch.revisions.is_empty() }
 
   patches = List.filled_by(zone.liters.size, layer => Patch {
     liters: zone.liters[layer],
@@ -66,7 +78,7 @@ pub fn Zone.is_done(self) -> Bool { @level == @patches.size }
 
 // How many liters the next patch still needs.
 pub fn Zone.room(self) -> Int {
-  if @is_done() { 0 } else { @patches[@level].liters - @patches[@level].placed }
+  if @is_done() { 0 } else { @patches[@level].need() }
 }
 
 // When the permitted rise lets the next patch start. It's none if there's nothing to wait for.
@@ -115,12 +127,30 @@ pub fn Zone.place(edit self, liters: Int, assigned_at: Moment, now: Moment) {
   sets_at = assigned_at + @patches[layer].cover_limit
   @patches[layer].due = min(@patches[layer].due else sets_at, sets_at)
   @patches[layer].placed += liters
-  if @patches[layer].placed < @patches[layer].liters { return }
+  if @patches[layer].need() > 0 { return }
 
-  @patches[layer].filled_at = now
-  if layer > 0 { @patches[layer - 1].due = none }
-  if layer == @patches.size - 1 { @patches[layer].due = none }
+  mark_full(edit @patches, layer, now)
   @level += 1
+}
+
+// Sets a patch's approved volume. If that's just what's in it, it's full from now.
+pub fn Zone.revise(edit self, layer: Size, take revision: Revision) {
+  require @level <= layer < @patches.size and revision.liters >= @patches[layer].placed
+  require not @is_held(revision.signed.at)
+
+  now = revision.signed.at
+  @patches[layer].revisions.push(revision)
+  if @patches[layer].need() > 0 { return }
+
+  mark_full(edit @patches, layer, now)
+  @level += 1
+}
+
+// A full patch covers the one below it, and the top one needs no cover.
+fn mark_full(edit patches: [Patch], layer: Size, now: Moment) {
+  patches[layer].filled_at = now
+  if layer > 0 { patches[layer - 1].due = none }
+  if layer == patches.size - 1 { patches[layer].due = none }
 }
 
 // Gives an overdue patch a new deadline, `extension` from now.
