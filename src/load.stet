@@ -1,7 +1,7 @@
 // One truckload, and what became of each of its liters.
 import json { Json }
 import server/store
-import ./plan { Liters, Name }
+import ./plan { Liters, LitersToFill, Name }
 import ./refusal { Refusal }
 import ./signature { Signature }
 
@@ -16,9 +16,15 @@ pub Discard is Json
 pub data Assignment { zone: Size, layer: Size, liters: Liters, place_by: Moment, signed: Signature }
 
 // The foreman's report of how much of an assignment went in, which may be none of it. It's late if
-// some did, and by then the assignment had lapsed.
-pub data Placement { assignment: Assignment, liters: Int, is_late: Bool, signed: Signature }
-  where 0 <= liters <= assignment.liters
+// some did, and by then the assignment had lapsed. With a measure of what the patch still needs, it
+// may be for more than was assigned.
+pub data Placement {
+  assignment: Assignment,
+  liters: Int,
+  is_late: Bool,
+  signed: Signature,
+  liters_to_fill: LitersToFill? = none,
+} where 0 <= liters and (liters <= assignment.liters or liters_to_fill is not none)
 
 pub fn Placement.patch(self) -> (Size, Size) { (@assignment.zone, @assignment.layer) }
 
@@ -167,11 +173,18 @@ pub fn Load.assign(edit self, take assignment: Assignment) {
 // next one's.
 pub fn Load.assignment_number(self) -> Int { @placements.size + 1 }
 
-pub fn Load.report(edit self, liters: Int, is_late: Bool, take signed: Signature) {
-  require @assignment is some(open) and 0 <= liters <= open.liters
+pub fn Load.report(
+  edit self,
+  liters: Size,
+  liters_to_fill: LitersToFill?,
+  is_late: Bool,
+  take signed: Signature,
+) {
+  require @assignment is some(open) and (liters <= open.liters or liters_to_fill is not none)
+  require liters <= @tally(signed.at).waiting
 
   assignment = @assignment.take() else panic("that's required")
-  @placements.push(Placement { assignment, liters, is_late, signed })
+  @placements.push(Placement { assignment, liters, is_late, signed, liters_to_fill })
   @cut_short_at = none
 }
 

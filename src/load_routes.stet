@@ -4,7 +4,7 @@ import server/http { Request, Response, SignedIn }
 import server/verbs { Verbs }
 import ./access { Action }
 import ./load { Delivery }
-import ./plan { Liters }
+import ./plan { Liters, LitersToFill }
 import ./signature { Note }
 import ./state { database }
 import ./views
@@ -68,7 +68,7 @@ fn assign(caller: SignedIn<Text>, request: Request, id: Str, load: LoadNumber) -
   refresh_repeat(reply, request, caller, id, :handle_concrete)
 }
 
-data Report is Json { assignment: Int, liters: Size, note: Note? }
+data Report is Json { assignment: Int, liters: Size, liters_to_fill: LitersToFill?, note: Note? }
 
 fn report(
   caller: SignedIn<Text>,
@@ -79,7 +79,7 @@ fn report(
 ) -> Response {
   reply = database.write(request, caller, (state, tx) => {
     access.change_pour(edit state, tx, id, :handle_concrete, (pour, by) => {
-      pour.report(load - 1, new.assignment, new.liters, by, new.note)
+      pour.report(load - 1, new.assignment, new.liters, by, new.note, new.liters_to_fill)
       http.json_of(200, views.show_load(pour, load - 1))
     })
   })

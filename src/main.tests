@@ -709,6 +709,32 @@ test "a truck that asks as its patch is revised gets the new volume, or keeps th
   })
 }
 
+fn Site.measure(self, load: Str, assignment: Int, liters: Int, to_fill: Int) -> Reply {
+  body = json.object()
+    .put("assignment", assignment)
+    .put("liters", liters)
+    .put("liters_to_fill", to_fill)
+    .finish()
+  @foreman.post("{load}/placements", body)
+}
+
+test "a measure fills a patch at its planned volume, and holds the zone at any other"
+    with scenarios {
+  with_server(() => {
+    site = open_site()
+    load = site.approved_load("T1", 8000)
+    expect site.destination(load) == ("north", 1, 5000)
+    for to_fill in [-1, 100_000_001] { expect site.measure(load, 1, 5000, to_fill).status() == 400 }
+
+    liters = each(4999, 5000, 5001)
+    expect site.measure(load, 1, liters, 0).int_at("placements.0.liters_to_fill") == 0
+    kill()
+    start([])
+    expect site.zone_states() == [if liters == 5000 { "waiting_for_layer" } else { "held" }, "open"]
+    expect site.tester.get("{site.path}/record").int_at("loads.0.placements.0.liters_to_fill") == 0
+  })
+}
+
 // A scene saved these before loads could be accepted. Its pour is `pier`, but with a first layer of
 // 3,000 mm. T1 put 1,000 liters in north and was rejected, and T2 was then assigned over it.
 const old_data: [(Str, [u8])] = embed "../test/old_data/"

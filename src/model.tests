@@ -2,14 +2,14 @@
 // what happened, in whole minutes, and works everything out again from that.
 import sim { Sim }
 import ./forecast
-import ./plan { Layer, Liters, Plan, ZonePlan }
+import ./plan { Layer, Liters, LitersToFill, Plan, ZonePlan }
 import ./pour { Phase, Pour, ZoneState }
 import ./record { PatchRecord }
 import ./refusal
 import ./sample { at, truck }
 import ./signature { Signature }
 import ./status {
-  LateReport, PatchView, RejectedConcrete, ServerTime, Shortfall, Warning, ZoneView,
+  Doubt, LateReport, PatchView, RejectedConcrete, ServerTime, Shortfall, Warning, ZoneView,
 }
 import ./zone { Revision }
 
@@ -82,9 +82,9 @@ data Sent {
   cut_short: Int? = none,
 }
 
-data Poured { sent: Sent, liters: Int, minute: Int, is_late: Bool }
+data Poured { sent: Sent, liters: Int, to_fill: Int?, minute: Int, is_late: Bool }
 data Decided { zone: Int, layer: Int, missed: Int, new_due: Int, placements_before: Int }
-data Revised { zone: Int, layer: Int, liters: Int, minute: Int }
+data Revised { zone: Int, layer: Int, liters: Int, minute: Int, placements_before: Int }
 
 data Truck {
   liters: Int,
@@ -110,9 +110,11 @@ type Model {
 
 fn Model.clock(self) -> Moment { at(@minute) - @set_back }
 
-fn Poured.is_in(self, zone: Int, layer: Int) -> Bool {
-  @liters > 0 and @sent.zone == zone and @sent.layer == layer
+fn Poured.is_for(self, zone: Int, layer: Int) -> Bool {
+  @sent.zone == zone and @sent.layer == layer
 }
+
+fn Poured.is_in(self, zone: Int, layer: Int) -> Bool { @liters > 0 and @is_for(zone, layer) }
 
 fn Model.liters_in(self, zone: Int, layer: Int) -> Int {
   @poured.filter(it => it.is_in(zone, layer)).sum(it => it.liters)
@@ -126,19 +128,39 @@ fn Model.approved(self, zone: Int, layer: Int) -> Int {
   @revisions(zone, layer).last()?.liters else @setup.volumes[zone][layer]
 }
 
+// The last report that measured this patch since it was revised, as its position in `poured`.
+fn Model.last_measure(self, zone: Int, layer: Int) -> Int? {
+  found = try @poured.find_last_where(it => it.is_for(zone, layer) and it.to_fill is not none)
+  if found >= (@revisions(zone, layer).last()?.placements_before else 0) { found } else { none }
+}
+
+fn Model.measured(self, zone: Int, layer: Int) -> Int? {
+  last = try @last_measure(zone, layer)
+  @poured[..last + 1].filter(it => it.is_in(zone, layer)).sum(it => it.liters)
+    + (try @poured[last].to_fill)
+}
+
+fn Model.is_in_doubt(self, zone: Int, layer: Int) -> Bool {
+  @measured(zone, layer) is some(measured) and measured != @approved(zone, layer)
+}
+
 fn Model.room(self, zone: Int, layer: Int) -> Int {
-  @approved(zone, layer) - @liters_in(zone, layer)
+  (@measured(zone, layer) else @approved(zone, layer)) - @liters_in(zone, layer)
+}
+
+fn Model.is_full(self, zone: Int, layer: Int) -> Bool {
+  @room(zone, layer) == 0 and not @is_in_doubt(zone, layer)
 }
 
 // The minute at which a patch became full, if it has.
 fn Model.filled(self, zone: Int, layer: Int) -> Int? {
-  if @room(zone, layer) > 0 { return none }
-  reported = (try @poured.last_where(it => it.is_in(zone, layer))).minute
+  if not @is_full(zone, layer) { return none }
+  reported = (try @poured.last_where(it => it.is_for(zone, layer))).minute
   max(reported, @revisions(zone, layer).last()?.minute else reported)
 }
 
 fn Model.due(self, zone: Int, layer: Int) -> Int? {
-  if @room(zone, min(layer + 1, @setup.volumes[zone].size - 1)) == 0 { return none }
+  if @is_full(zone, min(layer + 1, @setup.volumes[zone].size - 1)) { return none }
   decision = @decided.last_where(it => it.zone == zone and it.layer == layer)
   var limits = @poured[(decision?.placements_before else 0)..]
     .filter(it => it.is_in(zone, layer))
@@ -169,8 +191,12 @@ fn Model.rejected_in_pier(self) -> List<Poured> {
   })
 }
 
+fn Model.doubts(self) -> List<(Int, Int)> { @patches().filter(it => @is_in_doubt(it.0, it.1)) }
+
 fn Model.is_held(self, zone: Int) -> Bool {
-  @has_overdue(zone) or @rejected_in_pier().any(it => it.sent.zone == zone)
+  @has_overdue(zone)
+    or @doubts().any(patch => patch.0 == zone)
+    or @rejected_in_pier().any(it => it.sent.zone == zone)
 }
 
 fn Model.zone_due(self, zone: Int) -> Int? {
@@ -181,7 +207,7 @@ fn Model.zone_due(self, zone: Int) -> Int? {
 fn Model.unfinished(self, layer: Int) -> List<Int> {
   List
     .filled_by(@setup.volumes.size, zone => Int(zone))
-    .filter(zone => layer < @setup.volumes[zone].size and @room(zone, layer) > 0)
+    .filter(zone => layer < @setup.volumes[zone].size and not @is_full(zone, layer))
 }
 
 fn Model.is_complete(self) -> Bool { @unfinished(@setup.cover_minutes.size - 1).is_empty() }
@@ -272,13 +298,27 @@ fn Model.report(edit self, edit pour: Pour) {
   if @open.is_empty() { return }
   which = Sim.below(@open.size)
   sent = copy @open[which]
-  liters = if Sim.below(3) > 0 { sent.liters } else { Sim.below(sent.liters + 2) }
+  is_measured = Sim.below(3) == 0
+  most = if is_measured { @waiting(sent.load) } else { sent.liters }
+  liters = if Sim.below(3) > 0 { sent.liters } else { Sim.below(most + 2) }
+
+  // A measure is mostly close to what was expected.
+  expected = max(@room(sent.zone, sent.layer) - liters + Sim.below(3) - 1, 0)
+  to_fill: LitersToFill? = if not is_measured {
+    none
+  } else if Sim.below(4) == 0 {
+    0
+  } else {
+    expected
+  }
+
   number = 1 + @poured.count(it => it.sent.load == sent.load)
-  was_allowed = allows(() => pour.report(sent.load, number, liters, "fay", none))
-  expect was_allowed == (liters == 0 or (liters <= sent.liters and not @has_overdue(sent.zone)))
+  was_allowed = allows(() => pour.report(sent.load, number, liters, "fay", none, to_fill))
+  expect was_allowed
+    == ((liters == 0 and not is_measured) or (liters <= most and not @has_overdue(sent.zone)))
   if was_allowed {
     is_late = liters > 0 and @has_lapsed(sent)
-    @poured.push(Poured { sent: @open.remove(which), liters, minute: @minute, is_late })
+    @poured.push(Poured { sent: @open.remove(which), liters, to_fill, minute: @minute, is_late })
   }
 }
 
@@ -293,9 +333,15 @@ fn Model.decide(edit self, edit pour: Pour) {
   }
 }
 
-// The engineer tries any patch, and often for about what's in it.
+// The engineer mostly tries a patch that's in doubt, and often for about what's in it.
 fn Model.revise(edit self, edit pour: Pour) {
-  (zone, layer) = (Sim.below(@setup.volumes.size), Sim.below(@setup.cover_minutes.size))
+  doubts = @doubts()
+  (zone, layer) = if doubts.is_empty() or Sim.below(4) == 0 {
+    (Int(Sim.below(@setup.volumes.size)), Int(Sim.below(@setup.cover_minutes.size)))
+  } else {
+    doubts[Sim.below(doubts.size)]
+  }
+
   placed = @liters_in(zone, layer)
   liters = max(1, placed - 1 + Sim.below(if Sim.below(2) == 0 { 3 } else { 8 }))
   was_allowed = allows(() => pour.revise(zone, layer, liters, "eve", "resurveyed"))
@@ -306,7 +352,7 @@ fn Model.revise(edit self, edit pour: Pour) {
       and liters >= placed
       and not @has_overdue(zone))
   if was_allowed {
-    @revised.push(Revised { zone, layer, liters, minute: @minute })
+    @revised.push(Revised { zone, layer, liters, minute: @minute, placements_before: @poured.size })
   }
 }
 
@@ -392,6 +438,8 @@ fn Model.expect_same_record(self, pour: Pour) {
       == @poured
         .filter(it => it.sent.load == load)
         .map(it => (copy zone_names[it.sent.zone], it.sent.layer + 1, it.liters, it.is_late))
+    expect view.placements.map(it => it.liters_to_fill)
+      == @poured.filter(it => it.sent.load == load).map(it => it.to_fill)
     expect view.open_assignment?.place_by
       == @open.first_where(sent => sent.load == load).map(sent => at(@place_by(sent)))
   }
@@ -409,7 +457,7 @@ fn Model.expect_same_record(self, pour: Pour) {
 
 fn Model.layers_full(self, zone: Int) -> Int {
   var layer = 0
-  while layer < @setup.volumes[zone].size and @room(zone, layer) == 0 { layer += 1 }
+  while layer < @setup.volumes[zone].size and @is_full(zone, layer) { layer += 1 }
   layer
 }
 
@@ -545,6 +593,13 @@ fn Model.warnings(self) -> List<Warning> {
     Warning.needs_decision(PatchView { zone: zone_names[zone], layer: layer + 1, due: at(due) })
   })
 
+  doubts = @doubts().map(((zone, layer)) => Warning.volume_in_doubt(Doubt {
+    zone: zone_names[zone],
+    layer: layer + 1,
+    approved: @approved(zone, layer),
+    measured: @measured(zone, layer) else panic("a doubt comes from a measure"),
+  }))
+
   lapsed = @open.filter(sent => @has_lapsed(sent)).sorted_by(sent => sent.load).map(sent => {
     Warning.report_overdue(LateReport { load: sent.load + 1, ticket: "T{sent.load}" })
   })
@@ -555,13 +610,13 @@ fn Model.warnings(self) -> List<Warning> {
     []
   }
 
-  clock + overdue + @rejection_warnings() + @forecast_warnings() + lapsed
+  clock + overdue + @rejection_warnings() + doubts + @forecast_warnings() + lapsed
 }
 
 fn Model.expect_same_status(self, pour: Pour) {
   shown = status.show(pour, @clock())
   expect shown.at == at(@minute) and shown.phase == @phase()
-  expect shown.layer == @patches().filter(it => @room(it.0, it.1) > 0).map(it => it.1 + 1).min()
+  expect shown.layer == @patches().filter(it => not @is_full(it.0, it.1)).map(it => it.1 + 1).min()
   expect shown.next_zone == @next_patch().map(patch => copy zone_names[patch.0])
   expect shown.zones == List.filled_by(@setup.volumes.size, zone => @zone_view(zone))
   expect shown.delivered_per_hour == @liters_per_hour()

@@ -9,6 +9,7 @@ pub type Name = Text
   where 1 <= it.size <= 80 and not it.is_blank(), "must have 1 to 80 bytes, and not be blank"
 
 pub type Liters = Int where 1 <= it <= 100_000_000
+pub type LitersToFill = Int where 0 <= it <= 100_000_000
 pub type Minutes = Int where 1 <= it <= 10_080
 pub type Millimeters = Int where 1 <= it <= 100_000
 

@@ -2,7 +2,7 @@
 import unicode
 import server/store
 import ./load { Assignment, Delivery, Discard, Load, Tally }
-import ./plan { Liters, Minutes, Plan }
+import ./plan { Liters, LitersToFill, Minutes, Plan }
 import ./refusal { Refusal }
 import ./safety
 import ./signature { Note, Signature }
@@ -48,6 +48,7 @@ pub type Pour {
       open.zone < @zones.size
         and open.layer == @zones[open.zone].level
         and open.liters <= @zones[open.zone].room()
+        and not @zones[open.zone].is_in_doubt()
         and have_reached(@zones, open.layer)
         and every other in 0..position { @loads[other].assignment?.zone != open.zone }
     }
@@ -208,12 +209,13 @@ pub fn Pour.zone_state(self, position: Int) -> ZoneState {
   claim (result is :open) == safety.can_take_concrete(self, position)
   claim (result is :held)
     == (safety.has_overdue(@zones[position].patches, @now)
+      or safety.has_doubt(self, position)
       or (safety.has_rejected_concrete(self, position)
         and @zones[position].level < @zones[position].patches.size))
 
   zone = @zones[position]
   if zone.is_done() { return :done }
-  if zone.is_held(@now) or @held_since(position) is not none { return :held }
+  if zone.is_held(@now) or zone.is_in_doubt() or @held_since(position) is not none { return :held }
   if @stopped is not none { return :stopped }
   if not have_reached(@zones, zone.level) { return :waiting_for_layer }
   if @loads.any(load => load.assignment?.zone == position) { return :in_use }
@@ -364,8 +366,16 @@ pub fn Pour.has_lapsed_assignment(self, load: Load) -> Bool {
 
 // Closes a load's assignment. This is taken even if the load, or one under it, has since spoiled,
 // because what's in the pier has to be in the record. Over an overdue patch, it has to wait for the
-// decision.
-pub fn Pour.report(edit self, load: Int, number: Int, liters: Size, by: Str, note: Note?) {
+// decision. `liters_to_fill` is the foreman's measure of what the patch still needs.
+pub fn Pour.report(
+  edit self,
+  load: Int,
+  number: Int,
+  liters: Size,
+  by: Str,
+  note: Note?,
+  liters_to_fill: LitersToFill? = none,
+) {
   // The load's record gains this placement, and the patch that it names gains those liters.
   claim if succeeds {
     (old @loads)[load].assignment is some(made)
@@ -374,6 +384,7 @@ pub fn Pour.report(edit self, load: Int, number: Int, liters: Size, by: Str, not
       and @loads[load].placements.last() is some(placement)
       and placement.assignment == made
       and placement.liters == liters
+      and placement.liters_to_fill == liters_to_fill
       and placement.is_late
         == (liters > 0 and not safety.is_in_force(old self, (old @loads)[load], made))
       and @zones[made.zone].patches[made.layer].placed
@@ -386,13 +397,30 @@ pub fn Pour.report(edit self, load: Int, number: Int, liters: Size, by: Str, not
     if patch.due is some(due) { due <= made.signed.at + patch.cover_limit }
   }
 
-  // A report that fits its assignment is always taken, unless an overdue patch holds the zone.
+  // The patch then needs what was measured, or else that much less. It's in doubt just if the
+  // measure is off, and otherwise it's full from now just if it needs no more.
+  claim if succeeds and (old @loads)[load].assignment is some(made) {
+    (was, patch) =
+      ((old @zones)[made.zone].patches[made.layer], @zones[made.zone].patches[made.layer])
+    is_off = liters_to_fill is some(more) and patch.placed + more != safety.approved_volume(was)
+    safety.still_needs(patch) == (liters_to_fill else (safety.still_needs(was) - liters))
+      and safety.is_in_doubt(patch) == is_off
+      and if safety.still_needs(patch) == 0 and not is_off {
+        patch.filled_at == @now
+      } else {
+        patch.filled_at is none
+      }
+  }
+
+  // A report is always taken if it fits its assignment, or has a measure and fits what's in the
+  // truck, unless an overdue patch holds the zone.
   claim succeeds
     == ((old @loads).get(load) is some(sent)
       and sent.assignment is some(made)
       and number == sent.placements.size + 1
-      and liters <= made.liters
-      and (liters == 0 or not safety.has_overdue((old @zones)[made.zone].patches, @now)))
+      and liters <= (if liters_to_fill is none { made.liters } else { sent.liters_left() })
+      and ((liters == 0 and liters_to_fill is none)
+        or not safety.has_overdue((old @zones)[made.zone].patches, @now)))
 
   // State.rules needs this, to show that the foreman makes none of the engineer's entries.
   claim safety.has_same_decisions(old self, self)
@@ -400,15 +428,16 @@ pub fn Pour.report(edit self, load: Int, number: Int, liters: Size, by: Str, not
   @check_load(load)
   assignment = @loads[load].assignment else fail Refusal.no_such_assignment
   if number != @loads[load].assignment_number() { fail Refusal.no_such_assignment }
-  if liters > assignment.liters { fail Refusal.more_than_assigned }
+  if liters > assignment.liters and liters_to_fill is none { fail Refusal.more_than_assigned }
+  if liters > @loads[load].tally(@now).waiting { fail Refusal.more_than_waiting }
 
   signed = @sign(by, note)
   is_late = liters > 0 and @has_lapsed_assignment(@loads[load])
-  if liters > 0 {
-    @zones[assignment.zone].place(liters, assignment.signed.at, @now)
+  if liters > 0 or liters_to_fill is not none {
+    @zones[assignment.zone].place(liters, liters_to_fill, assignment.signed.at, @now)
   }
 
-  @loads[load].report(liters, is_late, signed)
+  @loads[load].report(liters, liters_to_fill, is_late, signed)
 }
 
 // Lets work go on over an overdue patch, which then has `minutes` more to be covered in.
@@ -438,7 +467,7 @@ pub fn Pour.decide(edit self, zone: Int, layer: Int, minutes: Minutes, by: Str, 
   @zones[zone].decide(layer, 1m * minutes, @sign(by, note))
 }
 
-// Sets the approved volume of a patch that isn't full.
+// Sets the approved volume of a patch that isn't full, and ends any doubt about it.
 pub fn Pour.revise(edit self, zone: Int, layer: Int, liters: Liters, by: Str, note: Note) {
   // Neither a stop nor rejected concrete keeps the engineer from this.
   claim succeeds
@@ -453,6 +482,7 @@ pub fn Pour.revise(edit self, zone: Int, layer: Int, liters: Liters, by: Str, no
       and revision.liters == liters
       and revision.signed == Signature { by, at: @now, note }
       and patch.placed == was.placed
+      and not safety.is_in_doubt(patch)
       and safety.still_needs(patch) == liters - was.placed
       and if liters == was.placed { patch.filled_at == @now } else { patch.filled_at is none }
   }

@@ -323,6 +323,34 @@ test "revisions count as decisions toward the record's size, even in a stopped p
   expect pour.decide(0, 0, 30, "eve", "still plastic") fails Refusal.record_full
 }
 
+test "a measure with no concrete starts no time limit, and shortens none" {
+  var pour = pier()
+  load = fresh_load(edit pour, 8000)
+  _ = send(edit pour, load)
+  report(edit pour, load, 0, to_fill: 5000)
+  expect pour.zones[0].due() is none and send(edit pour, load) == (0, 0, 5000)
+  report(edit pour, load, 1000)
+  _ = send(edit pour, load)
+  pour.advance_to(at(121))
+  pour.decide(0, 0, 1440, "eve", "joint prepared")
+  report(edit pour, load, 0, to_fill: 4000)
+  expect pour.zones[0].due() == at(121 + 1440)
+}
+
+test "a doubt outlasts a stop, a decision and the revision of another patch" {
+  var pour = pier()
+  load = fresh_load(edit pour, 8000)
+  _ = send(edit pour, load)
+  pour.stop("eve", "the form leaks")
+  report(edit pour, load, 8000, to_fill: 0)
+  pour.revise(0, 1, 4000, "eve", "narrower")
+  pour.advance_to(at(121))
+  pour.decide(0, 0, 30, "eve", "still plastic")
+  expect pour.zone_state(0) == :held and pour.zones[0].level == 0
+  pour.revise(0, 0, 8000, "eve", "the leak is plugged")
+  expect pour.zone_state(0) == :stopped and pour.zones[0].level == 1
+}
+
 fn is_rfc_3339(moment: Moment) -> Bool { json.encode(moment).bytes[1..5].all(it => it.is_digit()) }
 
 test "a load is refused, or its times can be sent" (batched_at: Moment) {

@@ -18,7 +18,7 @@ pub table Refusal    | status: u16 | message: Literal {
   more_than_assigned | 409         | "That's more than was assigned."
   pour_complete      | 409         | "Every patch is full."
   pour_stopped       | 409         | "The engineer has stopped this pour."
-  needs_decision     | 409         | "An overdue patch or rejected concrete holds a zone. The engineer has to decide."
+  needs_decision     | 409         | "An overdue patch, rejected concrete or a volume in doubt holds a zone. The engineer has to decide."
   not_overdue        | 409         | "That patch isn't past its time limit."
   rise_limit         | 409         | "The concrete would rise too fast. The pour's status says when to go on."
   zones_in_use       | 409         | "Every zone that needs concrete has another truck at it."

@@ -22,7 +22,10 @@ pub fn may_replace(before: Pour, after: Pour) -> Bool {
 pub fn is_new(pour: Pour) -> Bool {
   pour.loads.is_empty() and pour.stopped is none and pour.zones.all(zone => {
     zone.patches.all(
-      patch => patch.placed == 0 and patch.decisions.is_empty() and patch.revisions.is_empty()
+      patch => patch.placed == 0
+        and patch.decisions.is_empty()
+        and patch.revisions.is_empty()
+        and patch.measured is none
     )
   })
 }
@@ -106,6 +109,7 @@ fn is_ready_for(pour: Pour, made: Assignment) -> Bool {
     and is_finished_below(pour, made.layer)
     and not has_overdue(pour.zones[made.zone].patches, pour.now)
     and not has_rejected_concrete(pour, made.zone)
+    and not has_doubt(pour, made.zone)
     and has_rested(pour.zones[made.zone].patches, made.layer, pour.now)
 }
 
@@ -123,7 +127,17 @@ pub fn approved_volume(patch: Patch) -> Int {
   }
 }
 
-pub fn still_needs(patch: Patch) -> Int { approved_volume(patch) - patch.placed }
+pub fn still_needs(patch: Patch) -> Int {
+  (patch.measured else approved_volume(patch)) - patch.placed
+}
+
+pub fn is_in_doubt(patch: Patch) -> Bool {
+  patch.measured is some(measured) and measured != approved_volume(patch)
+}
+
+pub fn has_doubt(pour: Pour, zone: Int) -> Bool {
+  pour.zones.get(zone) is some(column) and any _, patch in column.patches { is_in_doubt(patch) }
+}
 
 pub fn has_overdue(patches: [Patch], now: Moment) -> Bool {
   any _, patch in patches { patch.due is some(due) and now > due }
@@ -156,6 +170,7 @@ pub spec fn can_take_concrete(pour: Pour, position: Int) -> Bool {
     and is_finished_below(pour, zone.level)
     and not has_overdue(zone.patches, pour.now)
     and not has_rejected_concrete(pour, position)
+    and not has_doubt(pour, position)
     and has_rested(zone.patches, zone.level, pour.now)
     and every load in pour.loads { load.assignment?.zone != position }
 }
@@ -296,22 +311,42 @@ fn keeps_patch_limits(patch: Patch, later: Patch, now: Moment) -> Bool {
 }
 
 // Revisions are only added to, and a patch that's full has its approved volume and stays as it is.
+// A doubt lasts until a revision, and a patch only gets a measure from a report.
 pub fn keeps_volumes(before: Pour, after: Pour) -> Bool {
   has_same_shape(before, after) and every position, zone in before.zones {
     every layer, patch in zone.patches {
-      keeps_patch_volume(patch, after.zones[position].patches[layer])
+      later = after.zones[position].patches[layer]
+      keeps_patch_volume(patch, later)
+        and (later.measured is none
+          or later.measured == patch.measured
+          or reports_measure(before, after, position, layer, later))
     }
   }
 }
 
 fn keeps_patch_volume(patch: Patch, later: Patch) -> Bool {
+  is_revised = later.revisions.size > patch.revisions.size
   is_unchanged = later.placed == patch.placed
     and later.filled_at == patch.filled_at
-    and later.revisions.size == patch.revisions.size
+    and later.measured == patch.measured
+    and not is_revised
   later.revisions.size >= patch.revisions.size
     and (every index, revision in patch.revisions { later.revisions[index] == revision })
     and (patch.filled_at is none or is_unchanged)
     and (later.filled_at is none or later.placed == approved_volume(later))
+    and (not is_in_doubt(patch) or is_revised or is_unchanged)
+    and (patch.measured is none or is_revised or later.measured is not none)
+}
+
+// Whether the change has a report that gives this patch its measure.
+fn reports_measure(before: Pour, after: Pour, zone: Int, layer: Int, patch: Patch) -> Bool {
+  before.loads.size <= after.loads.size and any position, load in before.loads {
+    after.loads[position].placements.get(load.placements.size) is some(report)
+      and report.assignment.zone == zone
+      and report.assignment.layer == layer
+      and report.liters_to_fill is some(more)
+      and patch.measured == patch.placed + more
+  }
 }
 
 // These three say that a change left the engineer's, the tester's or the foreman's entries alone.

@@ -1,6 +1,6 @@
 // A rule that allowed too much would be proved too, so these tests show each one refusing a change.
 // No method makes such a change, so they compare pours that have come about in different ways.
-import ./plan { Plan }
+import ./plan { LitersToFill, Plan }
 import ./refusal { Refusal }
 import ./sample { Entry, at, busy_pour, fresh_load, pier, pour_truck, report, send, with_entry }
 import ./signature { Signature }
@@ -138,4 +138,38 @@ test "a full patch isn't added to, revised, redated or reopened" {
   expect not keeps_patch_volume(full, Patch { ..full, revisions: [revision] })
   expect not keeps_patch_volume(full, Patch { ..full, filled_at: at(70) })
   expect not keeps_patch_volume(full, Patch { ..full, filled_at: none })
+}
+
+// A truck has put 1,000 liters in north, and the foreman has measured what it still needs.
+fn with_measure(to_fill: LitersToFill) -> Pour {
+  changed(assigned(with_load()), it => report(edit it, 0, 1000, to_fill))
+}
+
+test "a patch isn't ready in a zone whose volume is in doubt" {
+  zone = each(0, 1)
+  signed = Signature { by: "fay", at: at(0) }
+  made = Assignment { zone: Size(zone), layer: 0, liters: 1, place_by: at(120), signed }
+  expect is_ready_for(with_measure(4000), made)
+  expect is_ready_for(with_measure(100), made) == (zone == 1)
+}
+
+test "a measure is kept, and a patch's has to be the one that was reported" {
+  (sent, doubted) = (assigned(with_load()), with_measure(100))
+  expect may_replace(sent, doubted)
+  expect not keeps_loads(doubted, with_measure(200))
+  expect not keeps_volumes(with_measure(4000), doubted)
+  expect not reports_measure(sent, doubted, 0, 0, with_measure(200).zones[0].patches[0])
+  expect not reports_measure(sent, doubted, 1, 0, doubted.zones[0].patches[0])
+}
+
+test "only a revision ends a doubt, or drops a measure" {
+  doubted = Patch { liters: 100, cover_limit: 2h, rise_time: 0s, placed: 50, measured: 50 }
+  revision = Revision { liters: 60, signed: Signature { by: "eve", at: at(70) } }
+  expect keeps_patch_volume(doubted, Patch { ..doubted, measured: none, revisions: [revision] })
+  expect not keeps_patch_volume(doubted, Patch { ..doubted, measured: none })
+  expect not keeps_patch_volume(doubted, Patch { ..doubted, measured: 100 })
+  expect not keeps_patch_volume(
+    Patch { ..doubted, measured: 100 },
+    Patch { ..doubted, measured: none },
+  )
 }

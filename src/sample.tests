@@ -1,6 +1,6 @@
 // What several modules' tests start from. Times are in minutes from the start of the pour.
 import ./load { Delivery }
-import ./plan { Layer, Liters, Name, Plan, ZonePlan }
+import ./plan { Layer, Liters, LitersToFill, Name, Plan, ZonePlan }
 import ./pour { Pour }
 
 pub fn at(minutes: Int) -> Moment { Moment.from_seconds(1_800_000_000) + 1m * minutes }
@@ -44,8 +44,8 @@ pub fn send(edit pour: Pour, load: Int) -> (Int, Int, Int) {
   (assignment.zone, assignment.layer, assignment.liters)
 }
 
-pub fn report(edit pour: Pour, load: Int, liters: Size) {
-  pour.report(load, pour.loads[load].assignment_number(), liters, "fay", none)
+pub fn report(edit pour: Pour, load: Int, liters: Size, to_fill: LitersToFill? = none) {
+  pour.report(load, pour.loads[load].assignment_number(), liters, "fay", none, to_fill)
 }
 
 // At that minute, a truck comes and is emptied wherever it's sent.
@@ -78,6 +78,7 @@ pub type Entry =
   | discard
   | assignment
   | placement
+  | measure
   | stop
   | decision
   | acceptance
@@ -96,6 +97,7 @@ pub fn with_entry(entry: Entry, by: Str) -> Pour {
       pour.assign(2, by, pour.now)
     }
     :placement => pour.report(3, 1, 0, by, none)
+    :measure => pour.report(3, 1, 0, by, none, liters_to_fill: 2000)
     :stop => pour.stop(by, "rain")
     :decision => pour.decide(0, 0, 30, by, "still plastic")
     :acceptance => pour.accept(0, by, "cores are sound")

@@ -25,6 +25,7 @@ pub type Warning =
   | clock_behind(ServerTime)
   | needs_decision(PatchView)
   | rejected_in_pier(RejectedConcrete)
+  | volume_in_doubt(Doubt)
   | deliveries_behind(Shortfall)
   | blocked_by_rise(PatchView)
   | report_overdue(LateReport)
@@ -35,6 +36,7 @@ pub data ServerTime { clock: Moment }
 pub data PatchView { zone: Text, layer: Int, due: Moment }
 pub data Shortfall { zone: Text, layer: Int, due: Moment, liters_needed: Int, liters_expected: Int }
 pub data RejectedConcrete { load: Int, ticket: Text, zone: Text, layer: Int, liters: Int }
+pub data Doubt { zone: Text, layer: Int, approved: Int, measured: Int }
 pub data LateReport { load: Int, ticket: Text }
 
 pub data ZoneView {
@@ -56,6 +58,7 @@ pub fn show(pour: Pour, clock: Moment) -> Status {
   claim warns_of_overdue_patches(result.warnings, pour)
   claim warns_of_lapses(result.warnings, pour)
   claim warns_of_rejected_concrete(result.warnings, pour)
+  claim warns_of_doubts(result.warnings, pour)
   claim every deadline in forecast.deadlines(pour) { warns_of(result.warnings, pour, deadline) }
 
   var loads_waiting = List<LoadView>()
@@ -93,12 +96,14 @@ fn warnings(pour: Pour, clock: Moment) -> List<Warning> {
   claim warns_of_clock(result, pour, clock)
   claim warns_of_overdue_patches(result, pour)
   claim warns_of_rejected_concrete(result, pour)
+  claim warns_of_doubts(result, pour)
   claim every deadline in forecast.deadlines(pour) { warns_of(result, pour, deadline) }
   claim warns_of_lapses(result, pour)
 
   wrong_clock(pour, clock)
     + overdue_patches(pour)
     + rejected_concrete(pour)
+    + doubts(pour)
     + coming_misses(pour)
     + lapses(pour)
 }
@@ -137,6 +142,24 @@ fn rejected_concrete(pour: Pour) -> List<Warning> {
         liters,
       }))
     }
+  }
+
+  found
+}
+
+fn doubts(pour: Pour) -> List<Warning> {
+  claim warns_of_doubts(result, pour)
+
+  var found = List<Warning>()
+  for position, zone in pour.zones {
+    if not zone.is_in_doubt() { continue }
+    patch = zone.patches[zone.level]
+    found.push(:volume_in_doubt(Doubt {
+      zone: pour.plan.zones[position].name,
+      layer: zone.level + 1,
+      approved: patch.approved(),
+      measured: patch.volume(),
+    }))
   }
 
   found
@@ -241,6 +264,22 @@ spec fn warns_of_rejected_concrete(warned: [Warning], pour: Pour) -> Bool {
             and bad.load == position + 1
             and views.names_patch(bad.zone, bad.layer, pour, placement.assignment)
             and bad.liters == load.liters_in(placement.patch())
+        }
+      }
+    }
+  }
+}
+
+spec fn warns_of_doubts(warned: [Warning], pour: Pour) -> Bool {
+  every position, zone in pour.zones {
+    every layer, patch in zone.patches {
+      if safety.is_in_doubt(patch) {
+        any warning in warned {
+          warning is :volume_in_doubt(doubt)
+            and doubt.zone == pour.plan.zones[position].name
+            and doubt.layer == layer + 1
+            and doubt.approved == safety.approved_volume(patch)
+            and doubt.measured == patch.measured
         }
       }
     }

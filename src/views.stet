@@ -18,6 +18,7 @@ pub data PlacementView {
   zone: Text,
   layer: Int,
   liters: Int,
+  liters_to_fill: Int?,
   is_late: Bool,
   assigned: Signature,
   reported: Signature,
@@ -79,6 +80,7 @@ fn show_placement(pour: Pour, placement: Placement) -> PlacementView {
     zone: pour.plan.zones[placement.assignment.zone].name,
     layer: placement.assignment.layer + 1,
     liters: placement.liters,
+    liters_to_fill: placement.liters_to_fill,
     is_late: placement.is_late,
     assigned: placement.assignment.signed,
     reported: placement.signed,
@@ -137,6 +139,7 @@ spec fn is_true_instruction(told: AssignmentView, pour: Pour, load: Load) -> Boo
 spec fn is_true_placement(shown: PlacementView, pour: Pour, placement: Placement) -> Bool {
   names_patch(shown.zone, shown.layer, pour, placement.assignment)
     and shown.liters == placement.liters
+    and shown.liters_to_fill == placement.liters_to_fill
     and shown.is_late == placement.is_late
     and shown.assigned == placement.assignment.signed
     and shown.reported == placement.signed

@@ -1,7 +1,7 @@
 // One zone of a pour: a stack of patches, one for each layer, that fills from the bottom.
 import json { Json }
 import server/store
-import ./plan { Liters, Plan, ZonePlan }
+import ./plan { Liters, LitersToFill, Plan, ZonePlan }
 import ./refusal { Refusal }
 import ./signature { Signature }
 
@@ -21,12 +21,20 @@ pub data Patch {
   due: Moment? = none,  // When it has to be covered by, for as long as it lies uncovered.
   decisions: List<Decision> = [],
   revisions: List<Revision> = [],
+  measured: Int? = none,  // Its whole volume by the foreman's last measure, until it's revised.
 } where 0 <= placed
 
 pub fn Patch.approved(self) -> Liters { @revisions.last()?.liters else @liters }
 
+// What it's expected to hold in the end.
+pub fn Patch.volume(self) -> Int { @measured else @approved() }
+
 // How many more liters it takes.
-pub fn Patch.need(self) -> Int { @approved() - @placed }
+pub fn Patch.need(self) -> Int { @volume() - @placed }
+
+pub fn Patch.is_in_doubt(self) -> Bool { @volume() != @approved() }
+
+fn Patch.is_full(self) -> Bool { @placed == @volume() and not @is_in_doubt() }
 
 // A missed deadline isn't saved until it's decided. Until then it follows from the time, so it
 // can't depend on a timer, or on the server having been up.
@@ -38,10 +46,10 @@ pub type Zone {
 }
   claim @level <= @patches.size
   claim every layer, patch in @patches {
-    patch.placed <= patch.approved()
-      and (layer < @level) == (patch.placed == patch.approved())
+    patch.placed <= patch.volume()
+      and (layer < @level) == patch.is_full()
       and (layer < @level) == (patch.filled_at is not none)
-      and (layer <= @level or patch.placed == 0)
+      and (layer <= @level or (patch.placed == 0 and patch.measured is none))
   }
   // A patch has a deadline from its first concrete until the patch that covers it is full.
   claim every layer, patch in @patches {
@@ -52,7 +60,9 @@ pub Zone is store.Row
 
 pub fn Zone.new(plan: Plan, zone: ZonePlan) -> Zone {
   claim result.follows(plan, zone)
-  claim every patch in result.patches { patch.placed == 0 and patch.revisions.is_empty() }
+  claim every patch in result.patches {
+    patch.placed == 0 and patch.revisions.is_empty() and patch.measured is none
+  }
 
   patches = List.filled_by(zone.liters.size, layer => Patch {
     liters: zone.liters[layer],
@@ -81,6 +91,9 @@ pub fn Zone.room(self) -> Int {
   if @is_done() { 0 } else { @patches[@level].need() }
 }
 
+// Only the next patch can have been measured and not be full.
+pub fn Zone.is_in_doubt(self) -> Bool { not @is_done() and @patches[@level].is_in_doubt() }
+
 // When the permitted rise lets the next patch start. It's none if there's nothing to wait for.
 pub fn Zone.ready_at(self) -> Moment? {
   if @level == 0 or @is_done() { return none }
@@ -107,14 +120,20 @@ pub fn Zone.is_held(self, now: Moment) -> Bool { @patches.any(patch => patch.is_
 
 // The concrete went in at some time from `assigned_at` to `now`. Each limit takes the worse end: it
 // has been setting since the first, and the zone has only been resting since the second.
-pub fn Zone.place(edit self, liters: Int, assigned_at: Moment, now: Moment) {
-  require 0 < liters <= @room()
+pub fn Zone.place(
+  edit self,
+  liters: Size,
+  to_fill: LitersToFill?,
+  assigned_at: Moment,
+  now: Moment,
+) {
+  require not @is_done() and (to_fill is not none or liters <= @room())
   claim if succeeds {
     @patches[old @level].filled_at is none or @patches[old @level].filled_at == now
   }
 
   // Fresh concrete never gets longer than its limit, and never buys time for what's already there.
-  claim if succeeds and @patches[old @level].due is some(due) {
+  claim if succeeds and liters > 0 and @patches[old @level].due is some(due) {
     due <= assigned_at + @patches[old @level].cover_limit
   }
 
@@ -124,23 +143,29 @@ pub fn Zone.place(edit self, liters: Int, assigned_at: Moment, now: Moment) {
 
   if @is_held(now) { fail Refusal.needs_decision }
   layer = @level
-  sets_at = assigned_at + @patches[layer].cover_limit
-  @patches[layer].due = min(@patches[layer].due else sets_at, sets_at)
-  @patches[layer].placed += liters
-  if @patches[layer].need() > 0 { return }
+  if liters > 0 {
+    sets_at = assigned_at + @patches[layer].cover_limit
+    @patches[layer].due = min(@patches[layer].due else sets_at, sets_at)
+    @patches[layer].placed += liters
+  }
+
+  if to_fill is some(more) { @patches[layer].measured = @patches[layer].placed + more }
+  if not @patches[layer].is_full() { return }
 
   mark_full(edit @patches, layer, now)
   @level += 1
 }
 
-// Sets a patch's approved volume. If that's just what's in it, it's full from now.
+// Sets a patch's approved volume, which overrules any measure. If that's just what's in it, it's
+// full from now.
 pub fn Zone.revise(edit self, layer: Size, take revision: Revision) {
   require @level <= layer < @patches.size and revision.liters >= @patches[layer].placed
   require not @is_held(revision.signed.at)
 
   now = revision.signed.at
   @patches[layer].revisions.push(revision)
-  if @patches[layer].need() > 0 { return }
+  @patches[layer].measured = none
+  if not @patches[layer].is_full() { return }
 
   mark_full(edit @patches, layer, now)
   @level += 1
