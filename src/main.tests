@@ -735,6 +735,111 @@ test "a measure fills a patch at its planned volume, and holds the zone at any o
   })
 }
 
+fn with_tolerance(percent: Str) -> Text {
+  pier.trim_suffix("}") + `, "tolerance_percent": ` + percent + "}"
+}
+
+test "a tolerance is a whole percent up to 20, and the record has the plan as it was entered"
+    with scenarios {
+  with_server(() => {
+    ann = sign_up("ann")
+    for percent in ["21", "-1", "2.5"] {
+      expect ann.post("/pours", with_tolerance(percent)).status() == 400
+    }
+
+    for plan in [copy pier, with_tolerance("0"), with_tolerance("20")] {
+      record = ann.get("/pours/{ann.post("/pours", plan).text_at("id")}/record")
+      expect json.parse(record.json_at("plan")).root().tree() == json.parse(plan).root().tree()
+    }
+  })
+}
+
+// Its tolerance is 5 percent, and T1 has been sent to north's first layer for 5,000 liters.
+fn tolerant_site() -> (Site, Text) {
+  site = open_site(plan: with_tolerance("5"))
+  load = site.approved_load("T1", 8000)
+  expect site.destination(load) == ("north", 1, 5000)
+  (site, load)
+}
+
+// North's state, how many of its layers are full, and the liters that it has to fill.
+fn Site.north(self) -> (Text, Int, Int) {
+  status = @foreman.get(@path)
+  (
+    status.text_at("zones.0.state"),
+    status.int_at("zones.0.layers_full"),
+    status.int_at("zones.0.liters_to_fill"),
+  )
+}
+
+fn Site.expect_doubt(self, measured: Int) {
+  start = `{"kind":"volume_in_doubt","zone":"north","layer":1,"approved":5000,"measured":`
+  expect @warnings_of("volume_in_doubt") == ["{start}{measured}}"]
+}
+
+test "a patch that takes less than was planned is full within tolerance, and else is held"
+    with scenarios {
+  with_server(() => {
+    (site, load) = tolerant_site()
+    move_clock(10m)
+    liters = each(4750, 4749, 0)
+    reported = site.measure(load, 1, liters, 0)
+    expect reported.int_at("liters.waiting") == 8000 - liters
+    if liters == 4750 {
+      expect site.north() == ("waiting_for_layer", 1, 5000) and site.warnings() == []
+      status = site.foreman.get(site.path)
+      expect time_at(status, "zones.0.ready_at")
+        == time_at(reported, "placements.0.reported.at") + 30m
+      expect time_at(status, "zones.0.due") == time_at(reported, "placements.0.assigned.at") + 2h
+    } else {
+      expect site.north() == ("held", 0, 0)
+      site.expect_doubt(measured: liters)
+    }
+
+    expect site.destination(load) == ("south", 1, 3000)
+  })
+}
+
+test "a patch can take more than was assigned, but only with a measure" with scenarios {
+  with_server(() => {
+    (site, load) = tolerant_site()
+    expect site.report(load, 1, 5250).text_at("error") == "more_than_assigned"
+    expect site.measure(load, 1, 8001, 0).text_at("error") == "more_than_waiting"
+    liters = each(5250, 5251)
+    expect site.measure(load, 1, liters, 0).int_at("liters.placed") == liters
+    expect site.north()
+      == if liters == 5250 { ("waiting_for_layer", 1, 5000) } else { ("held", 0, 0) }
+    expect site.destination(load) == ("south", 1, 8000 - liters)
+  })
+}
+
+test "a patch that's measured as needing more is sent that much" with scenarios {
+  with_server(() => {
+    (site, load) = tolerant_site()
+    expect site.measure(load, 1, 5000, 200).int_at("placements.0.liters_to_fill") == 200
+    expect site.north() == ("open", 0, 200) and site.destination(load) == ("north", 1, 200)
+    if each(false, true) {
+      expect not site.report(load, 2, 200).json_at("placements.1").contains("liters_to_fill")
+      expect site.north() == ("waiting_for_layer", 1, 5000)
+      expect site.first_patch() == (5000, 5000, 5200)
+    } else {
+      expect site.measure(load, 2, 200, 100).status() == 200
+      expect site.north() == ("held", 0, 100)
+      site.expect_doubt(measured: 5300)
+    }
+  })
+}
+
+// What the record has as planned, approved and placed in north's first layer.
+fn Site.first_patch(self) -> (Int, Int, Int) {
+  record = @tester.get("{@path}/record")
+  (
+    record.int_at("patches.0.planned"),
+    record.int_at("patches.0.approved"),
+    record.int_at("patches.0.placed"),
+  )
+}
+
 // A scene saved these before loads could be accepted. Its pour is `pier`, but with a first layer of
 // 3,000 mm. T1 put 1,000 liters in north and was rejected, and T2 was then assigned over it.
 const old_data: [(Str, [u8])] = embed "../test/old_data/"

@@ -22,6 +22,7 @@ data Setup {
   rest_minutes: List<Int>,
   life_minutes: Int,
   rise_per_minute: Int,
+  tolerance_percent: Int,
 }
 
 const small_setup = Setup {
@@ -30,9 +31,11 @@ const small_setup = Setup {
   rest_minutes: [50, 10, 20],
   life_minutes: 45,
   rise_per_minute: 10,
+  tolerance_percent: 0,
 }
 
-// Its times are multiples of five minutes, as the steps' are, so that they often tie.
+// Its times are multiples of five minutes, as the steps' are, so that they often tie. Some of its
+// volumes are large enough to be a liter or two off and still within tolerance.
 fn random_setup() -> Setup {
   (zones, layers) = (1 + Sim.below(4), 1 + Sim.below(4))
   tallest = Sim.below(zones)
@@ -41,7 +44,7 @@ fn random_setup() -> Setup {
     volumes: List.filled_by(zones, zone => {
       List.filled_by(
         if zone == tallest { layers } else { 1 + Sim.below(layers) },
-        _ => 1 + Sim.below(6),
+        _ => 1 + Sim.below(if Sim.below(2) == 0 { 6 } else { 12 }),
       )
     }),
     rest_minutes: List.filled_by(
@@ -51,6 +54,7 @@ fn random_setup() -> Setup {
     cover_minutes,
     life_minutes: 30 + 30 * Sim.below(4),
     rise_per_minute: 1 + Sim.below(20),
+    tolerance_percent: if Sim.below(2) == 0 { 20 } else { Sim.below(20) },
   }
 }
 
@@ -59,6 +63,7 @@ fn Setup.plan(self) -> Plan {
     name: "small",
     load_life_minutes: @life_minutes,
     max_rise_mm_per_hour: 60 * @rise_per_minute,
+    tolerance_percent: @tolerance_percent,
     layers: List.filled_by(@cover_minutes.size, layer => Layer {
       thickness_mm: @rest_minutes[layer] * @rise_per_minute,
       cover_minutes: @cover_minutes[layer],
@@ -141,7 +146,9 @@ fn Model.measured(self, zone: Int, layer: Int) -> Int? {
 }
 
 fn Model.is_in_doubt(self, zone: Int, layer: Int) -> Bool {
-  @measured(zone, layer) is some(measured) and measured != @approved(zone, layer)
+  (measured, approved) = (@measured(zone, layer) else return false, @approved(zone, layer))
+  measured * 100 < approved * (100 - @setup.tolerance_percent)
+    or measured * 100 > approved * (100 + @setup.tolerance_percent)
 }
 
 fn Model.room(self, zone: Int, layer: Int) -> Int {

@@ -12,6 +12,7 @@ pub type Liters = Int where 1 <= it <= 100_000_000
 pub type LitersToFill = Int where 0 <= it <= 100_000_000
 pub type Minutes = Int where 1 <= it <= 10_080
 pub type Millimeters = Int where 1 <= it <= 100_000
+pub type Tolerance = Int where 0 <= it <= 20
 
 // `cover_minutes` is how long a patch of this layer may lie uncovered.
 pub data Layer { thickness_mm: Millimeters, cover_minutes: Minutes }
@@ -26,6 +27,7 @@ pub data Plan {
   max_rise_mm_per_hour: Millimeters,
   layers: List<Layer>,
   zones: List<ZonePlan>,
+  tolerance_percent: Tolerance? = none,  // None counts as 0, and stays out of the record's plan.
 }
   where 1 <= layers.size <= max_layers, "a plan needs 1 to 50 layers",
     1 <= zones.size <= max_zones, "a plan needs 1 to 50 zones",

@@ -398,11 +398,12 @@ pub fn Pour.report(
   }
 
   // The patch then needs what was measured, or else that much less. It's in doubt just if the
-  // measure is off, and otherwise it's full from now just if it needs no more.
+  // measure is outside tolerance, and otherwise it's full from now just if it needs no more.
   claim if succeeds and (old @loads)[load].assignment is some(made) {
     (was, patch) =
       ((old @zones)[made.zone].patches[made.layer], @zones[made.zone].patches[made.layer])
-    is_off = liters_to_fill is some(more) and patch.placed + more != safety.approved_volume(was)
+    is_off =
+      liters_to_fill is some(more) and not safety.is_within_tolerance(was, patch.placed + more)
     safety.still_needs(patch) == (liters_to_fill else (safety.still_needs(was) - liters))
       and safety.is_in_doubt(patch) == is_off
       and if safety.still_needs(patch) == 0 and not is_off {

@@ -131,8 +131,12 @@ pub fn still_needs(patch: Patch) -> Int {
   (patch.measured else approved_volume(patch)) - patch.placed
 }
 
+pub fn is_within_tolerance(patch: Patch, liters: Int) -> Bool {
+  (liters - approved_volume(patch)).abs() * 100 <= approved_volume(patch) * patch.tolerance_percent
+}
+
 pub fn is_in_doubt(patch: Patch) -> Bool {
-  patch.measured is some(measured) and measured != approved_volume(patch)
+  patch.measured is some(measured) and not is_within_tolerance(patch, measured)
 }
 
 pub fn has_doubt(pour: Pour, zone: Int) -> Bool {
@@ -310,7 +314,7 @@ fn keeps_patch_limits(patch: Patch, later: Patch, now: Moment) -> Bool {
     and not is_put_off_early
 }
 
-// Revisions are only added to, and a patch that's full has its approved volume and stays as it is.
+// Revisions are only added to, and a patch that's full is within tolerance and stays as it is.
 // A doubt lasts until a revision, and a patch only gets a measure from a report.
 pub fn keeps_volumes(before: Pour, after: Pour) -> Bool {
   has_same_shape(before, after) and every position, zone in before.zones {
@@ -333,7 +337,7 @@ fn keeps_patch_volume(patch: Patch, later: Patch) -> Bool {
   later.revisions.size >= patch.revisions.size
     and (every index, revision in patch.revisions { later.revisions[index] == revision })
     and (patch.filled_at is none or is_unchanged)
-    and (later.filled_at is none or later.placed == approved_volume(later))
+    and (later.filled_at is none or is_within_tolerance(later, later.placed))
     and (not is_in_doubt(patch) or is_revised or is_unchanged)
     and (patch.measured is none or is_revised or later.measured is not none)
 }

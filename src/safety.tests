@@ -173,3 +173,20 @@ test "only a revision ends a doubt, or drops a measure" {
     Patch { ..doubted, measured: none },
   )
 }
+
+test "a patch is only full within tolerance of its approved volume, with no rounding" {
+  // 5 percent of 199 liters is 9.95.
+  revision = Revision { liters: 199, signed: Signature { by: "eve", at: at(0) } }
+  patch = Patch {
+    liters: 100,
+    cover_limit: 2h,
+    rise_time: 0s,
+    tolerance_percent: 5,
+    revisions: [revision],
+  }
+
+  placed = each(100, 189, 190, 208, 209)
+  full = Patch { ..patch, placed, measured: placed, filled_at: at(60) }
+  expect keeps_patch_volume(patch, full) == (190 <= placed <= 208)
+  expect full.is_in_doubt() == not (190 <= placed <= 208)
+}

@@ -1,7 +1,7 @@
 // One zone of a pour: a stack of patches, one for each layer, that fills from the bottom.
 import json { Json }
 import server/store
-import ./plan { Liters, LitersToFill, Plan, ZonePlan }
+import ./plan { Liters, LitersToFill, Plan, Tolerance, ZonePlan }
 import ./refusal { Refusal }
 import ./signature { Signature }
 
@@ -16,6 +16,7 @@ pub data Patch {
   liters: Liters,  // As planned.
   cover_limit: Duration,
   rise_time: Duration,  // How long the patch below has to have been full before this one starts.
+  tolerance_percent: Tolerance = 0,
   placed: Int = 0,
   filled_at: Moment? = none,
   due: Moment? = none,  // When it has to be covered by, for as long as it lies uncovered.
@@ -32,7 +33,11 @@ pub fn Patch.volume(self) -> Int { @measured else @approved() }
 // How many more liters it takes.
 pub fn Patch.need(self) -> Int { @volume() - @placed }
 
-pub fn Patch.is_in_doubt(self) -> Bool { @volume() != @approved() }
+pub fn Patch.is_in_doubt(self) -> Bool {
+  // Volumes are whole liters, so dropping a fraction of one here changes no answer.
+  allowed = @approved() * @tolerance_percent / 100
+  not @approved() - allowed <= @volume() <= @approved() + allowed
+}
 
 fn Patch.is_full(self) -> Bool { @placed == @volume() and not @is_in_doubt() }
 
@@ -68,6 +73,7 @@ pub fn Zone.new(plan: Plan, zone: ZonePlan) -> Zone {
     liters: zone.liters[layer],
     cover_limit: 1m * plan.layers[layer].cover_minutes,
     rise_time: plan.layers[layer].rise_time(plan.max_rise_mm_per_hour),
+    tolerance_percent: plan.tolerance_percent else 0,
   })
 
   Zone { patches }
@@ -81,6 +87,7 @@ pub fn Zone.follows(self, plan: Plan, zone: ZonePlan) -> Bool {
       patch.liters == zone.liters[layer]
         and patch.cover_limit == 1m * plan.layers[layer].cover_minutes
         and patch.rise_time == plan.layers[layer].rise_time(plan.max_rise_mm_per_hour)
+        and patch.tolerance_percent == (plan.tolerance_percent else 0)
     }
 }
 
