@@ -840,6 +840,127 @@ fn Site.first_patch(self) -> (Int, Int, Int) {
   )
 }
 
+// T1 reports that much for north's first layer, and fills south's.
+fn Site.finish_first_truck(self, load: Str, north: Int, to_fill: Int) {
+  expect @measure(load, 1, north, to_fill).status() == 200
+  expect @destination(load) == ("south", 1, 3000) and @report(load, 2, 3000).status() == 200
+}
+
+test "a volume in doubt holds up the next layer until it's revised" with scenarios {
+  with_server(() => {
+    (site, first) = tolerant_site()
+    move_clock(10m)
+    site.finish_first_truck(first, north: 4000, to_fill: 0)
+    move_clock(35m)
+    second = site.approved_load("T2", 8000)
+    expect site.assign(second).text_at("error") == "needs_decision"
+    expect site.zone_states() == ["held", "waiting_for_layer"]
+    expect site.revise("north", 1, 3999).text_at("error") == "less_than_placed"
+
+    move_clock(5m)
+    (liters, asked) = (each(4000, 4600), now())
+    expect site.revise("north", 1, liters).status() == 204
+    expect site.warnings_of("volume_in_doubt") == []
+    if liters == 4600 {
+      expect site.destination(second) == ("north", 1, 600)
+      return
+    }
+
+    expect site.revise("north", 1, 4000).text_at("error") == "already_full"
+    expect site.destination(second) == ("south", 2, 3000)
+    kill()
+    start([])
+    record = site.foreman.get("{site.path}/record")
+    revised = time_at(record, "patches.0.revisions.0.signed.at")
+    expect site.first_patch() == (5000, 4000, 4000)
+      and record.int_at("patches.0.revisions.size") == 1
+    expect asked <= revised < asked + 1s and time_at(record, "patches.0.filled_at") == revised
+    expect time_at(site.foreman.get(site.path), "zones.0.ready_at") == revised + 30m
+  })
+}
+
+test "the forecast, the assignment and the tolerance go by a revised volume" with scenarios {
+  with_server(() => {
+    (site, first) = tolerant_site()
+    expect site.revise("north", 1, 6000).text_at("error") == "report_awaited"
+    expect site.revise("north", 2, 6000).status() == 204
+    site.finish_first_truck(first, north: 5000, to_fill: 0)
+    move_clock(65m)
+    expect site.warnings() == ["deliveries_behind", "deliveries_behind"]
+    status = site.foreman.get(site.path)
+    for i, (zone, needed) in [("north", 6000), ("south", 9000)] {
+      expect status.text_at("warnings.{i}.zone") == zone
+      expect status.int_at("warnings.{i}.liters_needed") == needed
+    }
+
+    move_clock(5m)
+    second = site.approved_load("T2", 8000)
+    expect site.destination(second) == ("north", 2, 6000)
+    expect site.measure(second, 1, 5700, 0).status() == 200 and site.north() == ("done", 2, 0)
+  })
+}
+
+test "neither a measure nor a revision covers an overdue patch before it's decided" with scenarios {
+  with_server(() => {
+    (site, first) = tolerant_site()
+    site.finish_first_truck(first, north: 5000, to_fill: 0)
+    move_clock(40m)
+    second = site.approved_load("T2", 8000)
+    expect site.destination(second) == ("north", 2, 5000)
+    expect site.report(second, 1, 4900).status() == 200
+    move_clock(70m)
+    expect site.destination(second) == ("north", 2, 100)
+    move_clock(11m)
+    expect site.measure(second, 2, 0, 0).text_at("error") == "needs_decision"
+    expect site.revise("south", 2, 3100).text_at("error") == "needs_decision"
+
+    expect site.engineer.post("{site.path}/decisions", decision).status() == 204
+    expect site.measure(second, 2, 0, 0).json_at("placements.1.is_late") == "false"
+    expect site.north() == ("done", 2, 0)
+    record = site.foreman.get("{site.path}/record")
+    expect record.text_at("missed_deadlines.0.zone") == "north"
+    expect time_at(record, "missed_deadlines.0.due")
+      == time_at(record, "loads.0.placements.0.assigned.at") + 2h
+  })
+}
+
+test "rejected concrete whose volume is in doubt needs both an acceptance and a revision"
+    with scenarios {
+  with_server(() => {
+    (site, load) = tolerant_site()
+    expect site.measure(load, 1, 4000, 0).status() == 200
+    site.reject(load)
+    steps = [
+      ("{load}/acceptance", copy acceptance),
+      ("{site.path}/volumes", revision("north", 1, 4500)),
+    ]
+    first = each(0, 1)
+    for (path, body) in [steps[first], steps[1 - first]] {
+      expect site.zone_states() == ["held", "open"]
+      expect site.engineer.post(path, body).status() < 300
+    }
+
+    expect site.north() == ("open", 0, 500)
+  })
+}
+
+test "a revision that's sent along with a measure is refused, or ends its doubt" with scenarios {
+  with_server(() => {
+    (site, load) = tolerant_site()
+    (reported, revised) = simulate(
+      only: [],
+      () => tasks.all(() => site.measure(load, 1, 4000, 0), () => site.revise("north", 1, 4500)),
+    )
+
+    expect reported.status() == 200
+    if revised.status() == 204 {
+      expect site.north() == ("open", 0, 500)
+    } else {
+      expect revised.text_at("error") == "report_awaited" and site.north() == ("held", 0, 0)
+    }
+  })
+}
+
 // A scene saved these before loads could be accepted. Its pour is `pier`, but with a first layer of
 // 3,000 mm. T1 put 1,000 liters in north and was rejected, and T2 was then assigned over it.
 const old_data: [(Str, [u8])] = embed "../test/old_data/"
@@ -892,6 +1013,12 @@ test "the record of a pour that an earlier release saved has its patches" with s
       `{"zone":"south","layer":1,"planned":3000,"approved":3000,"placed":0,"revisions":[]}`,
       `{"zone":"south","layer":2,"planned":3000,"approved":3000,"placed":0,"revisions":[]}`,
     ]
+
+    // It has no tolerance.
+    expect site.measure("{site.path}/loads/1", 2, 2999, 0).status() == 200
+    expect site.zone_states() == ["waiting_for_layer", "held"]
+    expect site.revise("south", 1, 2999).status() == 204
+    expect site.zone_states() == ["resting", "resting"]
   })
 }
 
@@ -1074,7 +1201,7 @@ fn set_up_customer(name: Str) -> Customer {
   Site { path, engineer, tester, foreman } = site
   retested = site.pour_truck("{name}-0", 1000)
   load = site.approved_load("{name}-1", 8000)
-  expect site.assign(load).status() == 200 and site.report(load, 1, 4000).status() == 200
+  expect site.assign(load).status() == 200 and site.measure(load, 1, 4000, 0).status() == 200
   expect foreman.post("{load}/discards", `{"liters":1}`).status() == 200
   site.reject(retested)
   move_clock(3h)
