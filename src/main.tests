@@ -1201,7 +1201,7 @@ fn set_up_customer(name: Str) -> Customer {
   Site { path, engineer, tester, foreman } = site
   retested = site.pour_truck("{name}-0", 1000)
   load = site.approved_load("{name}-1", 8000)
-  expect site.assign(load).status() == 200 and site.measure(load, 1, 4000, 0).status() == 200
+  expect site.assign(load).status() == 200 and site.report(load, 1, 4000).status() == 200
   expect foreman.post("{load}/discards", `{"liters":1}`).status() == 200
   site.reject(retested)
   move_clock(3h)
