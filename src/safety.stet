@@ -132,7 +132,8 @@ pub fn still_needs(patch: Patch) -> Int {
 }
 
 pub fn is_within_tolerance(patch: Patch, liters: Int) -> Bool {
-  (liters - approved_volume(patch)).abs() * 100 <= approved_volume(patch) * patch.tolerance_percent
+  approved = approved_volume(patch)
+  (i128(liters) - approved).abs() * 100 <= approved * patch.tolerance_percent
 }
 
 pub fn is_in_doubt(patch: Patch) -> Bool {
@@ -340,6 +341,25 @@ fn keeps_patch_volume(patch: Patch, later: Patch) -> Bool {
     and (later.filled_at is none or is_within_tolerance(later, later.placed))
     and (not is_in_doubt(patch) or is_revised or is_unchanged)
     and (patch.measured is none or is_revised or later.measured is not none)
+}
+
+// Whatever has been measured or revised, the plan's own tolerance bounds a full patch, and a patch
+// that has lost its deadline really has concrete on top of it.
+pub proof fn full_patches_hold_concrete(pour: Pour, zone: Size, layer: Size) {
+  require zone < pour.zones.size and layer < pour.zones[zone].patches.size
+
+  spec patches = pour.zones[zone].patches
+  spec patch = patches[layer]
+  spec percent = pour.plan.tolerance_percent else 0
+
+  claim if patch.filled_at is not none {
+    approved_volume(patch) * (100 - percent) <= patch.placed * 100
+      and patch.placed * 100 <= approved_volume(patch) * (100 + percent)
+  }
+
+  claim if patch.placed > 0 and patch.due is none and layer + 1 < patches.size {
+    patches[layer + 1].placed > 0
+  }
 }
 
 // Whether the change has a report that gives this patch its measure.
