@@ -2,8 +2,9 @@
 """Runs the largest plan through the built server, kills the server, and checks the record.
 
 The program's path is in PROGRAM, and a free port in PORT. Run it in an empty folder. With
---to-the-limits it fills the whole plan, and then the record, with the longest notes.
+--to-the-limits it revises and fills the whole plan, and then the record, with the longest notes.
 """
+import collections
 import datetime
 import http.client
 import json
@@ -17,6 +18,7 @@ ZONES = LAYERS = 50
 LOADS = 2000 if TO_THE_LIMITS else 200
 NOTE = "n" * (500 if TO_THE_LIMITS else 40)
 slowest = {}
+needs = collections.defaultdict(lambda: 6400)  # What each patch really takes, by zone and layer.
 
 
 def start():
@@ -59,9 +61,16 @@ def empty_truck(load):
             continue
         assigned = reply["open_assignment"]
         report = {"assignment": assigned["assignment"], "liters": assigned["liters"], "note": NOTE}
+        needs[assigned["zone"], assigned["layer"]] -= assigned["liters"]
+        report["liters_to_fill"] = needs[assigned["zone"], assigned["layer"]]
         count += 1
         if call(foreman, "POST", f"{load}/placements", report)["liters"]["waiting"] == 0:
             return count
+
+
+def revise(zone, layer, refusal=None):
+    revision = {"zone": f"{zone:080}", "layer": layer, "liters": 6000, "note": NOTE}
+    return call(engineer, "POST", f"{pour}/volumes", revision, refusal)
 
 
 def rejected_liters():
@@ -76,17 +85,23 @@ try:
         for name in ["eve", "tom", "fay"]
     )
 
-    # 2,000 trucks fill this. Its layers are so thin that a zone rests for only 36 ms.
+    # 2,000 trucks fill this, since each patch takes 6,400 liters. Its layers are so thin that a
+    # zone rests for only 36 ms.
     plan = {
         "name": "Pier 4",
         "load_life_minutes": 90,
         "max_rise_mm_per_hour": 100_000,
         "layers": [{"thickness_mm": 1, "cover_minutes": 120}] * LAYERS,
-        "zones": [{"name": f"{zone:080}", "liters": [6400] * LAYERS} for zone in range(ZONES)],
+        "zones": [{"name": f"{zone:080}", "liters": [6200] * LAYERS} for zone in range(ZONES)],
+        "tolerance_percent": 20,
     }
     pour = "/pours/" + call(engineer, "POST", "/pours", plan)["id"]
     call(engineer, "PUT", f"{pour}/crew/tom", {"role": "tester"})
     call(engineer, "PUT", f"{pour}/crew/fay", {"role": "foreman"})
+
+    revised = ZONES * LAYERS if TO_THE_LIMITS else ZONES
+    for patch in range(revised):
+        revise(patch % ZONES, patch // ZONES + 1)
 
     entries = 0
     for number in range(1, LOADS + 1):
@@ -96,12 +111,13 @@ try:
             entries += empty_truck(load)
 
     # The last truck is left waiting, and can be dribbled away until the record is full.
-    discarded = 10_000 - entries if TO_THE_LIMITS else 1
+    discarded = 10_000 - entries - revised if TO_THE_LIMITS else 1
     for _ in range(discarded):
         call(foreman, "POST", f"{load}/discards", {"liters": 1, "note": NOTE})
     if TO_THE_LIMITS:
         assert "error" in deliver(0, "record_full")
         assert "error" in call(foreman, "POST", f"{load}/discards", {"liters": 1}, "record_full")
+        assert "error" in revise(ZONES - 1, LAYERS, "record_full")
 
     server.kill()
     server.wait()
@@ -119,6 +135,11 @@ try:
     layers = [placed["layer"] for load in record["loads"] for placed in load["placements"]]
     assert len(layers) == entries and layers == sorted(layers)
     assert record["missed_deadlines"] == []
+    patches = record["patches"]
+    assert len(patches) == ZONES * LAYERS
+    assert sum(len(patch["revisions"]) for patch in patches) == revised
+    full = [patch["placed"] for patch in patches if "filled_at" in patch]
+    assert full == [6400] * (8000 * (LOADS - 1) // 6400)
 
     # Every load fails its retest, and the engineer accepts each one that's in the pier.
     for number in range(1, LOADS + 1):
