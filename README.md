@@ -1,13 +1,13 @@
 # Concrete pour sequence guide
 
-An HTTP service that tells a viaduct crew where each arriving load of concrete should go. A pour is divided into *zones* and *layers*, and one zone of one layer is a *patch*. The service sends each approved load to the patch whose concrete will stiffen first, warns when deliveries are falling behind, and keeps a record of which load went where and of every missed deadline.
+An HTTP service that tells a viaduct crew where each arriving load of concrete should go. A pour is divided into *zones* and *layers*, and one zone of one layer is a *patch*. The service sends each approved load to the patch whose concrete will stiffen first, warns when deliveries are falling behind, and keeps a record of which load went where, what each patch took, and every missed deadline.
 
 ## Running it
 
     stet build
     tmp/main
 
-It listens on `HOST` and `PORT` (127.0.0.1:8080), and keeps its data in the folder `DATA` (data/). Anyone who can reach it can make an account, and one member's pours can take 250 MB of memory, so keep it on the site's own network.
+It listens on `HOST` and `PORT` (127.0.0.1:8080), and keeps its data in the folder `DATA` (data/). Anyone who can reach it can make an account, and one member's pours can take 370 MB of memory, so keep it on the site's own network.
 
 This takes one truck through a pour:
 
@@ -35,6 +35,8 @@ send $eve GET $pour/record
 
 In a plan, a zone lists its liters for each layer from the bottom up, and may stop below the top. `cover_minutes` is how long a patch of that layer may lie uncovered, and `load_life_minutes` is how long a load lasts from batching. No layer may be thicker than `max_rise_mm_per_hour`, so split one that is.
 
+No patch takes exactly what was planned. A report may give `liters_to_fill`, the foreman's measure of what the patch still needs, where 0 means that it's at its mark. Its `liters` may then be anything up to all that's left in the truck. The patch's *measured* volume is all that's in it plus that need, and its *approved* volume is the plan's until the engineer revises it. If they differ by more than the plan's `tolerance_percent` of the approved one (0 to 20, and 0 if it's left out), the patch isn't full, and its zone is held until the engineer revises it.
+
 ## The API
 
 Bodies are JSON, times are RFC 3339, and loads and layers are numbered from 1. A refusal has an `error` code and a `message`. A write can be retried safely under the same `Idempotency-Key` header. It isn't done again, and a reply that shows a load shows it as it stands now.
@@ -45,16 +47,17 @@ Bodies are JSON, times are RFC 3339, and loads and layers are numbered from 1. A
 | `POST /pours` | any member | A plan. The caller becomes its engineer |
 | `GET /pours` | any member | Their pours, 50 at a time. Pass `next` back as `?from=` |
 | `GET /pours/:id` | crew | The status: the next zone, warnings, each zone's state, and the loads on site |
-| `GET /pours/:id/record` | crew | The plan, each load with its placements, and each missed deadline |
+| `GET /pours/:id/record` | crew | The plan, each load with its placements, each patch with its volumes and revisions, and each missed deadline |
 | `GET /pours/:id/crew` | crew | Who is on the crew |
 | `PUT`, `DELETE /pours/:id/crew/:name` | engineer | `role`: `engineer`, `tester` or `foreman` |
 | `POST /pours/:id/loads` | tester, foreman | `ticket`, `liters`, `batched_at` |
 | `POST /pours/:id/loads/:load/test` | tester | `verdict`: `approved` or `rejected`, and an optional `note` |
 | `POST /pours/:id/loads/:load/assignments` | foreman | Chooses a zone. The reply's `open_assignment` says where, how much, and by when |
-| `POST /pours/:id/loads/:load/placements` | foreman | `assignment` (its number), the `liters` that went in, which may be 0, and an optional `note` |
+| `POST /pours/:id/loads/:load/placements` | foreman | `assignment` (its number), the `liters` that went in, which may be 0, and an optional `liters_to_fill` and `note` |
 | `POST /pours/:id/loads/:load/discards` | foreman | `liters`, and an optional `note` |
 | `POST /pours/:id/loads/:load/acceptance` | engineer | `note`. Lets work go on over a rejected load that's in the pier. The load stays rejected, and shows its `acceptance` |
 | `POST /pours/:id/decisions` | engineer | `zone`, `layer`, `cover_minutes`, `note`. Gives an overdue patch that much longer |
+| `POST /pours/:id/volumes` | engineer | `zone`, `layer`, `liters` (at least 1), `note`. Sets the approved volume of a patch that isn't full, and ends its doubt. If that's just what's in it, it's full |
 | `POST /pours/:id/stop` | engineer | `note`. Ends the pour for good |
 
 Warnings are in the status, so poll it during a pour. Each has a `kind`:
@@ -65,6 +68,7 @@ Warnings are in the status, so poll it during a pour. Each has a `kind`:
 | `blocked_by_rise` | The permitted rise won't let this patch be covered in time, however much comes |
 | `needs_decision` | This patch has passed its limit, and its zone is held for the engineer |
 | `rejected_in_pier` | This patch has these `liters` of a rejected load. Unless its zone is finished, it's held until the engineer accepts the load |
+| `volume_in_doubt` | This patch's `measured` volume is outside the tolerance of its `approved` one, so look for a void or a leak. Its zone is held until the engineer revises it |
 | `clock_behind` | The server's `clock` is more than 60 seconds behind the pour's last change, and nothing is assigned until it isn't |
 | `report_overdue` | This load's assignment has lapsed. Stop placing it, and report what went in |
 
@@ -82,28 +86,32 @@ The service can't know the true time. It only notices a clock that's more than a
 **Every save keeps to these,** whichever route makes it (src/safety.stet, `State.rules` in src/state.stet, and the claims on `Pour`, `Zone` and `Load`):
 
 - A load is only assigned while it's approved, not rejected and not expired, and never after a stop. A stop can't be undone.
-- No layer is assigned or started while any zone has an unfinished patch below it, and no patch gets more than its volume.
+- No layer is assigned or started while any zone has an unfinished patch below it, and no patch is assigned more than it still needs.
+- A patch is only full when what's in it is within the plan's tolerance of its approved volume, so an empty one never counts as cover. A full patch isn't added to, revised or reopened.
+- Nothing is assigned to a zone whose volume is in doubt, and only a revision of that patch ends the doubt. A patch only gets a measure from a report on it.
 - Every delivered liter is placed, waiting or discarded, none of those is negative, and the liters placed from the trucks equal the liters in the patches.
-- A patch has a deadline from its first concrete until it's covered, and one that's still running is never put off. A zone with an overdue patch is given no assignment and takes no concrete, and a passed deadline stays until a decision records it.
+- A patch has a deadline from its first concrete until it's covered, and one that's still running is never put off. A zone with an overdue patch is given no assignment and takes no concrete, and a passed deadline stays until a decision records it, whatever is measured or revised.
 - Nothing is assigned to a zone that has any of a rejected load in it until that load is accepted, which it can only be once it's rejected and has no report to come. An assignment that lapsed over such a load stays lapsed.
-- A layer isn't assigned in a zone until the patch below has been full for as long as the plan's rise requires, and a new pour has no layer thicker than one hour's rise. A lemma shows that such layers and rests keep a zone's rise, over any stretch of time, within what's permitted for that time and one hour more. That a whole pour's history fits the lemma is only tested.
-- No pour is removed or started afresh. Its plan, deliveries, approvals, rejections, acceptances, discards, placements and decisions are never changed or removed, and an assignment stays as it was given until it's reported.
+- A layer isn't assigned in a zone until the patch below has been full for as long as the plan's rise requires, and a new pour has no layer thicker than one hour's rise. A lemma shows that such layers and rests keep a zone's rise, over any stretch of time, within what's permitted for that time and one hour more. That a whole pour's history fits the lemma is only tested. Both go by the planned thicknesses, whatever a patch really took.
+- No pour is removed or started afresh. Its plan, deliveries, approvals, rejections, acceptances, discards, placements with their measures, decisions and revisions are never changed or removed, and an assignment stays as it was given until it's reported.
 - A change is judged at the server's time, or at that of the pour's last change if that's later. If it's later by more than a minute, nothing is assigned.
-- Only a pour's crew changes it. Only a tester gives a verdict, only a foreman assigns, reports or discards, only an engineer decides, accepts, stops or changes the crew, and an engineer doesn't receive trucks.
+- Only a pour's crew changes it. Only a tester gives a verdict, only a foreman assigns, reports or discards, only an engineer decides, revises, accepts, stops or changes the crew, and an engineer doesn't receive trucks.
 
 **A pour does what it's asked** (src/pour.stet):
 
 - A usable load with no open assignment is assigned whenever some zone can take it, unless the record is full or the clock is behind. It goes to such a zone with the earliest deadline, for as much as fits, and isn't given longer than its expiry, that zone's deadlines or its patch's time limit.
-- A report that fits its assignment is taken, unless an overdue patch holds the zone. Its patch is then due no later than the plan's limit from when it was assigned. It's marked late just if some concrete went in and the assignment had lapsed.
-- An overdue patch can be decided, unless the record is full and has 1,000 decisions, and no other can. A load can always be rejected, once, and an unfinished pour can always be stopped.
+- A report is taken if it fits its assignment, or has a measure and fits what's in the truck, unless an overdue patch holds the zone. If some concrete went in, its patch is then due no later than the plan's limit from when it was assigned. It's marked late just if some went in and the assignment had lapsed.
+- After a report, its patch needs what was measured, or else that many liters less. It's in doubt just if the measure is outside tolerance, and otherwise it's full from then just if it needs no more.
+- A revision is taken just if its patch isn't full, has no open assignment and has no more in it than that, its zone has no overdue patch, and the record has room for a decision. The patch then needs those liters less what's in it, and is full from then if that's none. It decides no overdue patch and accepts no load. The order of its refusals is only tested.
+- An overdue patch can be decided, unless the record is full and has 1,000 decisions and revisions, and no other can. A load can always be rejected, once, and an unfinished pour can always be stopped.
 - A rejected load with liters placed and no open assignment can always be accepted, once. That decides no overdue patch and accepts no other load, and a decision accepts none.
 
 **What the crew is shown** (src/views.stet, src/record.stet and src/status.stet):
 
 - An open assignment has the zone, layer and liters that were assigned. Its `place_by` is never after the load's expiry, and it's cut short by a stop, or by the rejection of that load or of one that holds its zone. That it stays at that time after an acceptance is only tested.
-- The record has every load, with its verdicts, acceptance, discards, placements and their `is_late` as they were stored, and it leaves out no missed deadline.
+- The record has every load, with its verdicts, acceptance, discards, placements and their `is_late` and `liters_to_fill` as they were stored, and it leaves out no missed deadline. It has every patch, with its volumes, `filled_at` and revisions. The order of the patches is only tested.
 - The totals of placed, waiting and discarded liters are those of the loads.
-- The status has each zone's true `ready_at`, `due` and `liters_to_fill`, and calls it `open` just when it can take a truck, leaving the clock aside. It warns of a clock that's behind, of every overdue patch and lapsed assignment, of each patch's liters of every rejected load that hasn't been accepted, and of every shortfall or blocked patch that the forecast finds. The forecast itself is only tested.
+- The status has each zone's true `ready_at`, `due` and `liters_to_fill`, and calls it `open` just when it can take a truck, leaving the clock aside. It warns of a clock that's behind, of every overdue patch, volume in doubt and lapsed assignment, of each patch's liters of every rejected load that hasn't been accepted, and of every shortfall or blocked patch that the forecast finds. The forecast itself is only tested.
 
 **Outsiders are kept out.** Apart from `State.rules`, code can only read a pour with a permit, and one is only given for a member of its crew whose role allows the action. Planning or changing a pour, or its crew, makes no difference to what an outsider who asks for a permit is given, or to how they're refused (src/privacy.stet).
 
@@ -117,8 +125,8 @@ The service can't know the true time. It only notices a clock that's more than a
 ## What's only tested, or checked as it runs
 
 - **Tested against a slow model,** on random plans and with a stop: the forecast, each zone's state, the exact deadlines and `place_by`, ties between zones, when a discard is allowed, the rise itself, and that no warning or missed deadline is made up.
-- **Tested on the whole server, in simulation:** each route as each kind of caller, that an outsider's replies are the same with and without another crew's pour, requests at the same time, what a repeated request is shown, a pour that an earlier release saved, crashes, power losses and disk faults.
+- **Tested on the whole server, in simulation:** each route as each kind of caller, that an outsider's replies are the same with and without another crew's pour, requests at the same time, what a repeated request is shown, pours that earlier releases saved, crashes, power losses and disk faults.
 - **Checked on every write:** the limits of 100 people in a crew and 1,000 pours for a member. `State.rules` also checks its proved rules again, and tests show that they refuse bad changes.
-- **Size:** a pour is saved whole at each change. At every limit at once (slow/record_limits.sh), the slowest request took under 0.2 s, and in a pour of 200 trucks a change took at most 10 ms.
+- **Size:** a pour is saved whole at each change. At every limit at once (slow/record_limits.sh), the slowest request took about 0.2 s, and in a pour of 200 trucks a change took under 30 ms.
 
 The service only knows what it's told, so it can't stop a crew that pours without an assignment. NOTES.md has the choices made where the spec is silent.
