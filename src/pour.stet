@@ -116,6 +116,9 @@ pub fn Pour.approve(edit self, load: Int, by: Str, note: Note?) {
       and @now < tested.expires_at)
   claim if succeeds { @loads[load].approval == Signature { by, at: @now, note } }
 
+  // State.rules needs this, to show that the tester makes none of the others' entries.
+  claim safety.has_same_decisions(old self, self) and safety.has_same_handling(old self, self)
+
   @check_load(load)
   @loads[load].approve(@sign(by, note))
 }
@@ -124,6 +127,9 @@ pub fn Pour.reject(edit self, load: Int, by: Str, note: Note?) {
   // Nothing keeps a tester from rejecting a load, not even a full record.
   claim succeeds == ((old @loads).get(load) is some(tested) and tested.rejection is none)
   claim if succeeds { @loads[load].rejection == Signature { by, at: @now, note } }
+
+  // State.rules needs this, to show that the tester makes none of the others' entries.
+  claim safety.has_same_decisions(old self, self) and safety.has_same_handling(old self, self)
 
   @check_load(load)
   @loads[load].reject(@sign(by, note))
