@@ -1,7 +1,8 @@
 # Notes
 
 ## Open questions about the spec
-- **May the engineer revise a patch to 0 liters?** The ticket gives no range. For now that gets 400, as it does in a plan, since an empty patch would count as covering the one below and end its deadline. So a patch that's measured at 0 has to be given some concrete, or the pour stopped.
+- **May a load be corrected to less than has been placed and discarded from it?** The ticket sets no floor, but what's waiting would be negative, against rule 3, or an entry would have to go, against rule 6. For now that gets 409 `less_than_used`. So a ticket whose surplus was already discarded, which used to be the way to put it right, can't be corrected to its true liters.
+- **May a load be corrected to less than its open assignment needs?** The assignment has to stay as it was given, so it would promise liters that aren't in the truck, and a report that fits it couldn't be taken. For now that gets 409 `report_awaited`. The foreman reports what really went in, and then it can be corrected.
 
 ## Rules that must always hold
 1. Concrete that is untested, rejected or expired is never assigned.
@@ -9,7 +10,7 @@
 3. Every delivered liter is placed, waiting or discarded, and the liters that left the trucks are the liters in the pier.
 4. Nothing goes on top of a patch that has passed its time limit until the engineer has decided.
 5. No zone starts a layer sooner than the permitted rise allows, counted from when the patch below was full. Over any stretch of time, no zone rises by more than is permitted for that time and one hour more, unless its pour was planned before thick layers were refused.
-6. The record never loses a load, a verdict, a placement, a measure, a discard, a decision, a revision, an acceptance or a missed deadline.
+6. The record never loses a load, a verdict, a placement, a measure, a discard, a correction, a decision, a revision, an acceptance or a missed deadline.
 7. Only a pour's crew can see it, and each of them can only do their own job.
 8. A stop is for good: nothing is assigned after it.
 9. The foreman is never given longer than an assignment lasts, and concrete that's reported after it has lapsed is marked late.
@@ -17,6 +18,8 @@
 11. Nothing is assigned while the clock is more than a minute behind the pour's last change.
 12. A patch is only full when what's in it is within tolerance of its approved volume, and nothing is assigned to a zone whose volume is in doubt.
 13. No measure or revision changes what's in a full patch, reopens it, or removes a missed deadline.
+14. The record always shows the liters that were first entered for a load, and every correction with who made it, when and why.
+15. A correction never lets an untested, rejected or expired load be assigned.
 
 ## Other rules
 - Layers are whole: no zone starts a layer until every zone has finished the one below. So a stepped (advancing face) pour isn't possible, and one held zone ends up holding the pour.
@@ -27,7 +30,7 @@
 - A report with `liters_to_fill` may give anything from 0 to all that's left in the truck, and waits for the decision on an overdue patch even with 0 liters. One without it can't exceed its assignment, and fills the patch if it meets the remaining need. A report of 0 liters is never late, and starts no time limit.
 - A patch needs what its latest measure or revision left it needing, less what has gone in since. The status and the forecast go by that even while its volume is in doubt.
 - A volume in doubt holds its zone until the engineer revises that patch, even in a stopped pour. Other zones go on, deadlines keep running, and the refusal is `needs_decision`. No decision or acceptance ends a doubt, and a revision neither decides an overdue patch nor accepts a load.
-- Any patch that isn't full can be revised, begun or not, even in a stopped pour. A revision is refused with the first of `no_such_patch`, `already_full`, `report_awaited`, `less_than_placed`, `needs_decision` and `record_full` that applies. One to just what's in the patch makes it full as of then.
+- Any patch that isn't full can be revised, begun or not, even in a stopped pour. A revision is refused with the first of `no_such_patch`, `already_full`, `report_awaited`, `less_than_placed`, `needs_decision` and `record_full` that applies. One to just what's in the patch makes it full as of then. One to 0 liters gets 400, as in a plan, so a patch that's measured at 0 has to be given some concrete, or the pour stopped.
 - A truck is never held back while a zone can take it. So a patch is begun even when another zone's rest makes its miss certain, which gives `blocked_by_rise`, and the last truck can go to a less urgent zone while the most urgent one rests.
 - Anyone on the site's own network can make an account, and put any member on the crew of a pour that they plan. A member can't leave a crew.
 - A person has one role in a pour, so an engineer can't also test or place. A pour may have several engineers, and one can change anyone's role but their own. Accounts and pours are never deleted.
@@ -40,13 +43,15 @@
 - A rejected load holds each zone that got any of it, in whichever layer, and whether it was rejected before or after the report. Each such load needs its own acceptance. A finished zone stays `done`, and an unfinished one is `held` even in a stopped pour. Deadlines keep running, and the forecast takes no account of the hold.
 - An acceptance is refused with the first of `not_rejected`, `report_awaited`, `nothing_placed` and `already_accepted` that applies. It's taken even in a stopped or complete pour, or a full record. It doesn't decide an overdue patch, and a decision doesn't accept a load. An engineer who won't accept a load stops the pour.
 - An assignment that an earlier release gave over rejected concrete counts as having lapsed at that rejection, so its `place_by` is before it was given.
-- A ticket can be delivered once in a pour, whatever its letter case, and can't be batched in the future or before the year 0. An entry can't be corrected, so discard liters that were entered by mistake, with a note.
+- A ticket can be delivered once in a pour, whatever its letter case, and can't be batched in the future or before the year 0. Only its liters can be corrected.
+- A load's delivered liters are those of its latest correction, in the load, the totals, new assignments and the forecast. What's waiting changes by the difference, or what's discarded if the rest of the load counts as that. Its number, ticket, verdicts, expiry and open assignment stay as they were.
+- A load can be corrected more than once, after it's been used, rejected or has expired, and in a stopped or complete pour. A correction is refused with the first of `no_such_load`, `record_full`, `no_change`, `less_than_used` and `report_awaited` that applies.
 - A partly filled patch that passes its limit needs a decision too, even for the rest of its own concrete. A top patch that one assignment fills has no joint, so it can be late but can't miss a deadline.
 - Only an overdue patch can be decided. If its new deadline passes, that's another miss, and needs another decision. Concrete that's added to the patch afterward gets no more than the plan's limit.
 - After a stop, or once the pour is complete, trucks are still recorded. A stopped pour's uncovered patches go on to miss their deadlines, and it has no forecast.
 - The forecast counts an open assignment toward its own patch alone, even if its load has been rejected or has expired. Other concrete on site, tested or not, counts toward the patches that can be started before it expires. Placing is taken to need no time, and what's still to come is taken to last until it's needed.
-- The forecast's rate is the liters that came in the last hour, leaving out what the foreman discarded, and loads that were rejected or arrived expired. In the first hour it's measured from the first truck, over at least 30 minutes.
+- The forecast's rate is the liters that came in the last hour, leaving out what the foreman discarded, and loads that were rejected or arrived expired. Corrected liters count as having come when their truck did. In the first hour it's measured from the first truck, over at least 30 minutes.
 - `blocked_by_rise` is given when the zone's own rest, or that of a zone which has to finish the layer below first, ends after the deadline.
 - A plan is refused if a zone's rest before a layer would use up the time limit of the layer below. A new plan is also refused if any layer is thicker than one hour's permitted rise.
 - Apart from `batched_at`, times are the server's. A pour's time never goes back before its last change, even if the clock does, and every write but an assignment is then taken and dated at that change. A change to the crew doesn't count as one. `clock_behind` is only the refusal if the assignment would otherwise be given.
-- Sizes: 50 zones, 50 layers, 2,000 loads and 100 people in a pour, and 1,000 pours planned by one member. Once a pour has 10,000 placements, discards and decisions in all, it takes no new assignment or discard, and no decision after its first 1,000. A revision counts as a decision. A request's body has up to 64 KiB, names 80 bytes, notes 500, time limits a week, volumes (a revision's and `liters_to_fill` too) 100,000,000 liters, and a thickness or an hour's rise 100,000 mm. So a patch with more than that volume in it can't be revised.
+- Sizes: 50 zones, 50 layers, 2,000 loads and 100 people in a pour, and 1,000 pours planned by one member. Once a pour has 10,000 placements, discards, corrections and decisions in all, it takes no new assignment, discard or correction, and no decision after its first 1,000. A revision counts as a decision. A request's body has up to 64 KiB, names 80 bytes, notes 500, time limits a week, volumes (a correction's, a revision's and `liters_to_fill` too) 100,000,000 liters, and a thickness or an hour's rise 100,000 mm. So a patch with more than that volume in it can't be revised.
