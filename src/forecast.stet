@@ -127,8 +127,9 @@ pub fn liters_per_hour(pour: Pour) -> Int {
     was_good = load.rejection is none and load.arrival.at < load.expires_at
     if not was_good or pour.now - load.arrival.at >= 1h { return 0 }
 
-    // A discard is also how a mistyped ticket is put right, so those liters may never have come.
-    load.delivery.liters - load.discards.sum(discard => discard.liters)
+    // A discard may have been used to put a mistyped ticket right, so its liters may never have
+    // come.
+    load.delivered() - load.discards.sum(discard => discard.liters)
   })
 
   liters * 3_600_000 / span.ms()

@@ -92,6 +92,16 @@ test "liters that were entered by mistake, and discarded, don't hide that delive
   expect short_zones(pour) == [0, 1]
 }
 
+test "corrected liters count as having come when their truck did" {
+  var pour = pier()
+  load = fresh_load(edit pour, 800)
+  pour.advance_to(at(40))
+  pour.correct(load, 8000, "tom", "typo")
+  expect liters_per_hour(pour) == 12_000 and liters_on_site(pour, heights: [1, 1]) == 8000
+  pour.advance_to(at(60))
+  expect liters_per_hour(pour) == 0
+}
+
 test "a load that will expire while the zones rest won't cover them" {
   var pour = pier()
   load = fresh_load(edit pour, 16_000)

@@ -3,6 +3,7 @@ import json { Json }
 import server/store
 import ./plan { Liters, LitersToFill, Name }
 import ./refusal { Refusal }
+import ./safety
 import ./signature { Signature }
 
 // What's printed on a truck's delivery ticket.
@@ -11,6 +12,10 @@ pub Delivery is Json
 
 pub data Discard { liters: Liters, signed: Signature }
 pub Discard is Json
+
+// A change to how many liters a truck is taken to have brought.
+pub data Correction { from: Liters, to: Liters, signed: Signature }
+pub Correction is Json
 
 // An instruction to put up to `liters` of a load in one patch.
 pub data Assignment { zone: Size, layer: Size, liters: Liters, place_by: Moment, signed: Signature }
@@ -29,7 +34,7 @@ pub data Placement {
 pub fn Placement.patch(self) -> (Size, Size) { (@assignment.zone, @assignment.layer) }
 
 pub type Load {
-  pub readonly delivery: Delivery,
+  pub readonly delivery: Delivery,  // As it was first entered.
   pub readonly expires_at: Moment,
   pub readonly arrival: Signature,
   pub readonly approval: Signature? = none,
@@ -44,12 +49,13 @@ pub type Load {
   // When the open assignment lapsed, if that was at the rejection of a load that's since been
   // accepted.
   pub readonly cut_short_at: Moment? = none,
+  pub readonly corrections: List<Correction> = [],
 }
   // No liter leaves a truck twice.
   claim @placements.sum(placement => placement.liters)
       + @discards.sum(discard => discard.liters)
       + (@assignment?.liters else 0)
-    <= @delivery.liters
+    <= @delivered()
 
   // Nobody is given until after a load has expired to place it.
   claim (@assignment?.place_by else @expires_at) <= @expires_at
@@ -62,6 +68,8 @@ pub Load is store.Row
 pub fn Load.new(take delivery: Delivery, life: Duration, take arrival: Signature) -> Load {
   Load { expires_at: delivery.batched_at + life, delivery, arrival }
 }
+
+pub fn Load.delivered(self) -> Liters { @corrections.last()?.to else @delivery.liters }
 
 pub type Condition = untested | approved | rejected | expired
 pub Condition is Json
@@ -149,6 +157,15 @@ pub fn Load.discard(edit self, liters: Liters, take signed: Signature) {
   @discards.push(Discard { liters, signed })
 }
 
+// The truck can't have brought less than has left it, or than its open assignment may yet report.
+pub fn Load.correct(edit self, liters: Liters, take signed: Signature) {
+  used = @placements.sum(placement => placement.liters) + @discards.sum(discard => discard.liters)
+  if liters == @delivered() { fail Refusal.no_change }
+  if liters < used { fail Refusal.less_than_used }
+  if liters < used + (@assignment?.liters else 0) { fail Refusal.report_awaited }
+  @corrections.push(Correction { from: @delivered(), to: liters, signed })
+}
+
 // Why this load can't be assigned now, if it can't.
 pub fn Load.refusal(self, now: Moment) -> Refusal? {
   match @condition(now) {
@@ -190,7 +207,7 @@ pub fn Load.report(
 
 // What's still in the truck, whether or not it can be used.
 pub spec fn Load.liters_left(self) -> Int {
-  @delivery.liters
+  safety.delivered_liters(self)
     - @placements.sum(placement => placement.liters)
     - @discards.sum(discard => discard.liters)
 }
@@ -201,7 +218,7 @@ pub Tally is Json
 // What's left of a spoiled load counts as discarded, with no need for anyone to say so. But while
 // it has an open assignment it's all waiting, since some of it may have gone into the pier.
 pub fn Load.tally(self, now: Moment) -> Tally {
-  claim result.delivered == @delivery.liters
+  claim result.delivered == safety.delivered_liters(self)
   claim result.placed == @placements.sum(placement => placement.liters)
   claim result.delivered == result.placed + result.waiting + result.discarded
   claim result.placed >= 0 and result.waiting >= 0 and result.discarded >= 0
@@ -214,10 +231,10 @@ pub fn Load.tally(self, now: Moment) -> Tally {
 
   thrown_out = @discards.sum(discard => discard.liters)
   placed = @placements.sum(placement => placement.liters)
-  left = @delivery.liters - placed - thrown_out
+  left = @delivered() - placed - thrown_out
   spoiled = if @is_spoiled(now) and @assignment is none { left } else { 0 }
   Tally {
-    delivered: @delivery.liters,
+    delivered: @delivered(),
     placed,
     waiting: left - spoiled,
     discarded: thrown_out + spoiled,

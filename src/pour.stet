@@ -176,8 +176,15 @@ pub fn Pour.discard(edit self, load: Int, liters: Liters, by: Str, note: Note?) 
   @loads[load].discard(liters, @sign(by, note))
 }
 
+// Puts right the liters on a mistyped ticket.
+pub fn Pour.correct(edit self, load: Int, liters: Liters, by: Str, note: Note) {
+  @check_load(load)
+  @check_space()
+  @loads[load].correct(liters, @sign(by, note))
+}
+
 pub fn Pour.tally(self) -> Tally {
-  claim result.delivered == @loads.sum(load => load.delivery.liters)
+  claim result.delivered == @loads.sum(load => safety.delivered_liters(load))
   claim result.placed == @zones.sum(zone => zone.patches.sum(patch => patch.placed))
   claim result.waiting == @loads.sum(load => load.tally(@now).waiting)
   claim result.delivered == result.placed + result.waiting + result.discarded
@@ -560,13 +567,16 @@ spec fn Pour.decisions_made(self) -> Int {
 }
 
 spec fn Pour.is_full(self) -> Bool {
-  @loads.sum(load => load.discards.size + load.placements.size) + @decisions_made() >= 10_000
+  @loads.sum(load => load.discards.size + load.corrections.size + load.placements.size)
+      + @decisions_made()
+    >= 10_000
 }
 
 fn Pour.check_space(self) {
   claim fails == @is_full()
 
-  entries = @loads.sum(load => load.discards.size + load.placements.size) + @count_decisions()
+  entries = @loads.sum(load => load.discards.size + load.corrections.size + load.placements.size)
+    + @count_decisions()
   if entries >= max_entries { fail Refusal.record_full }
 }
 

@@ -351,6 +351,52 @@ test "a doubt outlasts a stop, a decision and the revision of another patch" {
   expect pour.zone_state(0) == :stopped and pour.zones[0].level == 1
 }
 
+test "a correction can't take back liters that were placed, discarded or assigned" {
+  var pour = pier()
+  load = fresh_load(edit pour, 80_000)
+  pour.discard(load, 500, "fay", "primed the pump")
+  report(edit pour, load, send(edit pour, load).2)
+  expect send(edit pour, load) == (1, 0, 3000)
+  if each(false, true) { pour.advance_to(at(90)) }
+  expect pour.correct(each(-1, 1), 8000, "tom", "typo") fails Refusal.no_such_load
+  expect pour.correct(load, 80_000, "tom", "typo") fails Refusal.no_change
+  expect pour.correct(load, 5499, "tom", "typo") fails Refusal.less_than_used
+  expect pour.correct(load, each(5500, 8499), "tom", "typo") fails Refusal.report_awaited
+  pour.correct(load, 8500, "tom", "typo")
+
+  // The truck runs out sooner than that.
+  report(edit pour, load, 2500)
+  expect pour.correct(load, 7999, "fay", "typo") fails Refusal.less_than_used
+  pour.correct(load, 8000, "fay", "typo")
+  expect pour.tally() == Tally { delivered: 8000, placed: 7500, waiting: 0, discarded: 500 }
+}
+
+test "a corrected load is still untested, and can be put back to its first liters" {
+  var pour = pier()
+  load = pour.deliver(truck("T1", 800, 0), "tom")
+  for liters in [8000, 800] { pour.correct(load, liters, "tom", "typo") }
+  expect pour.loads[load].corrections.map(it => (Int(it.from), Int(it.to)))
+    == [(800, 8000), (8000, 800)]
+  expect pour.assign(load, "fay", pour.now) fails Refusal.untested
+}
+
+test "a load can be corrected in a complete pour" {
+  var pour = pier()
+  for minute, liters in [8000, 8000, 2000] { pour_truck(edit pour, 30 * minute, liters) }
+  pour.correct(2, 2500, "tom", "typo")
+  expect pour.phase() == :complete and pour.tally().waiting == 500
+}
+
+test "corrections count as discards toward the record's size" {
+  var pour = pier()
+  load = fresh_load(edit pour, 20_000)
+  for _ in 0..9998 { pour.discard(load, 1, "fay", none) }
+  for liters in [21_000, 22_000] { pour.correct(load, liters, "tom", "typo") }
+  expect pour.correct(load, 23_000, "tom", "typo") fails Refusal.record_full
+  expect pour.discard(load, 1, "fay", none) fails Refusal.record_full
+  expect pour.assign(load, "fay", pour.now) fails Refusal.record_full
+}
+
 fn is_rfc_3339(moment: Moment) -> Bool { json.encode(moment).bytes[1..5].all(it => it.is_digit()) }
 
 test "a load is refused, or its times can be sent" (batched_at: Moment) {

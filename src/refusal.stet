@@ -11,6 +11,8 @@ pub table Refusal    | status: u16 | message: Literal {
   rejected           | 409         | "This load has been rejected."
   expired            | 409         | "This load has expired."
   more_than_waiting  | 409         | "That's more than is waiting in this load."
+  no_change          | 409         | "This load already has those liters."
+  less_than_used     | 409         | "That's less than has been placed and discarded from this load."
   untested           | 409         | "A tester has to approve this load first."
   load_empty         | 409         | "Nothing is waiting in this load."
   report_awaited     | 409         | "This load or patch has an assignment that has to be reported first."

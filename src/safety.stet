@@ -101,6 +101,14 @@ pub fn is_good_concrete(load: Load, now: Moment) -> Bool {
   load.approval is not none and load.rejection is none and now < load.expires_at
 }
 
+pub spec fn delivered_liters(load: Load) -> Int {
+  if load.corrections.is_empty() {
+    load.delivery.liters
+  } else {
+    load.corrections[load.corrections.size - 1].to
+  }
+}
+
 fn is_ready_for(pour: Pour, made: Assignment) -> Bool {
   pour.stopped is none
     and made.zone < pour.zones.size

@@ -1,6 +1,6 @@
 // What the API shows of a pour. It numbers loads and layers from 1, and calls zones by name.
 import json { Json }
-import ./load { Assignment, Condition, Discard, Load, Placement, Tally }
+import ./load { Assignment, Condition, Correction, Discard, Load, Placement, Tally }
 import ./pour { Pour }
 import ./safety
 import ./signature { Signature }
@@ -38,6 +38,7 @@ pub data LoadView {
   open_assignment: AssignmentView?,
   placements: List<PlacementView>,
   discards: List<Discard>,
+  corrections: List<Correction>,
 }
 
 pub LoadView is Json
@@ -60,6 +61,7 @@ pub fn show_load(pour: Pour, position: Int) -> LoadView {
     open_assignment: show_assignment(pour, load),
     placements: load.placements.map(placement => show_placement(pour, placement)),
     discards: load.discards,
+    corrections: load.corrections,
   }
 }
 
@@ -99,6 +101,7 @@ pub spec fn is_true_view(view: LoadView, pour: Pour, position: Int) -> Bool {
     and view.rejection == load.rejection
     and view.acceptance == load.acceptance
     and view.discards == load.discards
+    and view.corrections == load.corrections
     and view.condition == load.condition(pour.now)
     and view.liters == load.tally(pour.now)
     and (view.open_assignment is none) == (load.assignment is none)
