@@ -15,6 +15,7 @@ pub fn add_routes(edit router: http.Router<Text>) {
   router.write("POST /pours/:id/loads/:load/assignments", assign)
   router.write("POST /pours/:id/loads/:load/placements", report)
   router.write("POST /pours/:id/loads/:load/discards", discard)
+  router.write("POST /pours/:id/loads/:load/corrections", correct)
   router.write("POST /pours/:id/loads/:load/acceptance", accept)
 }
 
@@ -104,6 +105,25 @@ fn discard(
   })
 
   refresh_repeat(reply, request, caller, id, :handle_concrete)
+}
+
+data NewCorrection is Json { liters: Liters, note: Note }
+
+fn correct(
+  caller: SignedIn<Text>,
+  request: Request,
+  id: Str,
+  load: LoadNumber,
+  new: NewCorrection,
+) -> Response {
+  reply = database.write(request, caller, (state, tx) => {
+    access.change_pour(edit state, tx, id, :receive, (pour, by) => {
+      pour.correct(load - 1, new.liters, by, new.note)
+      http.json_of(200, views.show_load(pour, load - 1))
+    })
+  })
+
+  refresh_repeat(reply, request, caller, id, :receive)
 }
 
 data NewAcceptance is Json { note: Note }

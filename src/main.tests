@@ -961,6 +961,204 @@ test "a revision that's sent along with a measure is refused, or ends its doubt"
   })
 }
 
+fn correction(liters: Int) -> Text {
+  json.object().put("liters", liters).put("note", "mistyped").finish()
+}
+
+fn Site.correct(self, load: Str, liters: Int) -> Reply {
+  @tester.post("{load}/corrections", correction(liters))
+}
+
+// The liters that each of a load's corrections is from and to. `load` is its place in the reply.
+fn corrections_at(reply: Reply, load: Str) -> List<(Int, Int)> {
+  List.filled_by(reply.int_at("{load}.corrections.size"), i => {
+    (reply.int_at("{load}.corrections.{i}.from"), reply.int_at("{load}.corrections.{i}.to"))
+  })
+}
+
+test "a corrected load has its new liters, and keeps its verdict and its expiry" with scenarios {
+  with_server(() => {
+    site = open_site()
+    load = site.approved_load("T1", 800)
+    before = site.foreman.get("{site.path}/record")
+    expect before.json_at("loads.0.corrections") == "[]"
+    move_clock(5m)
+    asked = now()
+    corrected = site.correct(load, 8000)
+    expect corrected.status() == 200
+    expect corrected.json_at("liters")
+      == `{"delivered":8000,"placed":0,"waiting":8000,"discarded":0}`
+    for kept in ["load", "ticket", "condition", "batched_at", "expires_at", "arrival", "approval"] {
+      expect corrected.json_at(kept) == before.json_at("loads.0.{kept}")
+    }
+
+    expect asked <= time_at(corrected, "corrections.0.signed.at") <= now()
+    expect corrected.json_at("corrections")
+      == `[{"from":800,"to":8000,"signed":{"by":"acme-tom","at":`
+        + corrected.json_at("corrections.0.signed.at")
+        + `,"note":"mistyped"}}]`
+    expect site.destination(load) == ("north", 1, 5000)
+  })
+}
+
+test "a ticket that was entered too large silences the warnings until it's corrected"
+    with scenarios {
+  with_server(() => {
+    site = open_site()
+    load = site.approved_load("T1", 80_000)
+    for number, liters in [5000, 3000] {
+      expect site.assign(load).status() == 200
+      expect site.report(load, number + 1, liters).status() == 200
+    }
+
+    move_clock(20m)
+    expect site.foreman.get(site.path).int_at("delivered_per_hour") == 160_000
+    if each(false, true) {
+      move_clock(45m)
+      expect site.warnings() == []
+      return
+    }
+
+    expect site.foreman.post("{load}/corrections", correction(8000)).status() == 200
+    corrected = site.foreman.get(site.path)
+    expect corrected.int_at("delivered_per_hour") == 16_000
+    expect corrected.json_at("liters")
+      == `{"delivered":8000,"placed":8000,"waiting":0,"discarded":0}`
+    expect site.assign(load).text_at("error") == "load_empty"
+
+    move_clock(45m)
+    expect site.warnings() == ["deliveries_behind", "deliveries_behind"]
+    status = site.foreman.get(site.path)
+    for i, (zone, needed) in [("north", 5000), ("south", 8000)] {
+      expect status.text_at("warnings.{i}.zone") == zone
+      expect status.int_at("warnings.{i}.liters_needed") == needed
+      expect status.int_at("warnings.{i}.liters_expected") == 0
+    }
+  })
+}
+
+test "a correction leaves an open assignment as it was given" with scenarios {
+  with_server(() => {
+    site = open_site()
+    load = site.approved_load("T1", 800)
+    told = site.assign(load)
+    expect told.int_at("open_assignment.liters") == 800
+    expect site.correct(load, 8000).json_at("open_assignment") == told.json_at("open_assignment")
+    expect site.report(load, 1, 5000).text_at("error") == "more_than_assigned"
+    expect site.measure(load, 1, 5000, 0).int_at("liters.waiting") == 3000
+    expect site.north() == ("waiting_for_layer", 1, 5000)
+  })
+}
+
+test "a load that was turned away as empty is assigned once it's corrected" with scenarios {
+  with_server(() => {
+    site = open_site()
+    load = site.pour_truck("T1", 800)
+    expect site.assign(load).text_at("error") == "load_empty"
+    refused = site.correct(load, 799)
+    expect refused.status() == 409 and refused.text_at("error") == "less_than_used"
+    expect site.correct(load, 8000).status() == 200
+    expect site.destination(load) == ("north", 1, 4200)
+  })
+}
+
+test "correcting a rejected or expired load changes what's discarded, and doesn't revive it"
+    with scenarios {
+  with_server(() => {
+    site = open_site()
+    load = site.approved_load("T1", 8000)
+    if each(false, true) {
+      site.reject(load)
+      expect site.correct(load, 9000).json_at("liters")
+        == `{"delivered":9000,"placed":0,"waiting":0,"discarded":9000}`
+      expect site.assign(load).text_at("error") == "rejected"
+    } else {
+      expect site.assign(load).status() == 200 and site.report(load, 1, 5000).status() == 200
+      move_clock(90m)
+      expect site.correct(load, 7000).json_at("liters")
+        == `{"delivered":7000,"placed":5000,"waiting":0,"discarded":2000}`
+      expect site.assign(load).text_at("error") == "expired"
+    }
+  })
+}
+
+test "the record keeps each correction, even in a stopped pour" with scenarios {
+  with_server(() => {
+    site = open_site()
+    load = site.approved_load("T1", 8000)
+    expect site.foreman.post("{load}/discards", `{"liters":1000}`).status() == 200
+    expect site.correct(load, 7500).status() == 200
+    expect site.engineer.post("{site.path}/stop", `{"note":"rain"}`).status() == 204
+    expect site.correct(load, 7800).status() == 200
+    kill()
+    start([])
+
+    record = site.engineer.get("{site.path}/record")
+    expect record.json_at("liters")
+      == `{"delivered":7800,"placed":0,"waiting":6800,"discarded":1000}`
+    expect corrections_at(record, "loads.0") == [(8000, 7500), (7500, 7800)]
+  })
+}
+
+test "a correction needs a tester or a foreman, a note and new liters, and is recorded once"
+    with scenarios {
+  with_server(() => {
+    site = open_site()
+    load = site.approved_load("T1", 8000)
+    route = "{load}/corrections"
+    expect site.engineer.post(route, correction(7000)).status() == 403
+    for body in [`{"liters":7000}`, `{"liters":7000,"note":"typo","ticket":"T2"}`] {
+      expect site.tester.post(route, body).status() == 400
+    }
+
+    for liters in [0, 100_000_001] { expect site.correct(load, liters).status() == 400 }
+    (missing, same) = (site.correct("{site.path}/loads/2", 7000), site.correct(load, 8000))
+    expect missing.status() == 404 and missing.text_at("error") == "no_such_load"
+    expect same.status() == 409 and same.text_at("error") == "no_change"
+
+    retrying = Site { ..site, tester: site.tester.with_header("idempotency-key", "k") }
+    for _ in 0..2 { expect retrying.correct(load, 7000).status() == 200 }
+    expect corrections_at(site.engineer.get("{site.path}/record"), "loads.0") == [(8000, 7000)]
+
+    // A late repeat doesn't undo a newer correction.
+    expect site.correct(load, 7500).status() == 200
+    expect retrying.correct(load, 7000).int_at("liters.delivered") == 7500
+    site.seat("acme-tom", :engineer)
+    expect retrying.correct(load, 7000).status() == 403
+  })
+}
+
+test "a truck that asks as it's being corrected is never assigned more than it has" with scenarios {
+  with_server(() => {
+    site = open_site()
+    load = site.approved_load("T1", 8000)
+    (told, corrected) = simulate(
+      only: [],
+      () => tasks.all(() => site.destination(load), () => site.correct(load, 800)),
+    )
+
+    if corrected.status() == 200 {
+      expect told == ("north", 1, 800)
+    } else {
+      expect corrected.text_at("error") == "report_awaited" and told == ("north", 1, 5000)
+    }
+  })
+}
+
+test "two people who make the same correction at once have it recorded once" with scenarios {
+  with_server(() => {
+    site = open_site()
+    route = "{site.approved_load("T1", 800)}/corrections"
+    crew = [site.tester, site.foreman]
+    statuses = simulate(
+      only: [],
+      () => tasks.map_index(2, i => crew[i].post(route, correction(8000)).status()),
+    )
+    expect statuses.sorted() == [200, 409]
+    expect corrections_at(site.engineer.get("{site.path}/record"), "loads.0") == [(800, 8000)]
+  })
+}
+
 // A scene saved these before loads could be accepted. Its pour is `pier`, but with a first layer of
 // 3,000 mm. T1 put 1,000 liters in north and was rejected, and T2 was then assigned over it.
 const old_data: [(Str, [u8])] = embed "../test/old_data/"
@@ -1019,6 +1217,23 @@ test "the record of a pour that an earlier release saved has its patches" with s
     expect site.zone_states() == ["waiting_for_layer", "held"]
     expect site.revise("south", 1, 2999).status() == 204
     expect site.zone_states() == ["resting", "resting"]
+  })
+}
+
+test "a load that an earlier release saved has no corrections, and can be corrected"
+    with scenarios {
+  scenarios.run(main, autostart: false, () => {
+    site = reopen_site(each(old_data, old_full_patch))
+    before = site.tester.get("{site.path}/record")
+    for i in 0..before.int_at("loads.size") {
+      expect before.json_at("loads.{i}.corrections") == "[]"
+      expect site.correct("{site.path}/loads/{i + 1}", 9500).int_at("liters.delivered") == 9500
+    }
+
+    kill()
+    start([])
+    expect corrections_at(site.tester.get("{site.path}/record"), "loads.0")
+      == [(before.int_at("loads.0.liters.delivered"), 9500)]
   })
 }
 
@@ -1215,7 +1430,10 @@ fn set_up_customer(name: Str) -> Customer {
     people: [engineer, tester, foreman],
     refused: [
       (engineer, "POST /pours/:id/loads/* except /pours/:id/loads/:load/acceptance"),
-      (tester, "POST PUT DELETE /pours/:id/* except /pours/:id/loads /pours/:id/loads/:load/test"),
+      (
+        tester,
+        "POST PUT DELETE /pours/:id/* except /pours/:id/loads /pours/:id/loads/:load/test /pours/:id/loads/:load/corrections",
+      ),
       (foreman, "PUT DELETE /pours/:id/crew/*"),
       (foreman, "POST /pours/:id/loads/:load/acceptance /pours/:id/volumes"),
       (foreman, "POST /pours/:id/loads/:load/test /pours/:id/decisions /pours/:id/stop"),
@@ -1239,6 +1457,7 @@ test "an outsider can't tell what has happened in a pour" with scenarios {
     _ = worlds.secretly(owner: site.engineer, outsiders: [rival.engineer, anonymous()], () => {
       load = site.approved_load("T1", 8000)
       expect site.assign(load).status() == 200 and site.report(load, 1, 5000).status() == 200
+      expect site.correct(load, 7000).status() == 200
       site.reject(load)
       site.engineer.post("{site.path}/stop", `{"note":"rain"}`)
     })
@@ -1247,6 +1466,8 @@ test "an outsider can't tell what has happened in a pour" with scenarios {
     expect anonymous().post("{site.path}/decisions", decision).status() == 401
     expect rival.engineer.post("{site.path}/loads/1/acceptance", acceptance).status() == 404
     expect anonymous().post("{site.path}/loads/1/acceptance", acceptance).status() == 401
+    expect rival.engineer.post("{site.path}/loads/1/corrections", correction(1)).status() == 404
+    expect anonymous().post("{site.path}/loads/1/corrections", correction(1)).status() == 401
     expect rival.engineer.post("{site.path}/volumes", revision("north", 1, 1)).status() == 404
     expect anonymous().post("{site.path}/volumes", revision("north", 1, 1)).status() == 401
   })
@@ -1267,5 +1488,6 @@ test "an outsider can't tell that a pour has been planned" with scenarios {
 // This sends thousands of generated requests, and fails if one breaks a rule in state.stet, causes
 // a panic or gets a 500.
 test "no sequence of requests breaks a rule" (seed: request_search.Seed) with scenarios {
+  set_time_limit(120s)
   request_search.run(with_server, seed, set_up_customer)
 }
