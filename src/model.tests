@@ -2,6 +2,7 @@
 // what happened, in whole minutes, and works everything out again from that.
 import sim { Sim }
 import ./forecast
+import ./load { Correction }
 import ./plan { Layer, Liters, LitersToFill, Plan, ZonePlan }
 import ./pour { Phase, Pour, ZoneState }
 import ./record { PatchRecord }
@@ -91,6 +92,9 @@ data Poured { sent: Sent, liters: Int, to_fill: Int?, minute: Int, is_late: Bool
 data Decided { zone: Int, layer: Int, missed: Int, new_due: Int, placements_before: Int }
 data Revised { zone: Int, layer: Int, liters: Int, minute: Int, placements_before: Int }
 
+data Corrected { load: Int, liters: Int, minute: Int }
+
+// `liters` is what was first entered.
 data Truck {
   liters: Int,
   batched: Int,
@@ -111,6 +115,7 @@ type Model {
   poured: List<Poured> = [],
   decided: List<Decided> = [],
   revised: List<Revised> = [],
+  corrected: List<Corrected> = [],
 }
 
 fn Model.clock(self) -> Moment { at(@minute) - @set_back }
@@ -257,9 +262,13 @@ fn Model.condition(self, load: Int) -> Text {
   if @trucks[load].is_approved { "approved" } else { "untested" }
 }
 
+fn Model.delivered(self, load: Int) -> Int {
+  @corrected.last_where(it => it.load == load)?.liters else @trucks[load].liters
+}
+
 fn Model.waiting(self, load: Int) -> Int {
-  Truck { liters, thrown_out, .. } = @trucks[load]
-  if @is_bad(load) and not @is_out(load) { 0 } else { liters - thrown_out - @placed(load) }
+  if @is_bad(load) and not @is_out(load) { return 0 }
+  @delivered(load) - @trucks[load].thrown_out - @placed(load)
 }
 
 fn Model.has_lapsed(self, sent: Sent) -> Bool {
@@ -388,6 +397,18 @@ fn Model.accept(edit self, edit pour: Pour) {
   if was_allowed { @trucks[load].accepted = @minute }
 }
 
+// It's mostly one of the last trucks that's corrected, and now and then a much older one.
+fn Model.correct(edit self, edit pour: Pour, recent: Int) {
+  load = if Sim.below(4) == 0 { Sim.below(@trucks.size) } else { recent }
+  liters = 1 + Sim.below(9)
+  assigned = @open.filter(sent => sent.load == load).sum(sent => sent.liters)
+  was_allowed = allows(() => pour.correct(load, liters, "tom", "mistyped"))
+  expect was_allowed
+    == (liters != @delivered(load)
+      and liters >= @placed(load) + @trucks[load].thrown_out + assigned)
+  if was_allowed { @corrected.push(Corrected { load, liters, minute: @minute }) }
+}
+
 fn Model.stop(edit self, edit pour: Pour) {
   was_allowed = allows(() => pour.stop("eve", "rain"))
   expect was_allowed == (@stopped is none and not @is_complete())
@@ -396,7 +417,7 @@ fn Model.stop(edit self, edit pour: Pour) {
 
 fn Model.take_step(edit self, edit pour: Pour) {
   load = @trucks.size - 1 - Sim.below(min(@trucks.size, 3))
-  match Sim.below(25) {
+  match Sim.below(27) {
     0..=2 => @deliver(edit pour)
     3..=7 => @assign(edit pour, load)
     8..=10 => @report(edit pour)
@@ -410,6 +431,7 @@ fn Model.take_step(edit self, edit pour: Pour) {
     17 => @reject(edit pour, Sim.below(@trucks.size))
     18..=19 => @accept(edit pour)
     20..=21 => @revise(edit pour)
+    22..=23 => @correct(edit pour, load)
     else => {
       @minute += 5 * Sim.below(5)
       pour.advance_to(at(@minute))
@@ -434,10 +456,22 @@ fn Model.patch_record(self, zone: Int, layer: Int) -> PatchRecord {
   }
 }
 
+fn Model.corrections(self, load: Int) -> List<Correction> {
+  var found = List<Correction>(), from = @trucks[load].liters
+  for Corrected { liters, minute, .. } in @corrected.filter(it => it.load == load) {
+    signed = Signature { by: "tom", at: at(minute), note: "mistyped" }
+    found.push(Correction { from, to: liters, signed })
+    from = liters
+  }
+
+  found
+}
+
 fn Model.expect_same_record(self, pour: Pour) {
   shown = record.show(pour)
   for load, view in shown.loads {
     expect (view.liters.placed, view.liters.waiting) == (@placed(load), @waiting(load))
+    expect view.liters.delivered == @delivered(load) and view.corrections == @corrections(load)
     expect view.condition.name == @condition(load)
     expect view.acceptance?.at == @trucks[load].accepted.map(minute => at(minute))
     expect view.discards.sum(it => Int(it.liters)) == @trucks[load].thrown_out
@@ -497,8 +531,12 @@ fn Model.zone_view(self, zone: Int) -> ZoneView {
 }
 
 fn Model.liters_per_hour(self) -> Int {
-  good = @trucks.filter(it => it.rejected is none and it.arrived < it.batched + @setup.life_minutes)
-  liters = good.filter(it => it.arrived > @minute - 60).sum(it => it.liters - it.thrown_out)
+  var liters = 0
+  for load, came in @trucks {
+    is_good = came.rejected is none and came.arrived < @expiry(load)
+    if is_good and came.arrived > @minute - 60 { liters += @delivered(load) - came.thrown_out }
+  }
+
   liters * 60 / (@minute - @trucks[0].arrived).clamp(30, 60)
 }
 
@@ -664,6 +702,21 @@ fn Model.expect_mistakes_mended(self, pour: Pour) {
   expect forecast.deadlines(mended) == forecast.deadlines(right)
 }
 
+// A mistyped ticket that's corrected later leaves the same totals and forecast as a true one.
+fn Model.expect_corrections_mend(self, pour: Pour) {
+  (liters, typed) = (2 + Sim.below(6), if Sim.below(2) == 0 { 1 } else { 60 })
+  var right = copy pour, mended = copy pour
+  _ = right.deliver(truck("next", liters, @minute), "tom")
+  load = mended.deliver(truck("next", typed, @minute), "tom")
+  later = at(@minute + 10 * Sim.below(10))
+  right.advance_to(later)
+  mended.advance_to(later)
+  mended.correct(load, liters, "fay", "mistyped")
+  expect mended.tally() == right.tally()
+  expect forecast.liters_per_hour(mended) == forecast.liters_per_hour(right)
+  expect forecast.deadlines(mended) == forecast.deadlines(right)
+}
+
 // Between any two placements, a zone rises no more than is permitted for that time and one hour
 // more, even if the first went in as it was reported, and the last as soon as it was assigned.
 fn expect_permitted_rise(pour: Pour) {
@@ -690,6 +743,7 @@ fn compare(setup: Setup, first_stop: Int) {
     model.expect_same_status(pour)
     model.expect_warnings(pour)
     if step % 10 == 0 { model.expect_mistakes_mended(pour) }
+    if step % 10 == 5 { model.expect_corrections_mend(pour) }
   }
 
   if not pour.plan.has_thick_layer() { expect_permitted_rise(pour) }
