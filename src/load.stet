@@ -57,6 +57,12 @@ pub type Load {
       + (@assignment?.liters else 0)
     <= @delivered()
 
+  // The corrections lead from the liters that were first entered, and each says why it was made.
+  claim every index, correction in @corrections {
+    correction.from == (if index == 0 { @delivery.liters } else { @corrections[index - 1].to })
+      and correction.signed.note is not none
+  }
+
   // Nobody is given until after a load has expired to place it.
   claim (@assignment?.place_by else @expires_at) <= @expires_at
 

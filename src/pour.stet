@@ -154,6 +154,7 @@ pub fn Pour.accept(edit self, load: Int, by: Str, note: Note) {
 
   // State.rules needs this, to show that the engineer makes none of the others' entries.
   claim safety.has_same_verdicts(old self, self) and safety.has_same_handling(old self, self)
+  claim safety.has_same_deliveries(old self, self)
 
   @check_load(load)
   unaccepted = copy @loads[load]
@@ -178,6 +179,46 @@ pub fn Pour.discard(edit self, load: Int, liters: Liters, by: Str, note: Note?) 
 
 // Puts right the liters on a mistyped ticket.
 pub fn Pour.correct(edit self, load: Int, liters: Liters, by: Str, note: Note) {
+  // Neither a verdict, an expiry, a stop nor the end of the pour keeps the crew from this.
+  claim succeeds
+    == ((old @loads).get(load) is some(typed)
+      and liters != safety.delivered_liters(typed)
+      and liters
+        >= typed.placements.sum(placement => placement.liters)
+          + typed.discards.sum(discard => discard.liters)
+          + (typed.assignment?.liters else 0)
+      and not (old self).is_full())
+
+  // The load gains this correction. What's waiting changes by the difference, or what's discarded
+  // if the rest of the load counts as that.
+  claim if succeeds {
+    (typed, corrected) = ((old @loads)[load], @loads[load])
+    (was, tally) = (typed.tally(@now), corrected.tally(@now))
+    more = liters - was.delivered
+    is_waste =
+      typed.assignment is none and (typed.rejection is not none or @now >= typed.expires_at)
+    corrected.corrections.size == typed.corrections.size + 1
+      and corrected.corrections.last() is some(correction)
+      and correction.from == was.delivered
+      and correction.to == liters
+      and correction.signed == Signature { by, at: @now, note }
+      and tally.delivered == liters
+      and tally.waiting == was.waiting + (if is_waste { 0 } else { more })
+      and tally.discarded == was.discarded + (if is_waste { more } else { 0 })
+  }
+
+  // It makes no bad load good, and leaves the pier and the other loads alone.
+  claim @zones == old @zones and @loads.size == old @loads.size
+  claim every position, typed in old @loads {
+    safety.is_good_concrete(@loads[position], @now) == safety.is_good_concrete(typed, old @now)
+      and (position == load or @loads[position] == typed)
+  }
+
+  // State.rules needs this, to show that a correction is none of the other entries.
+  claim safety.has_same_verdicts(old self, self)
+    and safety.has_same_handling(old self, self)
+    and safety.has_same_decisions(old self, self)
+
   @check_load(load)
   @check_space()
   @loads[load].correct(liters, @sign(by, note))

@@ -221,13 +221,14 @@ pub fn leaves_overdue_patches_bare(before: Pour, after: Pour) -> Bool {
 }
 
 // A load arrives with nothing done to it, and is never dropped. No verdict or acceptance is
-// undone, and its placements and discards are only added to.
+// undone, and its placements, discards and corrections are only added to.
 pub fn keeps_loads(before: Pour, after: Pour) -> Bool {
   before.loads.size <= after.loads.size and every position, later in after.loads {
     match before.loads.get(position) {
       some(load) => keeps_entries(load, later)
         and keeps_assignment(load, later)
         and keeps_acceptance(load, later)
+        and keeps_corrections(load, later)
       none => has_just_arrived(later, after)
     }
   }
@@ -242,6 +243,7 @@ fn has_just_arrived(load: Load, pour: Pour) -> Bool {
     and load.acceptance is none
     and load.placements.is_empty()
     and load.discards.is_empty()
+    and load.corrections.is_empty()
 }
 
 fn keeps_entries(load: Load, later: Load) -> Bool {
@@ -274,6 +276,16 @@ fn keeps_assignment(load: Load, later: Load) -> Bool {
 fn keeps_acceptance(load: Load, later: Load) -> Bool {
   later.acceptance == load.acceptance
     or (load.acceptance is none and load.rejection is not none and load.assignment is none)
+}
+
+// A correction is made by itself, so it can't bring a verdict or an assignment along with it.
+fn keeps_corrections(load: Load, later: Load) -> Bool {
+  later.corrections.size >= load.corrections.size
+    and (every index, correction in load.corrections { later.corrections[index] == correction })
+    and (later.corrections.size == load.corrections.size
+      or (later.approval == load.approval
+        and later.rejection == load.rejection
+        and later.assignment == load.assignment))
 }
 
 // A stop is for good, and so is the note of who made it, when and why.
@@ -413,6 +425,13 @@ pub fn has_same_handling(before: Pour, after: Pour) -> Bool {
   }
 }
 
+// Whether a change received no truck, and corrected none.
+pub fn has_same_deliveries(before: Pour, after: Pour) -> Bool {
+  before.loads.size == after.loads.size and every position, load in before.loads {
+    after.loads[position].corrections == load.corrections
+  }
+}
+
 fn has_same_shape(before: Pour, after: Pour) -> Bool {
   before.zones.size == after.zones.size and every position, zone in before.zones {
     after.zones[position].patches.size == zone.patches.size
@@ -429,4 +448,5 @@ pub proof fn waiting_changes_nothing(saved: Pour, current: Pour, after: Pour) {
   claim if has_same_decisions(current, after) { has_same_decisions(saved, after) }
   claim if has_same_verdicts(current, after) { has_same_verdicts(saved, after) }
   claim if has_same_handling(current, after) { has_same_handling(saved, after) }
+  claim if has_same_deliveries(current, after) { has_same_deliveries(saved, after) }
 }

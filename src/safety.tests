@@ -2,7 +2,9 @@
 // No method makes such a change, so they compare pours that have come about in different ways.
 import ./plan { LitersToFill, Plan }
 import ./refusal { Refusal }
-import ./sample { Entry, at, busy_pour, fresh_load, pier, pour_truck, report, send, with_entry }
+import ./sample {
+  Entry, at, busy_pour, fresh_load, pier, pour_truck, report, send, truck, with_entry,
+}
 import ./signature { Signature }
 import ./zone { Revision }
 
@@ -71,6 +73,28 @@ test "an entry can be added, but not removed or rewritten" {
 test "a load can't arrive already approved, or be placed without an assignment" {
   expect not may_replace(pier(), with_load())
   expect not may_replace(with_load(), changed(assigned(with_load()), it => report(edit it, 0, 1)))
+}
+
+fn corrected(pour: Pour) -> Pour { changed(pour, it => it.correct(0, 8000, "tom", "mistyped")) }
+
+test "a correction can't come along with its load's arrival, a verdict or an assignment" {
+  untested = changed(pier(), it => { _ = it.deliver(truck("T1", 800, 0), "tom") })
+  approved = changed(untested, it => it.approve(0, "tom", none))
+  rejected = changed(untested, it => it.reject(0, "tom", none))
+  for (before, after) in [
+    (pier(), untested),
+    (untested, approved),
+    (untested, rejected),
+    (approved, assigned(approved)),
+  ] {
+    expect may_replace(before, after) and may_replace(after, corrected(after))
+    expect not may_replace(before, corrected(after))
+  }
+}
+
+test "a load's first liters can't be rewritten, even under a correction" {
+  (first, other) = (with_load(), changed(pier(), it => { _ = fresh_load(edit it, 800) }))
+  expect not may_replace(first, other) and not may_replace(first, corrected(other))
 }
 
 test "a load can't be accepted along with its rejection or its last report" {

@@ -83,6 +83,7 @@ pub type Entry =
   | decision
   | acceptance
   | revision
+  | correction
 
 // The busy pour, after `by` has made one more entry.
 pub fn with_entry(entry: Entry, by: Str) -> Pour {
@@ -102,6 +103,7 @@ pub fn with_entry(entry: Entry, by: Str) -> Pour {
     :decision => pour.decide(0, 0, 30, by, "still plastic")
     :acceptance => pour.accept(0, by, "cores are sound")
     :revision => pour.revise(1, 1, 3100, by, "wider form")
+    :correction => pour.correct(2, 1200, by, "mistyped")
   }
 
   pour

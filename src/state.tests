@@ -85,10 +85,10 @@ test "a new pour has no layer thicker than an hour's rise, but a saved one may" 
 
 table may_enter(name: Str, entry: Entry) -> Bool {
   "eve"          | :stop or :decision or :acceptance or :revision => true
-  "tom" or "fay" | :delivery               => true
-  "tom"          | :approval or :rejection => true
+  "tom" or "fay" | :delivery or :correction => true
+  "tom"          | :approval or :rejection  => true
   "fay"          | :discard or :assignment or :placement or :measure => true
-  _              | _                       => false
+  _              | _                        => false
 }
 
 test "each of a crew does only their own job" {

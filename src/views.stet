@@ -102,6 +102,8 @@ pub spec fn is_true_view(view: LoadView, pour: Pour, position: Int) -> Bool {
     and view.acceptance == load.acceptance
     and view.discards == load.discards
     and view.corrections == load.corrections
+    // The liters that were first entered can always be read from it.
+    and (view.corrections.first()?.from else view.liters.delivered) == load.delivery.liters
     and view.condition == load.condition(pour.now)
     and view.liters == load.tally(pour.now)
     and (view.open_assignment is none) == (load.assignment is none)
