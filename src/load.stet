@@ -55,7 +55,7 @@ pub type Load {
   claim @placements.sum(placement => placement.liters)
       + @discards.sum(discard => discard.liters)
       + (@assignment?.liters else 0)
-    <= @delivered()
+    <= (@corrections.last()?.to else @delivery.liters)
 
   // The corrections lead from the liters that were first entered, and each says why it was made.
   claim every index, correction in @corrections {
@@ -165,6 +165,8 @@ pub fn Load.discard(edit self, liters: Liters, take signed: Signature) {
 
 // The truck can't have brought less than has left it, or than its open assignment may yet report.
 pub fn Load.correct(edit self, liters: Liters, take signed: Signature) {
+  require signed.note is not none
+
   used = @placements.sum(placement => placement.liters) + @discards.sum(discard => discard.liters)
   if liters == @delivered() { fail Refusal.no_change }
   if liters < used { fail Refusal.less_than_used }
