@@ -73,6 +73,10 @@ def revise(zone, layer, refusal=None):
     return call(engineer, "POST", f"{pour}/volumes", revision, refusal)
 
 
+def correct(load, liters, refusal=None):
+    return call(tester, "POST", f"{load}/corrections", {"liters": liters, "note": NOTE}, refusal)
+
+
 def rejected_liters():
     warnings = call(foreman, "GET", pour)["warnings"]
     return sum(warning["liters"] for warning in warnings if warning["kind"] == "rejected_in_pier")
@@ -110,13 +114,17 @@ try:
         if number < LOADS:
             entries += empty_truck(load)
 
-    # The last truck is left waiting, and can be dribbled away until the record is full.
-    discarded = 10_000 - entries - revised if TO_THE_LIMITS else 1
+    # The last truck is left waiting, and can be corrected and dribbled away until the record is full.
+    corrections = [100_000_000, 8000] * (1000 if TO_THE_LIMITS else 1)
+    for liters in corrections:
+        correct(load, liters)
+    discarded = 10_000 - entries - revised - len(corrections) if TO_THE_LIMITS else 1
     for _ in range(discarded):
         call(foreman, "POST", f"{load}/discards", {"liters": 1, "note": NOTE})
     if TO_THE_LIMITS:
         assert "error" in deliver(0, "record_full")
         assert "error" in call(foreman, "POST", f"{load}/discards", {"liters": 1}, "record_full")
+        assert "error" in correct(load, 9000, "record_full")
         assert "error" in revise(ZONES - 1, LAYERS, "record_full")
 
     server.kill()
@@ -135,6 +143,7 @@ try:
     layers = [placed["layer"] for load in record["loads"] for placed in load["placements"]]
     assert len(layers) == entries and layers == sorted(layers)
     assert record["missed_deadlines"] == []
+    assert [made["to"] for load in record["loads"] for made in load["corrections"]] == corrections
     patches = record["patches"]
     assert len(patches) == ZONES * LAYERS
     assert sum(len(patch["revisions"]) for patch in patches) == revised
