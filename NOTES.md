@@ -34,7 +34,7 @@
 - A truck is never held back while a zone can take it. So a patch is begun even when another zone's rest makes its miss certain, which gives `blocked_by_rise`, and the last truck can go to a less urgent zone while the most urgent one rests.
 - Anyone on the site's own network can make an account, and put any member on the crew of a pour that they plan. A member can't leave a crew.
 - A person has one role in a pour, so an engineer can't also test or place. A pour may have several engineers, and one can change anyone's role but their own. Accounts and pours are never deleted.
-- A repeat of a load's request is refused once its caller has lost that job. A repeat of any other write still gets its first reply, which has at most the pour's id and name.
+- A repeat of a load's request is refused once its caller has lost that job. A repeat of any other write still gets its first reply, which has at most the pour's id and name. A reply of over about 1 MB, which takes a load with well over a thousand entries, isn't kept, so its repeat gets 409 `already_done`.
 - A zone takes one truck at a time, and a truck has one assignment at a time. Both stay reserved until the foreman reports, even after the assignment lapses. For two pumps, plan two zones.
 - If zones tie for the earliest deadline, or none has one, the first in the plan is chosen.
 - An assignment lapses at the first of: its load's expiry or rejection, the rejection of a load that's in its zone, a deadline in its zone, its own patch's time limit, and a stop. No acceptance brings it back. It can't be changed, so report 0 liters to give it back.

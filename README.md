@@ -37,6 +37,8 @@ In a plan, a zone lists its liters for each layer from the bottom up, and may st
 
 No patch takes exactly what was planned. A report may give `liters_to_fill`, the foreman's measure of what the patch still needs, where 0 means that it's at its mark. Its `liters` may then be anything up to all that's left in the truck. The patch's *measured* volume is all that's in it plus that need, and its *approved* volume is the plan's until the engineer revises it. If they differ by more than the plan's `tolerance_percent` of the approved one (0 to 20, and 0 if it's left out), the patch isn't full, and its zone is held until the engineer revises it.
 
+If a ticket's liters were mistyped, correct them. The load, the totals, new assignments and the forecast then go by the new number. Every load lists its `corrections`, oldest first, each with `from`, `to` and `signed`, so the first `from` is what was first entered.
+
 ## The API
 
 Bodies are JSON, times are RFC 3339, and loads and layers are numbered from 1. A refusal has an `error` code and a `message`. A write can be retried safely under the same `Idempotency-Key` header. It isn't done again, and a reply that shows a load shows it as it stands now.
@@ -55,6 +57,7 @@ Bodies are JSON, times are RFC 3339, and loads and layers are numbered from 1. A
 | `POST /pours/:id/loads/:load/assignments` | foreman | Chooses a zone. The reply's `open_assignment` says where, how much, and by when |
 | `POST /pours/:id/loads/:load/placements` | foreman | `assignment` (its number), the `liters` that went in, which may be 0, and an optional `liters_to_fill` and `note` |
 | `POST /pours/:id/loads/:load/discards` | foreman | `liters`, and an optional `note` |
+| `POST /pours/:id/loads/:load/corrections` | tester, foreman | `liters`, `note`. Sets the load's delivered liters, to no less than has been placed, discarded by the foreman or is now assigned from it |
 | `POST /pours/:id/loads/:load/acceptance` | engineer | `note`. Lets work go on over a rejected load that's in the pier. The load stays rejected, and shows its `acceptance` |
 | `POST /pours/:id/decisions` | engineer | `zone`, `layer`, `cover_minutes`, `note`. Gives an overdue patch that much longer |
 | `POST /pours/:id/volumes` | engineer | `zone`, `layer`, `liters` (at least 1), `note`. Sets the approved volume of a patch that isn't full, and ends its doubt. If that's just what's in it, it's full |
@@ -93,9 +96,10 @@ The service can't know the true time. It only notices a clock that's more than a
 - A patch has a deadline from its first concrete until it's covered, and one that's still running is never put off. A zone with an overdue patch is given no assignment and takes no concrete, and a passed deadline stays until a decision records it, whatever is measured or revised.
 - Nothing is assigned to a zone that has any of a rejected load in it until that load is accepted, which it can only be once it's rejected and has no report to come. An assignment that lapsed over such a load stays lapsed.
 - A layer isn't assigned in a zone until the patch below has been full for as long as the plan's rise requires, and a new pour has no layer thicker than one hour's rise. A lemma shows that such layers and rests keep a zone's rise, over any stretch of time, within what's permitted for that time and one hour more. That a whole pour's history fits the lemma is only tested. Both go by the planned thicknesses, whatever a patch really took.
-- No pour is removed or started afresh. Its plan, deliveries, approvals, rejections, acceptances, discards, placements with their measures, decisions and revisions are never changed or removed, and an assignment stays as it was given until it's reported.
+- No pour is removed or started afresh. Its plan, deliveries as they were first entered, approvals, rejections, acceptances, discards, corrections, placements with their measures, decisions and revisions are never changed or removed, and an assignment stays as it was given until it's reported.
+- A load's corrections lead from the liters that were first entered to those that it has now, and each has a note. A correction changes neither its verdicts, its expiry nor its assignment.
 - A change is judged at the server's time, or at that of the pour's last change if that's later. If it's later by more than a minute, nothing is assigned.
-- Only a pour's crew changes it. Only a tester gives a verdict, only a foreman assigns, reports or discards, only an engineer decides, revises, accepts, stops or changes the crew, and an engineer doesn't receive trucks.
+- Only a pour's crew changes it. Only a tester gives a verdict, only a foreman assigns, reports or discards, only an engineer decides, revises, accepts, stops or changes the crew, and an engineer doesn't receive trucks or correct them.
 
 **A pour does what it's asked** (src/pour.stet):
 
@@ -103,14 +107,15 @@ The service can't know the true time. It only notices a clock that's more than a
 - A report is taken if it fits its assignment, or has a measure and fits what's in the truck, unless an overdue patch holds the zone. If some concrete went in, its patch is then due no later than the plan's limit from when it was assigned. It's marked late just if some went in and the assignment had lapsed.
 - After a report, its patch needs what was measured, or else that many liters less. It's in doubt just if the measure is outside tolerance, and otherwise it's full from then just if it needs no more.
 - A revision is taken just if its patch isn't full, has no open assignment and has no more in it than that, its zone has no overdue patch, and the record has room for a decision. The patch then needs those liters less what's in it, and is full from then if that's none. It decides no overdue patch and accepts no load. The order of its refusals is only tested.
+- A correction is taken just if it changes the load's liters, leaves enough for its placements, its discards and its open assignment, and the record isn't full. It's recorded with who made it, when and why. What's waiting changes by the difference, or what's discarded if the rest of the load counts as that. It makes no untested, rejected or expired load usable, and changes no patch or other load. The order of its refusals is only tested, and so is the forecast's rate after it.
 - An overdue patch can be decided, unless the record is full and has 1,000 decisions and revisions, and no other can. A load can always be rejected, once, and an unfinished pour can always be stopped.
 - A rejected load with liters placed and no open assignment can always be accepted, once. That decides no overdue patch and accepts no other load, and a decision accepts none.
 
 **What the crew is shown** (src/views.stet, src/record.stet and src/status.stet):
 
 - An open assignment has the zone, layer and liters that were assigned. Its `place_by` is never after the load's expiry, and it's cut short by a stop, or by the rejection of that load or of one that holds its zone. That it stays at that time after an acceptance is only tested.
-- The record has every load, with its verdicts, acceptance, discards, placements and their `is_late` and `liters_to_fill` as they were stored, and it leaves out no missed deadline. It has every patch, with its volumes, `filled_at` and revisions. The order of the patches is only tested.
-- The totals of placed, waiting and discarded liters are those of the loads.
+- The record has every load, with its verdicts, acceptance, discards, corrections, placements and their `is_late` and `liters_to_fill` as they were stored. It always shows the liters that were first entered, and it leaves out no missed deadline. It has every patch, with its volumes, `filled_at` and revisions. The order of the patches is only tested.
+- The totals of delivered, placed, waiting and discarded liters are those of the loads.
 - The status has each zone's true `ready_at`, `due` and `liters_to_fill`, and calls it `open` just when it can take a truck, leaving the clock aside. It warns of a clock that's behind, of every overdue patch, volume in doubt and lapsed assignment, of each patch's liters of every rejected load that hasn't been accepted, and of every shortfall or blocked patch that the forecast finds. The forecast itself is only tested.
 
 **Outsiders are kept out.** Apart from `State.rules`, code can only read a pour with a permit, and one is only given for a member of its crew whose role allows the action. Planning or changing a pour, or its crew, makes no difference to what an outsider who asks for a permit is given, or to how they're refused (src/privacy.stet).
