@@ -86,46 +86,53 @@ The service can't know the true time. It only notices a clock that's more than a
 
 ## What's proved
 
+Here a *measure* is a report's `liters_to_fill`, and a zone is *open* when it needs concrete, has no truck assigned, and no rule below keeps one from it. The record is *full* once it has 10,000 placements, discards, corrections, decisions and revisions in all. Read these rules with "Where the proofs stop", below.
+
 **Every save keeps to these,** whichever route makes it (src/safety.stet, `State.rules` in src/state.stet, and the claims on `Pour`, `Zone` and `Load`):
 
 - A load is only assigned while it's approved, not rejected and not expired, and never after a stop. A stop can't be undone.
-- No layer is assigned or started while any zone has an unfinished patch below it, and no patch is assigned more than it still needs.
+- No layer is assigned or started until every zone has finished the layers below it. No patch is assigned more than it still needs.
 - A patch is only full when what's in it is within the plan's tolerance of its approved volume, so an empty one never counts as cover. A full patch isn't added to, revised or reopened.
 - Nothing is assigned to a zone whose volume is in doubt, and only a revision of that patch ends the doubt. A patch only gets a measure from a report on it.
-- Every delivered liter is placed, waiting or discarded, none of those is negative, and the liters placed from the trucks equal the liters in the patches.
-- A patch has a deadline from its first concrete until it's covered, and one that's still running is never put off. A zone with an overdue patch is given no assignment and takes no concrete, and a passed deadline stays until a decision records it, whatever is measured or revised.
-- Nothing is assigned to a zone that has any of a rejected load in it until that load is accepted, which it can only be once it's rejected and has no report to come. An assignment that lapsed over such a load stays lapsed.
-- A layer isn't assigned in a zone until the patch below has been full for as long as the plan's rise requires, and a new pour has no layer thicker than one hour's rise. A lemma shows that such layers and rests keep a zone's rise, over any stretch of time, within what's permitted for that time and one hour more. That a whole pour's history fits the lemma is only tested. Both go by the planned thicknesses, whatever a patch really took.
-- No pour is removed or started afresh. Its plan, deliveries as they were first entered, approvals, rejections, acceptances, discards, corrections, placements with their measures, decisions and revisions are never changed or removed, and an assignment stays as it was given until it's reported.
-- A load's corrections lead from the liters that were first entered to those that it has now, and each has a note. A correction changes neither its verdicts, its expiry nor its assignment.
-- A change is judged at the server's time, or at that of the pour's last change if that's later. If it's later by more than a minute, nothing is assigned.
-- Only a pour's crew changes it. Only a tester gives a verdict, only a foreman assigns, reports or discards, only an engineer decides, revises, accepts, stops or changes the crew, and an engineer doesn't receive trucks or correct them.
+- Every delivered liter is placed, waiting or discarded, and none of those is negative. The total placed from the trucks equals the total in the patches.
+- A patch has a deadline from when its first concrete is reported until the patch above is full. A zone's top patch has one until it's full itself. A deadline can't be put off before it passes, and once it has passed, it stays until a decision records it.
+- While a zone has an overdue patch, nothing is assigned to it, and no concrete can be reported in it.
+- Nothing is assigned to a zone with rejected concrete in it until the engineer accepts that load. Only a rejected load with no open assignment can be accepted. Accepting it doesn't bring back an assignment that its rejection ended.
+- A layer isn't assigned in a zone until the patch below has been full for as long as the plan's rise requires. A new pour has no layer thicker than one hour's rise. Together, those two keep a zone's rise over any stretch of time within what's permitted for that time and one hour more. That last step is proved by itself, and only tested on whole pours. It goes by the planned thicknesses, whatever a patch really took.
+- No pour is removed or started afresh. Its plan, deliveries as first entered, verdicts, acceptances, discards, corrections, placements, decisions and revisions are never changed or removed. An assignment stays as it was given until it's reported.
+- A load's corrections lead from the liters that were first entered to those that it has now, and each has a note. A correction doesn't change the load's verdicts, expiry or assignment.
+- A pour's time never goes back before its last change. If the server's clock is more than a minute behind that, nothing is assigned.
+- Only a pour's crew changes it. Only a tester gives a verdict. Only a foreman assigns, reports or discards. Only an engineer decides, revises, accepts, stops or changes the crew, and an engineer can't receive trucks or correct them.
 
 **A pour does what it's asked** (src/pour.stet):
 
-- A usable load with no open assignment is assigned whenever some zone can take it, unless the record is full or the clock is behind. It goes to such a zone with the earliest deadline, for as much as fits, and isn't given longer than its expiry, that zone's deadlines or its patch's time limit.
-- A report is taken if it fits its assignment, or has a measure and fits what's in the truck, unless an overdue patch holds the zone. If some concrete went in, its patch is then due no later than the plan's limit from when it was assigned. It's marked late just if some went in and the assignment had lapsed.
-- After a report, its patch needs what was measured, or else that many liters less. It's in doubt just if the measure is outside tolerance, and otherwise it's full from then just if it needs no more.
-- A revision is taken just if its patch isn't full, has no open assignment and has no more in it than that, its zone has no overdue patch, and the record has room for a decision. The patch then needs those liters less what's in it, and is full from then if that's none. It decides no overdue patch and accepts no load. The order of its refusals is only tested.
-- A correction is taken just if it changes the load's liters, leaves enough for its placements, its discards and its open assignment, and the record isn't full. It's recorded with who made it, when and why. What's waiting changes by the difference, or what's discarded if the rest of the load counts as that. It makes no untested, rejected or expired load usable, and changes no patch or other load. The order of its refusals is only tested, and so is the forecast's rate after it.
-- An overdue patch can be decided, unless the record is full and has 1,000 decisions and revisions, and no other can. A load can always be rejected, once, and an unfinished pour can always be stopped.
-- A rejected load with liters placed and no open assignment can always be accepted, once. That decides no overdue patch and accepts no other load, and a decision accepts none.
+- A load that's approved, not rejected and not expired, with concrete left and no open assignment, is assigned whenever a zone is open, unless the record is full or the clock is behind. It goes to the open zone with the earliest deadline, for as much as fits. It's given no longer than its expiry, that zone's deadlines or its patch's time limit allow.
+- A report is taken if it fits its assignment, or has a measure and fits what's in the truck, unless the zone has an overdue patch. The patch's time limit counts from no later than the assignment, however late the concrete is reported. A report is marked late when some concrete went in and the assignment had lapsed, and never otherwise.
+- After a report, the patch needs what was measured, or with no measure, what it needed before less what went in. It's in doubt if the measure is outside tolerance, and never otherwise. If it isn't in doubt and needs no more, it's full.
+- A revision is taken unless the patch is full, has an open assignment or already holds more than the new volume, its zone has an overdue patch, or the record has no room for a decision. The patch then needs the new volume less what's in it, and is full if that's nothing.
+- A correction is taken unless it changes nothing, it leaves too little for the load's placements, discards and open assignment, or the record is full. It's recorded with who made it, when and why. What's waiting changes by the difference, or what's discarded if the rest of the load counts as that. It makes no untested, rejected or expired load usable, and changes no patch or other load.
+- Only an overdue patch can be decided. It always can be, unless the record is full and has 1,000 decisions and revisions.
+- A load can always be rejected, once, and an unfinished pour can always be stopped. A rejected load with liters placed and no open assignment can always be accepted, once.
+- An acceptance covers that one load, and decides no overdue patch. A revision decides none either, and neither a decision nor a revision accepts a load.
 
 **What the crew is shown** (src/views.stet, src/record.stet and src/status.stet):
 
-- An open assignment has the zone, layer and liters that were assigned. Its `place_by` is never after the load's expiry, and it's cut short by a stop, or by the rejection of that load or of one that holds its zone. That it stays at that time after an acceptance is only tested.
-- The record has every load, with its verdicts, acceptance, discards, corrections, placements and their `is_late` and `liters_to_fill` as they were stored. It always shows the liters that were first entered, and it leaves out no missed deadline. It has every patch, with its volumes, `filled_at` and revisions. The order of the patches is only tested.
+- An open assignment has the zone, layer and liters that were assigned. Its `place_by` is never after the load's expiry. It's cut short by a stop, or by the rejection of that load or of one that's in its zone. That it stays cut short after an acceptance is only tested.
+- The record has every load, with its verdicts, acceptance, discards, corrections and placements as they were stored, and the liters that were first entered. It has every patch, with its volumes, `filled_at` and revisions, and every missed deadline.
 - The totals of delivered, placed, waiting and discarded liters are those of the loads.
-- The status has each zone's true `ready_at`, `due` and `liters_to_fill`, and calls it `open` just when it can take a truck, leaving the clock aside. It warns of a clock that's behind, of every overdue patch, volume in doubt and lapsed assignment, of each patch's liters of every rejected load that hasn't been accepted, and of every shortfall or blocked patch that the forecast finds. The forecast itself is only tested.
+- The status has each zone's true `ready_at`, `due` and `liters_to_fill`, and calls it `open` exactly when it is, even if the clock is behind or the record is full.
+- The status warns of a clock that's behind, and of every overdue patch, volume in doubt, lapsed assignment and patch with rejected concrete that hasn't been accepted. It also warns of every shortfall or blocked patch that the forecast finds. **The forecast itself is only tested,** so it isn't proved that `deliveries_behind` comes when it should, or has the right liters.
 
-**Outsiders are kept out.** Apart from `State.rules`, code can only read a pour with a permit, and one is only given for a member of its crew whose role allows the action. Planning or changing a pour, or its crew, makes no difference to what an outsider who asks for a permit is given, or to how they're refused (src/privacy.stet).
+**Outsiders are kept out** (src/access.stet and src/privacy.stet). A route can only read a pour for a member of its crew whose role allows the action. When someone else asks for it, nothing that has happened in the pour or its crew makes any difference to their answer.
 
 ### Where the proofs stop
 
-- They end at the values that a handler passes in and gets back. That it passes the request's own load, liters and caller, signs with the caller's name, reads at the present time and sends the right JSON is only tested.
-- The privacy proof doesn't cover `GET /pours`, the list of a crew, a reply that's stored for a repeated request, or how long a reply takes. All but the last are tested.
-- They believe the server's clock. A missed deadline or an expiry is only certain to outlast a clock that's set back once a later change to the pour has been saved. The rule on saves goes by the store's time, which stands still through a step back of up to a minute. That an assignment is also checked against the clock itself is only tested.
-- They take the store's and the sign-in library's word for what those do, and say nothing of a request that panics, which saves nothing.
+- They go by what has been reported. Concrete that's in the pier but not yet reported starts no deadline and holds no zone. A top patch that's filled by one report can be marked late, but never misses a deadline.
+- They don't cover reading a request or writing its reply. So it's only tested that a request acts on the load, zone and liters that it names, is signed with the caller's name, is read at the present time and gets the right JSON. The same goes for which refusal is given when several apply, and the order of the record's lists.
+- It isn't proved that an engineer can put someone on the crew or take them off. That's tested, but REVIEWS.md has a case in which it fails.
+- The proof about outsiders doesn't cover `GET /pours`, the list of a crew, a reply that's stored for a repeated request, or how long a reply takes. All but the last are tested.
+- They believe the server's clock. If it's set back, a missed deadline or an expiry can be undone, unless a change to the pour was saved after it. That several small steps back are noticed, once they add up to over a minute, is only tested.
+- They trust the store and the sign-in library, and say nothing of a request that panics, which saves nothing.
 
 ## What's only tested, or checked as it runs
 
