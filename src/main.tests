@@ -1159,6 +1159,34 @@ test "two people who make the same correction at once have it recorded once" wit
   })
 }
 
+// The pier, with north as its only zone.
+fn north_alone(liters: Str) -> Text {
+  pier.replace("[5000, 5000]", liters).replace(`, {"name": "south", "liters": [3000, 3000]}`, "")
+}
+
+test "trucks that are too slow to leave the zone its rest are warned of until it's too late"
+    with scenarios {
+  with_server(() => {
+    site = open_site(plan: north_alone("[88000, 8000]"))
+    began = now()
+    for truck in 0..9 {
+      set_clock(began + 10m * truck)
+      _ = site.pour_truck("T{truck}", 8000)
+      expect site.warnings() == ["deliveries_behind"]
+      status = site.foreman.get(site.path)
+      due = time_at(status, "zones.0.due")
+      expect time_at(status, "warnings.0.due") == due
+      if truck >= 2 {
+        expect time_at(status, "warnings.0.needed_by") == due - 30m
+        expect status.int_at("warnings.0.liters_needed") == status.int_at("zones.0.liters_to_fill")
+      }
+    }
+
+    set_clock(began + 91m)
+    expect site.warnings() == ["blocked_by_rise"]
+  })
+}
+
 // A scene saved these before loads could be accepted. Its pour is `pier`, but with a first layer of
 // 3,000 mm. T1 put 1,000 liters in north and was rejected, and T2 was then assigned over it.
 const old_data: [(Str, [u8])] = embed "../test/old_data/"
