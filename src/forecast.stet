@@ -8,47 +8,78 @@ pub data Deadline {
   zone: Size,
   layer: Size,
   due: Moment,
-  needed: Int,  // The liters that have to be placed by then, to meet it and every earlier one.
-  expected: Int,  // The liters on site that can be used, and those that will come by then.
+  outlook: Outlook,  // By the deadline, unless it's only short by the start of its zone's rest.
   is_blocked_by_rise: Bool,  // A rest will still hold up its cover then, however much comes.
 }
 
-pub fn Deadline.is_short(self) -> Bool { @expected < @needed }
+pub data Outlook {
+  by: Moment,
+  needed: Int,    // The liters that have to be placed by then, with those that are needed sooner.
+  expected: Int,  // The liters on site that can be used, and those that will come by then.
+}
+
+pub fn Outlook.is_short(self) -> Bool { @expected < @needed }
+
+// A patch that has to be full by a certain time.
+data Goal { by: Moment, zone: Size, layer: Int }
 
 // The coming deadlines, soonest first. Nobody is trying to meet those of a stopped pour.
 pub fn deadlines(pour: Pour) -> List<Deadline> {
   if pour.stopped is not none { return [] }
-  per_hour = liters_per_hour(pour)
+  (coming, per_hour) = (coming_deadlines(pour), liters_per_hour(pour))
+  covers = coming.map(((due, zone, layer)) => cover_goal(pour, due, zone, layer))
+  goals = covers + coming.filter_map(((due, zone, layer)) => rest_goal(pour, due, zone, layer))
 
-  // How many layers of each zone have to be full to meet the deadlines so far.
-  var heights = List.filled(pour.zones.size, 0), found = List<Deadline>()
-  for (due, position, layer) in coming_deadlines(pour) {
-    zone = pour.zones[position]
-    cover = zone.covering_layer(layer)
-
-    // The covering layer can't start until every zone has finished the one below it.
-    for edit height in heights { height = max(height, cover) }
-    heights[position] = max(heights[position], cover + 1)
-
-    var needed = 0
-    for each_position, each_zone in pour.zones {
-      patches = each_zone.patches.first_items(heights[each_position])
-      needed += patches.sum(patch => patch.need())
+  var found = List<Deadline>()
+  for (due, zone, layer) in coming {
+    cover = cover_goal(pour, due, zone, layer)
+    var outlook = outlook_for(pour, per_hour, cover, among: covers)
+    if not outlook.is_short() and rest_goal(pour, due, zone, layer) is some(rest) {
+      before_rest = outlook_for(pour, per_hour, rest, among: goals)
+      if before_rest.is_short() { outlook = before_rest }
     }
 
-    to_come = per_hour.mul_div((due - pour.now).ms(), 3_600_000, :down)
-      else panic("a deadline is at most a week away")
-    found.push(Deadline {
-      zone: position,
-      layer,
-      due,
-      needed,
-      expected: liters_on_site(pour, heights) + to_come,
-      is_blocked_by_rise: earliest_start(pour, zone, cover) > due,
-    })
+    is_blocked_by_rise = earliest_start(pour, pour.zones[zone], cover.layer) > due
+    found.push(Deadline { zone, layer, due, outlook, is_blocked_by_rise })
   }
 
   found
+}
+
+fn cover_goal(pour: Pour, due: Moment, zone: Size, layer: Size) -> Goal {
+  Goal { by: due, zone, layer: pour.zones[zone].covering_layer(layer) }
+}
+
+// A patch has to be full one rest before its deadline, or the one above can't go on in time. This
+// is none if it's full already, if it's the top one, or if that time has passed.
+fn rest_goal(pour: Pour, due: Moment, zone: Size, layer: Size) -> Goal? {
+  if layer < pour.zones[zone].level { return none }
+  above = try pour.zones[zone].patches.get(layer + 1)
+  by = due - above.rise_time
+  if by < pour.now { none } else { Goal { by, zone, layer } }
+}
+
+// What it takes to meet a goal along with the sooner ones, and what there will be. In a tie, the
+// zone that's first in the plan is sooner.
+fn outlook_for(pour: Pour, per_hour: Int, goal: Goal, among: [Goal]) -> Outlook {
+  // How many layers of each zone have to be full.
+  var heights = List.filled(pour.zones.size, 0)
+  for other in among {
+    if (other.by, other.zone, other.layer) > (goal.by, goal.zone, goal.layer) { continue }
+
+    // A layer can't start until every zone has finished the one below it.
+    for edit height in heights { height = max(height, other.layer) }
+    heights[other.zone] = max(heights[other.zone], other.layer + 1)
+  }
+
+  var needed = 0
+  for position, zone in pour.zones {
+    needed += zone.patches.first_items(heights[position]).sum(patch => patch.need())
+  }
+
+  to_come = per_hour.mul_div((goal.by - pour.now).ms(), 3_600_000, :down)
+    else panic("a deadline is at most a week away")
+  Outlook { by: goal.by, needed, expected: liters_on_site(pour, heights) + to_come }
 }
 
 fn coming_deadlines(pour: Pour) -> List<(Moment, Size, Size)> {

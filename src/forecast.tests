@@ -7,7 +7,7 @@ test "a deadline needs the rest of its layer, its cover, and the covers that are
   var pour = pier()
   pour_truck(edit pour, 0, 5000)
   pour_truck(edit pour, 10, 1000)
-  expect deadlines(pour).map(deadline => (deadline.zone, deadline.due, deadline.needed))
+  expect deadlines(pour).map(deadline => (deadline.zone, deadline.due, deadline.outlook.needed))
     == [(0, at(120), 2000 + 5000), (1, at(130), 2000 + 5000 + 3000)]
 }
 
@@ -15,12 +15,14 @@ test "a top patch only needs its own concrete" {
   var pour = pier()
   pour_truck(edit pour, 0, 8000)
   pour_truck(edit pour, 30, 6000)
-  expect deadlines(pour).map(deadline => (deadline.zone, deadline.layer, deadline.needed))
+  expect deadlines(pour).map(deadline => (deadline.zone, deadline.layer, deadline.outlook.needed))
     == [(1, 0, 2000), (0, 1, 2000 + 2000), (1, 1, 2000 + 2000)]
 }
 
 fn short_zones(pour: Pour) -> List<Int> {
-  deadlines(pour).filter(deadline => deadline.is_short()).map(deadline => Int(deadline.zone))
+  deadlines(pour)
+    .filter(deadline => deadline.outlook.is_short())
+    .map(deadline => Int(deadline.zone))
 }
 
 test "deliveries fall behind when trucks stop coming, and catch up when one does" {
@@ -34,12 +36,12 @@ test "deliveries fall behind when trucks stop coming, and catch up when one does
 
   pour.advance_to(at(90))
   load = fresh_load(edit pour, 5000)
-  expect deadlines(pour)[1].expected == 5000 + 2500 and short_zones(pour) == [1]
+  expect deadlines(pour)[1].outlook.expected == 5000 + 2500 and short_zones(pour) == [1]
 
   // Neither a rejected truck nor one that came too late is any help.
   pour.reject(load, "tom", none)
   _ = pour.deliver(truck("stale", 9000, 0), "tom")
-  expect deadlines(pour)[0].expected == 0
+  expect deadlines(pour)[0].outlook.expected == 0
 }
 
 test "a patch that's filled too slowly can't be covered within the permitted rise" {
@@ -123,5 +125,5 @@ test "concrete that's going into one zone won't cover another" {
 
   pour.advance_to(at(90))
   north = deadlines(pour)[0]
-  expect (north.zone, north.needed, north.expected) == (0, 5000, 1000 + 1000)
+  expect (north.zone, north.outlook.needed, north.outlook.expected) == (0, 5000, 1000 + 1000)
 }

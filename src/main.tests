@@ -1172,16 +1172,25 @@ test "trucks that are too slow to leave the zone its rest are warned of until it
     for truck in 0..9 {
       set_clock(began + 10m * truck)
       _ = site.pour_truck("T{truck}", 8000)
+
+      // Just after these two, the first hour's rate is about 60,000 liters, which would be enough.
+      if truck is 3 | 4 {
+        expect site.warnings() == []
+        continue
+      }
+
       expect site.warnings() == ["deliveries_behind"]
       status = site.foreman.get(site.path)
       due = time_at(status, "zones.0.due")
       expect time_at(status, "warnings.0.due") == due
-      if truck >= 2 {
-        expect time_at(status, "warnings.0.needed_by") == due - 30m
-        expect status.int_at("warnings.0.liters_needed") == status.int_at("zones.0.liters_to_fill")
-      }
+      (by, cover) = if truck < 2 { (due, 8000) } else { (due - 30m, 0) }
+      expect time_at(status, "warnings.0.needed_by") == by
+      expect status.int_at("warnings.0.liters_needed")
+        == status.int_at("zones.0.liters_to_fill") + cover
     }
 
+    set_clock(began + 90m)
+    _ = site.pour_truck("T9", 8000)
     set_clock(began + 91m)
     expect site.warnings() == ["blocked_by_rise"]
   })

@@ -586,29 +586,66 @@ fn Model.patches(self) -> List<(Int, Int)> {
   found
 }
 
+// The patches that have to be full for this one to be covered.
+fn Model.cover_of(self, zone: Int, layer: Int) -> List<(Int, Int)> {
+  cover = min(layer + 1, @setup.volumes[zone].size - 1)
+  @patches().filter(patch => patch == (zone, cover) or patch.1 < cover)
+}
+
+// When a begun patch that isn't full, and has a layer above it, has to be full by, until that
+// time has passed.
+fn Model.fill_by(self, zone: Int, layer: Int) -> Int? {
+  if @is_full(zone, layer) or layer + 1 == @setup.volumes[zone].size { return none }
+  minute = (try @due(zone, layer)) - @setup.rest_minutes[layer + 1]
+  if @minute > minute { none } else { minute }
+}
+
+// The warning for a patch, if those patches won't be full by that minute.
+fn Model.shortfall(self, zone: Int, layer: Int, to_fill: Set<(Int, Int)>, by: Int) -> Shortfall? {
+  liters_needed = to_fill.keys().sum(patch => @room(patch.0, patch.1))
+  liters_expected = @liters_on_site(to_fill) + @liters_per_hour() * (by - @minute) / 60
+  if liters_expected >= liters_needed { return none }
+  Shortfall {
+    zone: zone_names[zone],
+    layer: layer + 1,
+    due: at(try @due(zone, layer)),
+    needed_by: at(by),
+    liters_needed,
+    liters_expected,
+  }
+}
+
+fn Model.shortfall_before_rest(self, zone: Int, layer: Int) -> Shortfall? {
+  by = try @fill_by(zone, layer)
+  var to_fill = Set.of([(zone, layer)])
+  for (other, level) in @patches() {
+    if @due(other, level) is some(due) and due >= @minute and (due, other) < (by, zone) {
+      to_fill.extend(@cover_of(other, level))
+    }
+
+    if @fill_by(other, level) is some(minute) and (minute, other) < (by, zone) {
+      _ = to_fill.add((other, level))
+    }
+  }
+
+  @shortfall(zone, layer, to_fill, by)
+}
+
 fn Model.forecast_warnings(self) -> List<Warning> {
   if @stopped is not none { return [] }
   deadlines =
     @patches().filter_map(((zone, layer)) => @due(zone, layer).map(due => (due, zone, layer)))
   var found = List<Warning>(), to_fill = Set<(Int, Int)>()
   for (due, zone, layer) in deadlines.filter(it => it.0 >= @minute).sorted() {
-    cover = min(layer + 1, @setup.volumes[zone].size - 1)
-    to_fill.extend(@patches().filter(patch => patch == (zone, cover) or patch.1 < cover))
-    liters_needed = to_fill.keys().sum(patch => @room(patch.0, patch.1))
-    liters_expected = @liters_on_site(to_fill) + @liters_per_hour() * (due - @minute) / 60
-    name = zone_names[zone]
-    if liters_expected < liters_needed {
-      found.push(:deliveries_behind(Shortfall {
-        zone: name,
+    to_fill.extend(@cover_of(zone, layer))
+    shortfall = @shortfall(zone, layer, to_fill, due) else @shortfall_before_rest(zone, layer)
+    if shortfall is some(short) { found.push(:deliveries_behind(short)) }
+    if @earliest_start(zone, min(layer + 1, @setup.volumes[zone].size - 1)) > due {
+      found.push(:blocked_by_rise(PatchView {
+        zone: zone_names[zone],
         layer: layer + 1,
         due: at(due),
-        liters_needed,
-        liters_expected,
       }))
-    }
-
-    if @earliest_start(zone, cover) > due {
-      found.push(:blocked_by_rise(PatchView { zone: name, layer: layer + 1, due: at(due) }))
     }
   }
 

@@ -34,7 +34,16 @@ pub Warning is Json { tag = :member("kind") }
 
 pub data ServerTime { clock: Moment }
 pub data PatchView { zone: Text, layer: Int, due: Moment }
-pub data Shortfall { zone: Text, layer: Int, due: Moment, liters_needed: Int, liters_expected: Int }
+
+pub data Shortfall {
+  zone: Text,
+  layer: Int,
+  due: Moment,
+  needed_by: Moment,
+  liters_needed: Int,
+  liters_expected: Int,
+}
+
 pub data RejectedConcrete { load: Int, ticket: Text, zone: Text, layer: Int, liters: Int }
 pub data Doubt { zone: Text, layer: Int, approved: Int, measured: Int }
 pub data LateReport { load: Int, ticket: Text }
@@ -171,13 +180,14 @@ fn coming_misses(pour: Pour) -> List<Warning> {
   var found = List<Warning>()
   for deadline in forecast.deadlines(pour) {
     patch = show_patch(pour, deadline.zone, deadline.layer, deadline.due)
-    if deadline.is_short() {
+    if deadline.outlook.is_short() {
       found.push(:deliveries_behind(Shortfall {
         zone: patch.zone,
         layer: patch.layer,
         due: patch.due,
-        liters_needed: deadline.needed,
-        liters_expected: deadline.expected,
+        needed_by: deadline.outlook.by,
+        liters_needed: deadline.outlook.needed,
+        liters_expected: deadline.outlook.expected,
       }))
     }
 
@@ -288,12 +298,15 @@ spec fn warns_of_doubts(warned: [Warning], pour: Pour) -> Bool {
 
 spec fn warns_of(warned: [Warning], pour: Pour, deadline: Deadline) -> Bool {
   zone = pour.plan.zones.get(deadline.zone) else return false
-  (if deadline.expected < deadline.needed {
+  (if deadline.outlook.expected < deadline.outlook.needed {
     any warning in warned {
       warning is :deliveries_behind(short)
         and short.zone == zone.name
         and short.layer == deadline.layer + 1
         and short.due == deadline.due
+        and short.needed_by == deadline.outlook.by
+        and short.liters_needed == deadline.outlook.needed
+        and short.liters_expected == deadline.outlook.expected
     }
   })
     and if deadline.is_blocked_by_rise {

@@ -23,6 +23,98 @@ test "a patch that the permitted rise won't let be covered is warned of" {
     .has(:blocked_by_rise(PatchView { zone: "north", layer: 1, due: at(120) }))
 }
 
+// The pier with two layers, and these volumes for north and perhaps south.
+fn two_layers(volumes: List<List<Liters>>) -> Pour {
+  plan = pier().plan
+  zones =
+    List.filled_by(volumes.size, i => ZonePlan { name: plan.zones[i].name, liters: volumes[i] })
+  Pour(Plan { ..plan, layers: plan.layers[..2], zones }, at(0))
+}
+
+fn warnings_at(edit pour: Pour, minute: Int) -> List<Warning> {
+  pour.advance_to(at(minute))
+  show(pour, pour.now).warnings
+}
+
+// These are about a zone's first layer, which is due at minute 120.
+fn first_patch(zone: Str) -> PatchView { PatchView { zone, layer: 1, due: at(120) } }
+
+fn behind(zone: Str, needed: Int, expected: Int, by: Int) -> Warning {
+  :deliveries_behind(Shortfall {
+    zone,
+    layer: 1,
+    due: at(120),
+    needed_by: at(by),
+    liters_needed: needed,
+    liters_expected: expected,
+  })
+}
+
+test "a patch has to be full one rest before its deadline" {
+  var pour = two_layers([[88_000, 8000]])
+  for minute in 0..=90 by 10 {
+    pour_truck(edit pour, minute, 8000)
+    warned = warnings_at(edit pour, minute)
+    match minute {
+      0 => expect warned == [behind("north", needed: 88_000, expected: 32_000, by: 120)]
+      20 => expect warned == [behind("north", needed: 64_000, expected: 56_000, by: 90)]
+      // The first hour's rate counts the first truck, so just after these two it looks fast enough.
+      30 | 40 => expect warned == []
+      60 => expect warned == [behind("north", needed: 32_000, expected: 24_000, by: 90)]
+      90 => expect warned == [behind("north", needed: 8000, expected: 0, by: 90)]
+      else => expect warned is [:deliveries_behind(_)]
+    }
+  }
+
+  expect warnings_at(edit pour, 91) == [:blocked_by_rise(first_patch("north"))]
+}
+
+test "trucks that fill a patch in time for its rest get no warning, and miss nothing" {
+  var pour = two_layers([[88_000, 8000]])
+  for minute in 0..=80 by 8 {
+    pour_truck(edit pour, minute, 8000)
+    if minute == 56 { expect warnings_at(edit pour, 60) == [] }
+  }
+
+  expect pour.zones[0].patches[0].filled_at == at(80)
+  pour.advance_to(at(88))
+  last = fresh_load(edit pour, 8000)
+  pour.advance_to(at(110))
+  report(edit pour, last, send(edit pour, last).2)
+  expect pour.phase() is :complete and warnings_at(edit pour, 121) == []
+}
+
+// Each zone takes 40,000 liters and then 1,000. North gets its first 10,000 at minute 0.
+fn two_begun_zones(south_begun: Int) -> Pour {
+  var pour = two_layers([[40_000, 1000], [40_000, 1000]])
+  _ = send(edit pour, fresh_load(edit pour, 10_000))
+  pour.advance_to(at(south_begun))
+  _ = send(edit pour, fresh_load(edit pour, 10_000))
+  for load in [0, 1] { report(edit pour, load, 10_000) }
+  pour
+}
+
+test "when two rests have to start at once, the later zone in the plan needs the liters of both" {
+  var pour = two_begun_zones(south_begun: 0)
+  expect warnings_at(edit pour, 10) == [behind("south", needed: 60_000, expected: 53_333, by: 90)]
+}
+
+test "a rest that can no longer start in time isn't counted toward another zone's" {
+  var pour = two_begun_zones(south_begun: 20)
+  pour.advance_to(at(90))
+  _ = fresh_load(edit pour, 40_000)
+  minute = each(90, 91)
+  south = warnings_at(edit pour, minute).filter_map(it => {
+    if it is :deliveries_behind(short) and short.zone == "south" {
+      short.liters_needed
+    } else {
+      none
+    }
+  })
+
+  expect south == if minute == 90 { [60_000] } else { [] }
+}
+
 // Up to three zones of two layers. The first few have been begun, none is full, and nothing is
 // overdue. Its loads don't expire, so only the rate at which they come can make a patch miss.
 fn random_begun_pour() -> Pour {
