@@ -1196,6 +1196,32 @@ test "trucks that are too slow to leave the zone its rest are warned of until it
   })
 }
 
+test "a deadline is warned of in its last 20 minutes, though enough concrete stands on site"
+    with scenarios {
+  with_server(() => {
+    site = open_site()
+    began = now()
+    _ = site.pour_truck("T1", 8000)
+    set_clock(began + 40m)
+    _ = site.deliver("T2", 8000)
+    set_clock(began + 99m)
+    expect site.warnings() == []
+
+    for minute in [101, 119] {
+      set_clock(began + 1m * minute)
+      status = site.foreman.get(site.path)
+      expect site.warnings() == ["deadline_near", "deadline_near"]
+      for i, zone in ["north", "south"] {
+        start = `{"kind":"deadline_near","zone":"` + zone + `","layer":1,"due":`
+        expect status.json_at("warnings.{i}") == start + status.json_at("zones.{i}.due") + "}"
+      }
+    }
+
+    set_clock(began + 121m)
+    expect site.warnings() == ["needs_decision", "needs_decision"]
+  })
+}
+
 // A scene saved these before loads could be accepted. Its pour is `pier`, but with a first layer of
 // 3,000 mm. T1 put 1,000 liters in north and was rejected, and T2 was then assigned over it.
 const old_data: [(Str, [u8])] = embed "../test/old_data/"
