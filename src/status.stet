@@ -28,6 +28,7 @@ pub type Warning =
   | volume_in_doubt(Doubt)
   | deliveries_behind(Shortfall)
   | blocked_by_rise(PatchView)
+  | deadline_near(PatchView)
   | report_overdue(LateReport)
 
 pub Warning is Json { tag = :member("kind") }
@@ -65,6 +66,7 @@ pub fn show(pour: Pour, clock: Moment) -> Status {
   claim result.next_zone == pour.next_zone().map(zone => copy pour.plan.zones[zone].name)
   claim warns_of_clock(result.warnings, pour, clock)
   claim warns_of_overdue_patches(result.warnings, pour)
+  claim warns_of_near_deadlines(result.warnings, pour)
   claim warns_of_lapses(result.warnings, pour)
   claim warns_of_rejected_concrete(result.warnings, pour)
   claim warns_of_doubts(result.warnings, pour)
@@ -107,6 +109,7 @@ fn warnings(pour: Pour, clock: Moment) -> List<Warning> {
   claim warns_of_rejected_concrete(result, pour)
   claim warns_of_doubts(result, pour)
   claim every deadline in forecast.deadlines(pour) { warns_of(result, pour, deadline) }
+  claim warns_of_near_deadlines(result, pour)
   claim warns_of_lapses(result, pour)
 
   wrong_clock(pour, clock)
@@ -246,6 +249,22 @@ spec fn warns_of_overdue_patches(warned: [Warning], pour: Pour) -> Bool {
       if patch.due is some(due) and pour.now > due {
         any warning in warned {
           warning is :needs_decision(view)
+            and view.zone == pour.plan.zones[position].name
+            and view.layer == layer + 1
+            and view.due == due
+        }
+      }
+    }
+  }
+}
+
+// This doesn't look at the loads, so nothing that's on site or assigned can excuse a silence.
+spec fn warns_of_near_deadlines(warned: [Warning], pour: Pour) -> Bool {
+  pour.stopped is not none or every position, zone in pour.zones {
+    every layer, patch in zone.patches {
+      if patch.due is some(due) and due - 20m <= pour.now <= due {
+        any warning in warned {
+          warning is :deadline_near(view)
             and view.zone == pour.plan.zones[position].name
             and view.layer == layer + 1
             and view.due == due
