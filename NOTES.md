@@ -21,6 +21,7 @@
 13. No measure or revision changes what's in a full patch, reopens it, or removes a missed deadline.
 14. The record always shows the liters that were first entered for a load, and every correction with who made it, when and why.
 15. A correction never lets an untested, rejected or expired load be assigned.
+16. In a pour that isn't stopped, the status warns of every patch's deadline throughout its last 20 minutes.
 
 ## Other rules
 - Layers are whole: no zone starts a layer until every zone has finished the one below. So a stepped (advancing face) pour isn't possible, and one held zone ends up holding the pour.

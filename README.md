@@ -69,6 +69,7 @@ Warnings are in the status, so poll it during a pour. Each has a `kind`:
 |-|-|
 | `deliveries_behind` | What's on site and can be used, and what will come at the present rate, won't cover this patch by its `due`, or won't fill it in time for its zone to rest before then. `liters_needed` and `liters_expected` are counted to `needed_by`, which is `due` or the latest start of that rest |
 | `blocked_by_rise` | The permitted rise won't let this patch be covered in time, however much comes |
+| `deadline_near` | This patch is `due` in 20 minutes or less, whatever is on site or assigned. These come soonest first, and a stopped pour has none |
 | `needs_decision` | This patch has passed its limit, and its zone is held for the engineer |
 | `rejected_in_pier` | This patch has these `liters` of a rejected load. Unless its zone is finished, it's held until the engineer accepts the load |
 | `volume_in_doubt` | This patch's `measured` volume is outside the tolerance of its `approved` one, so look for a void or a leak. Its zone is held until the engineer revises it |

@@ -23,9 +23,8 @@ pub fn Outlook.is_short(self) -> Bool { @expected < @needed }
 // A patch that has to be full by a certain time.
 data Goal { by: Moment, zone: Size, layer: Int }
 
-// The coming deadlines, soonest first. Nobody is trying to meet those of a stopped pour.
+// How each coming deadline stands, soonest first.
 pub fn deadlines(pour: Pour) -> List<Deadline> {
-  if pour.stopped is not none { return [] }
   (coming, per_hour) = (coming_deadlines(pour), liters_per_hour(pour))
   covers = coming.map(((due, zone, layer)) => cover_goal(pour, due, zone, layer))
   goals = covers + coming.filter_map(((due, zone, layer)) => rest_goal(pour, due, zone, layer))
@@ -82,7 +81,20 @@ fn outlook_for(pour: Pour, per_hour: Int, goal: Goal, among: [Goal]) -> Outlook 
   Outlook { by: goal.by, needed, expected: liters_on_site(pour, heights) + to_come }
 }
 
-fn coming_deadlines(pour: Pour) -> List<(Moment, Size, Size)> {
+// Each deadline that hasn't passed, with its zone and layer, soonest first. Nobody is trying to
+// meet those of a stopped pour.
+pub fn coming_deadlines(pour: Pour) -> List<(Moment, Size, Size)> {
+  claim pour.stopped is not none or every position, zone in pour.zones {
+    every layer, patch in zone.patches {
+      if patch.due is some(due) and pour.now <= due {
+        any coming in result {
+          coming.0 == due and coming.1 == position and coming.2 == layer
+        }
+      }
+    }
+  }
+
+  if pour.stopped is not none { return [] }
   var found = List<(Moment, Size, Size)>()
   for position, zone in pour.zones {
     for layer, patch in zone.patches {

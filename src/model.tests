@@ -652,6 +652,22 @@ fn Model.forecast_warnings(self) -> List<Warning> {
   found
 }
 
+fn Model.near_warnings(self) -> List<Warning> {
+  if @stopped is not none { return [] }
+  var found = List<Warning>()
+  for minute in @minute..=@minute + 20 {
+    for (zone, layer) in @patches().filter(it => @due(it.0, it.1) == minute) {
+      found.push(:deadline_near(PatchView {
+        zone: zone_names[zone],
+        layer: layer + 1,
+        due: at(minute),
+      }))
+    }
+  }
+
+  found
+}
+
 // They're by load, and then in the order that its patches got their first of it.
 fn Model.rejection_warnings(self) -> List<Warning> {
   var found = List<Warning>()
@@ -692,7 +708,13 @@ fn Model.warnings(self) -> List<Warning> {
     []
   }
 
-  clock + overdue + @rejection_warnings() + doubts + @forecast_warnings() + lapsed
+  clock
+    + overdue
+    + @rejection_warnings()
+    + doubts
+    + @forecast_warnings()
+    + @near_warnings()
+    + lapsed
 }
 
 fn Model.expect_same_status(self, pour: Pour) {

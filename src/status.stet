@@ -117,6 +117,7 @@ fn warnings(pour: Pour, clock: Moment) -> List<Warning> {
     + rejected_concrete(pour)
     + doubts(pour)
     + coming_misses(pour)
+    + near_deadlines(pour)
     + lapses(pour)
 }
 
@@ -195,6 +196,19 @@ fn coming_misses(pour: Pour) -> List<Warning> {
     }
 
     if deadline.is_blocked_by_rise { found.push(:blocked_by_rise(patch)) }
+  }
+
+  found
+}
+
+fn near_deadlines(pour: Pour) -> List<Warning> {
+  claim warns_of_near_deadlines(result, pour)
+
+  var found = List<Warning>()
+  for (due, zone, layer) in forecast.coming_deadlines(pour) {
+    if due - pour.now <= 20m {
+      found.push(:deadline_near(show_patch(pour, zone, layer, due)))
+    }
   }
 
   found

@@ -1,6 +1,6 @@
 import sim { Sim }
 import ./plan { Layer, Liters, Plan, ZonePlan }
-import ./sample { at, fresh_load, pier, pour_truck, report, send }
+import ./sample { at, fresh_load, pier, pour_truck, report, send, truck }
 
 test "a zone shows when it's ready for its next layer, and when that's due" {
   var pour = pier()
@@ -113,6 +113,42 @@ test "a rest that can no longer start in time isn't counted toward another zone'
   })
 
   expect south == if minute == 90 { [60_000] } else { [] }
+}
+
+fn near(zone: Str) -> Warning { :deadline_near(first_patch(zone)) }
+
+// Both zones' first layers were filled at minute 0, and load 1 has stood untested since minute 40.
+fn untested_truck_on_site() -> Pour {
+  var pour = two_layers([[5000, 5000], [3000, 3000]])
+  pour_truck(edit pour, 0, 8000)
+  pour.advance_to(at(40))
+  _ = pour.deliver(truck("T2", 8000, 40), "tom")
+  pour
+}
+
+test "a deadline is near from exactly 20 minutes before it until it has passed" {
+  var pour = untested_truck_on_site()
+  pour.advance_to(at(100) - 1ms)
+  expect show(pour, pour.now).warnings == []
+  for minute in [100, 120] {
+    expect warnings_at(edit pour, minute) == [near("north"), near("south")]
+  }
+
+  pour.advance_to(at(120) + 1ms)
+  expect show(pour, pour.now).warnings
+    == [:needs_decision(first_patch("north")), :needs_decision(first_patch("south"))]
+}
+
+test "a near deadline is warned of until its patch is covered, or the pour is stopped" {
+  var pour = untested_truck_on_site()
+  pour.advance_to(at(105))
+  pour.approve(1, "tom", none)
+  expect send(edit pour, 1) == (0, 1, 5000)
+  expect warnings_at(edit pour, 105) == [near("north"), near("south")]
+  report(edit pour, 1, 5000)
+  expect warnings_at(edit pour, 105) == [near("south")]
+  pour.stop("eve", "rain")
+  expect warnings_at(edit pour, 105) == []
 }
 
 // Up to three zones of two layers. The first few have been begun, none is full, and nothing is
