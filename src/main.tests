@@ -1222,6 +1222,33 @@ test "a deadline is warned of in its last 20 minutes, though enough concrete sta
   })
 }
 
+test "a truck that's rejected or expires once it's assigned doesn't hide that more is needed"
+    with scenarios {
+  with_server(() => {
+    plan = north_alone("[8000]").replace(`, {"thickness_mm": 300, "cover_minutes": 120}`, "")
+    site = open_site(plan: plan)
+    began = now()
+    _ = site.pour_truck("T1", 1000)
+    set_clock(began + 20m)
+    load = site.approved_load("T2", 7000)
+    expect site.destination(load) == ("north", 1, 7000) and site.warnings() == []
+
+    is_rejected = each(true, false)
+    if is_rejected {
+      site.reject(load)
+      expect site.warnings() == ["deliveries_behind", "report_overdue"]
+    } else {
+      set_clock(began + 111m)
+      expect site.warnings() == ["deliveries_behind", "deadline_near", "report_overdue"]
+    }
+
+    status = site.foreman.get(site.path)
+    expect status.int_at("warnings.0.liters_needed") == 7000
+    expect status.int_at("warnings.0.liters_expected") == if is_rejected { 3333 } else { 0 }
+    expect site.report(load, 1, 7000).json_at("placements.0.is_late") == "true"
+  })
+}
+
 // A scene saved these before loads could be accepted. Its pour is `pier`, but with a first layer of
 // 3,000 mm. T1 put 1,000 liters in north and was rejected, and T2 was then assigned over it.
 const old_data: [(Str, [u8])] = embed "../test/old_data/"
