@@ -25,6 +25,10 @@ data Goal { by: Moment, zone: Size, layer: Int }
 
 // How each coming deadline stands, soonest first.
 pub fn deadlines(pour: Pour) -> List<Deadline> {
+  claim every deadline in result {
+    counts_on_good_concrete(deadline.outlook, pour, liters_per_hour(pour))
+  }
+
   (coming, per_hour) = (coming_deadlines(pour), liters_per_hour(pour))
   covers = coming.map(((due, zone, layer)) => cover_goal(pour, due, zone, layer))
   goals = covers + coming.filter_map(((due, zone, layer)) => rest_goal(pour, due, zone, layer))
@@ -61,6 +65,8 @@ fn rest_goal(pour: Pour, due: Moment, zone: Size, layer: Size) -> Goal? {
 // What it takes to meet a goal along with the sooner ones, and what there will be. In a tie, the
 // zone that's first in the plan is sooner.
 fn outlook_for(pour: Pour, per_hour: Int, goal: Goal, among: [Goal]) -> Outlook {
+  claim counts_on_good_concrete(result, pour, per_hour)
+
   // How many layers of each zone have to be full.
   var heights = List.filled(pour.zones.size, 0)
   for other in among {
@@ -125,6 +131,8 @@ fn earliest_start(pour: Pour, zone: Zone, layer: Int) -> Moment {
 // How much of the concrete on site can go into filling each zone to that height. An assigned liter
 // goes where it was sent, and any other only into a patch that can be started before it expires.
 fn liters_on_site(pour: Pour, heights: [Int]) -> Int {
+  claim result <= good_liters(pour)
+
   var spaces = List<(Moment, Int)>()
   for position, zone in pour.zones {
     for layer in zone.level..min(heights[position], zone.patches.size) {
@@ -176,4 +184,18 @@ pub fn liters_per_hour(pour: Pour) -> Int {
   })
 
   liters * 3_600_000 / span.ms()
+}
+
+// Apart from what's still to come, no more is expected than the good loads have left.
+spec fn counts_on_good_concrete(outlook: Outlook, pour: Pour, per_hour: Int) -> Bool {
+  outlook.expected <= good_liters(pour) + per_hour * (outlook.by - pour.now).ms() / 3_600_000
+}
+
+// What's left in the loads that are neither rejected nor expired, whether or not it's assigned.
+spec fn good_liters(pour: Pour) -> Int {
+  pour.loads.sum(load => if load.rejection is none and pour.now < load.expires_at {
+    load.liters_left()
+  } else {
+    0
+  })
 }

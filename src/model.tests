@@ -7,7 +7,7 @@ import ./plan { Layer, Liters, LitersToFill, Plan, ZonePlan }
 import ./pour { Phase, Pour, ZoneState }
 import ./record { PatchRecord }
 import ./refusal
-import ./sample { at, truck }
+import ./sample { at, report, truck }
 import ./signature { Signature }
 import ./status {
   Doubt, LateReport, PatchView, RejectedConcrete, ServerTime, Shortfall, Warning, ZoneView,
@@ -776,6 +776,15 @@ fn Model.expect_corrections_mend(self, pour: Pour) {
   expect forecast.deadlines(mended) == forecast.deadlines(right)
 }
 
+// A rejected or expired load's assignment leaves the same forecast as if it had been given back.
+fn Model.expect_bad_loads_ignored(self, pour: Pour) {
+  for sent in @open.filter(it => @is_bad(it.load)) {
+    var given_back = copy pour
+    report(edit given_back, sent.load, 0)
+    expect forecast.deadlines(pour) == forecast.deadlines(given_back)
+  }
+}
+
 // Between any two placements, a zone rises no more than is permitted for that time and one hour
 // more, even if the first went in as it was reported, and the last as soon as it was assigned.
 fn expect_permitted_rise(pour: Pour) {
@@ -801,6 +810,7 @@ fn compare(setup: Setup, first_stop: Int) {
     model.expect_same_record(pour)
     model.expect_same_status(pour)
     model.expect_warnings(pour)
+    model.expect_bad_loads_ignored(pour)
     if step % 10 == 0 { model.expect_mistakes_mended(pour) }
     if step % 10 == 5 { model.expect_corrections_mend(pour) }
   }
