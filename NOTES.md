@@ -2,6 +2,7 @@
 
 ## Open questions about the spec
 - **Does a patch that can no longer be full one rest before its deadline still count toward another's `liters_needed`?** For now it doesn't, just as a deadline that has passed doesn't. But it still gets the next trucks, since it's due first. So while one zone has `blocked_by_rise`, the zone after it can fall behind with no `deliveries_behind` of its own.
+- **Should a load that expires on site leave the forecast's rate?** For now it stays in for its hour, since the rate stands for trucks that are still to come. None of its own liters count as on site.
 - **May a load be corrected to less than has been placed and discarded from it?** The ticket sets no floor, but what's waiting would be negative, against rule 3, or an entry would have to go, against rule 6. For now that gets 409 `less_than_used`. So a ticket whose surplus was already discarded, which used to be the way to put it right, can't be corrected to its true liters.
 - **May a load be corrected to less than its open assignment needs?** The assignment has to stay as it was given, so it would promise liters that aren't in the truck, and a report that fits it couldn't be taken. For now that gets 409 `report_awaited`. The foreman reports what really went in, and then it can be corrected.
 
@@ -22,6 +23,7 @@
 14. The record always shows the liters that were first entered for a load, and every correction with who made it, when and why.
 15. A correction never lets an untested, rejected or expired load be assigned.
 16. In a pour that isn't stopped, the status warns of every patch's deadline throughout its last 20 minutes.
+17. The forecast never counts on a rejected or expired load's unplaced concrete.
 
 ## Other rules
 - Layers are whole: no zone starts a layer until every zone has finished the one below. So a stepped (advancing face) pour isn't possible, and one held zone ends up holding the pour.
@@ -51,7 +53,7 @@
 - A partly filled patch that passes its limit needs a decision too, even for the rest of its own concrete. A top patch that one assignment fills has no joint, so it can be late but can't miss a deadline.
 - Only an overdue patch can be decided. If its new deadline passes, that's another miss, and needs another decision. Concrete that's added to the patch afterward gets no more than the plan's limit.
 - After a stop, or once the pour is complete, trucks are still recorded. A stopped pour's uncovered patches go on to miss their deadlines, and it has no forecast.
-- The forecast counts an open assignment toward its own patch alone, even if its load has been rejected or has expired. Other concrete on site, tested or not, counts toward the patches that can be started before it expires. Placing is taken to need no time, and what's still to come is taken to last until it's needed.
+- The forecast counts an open assignment toward its own patch alone, and for nothing once its load has been rejected or has expired. Other concrete on site, tested or not, counts toward the patches that can be started before it expires. Placing is taken to need no time, and what's still to come is taken to last until it's needed.
 - A begun patch that isn't full, with a layer above it in its zone, has to be full one rest before its deadline. Up to and at that time, it gets `deliveries_behind` if it won't be. Its `liters_needed` is then its own need, and what other patches must have sooner, to meet a deadline or to start such a rest. In a tie, the zone that's first in the plan is sooner. A patch gets one such warning at most. If it's short by its deadline, that's the one shown, and its liters count only deadlines, not rests.
 - The forecast's rate is the liters that came in the last hour, leaving out what the foreman discarded, and loads that were rejected or arrived expired. Corrected liters count as having come when their truck did. In the first hour it's measured from the first truck, over at least 30 minutes. That flatters steady trucks, so `deliveries_behind` can drop out for a few minutes after one comes.
 - `blocked_by_rise` is given when the zone's own rest, or that of a zone which has to finish the layer below first, ends after the deadline.

@@ -130,8 +130,9 @@ fn earliest_start(pour: Pour, zone: Zone, layer: Int) -> Moment {
 
 // How much of the concrete on site can go into filling each zone to that height. An assigned liter
 // goes where it was sent, and any other only into a patch that can be started before it expires.
+// A rejected or expired load counts for nothing, even if it's assigned.
 fn liters_on_site(pour: Pour, heights: [Int]) -> Int {
-  claim result <= good_liters(pour)
+  claim result <= good_liters(pour.loads, pour.now)
 
   var spaces = List<(Moment, Int)>()
   for position, zone in pour.zones {
@@ -141,14 +142,20 @@ fn liters_on_site(pour: Pour, heights: [Int]) -> Int {
   }
 
   var usable = 0, supplies = List<(Moment, Int)>()
-  for load in pour.loads {
+  for done, load in pour.loads {
+    invariant usable + supplies.sum(supply => supply.1) <= good_liters(pour.loads[..done], pour.now)
+
+    if load.is_spoiled(pour.now) { continue }
     if load.assignment is some(open) and open.layer < heights[open.zone] { usable += open.liters }
     spare = spare_liters(load, pour.now)
     if spare > 0 { supplies.push((load.expires_at, spare)) }
   }
 
   // A load that lasts longer can go wherever an older one can, so the older is used first.
-  for (expires_at, spare) in supplies.sorted() {
+  supplies.sort()
+  for done, (expires_at, spare) in supplies {
+    invariant usable + supplies[done..].sum(supply => supply.1) <= good_liters(pour.loads, pour.now)
+
     room = spaces.sum(((start, liters)) => if start < expires_at { liters } else { 0 })
     usable = min(usable + spare, room)
   }
@@ -188,14 +195,13 @@ pub fn liters_per_hour(pour: Pour) -> Int {
 
 // Apart from what's still to come, no more is expected than the good loads have left.
 spec fn counts_on_good_concrete(outlook: Outlook, pour: Pour, per_hour: Int) -> Bool {
-  outlook.expected <= good_liters(pour) + per_hour * (outlook.by - pour.now).ms() / 3_600_000
+  outlook.expected
+    <= good_liters(pour.loads, pour.now) + per_hour * (outlook.by - pour.now).ms() / 3_600_000
 }
 
 // What's left in the loads that are neither rejected nor expired, whether or not it's assigned.
-spec fn good_liters(pour: Pour) -> Int {
-  pour.loads.sum(load => if load.rejection is none and pour.now < load.expires_at {
-    load.liters_left()
-  } else {
-    0
+spec fn good_liters(loads: [Load], now: Moment) -> Int {
+  loads.sum(load => {
+    if load.rejection is none and now < load.expires_at { load.liters_left() } else { 0 }
   })
 }

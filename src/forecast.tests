@@ -74,13 +74,13 @@ test "a patch can't be covered while another zone rests below its cover" {
   expect first.is_blocked_by_rise == (south_filled == 21)
 }
 
-test "of a spoiled load, only its open assignment counts as on site" {
+test "none of a spoiled load counts as on site, not even its open assignment" {
   var pour = pier()
   load = fresh_load(edit pour, 8000)
   _ = send(edit pour, load)
   expect liters_on_site(pour, heights: [1, 1]) == 8000
   if each(false, true) { pour.reject(load, "tom", none) } else { pour.advance_to(at(90)) }
-  expect liters_on_site(pour, heights: [1, 1]) == 5000
+  expect liters_on_site(pour, heights: [1, 1]) == 0
   report(edit pour, load, 0)
   expect liters_on_site(pour, heights: [1, 1]) == 0
 }

@@ -548,7 +548,7 @@ fn Model.earliest_start(self, zone: Int, layer: Int) -> Int {
   max(@minute, starts.max() else panic("one was just added"))
 }
 
-// How many of the liters on site can go into these patches. An assigned liter goes where it was
+// How many of the good liters on site can go into these patches. An assigned one goes where it was
 // sent, and each other one is paired with a space that it will last until.
 fn Model.liters_on_site(self, to_fill: Set<(Int, Int)>) -> Int {
   var expiries = List<Int>(), starts = List<Int>()
@@ -559,7 +559,9 @@ fn Model.liters_on_site(self, to_fill: Set<(Int, Int)>) -> Int {
 
   var found = 0
   for (zone, layer) in to_fill {
-    assigned = @open.filter(sent => sent.zone == zone and sent.layer == layer).sum(it => it.liters)
+    assigned = @open
+      .filter(sent => sent.zone == zone and sent.layer == layer and not @is_bad(sent.load))
+      .sum(it => it.liters)
     found += assigned
     starts.grow_by(@room(zone, layer) - assigned, @earliest_start(zone, layer))
   }
@@ -734,7 +736,8 @@ fn Model.expect_same_status(self, pour: Pour) {
 // Once trucks have stopped coming, a patch that the concrete on site can't cover is warned of.
 fn Model.expect_warnings(self, pour: Pour) {
   if @stopped is not none or @trucks.any(it => @minute - it.arrived < 60) { return }
-  on_site = List.filled_by(@trucks.size, load => @waiting(load)).sum()
+  on_site =
+    List.filled_by(@trucks.size, load => if @is_bad(load) { 0 } else { @waiting(load) }).sum()
   warnings = status.show(pour, @clock()).warnings
   for zone, column in @setup.volumes {
     for layer in 0..column.size {
