@@ -1249,6 +1249,41 @@ test "a truck that's rejected or expires once it's assigned doesn't hide that mo
   })
 }
 
+test "a member whose name is an email address can be put on a crew, and taken off it"
+    with scenarios {
+  with_server(() => {
+    site = open_site()
+    for i, name in ["tina@site.example", "tina@site", "x@"] {
+      tina = sign_up(name)
+      for j, sent in [copy name, name.replace("@", "%40")] {
+        site.seat(sent, :tester)
+        load = site.deliver("T{i}-{j}", 8000)
+        expect tina.post("{load}/test", approval).text_at("approval.by") == name
+        site.seat(sent, none)
+        expect tina.get(site.path).status() == 404
+      }
+    }
+
+    expect site.engineer.put("{site.path}/crew/nobody@site.example", `{"role":"tester"}`).status()
+      == 404
+  })
+}
+
+test "an engineer whose name is an email address can be dismissed" with scenarios {
+  with_server(() => {
+    (ann, eve) = (sign_up("ann@site.example"), sign_up("eve"))
+    path = "/pours/{ann.post("/pours", pier).text_at("id")}"
+    expect ann.put("{path}/crew/eve", `{"role":"engineer"}`).status() == 204
+    kill()
+    start([])
+
+    seat = "{path}/crew/ann@site.example"
+    expect ann.put(seat, `{"role":"tester"}`).text_at("error") == "own_role"
+    expect eve.delete(seat).status() == 204
+    expect ann.post("{path}/stop", `{"note":"rain"}`).status() == 404
+  })
+}
+
 // A scene saved these before loads could be accepted. Its pour is `pier`, but with a first layer of
 // 3,000 mm. T1 put 1,000 liters in north and was rejected, and T2 was then assigned over it.
 const old_data: [(Str, [u8])] = embed "../test/old_data/"
