@@ -24,6 +24,7 @@
 15. A correction never lets an untested, rejected or expired load be assigned.
 16. In a pour that isn't stopped, the status warns of every patch's deadline throughout its last 20 minutes.
 17. The forecast never counts on a rejected or expired load's unplaced concrete.
+18. An engineer can give a role to any other member while the crew has room, and can dismiss anyone else on it.
 
 ## Other rules
 - Layers are whole: no zone starts a layer until every zone has finished the one below. So a stepped (advancing face) pour isn't possible, and one held zone ends up holding the pour.
@@ -36,7 +37,7 @@
 - A volume in doubt holds its zone until the engineer revises that patch, even in a stopped pour. Other zones go on, deadlines keep running, and the refusal is `needs_decision`. No decision or acceptance ends a doubt, and a revision neither decides an overdue patch nor accepts a load.
 - Any patch that isn't full can be revised, begun or not, even in a stopped pour. A revision is refused with the first of `no_such_patch`, `already_full`, `report_awaited`, `less_than_placed`, `needs_decision` and `record_full` that applies. One to just what's in the patch makes it full as of then. One to 0 liters gets 400, as in a plan, so a patch that's measured at 0 has to be given some concrete, or the pour stopped.
 - A truck is never held back while a zone can take it. So a patch is begun even when another zone's rest makes its miss certain, which gives `blocked_by_rise`, and the last truck can go to a less urgent zone while the most urgent one rests.
-- Anyone on the site's own network can make an account, and put any member on the crew of a pour that they plan. A member can't leave a crew.
+- Anyone on the site's own network can make an account, and put any member on the crew of a pour that they plan. A member can't leave a crew. A name may look like an email address, but nobody checks that it's theirs.
 - A person has one role in a pour, so an engineer can't also test or place. A pour may have several engineers, and one can change anyone's role but their own. Accounts and pours are never deleted.
 - A repeat of a load's request is refused once its caller has lost that job. A repeat of any other write still gets its first reply, which has at most the pour's id and name. A reply of over about 1 MB, which takes a load with well over a thousand entries, isn't kept, so its repeat gets 409 `already_done`.
 - A zone takes one truck at a time, and a truck has one assignment at a time. Both stay reserved until the foreman reports, even after the assignment lapses. For two pumps, plan two zones.

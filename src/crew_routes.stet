@@ -59,7 +59,9 @@ fn dismiss(caller: SignedIn<Text>, request: Request, id: Str, name: Str) -> Resp
 
 // Returns the id of the member with that name, who mustn't be the caller.
 fn someone_else(tx: Tx, name: Str) -> Text {
-  member = tx.members.by_name(name) else fail error.not_found("Nobody has that name.")
+  // `by_name` skips a name with an @ until that address is confirmed. This service confirms none,
+  // and trusts such a name no more than any other.
+  member = tx.members.any_by_name(name) else fail error.not_found("Nobody has that name.")
   if member.id == tx.user_id {
     fail error.conflict("Another engineer has to change your role.", code: "own_role")
   }

@@ -1,5 +1,6 @@
 // These tests run the real server on a simulated network, disk and clock.
 import json
+import sim { Sim }
 import tasks
 import time
 import server/access_test { Customer }
@@ -1281,6 +1282,33 @@ test "an engineer whose name is an email address can be dismissed" with scenario
     expect ann.put(seat, `{"role":"tester"}`).text_at("error") == "own_role"
     expect eve.delete(seat).status() == 204
     expect ann.post("{path}/stop", `{"note":"rain"}`).status() == 404
+  })
+}
+
+// Each of these means something in an address or a path, or has another case or spelling.
+const name_parts: List<Text> = [
+  "@", ".", "/", "\\", "%", "%2F", "+", " ", "?", "#", ";", ":", "*", "a", "B", "é", "İ",
+  "site.example",
+]
+
+test "whoever can join can be given a role, and dismissed" (_run: u16) with scenarios {
+  with_server(() => {
+    site = open_site()
+    for _ in 0..10 {
+      name = List.filled_by(1 + Sim.below(4), _ => sim.one_of(name_parts)).join("")
+      login = json.object().put("name", name).put("password", "a long password").finish()
+      joined = anonymous().post("/join", login)
+      if joined.status() != 200 {
+        expect joined.text_at("error") is "bad_name" | "taken"
+        continue
+      }
+
+      (member, role) = (as_user(name).with_login(joined), sim.one_of(Role.all))
+      site.seat(name.percent_encode(), role)
+      expect member.get("/pours").text_at("pours.0.role") == role.name
+      site.seat(name.percent_encode(), none)
+      expect member.get(site.path).status() == 404
+    }
   })
 }
 
