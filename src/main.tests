@@ -385,6 +385,24 @@ test "a load from long ago arrives expired, and one from the future is refused" 
   })
 }
 
+test "a load that was batched in the present millisecond isn't from the future" with scenarios {
+  with_server(() => {
+    site = open_site()
+    loads = "{site.path}/loads"
+    present = time_at(site.tester.post(loads, delivery("T1", 8000)), "arrival.at")
+    set_clock(present - 30s)  // The pour's time now stands still.
+    ticket = json.object().put("ticket", "T2").put("liters", 8000)
+
+    refused = site.tester.post(loads, ticket.put("batched_at", present + 1ms).finish())
+    expect refused.status() == 400 and refused.text_at("error") == "batched_in_future"
+    taken = site.tester.post(loads, ticket.put("batched_at", present + 900us).finish())
+    expect taken.status() == 201 and time_at(taken, "batched_at") == present + 900us
+    kill()
+    start([])
+    expect site.tester.get("{site.path}/record").json_at("loads.1") == taken.body
+  })
+}
+
 test "a time that RFC 3339 can't give in UTC is kept out of the record" with scenarios {
   with_server(() => {
     site = open_site()

@@ -46,7 +46,7 @@ def call(token, method, path, body=None, refusal=None):
 
 
 def deliver(number, refusal=None):
-    batched = datetime.datetime.now(datetime.timezone.utc) - datetime.timedelta(minutes=20)
+    batched = datetime.datetime.now(datetime.timezone.utc)  # This has microseconds.
     ticket = {"ticket": f"{number:080}", "liters": 8000, "batched_at": batched.isoformat()}
     return call(tester, "POST", f"{pour}/loads", ticket, refusal)
 
