@@ -97,6 +97,13 @@ pub fn Pour.deliver(edit self, take delivery: Delivery, by: Str) -> Size {
       and @loads[result].approval is none
   }
 
+  // The pour's time has lost the clock's microseconds, and no ticket is blamed for that.
+  claim every clock: Moment {
+    if delivery.batched_at <= clock and clock.round_down(1ms) <= @now {
+      never (fails Refusal.batched_in_future)
+    }
+  }
+
   if delivery.batched_at > @now { fail Refusal.batched_in_future }
   if delivery.batched_at < year_zero { fail Refusal.batched_too_early }
   if @loads.any(load => is_same_ticket(load.delivery.ticket, delivery.ticket)) {
