@@ -48,7 +48,7 @@
 - A rejected load holds each zone that got any of it, in whichever layer, and whether it was rejected before or after the report. Each such load needs its own acceptance. A finished zone stays `done`, and an unfinished one is `held` even in a stopped pour. Deadlines keep running, and the forecast takes no account of the hold.
 - An acceptance is refused with the first of `not_rejected`, `report_awaited`, `nothing_placed` and `already_accepted` that applies. It's taken even in a stopped or complete pour, or a full record. It doesn't decide an overdue patch, and a decision doesn't accept a load. An engineer who won't accept a load stops the pour.
 - An assignment that an earlier release gave over rejected concrete counts as having lapsed at that rejection, so its `place_by` is before it was given.
-- A ticket can be delivered once in a pour, whatever its letter case, and can't be batched in the future or before the year 0. Only its liters can be corrected.
+- A ticket can be delivered once in a pour, whatever its letter case, and can't be batched in a later millisecond than the pour's present time, or before the year 0. Only its liters can be corrected.
 - A load's delivered liters are those of its latest correction, in the load, the totals, new assignments and the forecast. What's waiting changes by the difference, or what's discarded if the rest of the load counts as that. Its number, ticket, verdicts, expiry and open assignment stay as they were.
 - A load can be corrected more than once, after it's been used, rejected or has expired, and in a stopped or complete pour. A correction is refused with the first of `no_such_load`, `record_full`, `no_change`, `less_than_used` and `report_awaited` that applies.
 - A partly filled patch that passes its limit needs a decision too, even for the rest of its own concrete. A top patch that one assignment fills has no joint, so it can be late but can't miss a deadline.

@@ -86,7 +86,8 @@ pub fn Pour.is_clock_behind(self, clock: Moment) -> Bool { @now - clock > 1m }
 // Returns the new load's position.
 pub fn Pour.deliver(edit self, take delivery: Delivery, by: Str) -> Size {
   claim succeeds
-    == (year_zero <= delivery.batched_at <= @now
+    == (year_zero <= delivery.batched_at
+      and delivery.batched_at.ms() <= @now.ms()
       and old @loads.size < 2_000
       and every load in old @loads { not is_same_ticket(load.delivery.ticket, delivery.ticket) })
 
@@ -104,7 +105,7 @@ pub fn Pour.deliver(edit self, take delivery: Delivery, by: Str) -> Size {
     }
   }
 
-  if delivery.batched_at > @now { fail Refusal.batched_in_future }
+  if delivery.batched_at.ms() > @now.ms() { fail Refusal.batched_in_future }
   if delivery.batched_at < year_zero { fail Refusal.batched_too_early }
   if @loads.any(load => is_same_ticket(load.delivery.ticket, delivery.ticket)) {
     fail Refusal.duplicate_ticket

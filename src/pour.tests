@@ -402,7 +402,7 @@ fn is_rfc_3339(moment: Moment) -> Bool { json.encode(moment).bytes[1..5].all(it 
 test "a load is refused, or its times can be sent" (batched_at: Moment) {
   var pour = pier()
   load = pour.deliver(Delivery { ticket: "T1", liters: 1, batched_at }, "tom") catch _ {
-    expect batched_at > pour.now or not is_rfc_3339(batched_at)
+    expect batched_at >= pour.now + 1ms or not is_rfc_3339(batched_at)
     return
   }
 

@@ -236,7 +236,7 @@ pub fn keeps_loads(before: Pour, after: Pour) -> Bool {
 
 fn has_just_arrived(load: Load, pour: Pour) -> Bool {
   load.arrival.at == pour.now
-    and load.delivery.batched_at <= pour.now
+    and load.delivery.batched_at.ms() <= pour.now.ms()
     and load.expires_at == load.delivery.batched_at + 1m * pour.plan.load_life_minutes
     and load.approval is none
     and load.rejection is none
