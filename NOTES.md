@@ -3,8 +3,6 @@
 ## Open questions about the spec
 - **Does a patch that can no longer be full one rest before its deadline still count toward another's `liters_needed`?** For now it doesn't, just as a deadline that has passed doesn't. But it still gets the next trucks, since it's due first. So while one zone has `blocked_by_rise`, the zone after it can fall behind with no `deliveries_behind` of its own.
 - **Should a load that expires on site leave the forecast's rate?** For now it stays in for its hour, since the rate stands for trucks that are still to come. None of its own liters count as on site.
-- **May a load be corrected to less than has been placed and discarded from it?** The ticket sets no floor, but what's waiting would be negative, against rule 3, or an entry would have to go, against rule 6. For now that gets 409 `less_than_used`. So a ticket whose surplus was already discarded, which used to be the way to put it right, can't be corrected to its true liters.
-- **May a load be corrected to less than its open assignment needs?** The assignment has to stay as it was given, so it would promise liters that aren't in the truck, and a report that fits it couldn't be taken. For now that gets 409 `report_awaited`. The foreman reports what really went in, and then it can be corrected.
 
 ## Rules that must always hold
 1. Concrete that is untested, rejected or expired is never assigned.
@@ -50,6 +48,7 @@
 - An assignment that an earlier release gave over rejected concrete counts as having lapsed at that rejection, so its `place_by` is before it was given.
 - A ticket can be delivered once in a pour, whatever its letter case, and can't be batched in a later millisecond than the pour's present time, or before the year 0. Only its liters can be corrected.
 - A load's delivered liters are those of its latest correction, in the load, the totals, new assignments and the forecast. What's waiting changes by the difference, or what's discarded if the rest of the load counts as that. Its number, ticket, verdicts, expiry and open assignment stay as they were.
+- A load can't be corrected to less than was placed and discarded from it (`less_than_used`), nor to less than that and its open assignment (`report_awaited`).
 - A load can be corrected more than once, after it's been used, rejected or has expired, and in a stopped or complete pour. A correction is refused with the first of `no_such_load`, `record_full`, `no_change`, `less_than_used` and `report_awaited` that applies.
 - A partly filled patch that passes its limit needs a decision too, even for the rest of its own concrete. A top patch that one assignment fills has no joint, so it can be late but can't miss a deadline.
 - Only an overdue patch can be decided. If its new deadline passes, that's another miss, and needs another decision. Concrete that's added to the patch afterward gets no more than the plan's limit.
