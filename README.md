@@ -107,6 +107,7 @@ Here a *measure* is a report's `liters_to_fill`, and a zone is *open* when it ne
 
 **A pour does what it's asked** (src/pour.stet):
 
+- A truck is only refused as `batched_in_future` if it was batched in a later millisecond than the pour's time.
 - A load that's approved, not rejected and not expired, with concrete left and no open assignment, is assigned whenever a zone is open, unless the record is full or the clock is behind. It goes to the open zone with the earliest deadline, for as much as fits. It's given no longer than its expiry, that zone's deadlines or its patch's time limit allow.
 - A report is taken if it fits its assignment, or has a measure and fits what's in the truck, unless the zone has an overdue patch. The patch's time limit counts from no later than the assignment, however late the concrete is reported. A report is marked late when some concrete went in and the assignment had lapsed, and never otherwise.
 - After a report, the patch needs what was measured, or with no measure, what it needed before less what went in. It's in doubt if the measure is outside tolerance, and never otherwise. If it isn't in doubt and needs no more, it's full.
@@ -116,13 +117,14 @@ Here a *measure* is a report's `liters_to_fill`, and a zone is *open* when it ne
 - A load can always be rejected, once, and an unfinished pour can always be stopped. A rejected load with liters placed and no open assignment can always be accepted, once.
 - An acceptance covers that one load, and decides no overdue patch. A revision decides none either, and neither a decision nor a revision accepts a load.
 
-**What the crew is shown** (src/views.stet, src/record.stet and src/status.stet):
+**What the crew is shown** (src/views.stet, src/record.stet, src/status.stet and src/forecast.stet):
 
 - An open assignment has the zone, layer and liters that were assigned. Its `place_by` is never after the load's expiry. It's cut short by a stop, or by the rejection of that load or of one that's in its zone. That it stays cut short after an acceptance is only tested.
 - The record has every load, with its verdicts, acceptance, discards, corrections and placements as they were stored, and the liters that were first entered. It has every patch, with its volumes, `filled_at` and revisions, and every missed deadline.
 - The totals of delivered, placed, waiting and discarded liters are those of the loads.
 - The status has each zone's true `ready_at`, `due` and `liters_to_fill`, and calls it `open` exactly when it is, even if the clock is behind or the record is full.
-- The status warns of a clock that's behind, and of every overdue patch, volume in doubt, lapsed assignment and patch with rejected concrete that hasn't been accepted. It also warns of every shortfall or blocked patch that the forecast finds. **The forecast itself is only tested,** so it isn't proved that `deliveries_behind` comes when it should, or has the right liters.
+- The status warns of a clock that's behind, and of every overdue patch, volume in doubt, lapsed assignment and patch with rejected concrete that hasn't been accepted. Unless the pour is stopped, it warns of every patch's deadline throughout its last 20 minutes.
+- The status also warns of every shortfall or blocked patch that the forecast finds, with the forecast's liters and `needed_by`. The forecast never expects more than is left in the loads that are neither rejected nor expired, plus what will come at the present rate. **The rest of the forecast is only tested,** including that rate, so it isn't proved that `deliveries_behind` comes when it should, or has the right liters.
 
 **Outsiders are kept out** (src/access.stet and src/privacy.stet). A route can only read a pour for a member of its crew whose role allows the action. When someone else asks for it, nothing that has happened in the pour or its crew makes any difference to their answer.
 
@@ -130,16 +132,17 @@ Here a *measure* is a report's `liters_to_fill`, and a zone is *open* when it ne
 
 - They go by what has been reported. Concrete that's in the pier but not yet reported starts no deadline and holds no zone. A top patch that's filled by one report can be marked late, but never misses a deadline.
 - They don't cover reading a request or writing its reply. So it's only tested that a request acts on the load, zone and liters that it names, is signed with the caller's name, is read at the present time and gets the right JSON. The same goes for which refusal is given when several apply, and the order of the record's lists.
-- It isn't proved that an engineer can put someone on the crew or take them off. That's tested, but REVIEWS.md has a case in which it fails.
+- It isn't proved that an engineer can put someone on the crew or take them off. That's tested, with email addresses and other odd names.
 - The proof about outsiders doesn't cover `GET /pours`, the list of a crew, a reply that's stored for a repeated request, or how long a reply takes. All but the last are tested.
 - They believe the server's clock. If it's set back, a missed deadline or an expiry can be undone, unless a change to the pour was saved after it. That several small steps back are noticed, once they add up to over a minute, is only tested.
 - They trust the store and the sign-in library, and say nothing of a request that panics, which saves nothing.
 
 ## What's only tested, or checked as it runs
 
-- **Tested against a slow model,** on random plans and with a stop: the forecast, each zone's state, the exact deadlines and `place_by`, ties between zones, when a discard is allowed, the rise itself, and that no warning or missed deadline is made up.
+- **Tested against a slow model,** on random plans and with a stop: the forecast, each zone's state, the exact deadlines and `place_by`, ties between zones, when a discard is allowed, the rise itself, the order of the warnings, and that no warning or missed deadline is made up.
+- **Tested by pouring on,** in small pours of two layers, with no patch full yet and loads that last: when trucks keep to the status's rate, some begun patch misses just if the status forecast a miss.
 - **Tested on the whole server, in simulation:** each route as each kind of caller, that an outsider's replies are the same with and without another crew's pour, requests at the same time, what a repeated request is shown, pours that earlier releases saved, crashes, power losses and disk faults.
 - **Checked on every write:** the limits of 100 people in a crew and 1,000 pours for a member. `State.rules` also checks its proved rules again, and tests show that they refuse bad changes.
-- **Size:** a pour is saved whole at each change. At every limit at once (slow/record_limits.sh), the slowest request took about 0.2 s, and in a pour of 200 trucks a change took under 30 ms.
+- **Size:** a pour is saved whole at each change. At every limit at once (slow/record_limits.sh), the slowest request took about 0.2 s, and in a pour of 200 trucks a change took under 30 ms. With 2,000 trucks on site and 100 deadlines, the status took about 50 ms.
 
 The service only knows what it's told, so it can't stop a crew that pours without an assignment. NOTES.md has the choices made where the spec is silent.
