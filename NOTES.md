@@ -1,28 +1,19 @@
 # Notes
 
-## Open questions about the spec
-- **Does a patch that can no longer be full one rest before its deadline still count toward another's `liters_needed`?** For now it doesn't, just as a deadline that has passed doesn't. But it still gets the next trucks, since it's due first. So while one zone has `blocked_by_rise`, the zone after it can fall behind with no `deliveries_behind` of its own.
-- **Should a load that expires on site leave the forecast's rate?** For now it stays in for its hour, since the rate stands for trucks that are still to come. None of its own liters count as on site.
-
 ## Rules that must always hold
-1. Concrete that is untested, rejected or expired is never assigned.
+1. Concrete that is untested, rejected or expired is never assigned, even after a correction.
 2. No layer is started over an unfinished one, and no patch is assigned more than it still needs.
 3. Every delivered liter is placed, waiting or discarded, and the liters that left the trucks are the liters in the pier.
 4. Nothing goes on top of a patch that has passed its time limit until the engineer has decided.
-5. No zone starts a layer sooner than the permitted rise allows, counted from when the patch below was full. Over any stretch of time, no zone rises by more than is permitted for that time and one hour more, unless its pour was planned before thick layers were refused.
-6. The record never loses a load, a verdict, a placement, a measure, a discard, a correction, a decision, a revision, an acceptance or a missed deadline.
-7. Only a pour's crew can see it, and each of them can only do their own job.
-8. A stop is for good: nothing is assigned after it.
+5. Nothing is assigned to a zone with rejected concrete that the engineer hasn't accepted, or with a volume in doubt.
+6. Nothing is assigned after a stop, which is for good, or while the clock is more than a minute behind the pour's last change.
+7. No zone starts a layer sooner than the permitted rise allows, counted from when the patch below was full. Over any stretch of time, no zone rises by more than is permitted for that time and one hour more, unless its pour was planned before thick layers were refused.
+8. A patch is only full when what's in it is within tolerance of its approved volume. No measure or revision then changes what's in it, or reopens it.
 9. The foreman is never given longer than an assignment lasts, and concrete that's reported after it has lapsed is marked late.
-10. Nothing is assigned to a zone with rejected concrete in it until the engineer has accepted that load.
-11. Nothing is assigned while the clock is more than a minute behind the pour's last change.
-12. A patch is only full when what's in it is within tolerance of its approved volume, and nothing is assigned to a zone whose volume is in doubt.
-13. No measure or revision changes what's in a full patch, reopens it, or removes a missed deadline.
-14. The record always shows the liters that were first entered for a load, and every correction with who made it, when and why.
-15. A correction never lets an untested, rejected or expired load be assigned.
-16. In a pour that isn't stopped, the status warns of every patch's deadline throughout its last 20 minutes.
-17. The forecast never counts on a rejected or expired load's unplaced concrete.
-18. An engineer can give a role to any other member while the crew has room, and can dismiss anyone else on it.
+10. The record never loses a load, a verdict, a placement, a measure, a discard, a correction, a decision, a revision, an acceptance or a missed deadline. It always shows the liters that were first entered for a load, and who made each correction, when and why.
+11. In a pour that isn't stopped, the status warns of every patch's deadline throughout its last 20 minutes.
+12. The forecast never counts on a rejected or expired load's unplaced concrete.
+13. Only a pour's crew can see it, and each of them can only do their own job. An engineer can give a role to any other member while the crew has room, and can dismiss anyone else on it.
 
 ## Other rules
 - Layers are whole: no zone starts a layer until every zone has finished the one below. So a stepped (advancing face) pour isn't possible, and one held zone ends up holding the pour.
@@ -54,8 +45,8 @@
 - Only an overdue patch can be decided. If its new deadline passes, that's another miss, and needs another decision. Concrete that's added to the patch afterward gets no more than the plan's limit.
 - After a stop, or once the pour is complete, trucks are still recorded. A stopped pour's uncovered patches go on to miss their deadlines, and it has no forecast.
 - The forecast counts an open assignment toward its own patch alone, and for nothing once its load has been rejected or has expired. Other concrete on site, tested or not, counts toward the patches that can be started before it expires. Placing is taken to need no time, and what's still to come is taken to last until it's needed.
-- A begun patch that isn't full, with a layer above it in its zone, has to be full one rest before its deadline. Up to and at that time, it gets `deliveries_behind` if it won't be. Its `liters_needed` is then its own need, and what other patches must have sooner, to meet a deadline or to start such a rest. In a tie, the zone that's first in the plan is sooner. A patch gets one such warning at most. If it's short by its deadline, that's the one shown, and its liters count only deadlines, not rests.
-- The forecast's rate is the liters that came in the last hour, leaving out what the foreman discarded, and loads that were rejected or arrived expired. Corrected liters count as having come when their truck did. In the first hour it's measured from the first truck, over at least 30 minutes. That flatters steady trucks, so `deliveries_behind` can drop out for a few minutes after one comes.
+- A begun patch that isn't full, with a layer above it in its zone, has to be full one rest before its deadline. Up to and at that time, it gets `deliveries_behind` if it won't be. Its `liters_needed` is then its own need, and what other patches must have sooner, to meet a deadline or to start such a rest. In a tie, the zone that's first in the plan is sooner. A patch that can no longer start its rest in time isn't counted toward another's rest. A patch gets one such warning at most. If it's short by its deadline, that's the one shown, and its liters count only deadlines, not rests.
+- The forecast's rate is the liters that came in the last hour, leaving out what the foreman discarded, and loads that were rejected or arrived expired. A load that expires on site stays in the rate for its hour. Corrected liters count as having come when their truck did. In the first hour it's measured from the first truck, over at least 30 minutes. That flatters steady trucks, so `deliveries_behind` can drop out for a few minutes after one comes.
 - `blocked_by_rise` is given when the zone's own rest, or that of a zone which has to finish the layer below first, ends after the deadline.
 - A plan is refused if a zone's rest before a layer would use up the time limit of the layer below. A new plan is also refused if any layer is thicker than one hour's permitted rise.
 - Apart from `batched_at`, times are the server's. A pour's time never goes back before its last change, even if the clock does, and every write but an assignment is then taken and dated at that change. A change to the crew doesn't count as one. `clock_behind` is only the refusal if the assignment would otherwise be given.
