@@ -2,31 +2,19 @@
 import json
 import sim { Sim }
 import tasks
-import time
 import server/access_test { Customer }
 import server/request_search
 import server/scenarios {
   Reply, TestClient, checkpoint, anonymous, as_user, kill, start, stored_rows, move_clock,
 }
 import server/two_worlds
+import ./scenes/site {
+  Site, acceptance, approval, correction, corrections_at, decision, delivery, log_in, now,
+  open_site, pier, revision, set_clock, sign_up, time_at,
+}
 import ./state { Role }
 
 fn with_server(scenario: fn()) { scenarios.run(main, scenario) }
-
-fn sign_up(name: Str) -> TestClient {
-  as_user(name).with_login(anonymous().post("/join", "name={name}&password={name}+password", :form))
-}
-
-// Two zones and two layers. A zone rests for 30 minutes between its layers.
-const pier = """
-  \{
-    "name": "Pier 4", "load_life_minutes": 90, "max_rise_mm_per_hour": 600,
-    "layers": [
-      \{"thickness_mm": 300, "cover_minutes": 120}, \{"thickness_mm": 300, "cover_minutes": 120}
-    ],
-    "zones": [\{"name": "north", "liters": [5000, 5000]}, \{"name": "south", "liters": [3000, 3000]}]
-  }
-  """
 
 test "a plan is saved, unless it can't be followed" with scenarios {
   with_server(() => {
@@ -63,18 +51,6 @@ test "a layer that's thicker than an hour's rise has to be split" with scenarios
   })
 }
 
-// A pour and its crew. `path` is the pour's.
-data Site { path: Text, engineer: TestClient, tester: TestClient, foreman: TestClient }
-
-fn open_site(name: Str = "acme", plan: Str = pier) -> Site {
-  engineer = sign_up("{name}-eve")
-  path = "/pours/{engineer.post("/pours", plan.replace("Pier", name)).text_at("id")}"
-  (tester, foreman) = (sign_up("{name}-tom"), sign_up("{name}-fay"))
-  expect engineer.put("{path}/crew/{name}-tom", `{"role":"tester"}`).status() == 204
-  expect engineer.put("{path}/crew/{name}-fay", `{"role":"foreman"}`).status() == 204
-  Site { path, engineer, tester, foreman }
-}
-
 test "the engineer chooses the crew, and nobody else sees the pour" with scenarios {
   with_server(() => {
     Site { path, engineer, tester, foreman } = open_site()
@@ -89,19 +65,6 @@ test "the engineer chooses the crew, and nobody else sees the pour" with scenari
     expect tester.get("/pours").int_at("pours.size") == 0
   })
 }
-
-fn now() -> Moment { Moment.from_ms(checkpoint().at) }
-
-fn delivery(ticket: Str, liters: Int) -> Text {
-  json.object().put("ticket", ticket).put("liters", liters).put("batched_at", now() - 1s).finish()
-}
-
-// Delivers a truck that has just been batched, and returns its path.
-fn Site.deliver(self, ticket: Str, liters: Int) -> Text {
-  "{@path}/loads/{@tester.post("{@path}/loads", delivery(ticket, liters)).int_at("load")}"
-}
-
-const approval = `{"verdict":"approved"}`
 
 test "a tester judges a truck, and the foreman discards from it" with scenarios {
   with_server(() => {
@@ -123,19 +86,6 @@ test "the foreman can receive a truck too, but the engineer can't" with scenario
     expect site.foreman.post("{site.path}/loads", delivery("T1", 8000)).text_at("arrival.by")
       == "acme-fay"
   })
-}
-
-fn Site.approved_load(self, ticket: Str, liters: Int) -> Text {
-  load = @deliver(ticket, liters)
-  expect @tester.post("{load}/test", approval).status() == 200
-  load
-}
-
-fn Site.assign(self, load: Str) -> Reply { @foreman.post("{load}/assignments", "") }
-
-fn Site.report(self, load: Str, assignment: Int, liters: Int) -> Reply {
-  body = json.object().put("assignment", assignment).put("liters", liters).finish()
-  @foreman.post("{load}/placements", body)
 }
 
 test "trucks that ask at the same time are sent to different zones" with scenarios {
@@ -233,11 +183,6 @@ test "the record has each note and verdict, and a rejected load's discards" with
   })
 }
 
-fn Site.warnings(self) -> List<Text> {
-  status = @foreman.get(@path)
-  List.filled_by(status.int_at("warnings.size"), i => status.text_at("warnings.{i}.kind"))
-}
-
 test "the status warns before a deadline is missed, and after" with scenarios {
   with_server(() => {
     site = open_site()
@@ -258,8 +203,6 @@ test "the status warns before a deadline is missed, and after" with scenarios {
   })
 }
 
-const decision = `{"zone":"North","layer":1,"cover_minutes":60,"note":"still plastic"}`
-
 test "a deadline that passes while the server is down needs the engineer" with scenarios {
   with_server(() => {
     site = open_site()
@@ -278,10 +221,6 @@ test "a deadline that passes while the server is down needs the engineer" with s
     expect site.engineer.post("{site.path}/decisions", decision).status() == 204
     expect site.assign(second).int_at("open_assignment.layer") == 2
   })
-}
-
-fn time_at(reply: Reply, path: Str) -> Moment {
-  time.parse(reply.text_at(path)) else panic("it's a time")
 }
 
 test "a decision is for the patch and the time that it names, and outlasts a clock that's set back"
@@ -315,8 +254,6 @@ test "a decision is for the patch and the time that it names, and outlasts a clo
       == record.json_at("missed_deadlines")
   })
 }
-
-fn set_clock(time: Moment) { move_clock(time - now()) }
 
 test "a clock that's set back is warned of, and nothing is assigned until it catches up"
     with scenarios {
@@ -435,48 +372,6 @@ test "the record has where each load went, and misses whether or not they're dec
     expect record.text_at("missed_deadlines.1.zone") == "south"
     expect not record.json_at("missed_deadlines.1").contains("decision")
   })
-}
-
-// A truck comes, and is emptied wherever it's sent. Returns its path.
-fn Site.pour_truck(self, ticket: Str, liters: Int) -> Text {
-  load = @approved_load(ticket, liters)
-  loop {
-    told = @assign(load)
-    number = told.int_at("open_assignment.assignment")
-    reported = @report(load, number, told.int_at("open_assignment.liters"))
-    if reported.int_at("liters.waiting") == 0 { return load }
-  }
-}
-
-// Assigns a load, and returns the zone, the layer and the liters.
-fn Site.destination(self, load: Str) -> (Text, Int, Int) {
-  told = @assign(load)
-  (
-    told.text_at("open_assignment.zone"),
-    told.int_at("open_assignment.layer"),
-    told.int_at("open_assignment.liters"),
-  )
-}
-
-fn Site.reject(self, load: Str) {
-  expect @tester.post("{load}/test", `{"verdict":"rejected"}`).status() == 200
-}
-
-fn Site.zone_states(self) -> List<Text> {
-  status = @foreman.get(@path)
-  List.filled_by(status.int_at("zones.size"), i => status.text_at("zones.{i}.state"))
-}
-
-fn Site.accept(self, load: Str) -> Reply { @engineer.post("{load}/acceptance", acceptance) }
-
-const acceptance = `{"note":"cores are sound"}`
-
-// Each warning of that kind, as JSON.
-fn Site.warnings_of(self, kind: Str) -> List<Text> {
-  status = @foreman.get(@path)
-  List
-    .filled_by(status.int_at("warnings.size"), i => status.json_at("warnings.{i}"))
-    .filter(warning => warning.contains(kind))
 }
 
 test "a load that's rejected once it's in the pier is warned of, and isn't built over until it's accepted"
@@ -667,19 +562,6 @@ test "a repeated acceptance is answered only while its caller is an engineer" wi
   })
 }
 
-fn revision(zone: Str, layer: Int, liters: Int) -> Text {
-  json.object()
-    .put("zone", zone)
-    .put("layer", layer)
-    .put("liters", liters)
-    .put("note", "resurveyed")
-    .finish()
-}
-
-fn Site.revise(self, zone: Str, layer: Int, liters: Int) -> Reply {
-  @engineer.post("{@path}/volumes", revision(zone, layer, liters))
-}
-
 test "only the engineer revises a volume, with a note, and the record keeps each revision"
     with scenarios {
   with_server(() => {
@@ -728,15 +610,6 @@ test "a truck that asks as its patch is revised gets the new volume, or keeps th
   })
 }
 
-fn Site.measure(self, load: Str, assignment: Int, liters: Int, to_fill: Int) -> Reply {
-  body = json.object()
-    .put("assignment", assignment)
-    .put("liters", liters)
-    .put("liters_to_fill", to_fill)
-    .finish()
-  @foreman.post("{load}/placements", body)
-}
-
 test "a measure fills a patch at its planned volume, and holds the zone at any other"
     with scenarios {
   with_server(() => {
@@ -779,16 +652,6 @@ fn tolerant_site() -> (Site, Text) {
   load = site.approved_load("T1", 8000)
   expect site.destination(load) == ("north", 1, 5000)
   (site, load)
-}
-
-// North's state, how many of its layers are full, and the liters that it has to fill.
-fn Site.north(self) -> (Text, Int, Int) {
-  status = @foreman.get(@path)
-  (
-    status.text_at("zones.0.state"),
-    status.int_at("zones.0.layers_full"),
-    status.int_at("zones.0.liters_to_fill"),
-  )
 }
 
 fn Site.expect_doubt(self, measured: Int) {
@@ -977,21 +840,6 @@ test "a revision that's sent along with a measure is refused, or ends its doubt"
     } else {
       expect revised.text_at("error") == "report_awaited" and site.north() == ("held", 0, 0)
     }
-  })
-}
-
-fn correction(liters: Int) -> Text {
-  json.object().put("liters", liters).put("note", "mistyped").finish()
-}
-
-fn Site.correct(self, load: Str, liters: Int) -> Reply {
-  @tester.post("{load}/corrections", correction(liters))
-}
-
-// The liters that each of a load's corrections is from and to. `load` is its place in the reply.
-fn corrections_at(reply: Reply, load: Str) -> List<(Int, Int)> {
-  List.filled_by(reply.int_at("{load}.corrections.size"), i => {
-    (reply.int_at("{load}.corrections.{i}.from"), reply.int_at("{load}.corrections.{i}.to"))
   })
 }
 
@@ -1334,11 +1182,6 @@ test "whoever can join can be given a role, and dismissed" (_run: u16) with scen
 // 3,000 mm. T1 put 1,000 liters in north and was rejected, and T2 was then assigned over it.
 const old_data: [(Str, [u8])] = embed "../test/old_data/"
 
-fn log_in(name: Str) -> TestClient {
-  as_user(name)
-    .with_login(anonymous().post("/login", "name={name}&password={name}+password", :form))
-}
-
 // Starts the server on these files, and returns their one pour.
 fn reopen_site(files: [(Str, [u8])]) -> Site {
   for (name, bytes) in files { scenarios.write_file("data/{name}", bytes) }
@@ -1520,17 +1363,6 @@ test "a repeated request changes nothing, and shows its load as the record does"
 
     site.expect_true_repeats(ticket)
   })
-}
-
-// With no role, it dismisses them.
-fn Site.seat(self, name: Str, role: Role?) {
-  seat = "{@path}/crew/{name}"
-  changed = match role {
-    some(given) => @engineer.put(seat, json.object().put("role", given.name).finish())
-    none => @engineer.delete(seat)
-  }
-
-  expect changed.status() == 204
 }
 
 const seats: List<Role?> = [none, :engineer, :tester, :foreman]

@@ -1,0 +1,176 @@
+// What the scenes share: a pour on the real server, with a crew to work on it.
+import json
+import time
+import server/scenarios { Reply, TestClient, anonymous, as_user, checkpoint, move_clock }
+import ../state { Role }
+
+pub fn now() -> Moment { Moment.from_ms(checkpoint().at) }
+
+pub fn set_clock(time: Moment) { move_clock(time - now()) }
+
+pub fn time_at(reply: Reply, path: Str) -> Moment {
+  time.parse(reply.text_at(path)) else panic("it's a time")
+}
+
+pub fn sign_up(name: Str) -> TestClient {
+  as_user(name).with_login(anonymous().post("/join", "name={name}&password={name}+password", :form))
+}
+
+pub fn log_in(name: Str) -> TestClient {
+  as_user(name)
+    .with_login(anonymous().post("/login", "name={name}&password={name}+password", :form))
+}
+
+// Two zones and two layers. A zone rests for 30 minutes between its layers.
+pub const pier = """
+  \{
+    "name": "Pier 4", "load_life_minutes": 90, "max_rise_mm_per_hour": 600,
+    "layers": [
+      \{"thickness_mm": 300, "cover_minutes": 120}, \{"thickness_mm": 300, "cover_minutes": 120}
+    ],
+    "zones": [\{"name": "north", "liters": [5000, 5000]}, \{"name": "south", "liters": [3000, 3000]}]
+  }
+  """
+
+pub fn delivery(ticket: Str, liters: Int) -> Text {
+  json.object().put("ticket", ticket).put("liters", liters).put("batched_at", now() - 1s).finish()
+}
+
+pub const approval = `{"verdict":"approved"}`
+
+pub const acceptance = `{"note":"cores are sound"}`
+
+pub const decision = `{"zone":"North","layer":1,"cover_minutes":60,"note":"still plastic"}`
+
+pub fn revision(zone: Str, layer: Int, liters: Int) -> Text {
+  json.object()
+    .put("zone", zone)
+    .put("layer", layer)
+    .put("liters", liters)
+    .put("note", "resurveyed")
+    .finish()
+}
+
+pub fn correction(liters: Int) -> Text {
+  json.object().put("liters", liters).put("note", "mistyped").finish()
+}
+
+// A pour and its crew. `path` is the pour's.
+pub data Site { path: Text, engineer: TestClient, tester: TestClient, foreman: TestClient }
+
+pub fn open_site(name: Str = "acme", plan: Str = pier) -> Site {
+  engineer = sign_up("{name}-eve")
+  path = "/pours/{engineer.post("/pours", plan.replace("Pier", name)).text_at("id")}"
+  (tester, foreman) = (sign_up("{name}-tom"), sign_up("{name}-fay"))
+  expect engineer.put("{path}/crew/{name}-tom", `{"role":"tester"}`).status() == 204
+  expect engineer.put("{path}/crew/{name}-fay", `{"role":"foreman"}`).status() == 204
+  Site { path, engineer, tester, foreman }
+}
+
+// With no role, it dismisses them.
+pub fn Site.seat(self, name: Str, role: Role?) {
+  seat = "{@path}/crew/{name}"
+  changed = match role {
+    some(given) => @engineer.put(seat, json.object().put("role", given.name).finish())
+    none => @engineer.delete(seat)
+  }
+
+  expect changed.status() == 204
+}
+
+// Delivers a truck that has just been batched, and returns its path.
+pub fn Site.deliver(self, ticket: Str, liters: Int) -> Text {
+  "{@path}/loads/{@tester.post("{@path}/loads", delivery(ticket, liters)).int_at("load")}"
+}
+
+pub fn Site.approved_load(self, ticket: Str, liters: Int) -> Text {
+  load = @deliver(ticket, liters)
+  expect @tester.post("{load}/test", approval).status() == 200
+  load
+}
+
+pub fn Site.reject(self, load: Str) {
+  expect @tester.post("{load}/test", `{"verdict":"rejected"}`).status() == 200
+}
+
+pub fn Site.correct(self, load: Str, liters: Int) -> Reply {
+  @tester.post("{load}/corrections", correction(liters))
+}
+
+pub fn Site.assign(self, load: Str) -> Reply { @foreman.post("{load}/assignments", "") }
+
+// Assigns a load, and returns the zone, the layer and the liters.
+pub fn Site.destination(self, load: Str) -> (Text, Int, Int) {
+  told = @assign(load)
+  (
+    told.text_at("open_assignment.zone"),
+    told.int_at("open_assignment.layer"),
+    told.int_at("open_assignment.liters"),
+  )
+}
+
+pub fn Site.report(self, load: Str, assignment: Int, liters: Int) -> Reply {
+  body = json.object().put("assignment", assignment).put("liters", liters).finish()
+  @foreman.post("{load}/placements", body)
+}
+
+pub fn Site.measure(self, load: Str, assignment: Int, liters: Int, to_fill: Int) -> Reply {
+  body = json.object()
+    .put("assignment", assignment)
+    .put("liters", liters)
+    .put("liters_to_fill", to_fill)
+    .finish()
+  @foreman.post("{load}/placements", body)
+}
+
+// A truck comes, and is emptied wherever it's sent. Returns its path.
+pub fn Site.pour_truck(self, ticket: Str, liters: Int) -> Text {
+  load = @approved_load(ticket, liters)
+  loop {
+    told = @assign(load)
+    number = told.int_at("open_assignment.assignment")
+    reported = @report(load, number, told.int_at("open_assignment.liters"))
+    if reported.int_at("liters.waiting") == 0 { return load }
+  }
+}
+
+pub fn Site.accept(self, load: Str) -> Reply { @engineer.post("{load}/acceptance", acceptance) }
+
+pub fn Site.revise(self, zone: Str, layer: Int, liters: Int) -> Reply {
+  @engineer.post("{@path}/volumes", revision(zone, layer, liters))
+}
+
+pub fn Site.warnings(self) -> List<Text> {
+  status = @foreman.get(@path)
+  List.filled_by(status.int_at("warnings.size"), i => status.text_at("warnings.{i}.kind"))
+}
+
+// Each warning of that kind, as JSON.
+pub fn Site.warnings_of(self, kind: Str) -> List<Text> {
+  status = @foreman.get(@path)
+  List
+    .filled_by(status.int_at("warnings.size"), i => status.json_at("warnings.{i}"))
+    .filter(warning => warning.contains(kind))
+}
+
+pub fn Site.zone_states(self) -> List<Text> {
+  status = @foreman.get(@path)
+  List.filled_by(status.int_at("zones.size"), i => status.text_at("zones.{i}.state"))
+}
+
+// North's state, how many of its layers are full, and the liters that it has to fill.
+pub fn Site.north(self) -> (Text, Int, Int) {
+  status = @foreman.get(@path)
+  (
+    status.text_at("zones.0.state"),
+    status.int_at("zones.0.layers_full"),
+    status.int_at("zones.0.liters_to_fill"),
+  )
+}
+
+// The liters that each of a load's corrections is from and to. `load` is its place in the reply.
+pub fn corrections_at(reply: Reply, load: Str) -> List<(Int, Int)> {
+  List.filled_by(reply.int_at("{load}.corrections.size"), i => {
+    (reply.int_at("{load}.corrections.{i}.from"), reply.int_at("{load}.corrections.{i}.to"))
+  })
+}
