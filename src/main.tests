@@ -10,7 +10,7 @@ import server/scenarios {
 import server/two_worlds
 import ./scenes/site {
   Site, acceptance, approval, correction, corrections_at, decision, delivery, log_in, now,
-  open_site, pier, revision, set_clock, sign_up, time_at,
+  open_site, restart, stop_for_rain, pier, revision, set_clock, sign_up, time_at,
 }
 import ./state { Role }
 
@@ -25,8 +25,7 @@ test "a plan is saved, unless it can't be followed" with scenarios {
     refused = ann.post("/pours", pier.replace("600", "100"))
     expect refused.status() == 400 and refused.contains("at this rise")
 
-    kill()
-    start([])
+    restart()
     expect stored_rows("pours").size == 1
   })
 }
@@ -53,16 +52,28 @@ test "a layer that's thicker than an hour's rise has to be split" with scenarios
 
 test "the engineer chooses the crew, and nobody else sees the pour" with scenarios {
   with_server(() => {
-    Site { path, engineer, tester, foreman } = open_site()
+    site = open_site()
+    Site { path, tester, foreman, .. } = site
     expect foreman.get("/pours").text_at("pours.0.role") == "foreman"
     expect foreman.get("{path}/crew").json_at("crew.2") == `{"name":"acme-tom","role":"tester"}`
     expect foreman.put("{path}/crew/acme-fay", `{"role":"engineer"}`).status() == 403
-    expect engineer.put("{path}/crew/nobody", `{"role":"tester"}`).status() == 404
-    expect engineer.delete("{path}/crew/ACME-eve").text_at("error") == "own_role"
+    expect site.try_to_seat("nobody", :tester).status() == 404
+    expect site.try_to_seat("ACME-eve", none).text_at("error") == "own_role"
 
-    expect engineer.delete("{path}/crew/acme-tom").status() == 204
+    site.seat("acme-tom", none)
     expect tester.get("{path}/crew").status() == 404
     expect tester.get("/pours").int_at("pours.size") == 0
+  })
+}
+
+test "everyone on the crew is shown the same status and record" with scenarios {
+  with_server(() => {
+    site = open_site()
+    site.place(site.approved_load("T1", 8000), 1, 5000)
+    for client in [site.engineer, site.tester, site.foreman] {
+      expect client.get(site.path).json_at("zones") == site.status().json_at("zones")
+      expect client.get("{site.path}/record").json_at("loads") == site.record().json_at("loads")
+    }
   })
 }
 
@@ -74,7 +85,7 @@ test "a tester judges a truck, and the foreman discards from it" with scenarios 
     expect site.tester.post("{load}/test", approval).text_at("approval.by") == "acme-tom"
     expect site.tester.post("{load}/test", approval).text_at("error") == "already_approved"
     expect site.tester.post("{site.path}/loads/2/test", approval).status() == 404
-    expect site.foreman.post("{load}/discards", `{"liters":500}`).json_at("liters")
+    expect site.discard(load, 500).json_at("liters")
       == `{"delivered":8000,"placed":0,"waiting":7500,"discarded":500}`
   })
 }
@@ -105,19 +116,14 @@ test "a load that's rejected as it's being assigned is refused, or its assignmen
     site = open_site()
     _ = site.approved_load("T1", 8000)
     load = site.approved_load("T2", 8000)
-    replies = simulate(only: [], () => tasks.map_index(2, i => {
-      if i == 0 {
-        site.assign(load)
-      } else {
-        site.tester.post("{load}/test", `{"verdict":"rejected"}`)
-      }
-    }))
+    (told, rejected) =
+      simulate(only: [], () => tasks.all(() => site.assign(load), () => site.try_to_reject(load)))
 
-    expect replies[1].text_at("condition") == "rejected"
-    if replies[0].status() == 200 {
-      expect replies[0].text_at("condition") == "approved" and site.warnings() == ["report_overdue"]
+    expect rejected.text_at("condition") == "rejected"
+    if told.status() == 200 {
+      expect told.text_at("condition") == "approved" and site.warnings() == ["report_overdue"]
     } else {
-      expect replies[0].text_at("error") == "rejected" and site.warnings() == []
+      expect told.text_at("error") == "rejected" and site.warnings() == []
     }
   })
 }
@@ -151,7 +157,8 @@ test "the foreman is told to finish before the load expires, and a later report 
 
 test "the record has each note and verdict, and a rejected load's discards" with scenarios {
   with_server(() => {
-    Site { path, engineer, tester, foreman } = open_site()
+    site = open_site()
+    Site { path, tester, foreman, .. } = site
     expect tester.post("{path}/loads", delivery("T1", 8000)).status() == 201
     steps = [
       (tester, "loads/1/test", `{"verdict":"approved","note":"slump 90"}`),
@@ -165,11 +172,10 @@ test "the record has each note and verdict, and a rejected load's discards" with
       expect client.post("{path}/{route}", body).status() == 200
     }
 
-    expect engineer.post("{path}/stop", `{"note":"rain"}`).status() == 204
-    kill()
-    start([])
+    site.stop()
+    restart()
 
-    record = engineer.get("{path}/record")
+    record = site.record()
     expect record.int_at("loads.0.discards.0.liters") == 500
     for (entry, by, note) in [
       ("loads.0.approval", "acme-tom", "slump 90"),
@@ -187,13 +193,13 @@ test "the status warns before a deadline is missed, and after" with scenarios {
   with_server(() => {
     site = open_site()
     load = site.approved_load("T1", 8000)
-    expect site.assign(load).status() == 200 and site.report(load, 1, 5000).status() == 200
-    expect site.tester.get(site.path).text_at("next_zone") == "south"
+    site.place(load, 1, 5000)
+    expect site.status().text_at("next_zone") == "south"
     expect site.assign(load).status() == 200 and site.warnings() == []
 
     move_clock(65m)
     expect site.warnings() == ["deliveries_behind"]
-    status = site.engineer.get(site.path)
+    status = site.status()
     expect status.int_at("warnings.0.liters_needed") == 8000
     expect status.int_at("warnings.0.liters_expected") == 3000
     expect status.int_at("loads_waiting.0.open_assignment.liters") == 3000
@@ -207,10 +213,7 @@ test "a deadline that passes while the server is down needs the engineer" with s
   with_server(() => {
     site = open_site()
     first = site.approved_load("T1", 8000)
-    for number, liters in [5000, 3000] {
-      expect site.assign(first).status() == 200
-      expect site.report(first, number + 1, liters).status() == 200
-    }
+    for number, liters in [5000, 3000] { site.place(first, number + 1, liters) }
 
     kill()
     move_clock(3h)
@@ -218,7 +221,7 @@ test "a deadline that passes while the server is down needs the engineer" with s
     second = site.approved_load("T2", 8000)
     expect site.assign(second).text_at("error") == "needs_decision"
     expect site.foreman.post("{site.path}/decisions", decision).status() == 403
-    expect site.engineer.post("{site.path}/decisions", decision).status() == 204
+    site.decide_north()
     expect site.assign(second).int_at("open_assignment.layer") == 2
   })
 }
@@ -229,9 +232,8 @@ test "a decision is for the patch and the time that it names, and outlasts a clo
     site = open_site()
     for ticket, second_liters in [3000, 1000] {
       load = site.approved_load("T{ticket}", 8000)
-      expect site.assign(load).status() == 200 and site.report(load, 1, 5000).status() == 200
-      expect site.assign(load).status() == 200
-        and site.report(load, 2, second_liters).status() == 200
+      site.place(load, 1, 5000)
+      site.place(load, 2, second_liters)
       move_clock(40m)
     }
 
@@ -240,7 +242,7 @@ test "a decision is for the patch and the time that it names, and outlasts a clo
     upper = `{"zone":"south","layer":2,"cover_minutes":45,"note":"joint prepared"}`
     expect site.engineer.post("{site.path}/decisions", upper).status() == 204
     asked = now()
-    record = site.foreman.get("{site.path}/record")
+    record = site.record()
     expect asked <= time_at(record, "at") <= now()
     expect record.int_at("missed_deadlines.size") == 2
     expect not record.json_at("missed_deadlines.0").contains("decision")
@@ -250,8 +252,7 @@ test "a decision is for the patch and the time that it names, and outlasts a clo
       == time_at(record, "missed_deadlines.1.decision.at") + 45m
 
     move_clock(-3h)
-    expect site.foreman.get("{site.path}/record").json_at("missed_deadlines")
-      == record.json_at("missed_deadlines")
+    expect site.record().json_at("missed_deadlines") == record.json_at("missed_deadlines")
   })
 }
 
@@ -262,19 +263,19 @@ test "a clock that's set back is warned of, and nothing is assigned until it cat
     first = site.approved_load("T1", 8000)
     move_clock(80m)
     second = site.approved_load("T2", 8000)
-    changed = time_at(site.foreman.get("{site.path}/record"), "loads.1.approval.at")
+    changed = time_at(site.record(), "loads.1.approval.at")
 
     set_clock(changed - 20m)
     refused = site.assign(first)
     expect refused.status() == 409 and refused.text_at("error") == "clock_behind"
     asked = now()
-    status = site.foreman.get(site.path)
+    status = site.status()
     expect site.warnings() == ["clock_behind"]
     expect asked <= time_at(status, "warnings.0.clock") <= now()
     expect time_at(status, "at") == changed and status.text_at("next_zone") == "north"
     expect site.zone_states() == ["open", "open"]
 
-    rejected = site.tester.post("{second}/test", `{"verdict":"rejected"}`)
+    rejected = site.try_to_reject(second)
     expect time_at(rejected, "rejection.at") == changed
     expect site.assign(second).text_at("error") == "rejected"
 
@@ -307,7 +308,7 @@ test "a read sees the pour as it is at that moment" with scenarios {
     site = open_site()
     move_clock(1h)
     asked = now()
-    expect asked <= time_at(site.foreman.get(site.path), "at") <= now()
+    expect asked <= time_at(site.status(), "at") <= now()
   })
 }
 
@@ -318,7 +319,7 @@ test "a load from long ago arrives expired, and one from the future is refused" 
     expect site.tester.post("{site.path}/loads", ancient).int_at("liters.discarded") == 8000
     expect site.tester.post("{site.path}/loads", ancient.replace("0001", "9999")).text_at("error")
       == "batched_in_future"
-    expect site.tester.get("{site.path}/record").text_at("loads.0.condition") == "expired"
+    expect site.record().text_at("loads.0.condition") == "expired"
   })
 }
 
@@ -334,9 +335,8 @@ test "a load that was batched in the present millisecond isn't from the future" 
     expect refused.status() == 400 and refused.text_at("error") == "batched_in_future"
     taken = site.tester.post(loads, ticket.put("batched_at", present + 900us).finish())
     expect taken.status() == 201 and time_at(taken, "batched_at") == present + 900us
-    kill()
-    start([])
-    expect site.tester.get("{site.path}/record").json_at("loads.1") == taken.body
+    restart()
+    expect site.record().json_at("loads.1") == taken.body
   })
 }
 
@@ -353,13 +353,13 @@ test "the record has where each load went, and misses whether or not they're dec
   with_server(() => {
     site = open_site()
     load = site.approved_load("T1", 9000)
-    expect site.assign(load).status() == 200 and site.report(load, 1, 5000).status() == 200
-    expect site.assign(load).status() == 200 and site.report(load, 2, 3000).status() == 200
+    site.place(load, 1, 5000)
+    site.place(load, 2, 3000)
     move_clock(3h)
-    expect site.engineer.post("{site.path}/decisions", decision).status() == 204
-    expect site.engineer.post("{site.path}/stop", `{"note":"plant is down"}`).status() == 204
+    site.decide_north()
+    site.stop()
 
-    record = site.tester.get("{site.path}/record")
+    record = site.record()
     expect record.text_at("phase") == "stopped"
     expect record.json_at("liters")
       == `{"delivered":9000,"placed":8000,"waiting":0,"discarded":1000}`
@@ -403,10 +403,8 @@ test "a load that's rejected once it's in the pier is warned of, and isn't built
     expect now() - 1s < time_at(accepted, "acceptance.at") <= now()
     expect site.accept(first).text_at("error") == "already_accepted"
 
-    kill()
-    start([])
-    expect site.tester.get("{site.path}/record").json_at("loads.0.acceptance")
-      == accepted.json_at("acceptance")
+    restart()
+    expect site.record().json_at("loads.0.acceptance") == accepted.json_at("acceptance")
     expect site.warnings_of("rejected_in_pier") == []
     expect site.destination(second) == ("north", 2, 5000)
   })
@@ -424,7 +422,7 @@ test "a truck that's on its way over a load has to stop when that load is reject
     move_clock(5m)
     if each(false, true) { expect site.accept(first).status() == 200 }
 
-    record = site.foreman.get("{site.path}/record")
+    record = site.record()
     expect record.text_at("loads.1.open_assignment.place_by")
       == record.text_at("loads.0.rejection.at")
     expect site.warnings_of("report_overdue")
@@ -503,7 +501,7 @@ test "a complete pour warns of rejected concrete until it's accepted" with scena
     move_clock(40m)
     second = site.pour_truck("T2", 8000)
     site.reject(second)
-    expect site.foreman.get(site.path).text_at("phase") == "complete"
+    expect site.status().text_at("phase") == "complete"
     expect site.zone_states() == ["done", "done"]
     expect site.warnings_of("rejected_in_pier") == [
       `{"kind":"rejected_in_pier","load":2,"ticket":"T2","zone":"north","layer":2,"liters":5000}`,
@@ -577,10 +575,9 @@ test "only the engineer revises a volume, with a note, and the record keeps each
     retrying = site.engineer.with_header("idempotency-key", "k")
     for _ in 0..2 { expect retrying.post(route, wider).status() == 204 }
     expect site.revise("NORTH", 2, 5500).status() == 204
-    kill()
-    start([])
+    restart()
 
-    record = site.foreman.get("{site.path}/record")
+    record = site.record()
     expect record.json_at("plan.zones.0.liters") == "[5000,5000]"
     expect (record.int_at("patches.1.planned"), record.int_at("patches.1.approved")) == (5000, 5500)
     expect record.int_at("patches.1.revisions.size") == 2
@@ -616,14 +613,13 @@ test "a measure fills a patch at its planned volume, and holds the zone at any o
     site = open_site()
     load = site.approved_load("T1", 8000)
     expect site.destination(load) == ("north", 1, 5000)
-    for to_fill in [-1, 100_000_001] { expect site.measure(load, 1, 5000, to_fill).status() == 400 }
+    for to_fill in [-1, 100_000_001] { expect site.report(load, 1, 5000, to_fill).status() == 400 }
 
     liters = each(4999, 5000, 5001)
-    expect site.measure(load, 1, liters, 0).int_at("placements.0.liters_to_fill") == 0
-    kill()
-    start([])
+    expect site.report(load, 1, liters, to_fill: 0).int_at("placements.0.liters_to_fill") == 0
+    restart()
     expect site.zone_states() == [if liters == 5000 { "waiting_for_layer" } else { "held" }, "open"]
-    expect site.tester.get("{site.path}/record").int_at("loads.0.placements.0.liters_to_fill") == 0
+    expect site.record().int_at("loads.0.placements.0.liters_to_fill") == 0
   })
 }
 
@@ -665,11 +661,11 @@ test "a patch that takes less than was planned is full within tolerance, and els
     (site, load) = tolerant_site()
     move_clock(10m)
     liters = each(4750, 4749, 0)
-    reported = site.measure(load, 1, liters, 0)
+    reported = site.report(load, 1, liters, to_fill: 0)
     expect reported.int_at("liters.waiting") == 8000 - liters
     if liters == 4750 {
       expect site.north() == ("waiting_for_layer", 1, 5000) and site.warnings() == []
-      status = site.foreman.get(site.path)
+      status = site.status()
       expect time_at(status, "zones.0.ready_at")
         == time_at(reported, "placements.0.reported.at") + 30m
       expect time_at(status, "zones.0.due") == time_at(reported, "placements.0.assigned.at") + 2h
@@ -686,9 +682,9 @@ test "a patch can take more than was assigned, but only with a measure" with sce
   with_server(() => {
     (site, load) = tolerant_site()
     expect site.report(load, 1, 5250).text_at("error") == "more_than_assigned"
-    expect site.measure(load, 1, 8001, 0).text_at("error") == "more_than_waiting"
+    expect site.report(load, 1, 8001, to_fill: 0).text_at("error") == "more_than_waiting"
     liters = each(5250, 5251)
-    expect site.measure(load, 1, liters, 0).int_at("liters.placed") == liters
+    expect site.report(load, 1, liters, to_fill: 0).int_at("liters.placed") == liters
     expect site.north()
       == if liters == 5250 { ("waiting_for_layer", 1, 5000) } else { ("held", 0, 0) }
     expect site.destination(load) == ("south", 1, 8000 - liters)
@@ -698,14 +694,14 @@ test "a patch can take more than was assigned, but only with a measure" with sce
 test "a patch that's measured as needing more is sent that much" with scenarios {
   with_server(() => {
     (site, load) = tolerant_site()
-    expect site.measure(load, 1, 5000, 200).int_at("placements.0.liters_to_fill") == 200
+    expect site.report(load, 1, 5000, to_fill: 200).int_at("placements.0.liters_to_fill") == 200
     expect site.north() == ("open", 0, 200) and site.destination(load) == ("north", 1, 200)
     if each(false, true) {
       expect not site.report(load, 2, 200).json_at("placements.1").contains("liters_to_fill")
       expect site.north() == ("waiting_for_layer", 1, 5000)
       expect site.first_patch() == (5000, 5000, 5200)
     } else {
-      expect site.measure(load, 2, 200, 100).status() == 200
+      expect site.report(load, 2, 200, to_fill: 100).status() == 200
       expect site.north() == ("held", 0, 100)
       site.expect_doubt(measured: 5300)
     }
@@ -714,7 +710,7 @@ test "a patch that's measured as needing more is sent that much" with scenarios 
 
 // What the record has as planned, approved and placed in north's first layer.
 fn Site.first_patch(self) -> (Int, Int, Int) {
-  record = @tester.get("{@path}/record")
+  record = @record()
   (
     record.int_at("patches.0.planned"),
     record.int_at("patches.0.approved"),
@@ -724,7 +720,7 @@ fn Site.first_patch(self) -> (Int, Int, Int) {
 
 // T1 reports that much for north's first layer, and fills south's.
 fn Site.finish_first_truck(self, load: Str, north: Int, to_fill: Int) {
-  expect @measure(load, 1, north, to_fill).status() == 200
+  expect @report(load, 1, north, to_fill).status() == 200
   expect @destination(load) == ("south", 1, 3000) and @report(load, 2, 3000).status() == 200
 }
 
@@ -750,14 +746,13 @@ test "a volume in doubt holds up the next layer until it's revised" with scenari
 
     expect site.revise("north", 1, 4000).text_at("error") == "already_full"
     expect site.destination(second) == ("south", 2, 3000)
-    kill()
-    start([])
-    record = site.foreman.get("{site.path}/record")
+    restart()
+    record = site.record()
     revised = time_at(record, "patches.0.revisions.0.signed.at")
     expect site.first_patch() == (5000, 4000, 4000)
       and record.int_at("patches.0.revisions.size") == 1
     expect asked <= revised < asked + 1s and time_at(record, "patches.0.filled_at") == revised
-    expect time_at(site.foreman.get(site.path), "zones.0.ready_at") == revised + 30m
+    expect time_at(site.status(), "zones.0.ready_at") == revised + 30m
   })
 }
 
@@ -769,7 +764,7 @@ test "the forecast, the assignment and the tolerance go by a revised volume" wit
     site.finish_first_truck(first, north: 5000, to_fill: 0)
     move_clock(65m)
     expect site.warnings() == ["deliveries_behind", "deliveries_behind"]
-    status = site.foreman.get(site.path)
+    status = site.status()
     for i, (zone, needed) in [("north", 6000), ("south", 9000)] {
       expect status.text_at("warnings.{i}.zone") == zone
       expect status.int_at("warnings.{i}.liters_needed") == needed
@@ -778,7 +773,8 @@ test "the forecast, the assignment and the tolerance go by a revised volume" wit
     move_clock(5m)
     second = site.approved_load("T2", 8000)
     expect site.destination(second) == ("north", 2, 6000)
-    expect site.measure(second, 1, 5700, 0).status() == 200 and site.north() == ("done", 2, 0)
+    expect site.report(second, 1, 5700, to_fill: 0).status() == 200
+      and site.north() == ("done", 2, 0)
   })
 }
 
@@ -793,13 +789,13 @@ test "neither a measure nor a revision covers an overdue patch before it's decid
     move_clock(70m)
     expect site.destination(second) == ("north", 2, 100)
     move_clock(11m)
-    expect site.measure(second, 2, 0, 0).text_at("error") == "needs_decision"
+    expect site.report(second, 2, 0, to_fill: 0).text_at("error") == "needs_decision"
     expect site.revise("south", 2, 3100).text_at("error") == "needs_decision"
 
-    expect site.engineer.post("{site.path}/decisions", decision).status() == 204
-    expect site.measure(second, 2, 0, 0).json_at("placements.1.is_late") == "false"
+    site.decide_north()
+    expect site.report(second, 2, 0, to_fill: 0).json_at("placements.1.is_late") == "false"
     expect site.north() == ("done", 2, 0)
-    record = site.foreman.get("{site.path}/record")
+    record = site.record()
     expect record.text_at("missed_deadlines.0.zone") == "north"
     expect time_at(record, "missed_deadlines.0.due")
       == time_at(record, "loads.0.placements.0.assigned.at") + 2h
@@ -810,7 +806,7 @@ test "rejected concrete whose volume is in doubt needs both an acceptance and a 
     with scenarios {
   with_server(() => {
     (site, load) = tolerant_site()
-    expect site.measure(load, 1, 4000, 0).status() == 200
+    expect site.report(load, 1, 4000, to_fill: 0).status() == 200
     site.reject(load)
     steps = [
       ("{load}/acceptance", copy acceptance),
@@ -831,7 +827,10 @@ test "a revision that's sent along with a measure is refused, or ends its doubt"
     (site, load) = tolerant_site()
     (reported, revised) = simulate(
       only: [],
-      () => tasks.all(() => site.measure(load, 1, 4000, 0), () => site.revise("north", 1, 4500)),
+      () => tasks.all(
+        () => site.report(load, 1, 4000, to_fill: 0),
+        () => site.revise("north", 1, 4500),
+      ),
     )
 
     expect reported.status() == 200
@@ -847,7 +846,7 @@ test "a corrected load has its new liters, and keeps its verdict and its expiry"
   with_server(() => {
     site = open_site()
     load = site.approved_load("T1", 800)
-    before = site.foreman.get("{site.path}/record")
+    before = site.record()
     expect before.json_at("loads.0.corrections") == "[]"
     move_clock(5m)
     asked = now()
@@ -873,13 +872,10 @@ test "a ticket that was entered too large silences the warnings until it's corre
   with_server(() => {
     site = open_site()
     load = site.approved_load("T1", 80_000)
-    for number, liters in [5000, 3000] {
-      expect site.assign(load).status() == 200
-      expect site.report(load, number + 1, liters).status() == 200
-    }
+    for number, liters in [5000, 3000] { site.place(load, number + 1, liters) }
 
     move_clock(20m)
-    expect site.foreman.get(site.path).int_at("delivered_per_hour") == 160_000
+    expect site.status().int_at("delivered_per_hour") == 160_000
     if each(false, true) {
       move_clock(45m)
       expect site.warnings() == []
@@ -887,7 +883,7 @@ test "a ticket that was entered too large silences the warnings until it's corre
     }
 
     expect site.foreman.post("{load}/corrections", correction(8000)).status() == 200
-    corrected = site.foreman.get(site.path)
+    corrected = site.status()
     expect corrected.int_at("delivered_per_hour") == 16_000
     expect corrected.json_at("liters")
       == `{"delivered":8000,"placed":8000,"waiting":0,"discarded":0}`
@@ -895,7 +891,7 @@ test "a ticket that was entered too large silences the warnings until it's corre
 
     move_clock(45m)
     expect site.warnings() == ["deliveries_behind", "deliveries_behind"]
-    status = site.foreman.get(site.path)
+    status = site.status()
     for i, (zone, needed) in [("north", 5000), ("south", 8000)] {
       expect status.text_at("warnings.{i}.zone") == zone
       expect status.int_at("warnings.{i}.liters_needed") == needed
@@ -912,7 +908,7 @@ test "a correction leaves an open assignment as it was given" with scenarios {
     expect told.int_at("open_assignment.liters") == 800
     expect site.correct(load, 8000).json_at("open_assignment") == told.json_at("open_assignment")
     expect site.report(load, 1, 5000).text_at("error") == "more_than_assigned"
-    expect site.measure(load, 1, 5000, 0).int_at("liters.waiting") == 3000
+    expect site.report(load, 1, 5000, to_fill: 0).int_at("liters.waiting") == 3000
     expect site.north() == ("waiting_for_layer", 1, 5000)
   })
 }
@@ -940,7 +936,7 @@ test "correcting a rejected or expired load changes what's discarded, and doesn'
         == `{"delivered":9000,"placed":0,"waiting":0,"discarded":9000}`
       expect site.assign(load).text_at("error") == "rejected"
     } else {
-      expect site.assign(load).status() == 200 and site.report(load, 1, 5000).status() == 200
+      site.place(load, 1, 5000)
       move_clock(90m)
       expect site.correct(load, 7000).json_at("liters")
         == `{"delivered":7000,"placed":5000,"waiting":0,"discarded":2000}`
@@ -953,14 +949,13 @@ test "the record keeps each correction, even in a stopped pour" with scenarios {
   with_server(() => {
     site = open_site()
     load = site.approved_load("T1", 8000)
-    expect site.foreman.post("{load}/discards", `{"liters":1000}`).status() == 200
+    expect site.discard(load, 1000).status() == 200
     expect site.correct(load, 7500).status() == 200
-    expect site.engineer.post("{site.path}/stop", `{"note":"rain"}`).status() == 204
+    site.stop()
     expect site.correct(load, 7800).status() == 200
-    kill()
-    start([])
+    restart()
 
-    record = site.engineer.get("{site.path}/record")
+    record = site.record()
     expect record.json_at("liters")
       == `{"delivered":7800,"placed":0,"waiting":6800,"discarded":1000}`
     expect corrections_at(record, "loads.0") == [(8000, 7500), (7500, 7800)]
@@ -985,7 +980,7 @@ test "a correction needs a tester or a foreman, a note and new liters, and is re
 
     retrying = Site { ..site, tester: site.tester.with_header("idempotency-key", "k") }
     for _ in 0..2 { expect retrying.correct(load, 7000).status() == 200 }
-    expect corrections_at(site.engineer.get("{site.path}/record"), "loads.0") == [(8000, 7000)]
+    expect corrections_at(site.record(), "loads.0") == [(8000, 7000)]
 
     // A late repeat doesn't undo a newer correction.
     expect site.correct(load, 7500).status() == 200
@@ -1022,7 +1017,7 @@ test "two people who make the same correction at once have it recorded once" wit
       () => tasks.map_index(2, i => crew[i].post(route, correction(8000)).status()),
     )
     expect statuses.sorted() == [200, 409]
-    expect corrections_at(site.engineer.get("{site.path}/record"), "loads.0") == [(800, 8000)]
+    expect corrections_at(site.record(), "loads.0") == [(800, 8000)]
   })
 }
 
@@ -1047,7 +1042,7 @@ test "trucks that are too slow to leave the zone its rest are warned of until it
       }
 
       expect site.warnings() == ["deliveries_behind"]
-      status = site.foreman.get(site.path)
+      status = site.status()
       due = time_at(status, "zones.0.due")
       expect time_at(status, "warnings.0.due") == due
       (by, cover) = if truck < 2 { (due, 8000) } else { (due - 30m, 0) }
@@ -1076,7 +1071,7 @@ test "a deadline is warned of in its last 20 minutes, though enough concrete sta
 
     for minute in [101, 119] {
       set_clock(began + 1m * minute)
-      status = site.foreman.get(site.path)
+      status = site.status()
       expect site.warnings() == ["deadline_near", "deadline_near"]
       for i, zone in ["north", "south"] {
         start = `{"kind":"deadline_near","zone":"` + zone + `","layer":1,"due":`
@@ -1109,7 +1104,7 @@ test "a truck that's rejected or expires once it's assigned doesn't hide that mo
       expect site.warnings() == ["deliveries_behind", "deadline_near", "report_overdue"]
     }
 
-    status = site.foreman.get(site.path)
+    status = site.status()
     expect status.int_at("warnings.0.liters_needed") == 7000
     expect status.int_at("warnings.0.liters_expected") == if is_rejected { 3333 } else { 0 }
     expect site.report(load, 1, 7000).json_at("placements.0.is_late") == "true"
@@ -1131,8 +1126,7 @@ test "a member whose name is an email address can be put on a crew, and taken of
       }
     }
 
-    expect site.engineer.put("{site.path}/crew/nobody@site.example", `{"role":"tester"}`).status()
-      == 404
+    expect site.try_to_seat("nobody@site.example", :tester).status() == 404
   })
 }
 
@@ -1141,13 +1135,12 @@ test "an engineer whose name is an email address can be dismissed" with scenario
     (ann, eve) = (sign_up("ann@site.example"), sign_up("eve"))
     path = "/pours/{ann.post("/pours", pier).text_at("id")}"
     expect ann.put("{path}/crew/eve", `{"role":"engineer"}`).status() == 204
-    kill()
-    start([])
+    restart()
 
     seat = "{path}/crew/ann@site.example"
     expect ann.put(seat, `{"role":"tester"}`).text_at("error") == "own_role"
     expect eve.delete(seat).status() == 204
-    expect ann.post("{path}/stop", `{"note":"rain"}`).status() == 404
+    expect ann.post("{path}/stop", stop_for_rain).status() == 404
   })
 }
 
@@ -1196,7 +1189,7 @@ test "a pour that an earlier release saved is held for its rejected load, and th
     with scenarios {
   scenarios.run(main, autostart: false, () => {
     site = reopen_site(old_data)
-    expect site.engineer.get("{site.path}/record").int_at("plan.layers.0.thickness_mm") == 3000
+    expect site.record().int_at("plan.layers.0.thickness_mm") == 3000
     expect site.zone_states() == ["held", "open"]
     expect site.warnings_of("rejected_in_pier") == [
       `{"kind":"rejected_in_pier","load":1,"ticket":"T1","zone":"north","layer":1,"liters":1000}`,
@@ -1215,7 +1208,7 @@ const old_full_patch: [(Str, [u8])] = embed "../test/old_full_patch/"
 test "the record of a pour that an earlier release saved has its patches" with scenarios {
   scenarios.run(main, autostart: false, () => {
     site = reopen_site(old_full_patch)
-    record = site.tester.get("{site.path}/record")
+    record = site.record()
     filled_at = record.json_at("loads.0.placements.0.reported.at")
     expect List.filled_by(record.int_at("patches.size"), i => record.json_at("patches.{i}")) == [
       `{"zone":"north","layer":1,"planned":5000,"approved":5000,"placed":5000,"filled_at":`
@@ -1227,7 +1220,7 @@ test "the record of a pour that an earlier release saved has its patches" with s
     ]
 
     // It has no tolerance.
-    expect site.measure("{site.path}/loads/1", 2, 2999, 0).status() == 200
+    expect site.report("{site.path}/loads/1", 2, 2999, to_fill: 0).status() == 200
     expect site.zone_states() == ["waiting_for_layer", "held"]
     expect site.revise("south", 1, 2999).status() == 204
     expect site.zone_states() == ["resting", "resting"]
@@ -1238,15 +1231,14 @@ test "a load that an earlier release saved has no corrections, and can be correc
     with scenarios {
   scenarios.run(main, autostart: false, () => {
     site = reopen_site(each(old_data, old_full_patch))
-    before = site.tester.get("{site.path}/record")
+    before = site.record()
     for i in 0..before.int_at("loads.size") {
       expect before.json_at("loads.{i}.corrections") == "[]"
       expect site.correct("{site.path}/loads/{i + 1}", 9500).int_at("liters.delivered") == 9500
     }
 
-    kill()
-    start([])
-    expect corrections_at(site.tester.get("{site.path}/record"), "loads.0")
+    restart()
+    expect corrections_at(site.record(), "loads.0")
       == [(before.int_at("loads.0.liters.delivered"), 9500)]
   })
 }
@@ -1260,13 +1252,13 @@ test "whatever fails, an acknowledged report is kept, and a retry isn't counted 
     for load in loads { expect site.assign(load).status() == 200 }
 
     replies = simulate(() => tasks.map_index(2, i => site.report_with_key(loads[i])))
-    record = site.foreman.get("{site.path}/record")
+    record = site.record()
     for i, reply in replies {
       if reply.end is :status(200) { expect record.int_at("loads.{i}.liters.placed") == 1500 }
     }
 
     for load in loads { expect site.report_with_key(load).status() == 200 }
-    status = site.foreman.get(site.path)
+    status = site.status()
     expect status.int_at("liters.placed") == 3000
     expect status.int_at("zones.0.liters_to_fill") == 3500
     expect status.int_at("zones.1.liters_to_fill") == 1500
@@ -1282,14 +1274,7 @@ test "a repeated request doesn't show its reply to someone who has lost that rol
     site = open_site()
     load = site.approved_load("T1", 8000)
     expect site.assign(load).status() == 200 and site.report_with_key(load).contains("T1")
-    seat = "{site.path}/crew/acme-fay"
-    changed = if each(false, true) {
-      site.engineer.delete(seat)
-    } else {
-      site.engineer.put(seat, `{"role":"tester"}`)
-    }
-
-    expect changed.status() == 204
+    site.seat("acme-fay", if each(false, true) { none } else { :tester })
     expect not site.report_with_key(load).contains("T1")
     expect site.engineer.get(site.path).int_at("liters.placed") == 1500
   })
@@ -1302,7 +1287,7 @@ test "a foreman who asks again for an assignment isn't told to place a load that
     load = site.approved_load("T1", 8000)
     retrying = Site { ..site, foreman: site.foreman.with_header("idempotency-key", "k") }
     expect retrying.assign(load).status() == 200  // This reply is lost on its way.
-    expect site.tester.post("{load}/test", `{"verdict":"rejected"}`).status() == 200
+    site.reject(load)
 
     told = retrying.assign(load)
     expect told.text_at("condition") == "rejected"
@@ -1339,7 +1324,7 @@ fn Site.send_first_time(self) -> Text {
 const first_statuses: List<Int> = [201, 200, 200, 200, 200, 200]
 
 fn Site.expect_true_repeats(self, ticket: Str) {
-  recorded = @engineer.get("{@path}/record").json_at("loads.1")
+  recorded = @record().json_at("loads.1")
   for key, repeat in @send_with_keys(ticket) {
     expect repeat.status() == first_statuses[key] and repeat.body == recorded
   }
@@ -1353,12 +1338,9 @@ test "a repeated request changes nothing, and shows its load as the record does"
     ticket = site.send_first_time()
     match each(Meanwhile.all) {
       :nothing => {}
-      :rejection => {
-        expect site.tester.post("{site.path}/loads/2/test", `{"verdict":"rejected"}`).status()
-          == 200
-      }
+      :rejection => site.reject("{site.path}/loads/2")
       :expiry => move_clock(90m)
-      :stop => expect site.engineer.post("{site.path}/stop", `{"note":"rain"}`).status() == 204
+      :stop => site.stop()
     }
 
     site.expect_true_repeats(ticket)
@@ -1419,16 +1401,16 @@ fn set_up_customer(name: Str) -> Customer {
   Site { path, engineer, tester, foreman } = site
   retested = site.pour_truck("{name}-0", 1000)
   load = site.approved_load("{name}-1", 8000)
-  expect site.assign(load).status() == 200 and site.report(load, 1, 4000).status() == 200
-  expect foreman.post("{load}/discards", `{"liters":1}`).status() == 200
+  site.place(load, 1, 4000)
+  expect site.discard(load, 1).status() == 200
   site.reject(retested)
   move_clock(3h)
-  expect engineer.post("{path}/decisions", decision).status() == 204
+  site.decide_north()
   expect site.accept(retested).status() == 200
   expect site.revise("south", 2, 3100).status() == 204
 
   spare = sign_up("{name}-sam")
-  expect engineer.put("{path}/crew/{name}-sam", `{"role":"engineer"}`).status() == 204
+  site.seat("{name}-sam", :engineer)
   Customer {
     people: [engineer, tester, foreman],
     refused: [
@@ -1459,10 +1441,10 @@ test "an outsider can't tell what has happened in a pour" with scenarios {
     (site, rival) = (open_site(), open_site("rival"))
     _ = worlds.secretly(owner: site.engineer, outsiders: [rival.engineer, anonymous()], () => {
       load = site.approved_load("T1", 8000)
-      expect site.assign(load).status() == 200 and site.report(load, 1, 5000).status() == 200
+      site.place(load, 1, 5000)
       expect site.correct(load, 7000).status() == 200
       site.reject(load)
-      site.engineer.post("{site.path}/stop", `{"note":"rain"}`)
+      site.engineer.post("{site.path}/stop", stop_for_rain)
     })
 
     expect rival.engineer.post("{site.path}/decisions", decision).status() == 404

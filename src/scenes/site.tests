@@ -1,7 +1,9 @@
 // What the scenes share: a pour on the real server, with a crew to work on it.
 import json
 import time
-import server/scenarios { Reply, TestClient, anonymous, as_user, checkpoint, move_clock }
+import server/scenarios {
+  Reply, TestClient, anonymous, as_user, checkpoint, kill, move_clock, start,
+}
 import ../state { Role }
 
 pub fn now() -> Moment { Moment.from_ms(checkpoint().at) }
@@ -12,13 +14,17 @@ pub fn time_at(reply: Reply, path: Str) -> Moment {
   time.parse(reply.text_at(path)) else panic("it's a time")
 }
 
-pub fn sign_up(name: Str) -> TestClient {
-  as_user(name).with_login(anonymous().post("/join", "name={name}&password={name}+password", :form))
+// Kills the server, and starts it again on what it had saved.
+pub fn restart() {
+  kill()
+  start([])
 }
 
-pub fn log_in(name: Str) -> TestClient {
-  as_user(name)
-    .with_login(anonymous().post("/login", "name={name}&password={name}+password", :form))
+pub fn sign_up(name: Str) -> TestClient { authenticate("/join", name) }
+pub fn log_in(name: Str) -> TestClient { authenticate("/login", name) }
+
+fn authenticate(route: Str, name: Str) -> TestClient {
+  as_user(name).with_login(anonymous().post(route, "name={name}&password={name}+password", :form))
 }
 
 // Two zones and two layers. A zone rests for 30 minutes between its layers.
@@ -40,6 +46,8 @@ pub const approval = `{"verdict":"approved"}`
 
 pub const acceptance = `{"note":"cores are sound"}`
 
+pub const stop_for_rain = `{"note":"rain"}`
+
 pub const decision = `{"zone":"North","layer":1,"cover_minutes":60,"note":"still plastic"}`
 
 pub fn revision(zone: Str, layer: Int, liters: Int) -> Text {
@@ -58,24 +66,25 @@ pub fn correction(liters: Int) -> Text {
 // A pour and its crew. `path` is the pour's.
 pub data Site { path: Text, engineer: TestClient, tester: TestClient, foreman: TestClient }
 
+// Its crew are called acme-eve, acme-tom and acme-fay, unless it has another name.
 pub fn open_site(name: Str = "acme", plan: Str = pier) -> Site {
   engineer = sign_up("{name}-eve")
   path = "/pours/{engineer.post("/pours", plan.replace("Pier", name)).text_at("id")}"
-  (tester, foreman) = (sign_up("{name}-tom"), sign_up("{name}-fay"))
-  expect engineer.put("{path}/crew/{name}-tom", `{"role":"tester"}`).status() == 204
-  expect engineer.put("{path}/crew/{name}-fay", `{"role":"foreman"}`).status() == 204
-  Site { path, engineer, tester, foreman }
+  site = Site { path, engineer, tester: sign_up("{name}-tom"), foreman: sign_up("{name}-fay") }
+  site.seat("{name}-tom", :tester)
+  site.seat("{name}-fay", :foreman)
+  site
 }
 
-// With no role, it dismisses them.
-pub fn Site.seat(self, name: Str, role: Role?) {
+// Gives a member that role on the crew. With no role, it dismisses them.
+pub fn Site.seat(self, name: Str, role: Role?) { expect @try_to_seat(name, role).status() == 204 }
+
+pub fn Site.try_to_seat(self, name: Str, role: Role?) -> Reply {
   seat = "{@path}/crew/{name}"
-  changed = match role {
+  match role {
     some(given) => @engineer.put(seat, json.object().put("role", given.name).finish())
     none => @engineer.delete(seat)
   }
-
-  expect changed.status() == 204
 }
 
 // Delivers a truck that has just been batched, and returns its path.
@@ -89,8 +98,14 @@ pub fn Site.approved_load(self, ticket: Str, liters: Int) -> Text {
   load
 }
 
-pub fn Site.reject(self, load: Str) {
-  expect @tester.post("{load}/test", `{"verdict":"rejected"}`).status() == 200
+pub fn Site.reject(self, load: Str) { expect @try_to_reject(load).status() == 200 }
+
+pub fn Site.try_to_reject(self, load: Str) -> Reply {
+  @tester.post("{load}/test", `{"verdict":"rejected"}`)
+}
+
+pub fn Site.discard(self, load: Str, liters: Int) -> Reply {
+  @foreman.post("{load}/discards", json.object().put("liters", liters).finish())
 }
 
 pub fn Site.correct(self, load: Str, liters: Int) -> Reply {
@@ -109,18 +124,16 @@ pub fn Site.destination(self, load: Str) -> (Text, Int, Int) {
   )
 }
 
-pub fn Site.report(self, load: Str, assignment: Int, liters: Int) -> Reply {
-  body = json.object().put("assignment", assignment).put("liters", liters).finish()
-  @foreman.post("{load}/placements", body)
+// `to_fill` is the foreman's measure of what the patch still needs.
+pub fn Site.report(self, load: Str, assignment: Int, liters: Int, to_fill: Int? = none) -> Reply {
+  var body = json.object().put("assignment", assignment).put("liters", liters)
+  if to_fill is some(more) { body = body.put("liters_to_fill", more) }
+  @foreman.post("{load}/placements", body.finish())
 }
 
-pub fn Site.measure(self, load: Str, assignment: Int, liters: Int, to_fill: Int) -> Reply {
-  body = json.object()
-    .put("assignment", assignment)
-    .put("liters", liters)
-    .put("liters_to_fill", to_fill)
-    .finish()
-  @foreman.post("{load}/placements", body)
+// Has a load assigned, and reports that this much of it went in.
+pub fn Site.place(self, load: Str, assignment: Int, liters: Int) {
+  expect @assign(load).status() == 200 and @report(load, assignment, liters).status() == 200
 }
 
 // A truck comes, and is emptied wherever it's sent. Returns its path.
@@ -140,27 +153,39 @@ pub fn Site.revise(self, zone: Str, layer: Int, liters: Int) -> Reply {
   @engineer.post("{@path}/volumes", revision(zone, layer, liters))
 }
 
+// Gives north's first layer another hour.
+pub fn Site.decide_north(self) {
+  expect @engineer.post("{@path}/decisions", decision).status() == 204
+}
+
+pub fn Site.stop(self) {
+  expect @engineer.post("{@path}/stop", stop_for_rain).status() == 204
+}
+
+pub fn Site.status(self) -> Reply { @foreman.get(@path) }
+pub fn Site.record(self) -> Reply { @foreman.get("{@path}/record") }
+
 pub fn Site.warnings(self) -> List<Text> {
-  status = @foreman.get(@path)
+  status = @status()
   List.filled_by(status.int_at("warnings.size"), i => status.text_at("warnings.{i}.kind"))
 }
 
 // Each warning of that kind, as JSON.
 pub fn Site.warnings_of(self, kind: Str) -> List<Text> {
-  status = @foreman.get(@path)
+  status = @status()
   List
     .filled_by(status.int_at("warnings.size"), i => status.json_at("warnings.{i}"))
     .filter(warning => warning.contains(kind))
 }
 
 pub fn Site.zone_states(self) -> List<Text> {
-  status = @foreman.get(@path)
+  status = @status()
   List.filled_by(status.int_at("zones.size"), i => status.text_at("zones.{i}.state"))
 }
 
 // North's state, how many of its layers are full, and the liters that it has to fill.
 pub fn Site.north(self) -> (Text, Int, Int) {
-  status = @foreman.get(@path)
+  status = @status()
   (
     status.text_at("zones.0.state"),
     status.int_at("zones.0.layers_full"),
