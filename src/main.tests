@@ -8,9 +8,10 @@ import server/scenarios {
   Reply, TestClient, checkpoint, anonymous, as_user, kill, start, stored_rows, move_clock,
 }
 import server/two_worlds
+import ./scenes/forms { PlanForm, one_zone_plan }
 import ./scenes/site {
   Site, acceptance, approval, correction, corrections_at, decision, delivery, log_in, now,
-  open_site, restart, stop_for_rain, pier, revision, set_clock, sign_up, time_at,
+  open_site, send_plan, restart, stop_for_rain, revision, set_clock, sign_up, time_at,
 }
 import ./state { Role }
 
@@ -19,10 +20,10 @@ fn with_server(scenario: fn()) { scenarios.run(main, scenario) }
 test "a plan is saved, unless it can't be followed" with scenarios {
   with_server(() => {
     ann = sign_up("ann")
-    expect anonymous().post("/pours", pier).status() == 401
-    expect ann.post("/pours", pier).status() == 201
+    expect send_plan(anonymous()).status() == 401
+    expect send_plan(ann).status() == 201
 
-    refused = ann.post("/pours", pier.replace("600", "100"))
+    refused = send_plan(ann, PlanForm { max_rise_mm_per_hour: 100 })
     expect refused.status() == 400 and refused.contains("at this rise")
 
     restart()
@@ -30,20 +31,16 @@ test "a plan is saved, unless it can't be followed" with scenarios {
   })
 }
 
-// The pier, with one of its layers this thick.
-fn pier_with(layer: Int, thickness_mm: Int) -> Text {
-  parts = pier.split_text(" 300,").list()
-  (first, second) = if layer == 1 { (thickness_mm, 300) } else { (300, thickness_mm) }
-  "{parts[0]} {first},{parts[1]} {second},{parts[2]}"
-}
-
 test "a layer that's thicker than an hour's rise has to be split" with scenarios {
   with_server(() => {
     ann = sign_up("ann")
-    for layer in [1, 2] {
-      expect ann.post("/pours", pier_with(layer, 600)).status() == 201
+    for layer in 0..2 {
+      var plan = PlanForm {}
+      plan.layers[layer].thickness_mm = 600
+      expect send_plan(ann, plan).status() == 201
       for thickness_mm in [3000, 601] {
-        refused = ann.post("/pours", pier_with(layer, thickness_mm))
+        plan.layers[layer].thickness_mm = thickness_mm
+        refused = send_plan(ann, plan)
         expect refused.status() == 400 and refused.text_at("message").contains("split the layer")
       }
     }
@@ -623,28 +620,28 @@ test "a measure fills a patch at its planned volume, and holds the zone at any o
   })
 }
 
-fn with_tolerance(percent: Str) -> Text {
-  pier.trim_suffix("}") + `, "tolerance_percent": ` + percent + "}"
-}
-
 test "a tolerance is a whole percent up to 20, and the record has the plan as it was entered"
     with scenarios {
   with_server(() => {
     ann = sign_up("ann")
-    for percent in ["21", "-1", "2.5"] {
-      expect ann.post("/pours", with_tolerance(percent)).status() == 400
+    for percent in [21.0, -1.0, 2.5] {
+      expect send_plan(ann, PlanForm { tolerance_percent: percent }).status() == 400
     }
 
-    for plan in [copy pier, with_tolerance("0"), with_tolerance("20")] {
-      record = ann.get("/pours/{ann.post("/pours", plan).text_at("id")}/record")
-      expect json.parse(record.json_at("plan")).root().tree() == json.parse(plan).root().tree()
+    for plan in [
+      PlanForm {},
+      PlanForm { tolerance_percent: 0.0 },
+      PlanForm { tolerance_percent: 20.0 },
+    ] {
+      record = ann.get("/pours/{send_plan(ann, plan).text_at("id")}/record")
+      expect record.json_at("plan") == json.encode(plan)
     }
   })
 }
 
 // Its tolerance is 5 percent, and T1 has been sent to north's first layer for 5,000 liters.
 fn tolerant_site() -> (Site, Text) {
-  site = open_site(plan: with_tolerance("5"))
+  site = open_site(plan: PlanForm { tolerance_percent: 5.0 })
   load = site.approved_load("T1", 8000)
   expect site.destination(load) == ("north", 1, 5000)
   (site, load)
@@ -1021,15 +1018,10 @@ test "two people who make the same correction at once have it recorded once" wit
   })
 }
 
-// The pier, with north as its only zone.
-fn north_alone(liters: Str) -> Text {
-  pier.replace("[5000, 5000]", liters).replace(`, {"name": "south", "liters": [3000, 3000]}`, "")
-}
-
 test "trucks that are too slow to leave the zone its rest are warned of until it's too late"
     with scenarios {
   with_server(() => {
-    site = open_site(plan: north_alone("[88000, 8000]"))
+    site = open_site(plan: one_zone_plan([88_000, 8000]))
     began = now()
     for truck in 0..9 {
       set_clock(began + 10m * truck)
@@ -1087,8 +1079,7 @@ test "a deadline is warned of in its last 20 minutes, though enough concrete sta
 test "a truck that's rejected or expires once it's assigned doesn't hide that more is needed"
     with scenarios {
   with_server(() => {
-    plan = north_alone("[8000]").replace(`, {"thickness_mm": 300, "cover_minutes": 120}`, "")
-    site = open_site(plan: plan)
+    site = open_site(plan: one_zone_plan([8000]))
     began = now()
     _ = site.pour_truck("T1", 1000)
     set_clock(began + 20m)
@@ -1133,7 +1124,7 @@ test "a member whose name is an email address can be put on a crew, and taken of
 test "an engineer whose name is an email address can be dismissed" with scenarios {
   with_server(() => {
     (ann, eve) = (sign_up("ann@site.example"), sign_up("eve"))
-    path = "/pours/{ann.post("/pours", pier).text_at("id")}"
+    path = "/pours/{send_plan(ann).text_at("id")}"
     expect ann.put("{path}/crew/eve", `{"role":"engineer"}`).status() == 204
     restart()
 
@@ -1171,8 +1162,9 @@ test "whoever can join can be given a role, and dismissed" (_run: u16) with scen
   })
 }
 
-// A scene saved these before loads could be accepted. Its pour is `pier`, but with a first layer of
-// 3,000 mm. T1 put 1,000 liters in north and was rejected, and T2 was then assigned over it.
+// A scene saved these before loads could be accepted. Its plan is `PlanForm {}`, but with a first
+// layer of 3,000 mm. T1 put 1,000 liters in north and was rejected, and T2 was then assigned over
+// it.
 const old_data: [(Str, [u8])] = embed "../test/old_data/"
 
 // Starts the server on these files, and returns their one pour.
@@ -1201,8 +1193,8 @@ test "a pour that an earlier release saved is held for its rejected load, and th
   })
 }
 
-// The last release before tolerances saved these. Its pour is `pier`. T1 filled north's first
-// layer, and was then assigned to south's.
+// The last release before tolerances saved these. Its plan is `PlanForm {}`. T1 filled north's
+// first layer, and was then assigned to south's.
 const old_full_patch: [(Str, [u8])] = embed "../test/old_full_patch/"
 
 test "the record of a pour that an earlier release saved has its patches" with scenarios {
@@ -1376,7 +1368,7 @@ test "a stranger who dismisses the foreman from another pour doesn't spoil the f
     expect site.assign(load).status() == 200 and site.report_with_key(load).status() == 200
 
     stranger = sign_up("mal")
-    other = stranger.post("/pours", pier).text_at("id")
+    other = send_plan(stranger).text_at("id")
     expect stranger.delete("/pours/{other}/crew/acme-fay").status() == 204
     expect site.report_with_key(load).status() == 200
   })
@@ -1386,7 +1378,7 @@ test "a member's pours are listed newest first, 50 at a time, and count toward t
     with scenarios {
   with_server(() => {
     ann = sign_up("ann")
-    ids = List.filled_by(51, _ => ann.post("/pours", pier).text_at("id"))
+    ids = List.filled_by(51, _ => send_plan(ann).text_at("id"))
     first = ann.get("/pours")
     expect first.int_at("pours.size") == 50 and first.text_at("pours.0.id") == ids[50]
     last = ann.get("/pours?from={first.text_at("next").percent_encode()}")
@@ -1397,7 +1389,7 @@ test "a member's pours are listed newest first, 50 at a time, and count toward t
 
 fn set_up_customer(name: Str) -> Customer {
   // Each set-up moves the clock, so the loads have to last for long enough to be tried afterward.
-  site = open_site(name, pier.replace("90", "10000"))
+  site = open_site(name, PlanForm { load_life_minutes: 10_000 })
   Site { path, engineer, tester, foreman } = site
   retested = site.pour_truck("{name}-0", 1000)
   load = site.approved_load("{name}-1", 8000)
@@ -1461,12 +1453,11 @@ test "an outsider can't tell what has happened in a pour" with scenarios {
 test "an outsider can't tell that a pour has been planned" with scenarios {
   two_worlds.run(with_server, worlds => {
     (ann, bo) = (sign_up("ann"), sign_up("bo"))
-    planned =
-      worlds.secretly(owner: ann, outsiders: [bo, anonymous()], () => ann.post("/pours", pier))
+    planned = worlds.secretly(owner: ann, outsiders: [bo, anonymous()], () => send_plan(ann))
     decisions = "/pours/{planned.text_at("id")}/decisions"
     expect bo.post(decisions, decision).status() == 404
     expect anonymous().post(decisions, decision).status() == 401
-    expect bo.post("/pours", pier.replace("Pier", "Abutment")).status() == 201
+    expect send_plan(bo, PlanForm { name: "Abutment 4" }).status() == 201
   })
 }
 

@@ -5,6 +5,7 @@ import server/scenarios {
   Reply, TestClient, anonymous, as_user, checkpoint, kill, move_clock, start,
 }
 import ../state { Role }
+import ./forms { PlanForm }
 
 pub fn now() -> Moment { Moment.from_ms(checkpoint().at) }
 
@@ -27,16 +28,9 @@ fn authenticate(route: Str, name: Str) -> TestClient {
   as_user(name).with_login(anonymous().post(route, "name={name}&password={name}+password", :form))
 }
 
-// Two zones and two layers. A zone rests for 30 minutes between its layers.
-pub const pier = """
-  \{
-    "name": "Pier 4", "load_life_minutes": 90, "max_rise_mm_per_hour": 600,
-    "layers": [
-      \{"thickness_mm": 300, "cover_minutes": 120}, \{"thickness_mm": 300, "cover_minutes": 120}
-    ],
-    "zones": [\{"name": "north", "liters": [5000, 5000]}, \{"name": "south", "liters": [3000, 3000]}]
-  }
-  """
+pub fn send_plan(member: TestClient, plan: PlanForm = PlanForm {}) -> Reply {
+  member.post("/pours", json.encode(plan))
+}
 
 pub fn delivery(ticket: Str, liters: Int) -> Text {
   json.object().put("ticket", ticket).put("liters", liters).put("batched_at", now() - 1s).finish()
@@ -67,9 +61,10 @@ pub fn correction(liters: Int) -> Text {
 pub data Site { path: Text, engineer: TestClient, tester: TestClient, foreman: TestClient }
 
 // Its crew are called acme-eve, acme-tom and acme-fay, unless it has another name.
-pub fn open_site(name: Str = "acme", plan: Str = pier) -> Site {
+pub fn open_site(name: Str = "acme", plan: PlanForm = PlanForm {}) -> Site {
   engineer = sign_up("{name}-eve")
-  path = "/pours/{engineer.post("/pours", plan.replace("Pier", name)).text_at("id")}"
+  planned = send_plan(engineer, PlanForm { ..plan, name: "{name} pier" })
+  path = "/pours/{planned.text_at("id")}"
   site = Site { path, engineer, tester: sign_up("{name}-tom"), foreman: sign_up("{name}-fay") }
   site.seat("{name}-tom", :tester)
   site.seat("{name}-fay", :foreman)
