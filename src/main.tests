@@ -1,100 +1,17 @@
 // These tests run the real server on a simulated network, disk and clock.
-import json
-import sim { Sim }
 import tasks
 import server/access_test { Customer }
 import server/request_search
-import server/scenarios {
-  Reply, TestClient, checkpoint, anonymous, as_user, kill, start, stored_rows, move_clock,
-}
+import server/scenarios { Reply, anonymous, kill, move_clock, start }
 import server/two_worlds
 import ./scenes/forms { PlanForm, one_zone_plan }
 import ./scenes/site {
   Site, acceptance, approval, correction, corrections_at, decision, delivery, log_in, now,
-  open_site, send_plan, restart, stop_for_rain, revision, set_clock, sign_up, time_at,
+  open_site, restart, revision, send_plan, set_clock, sign_up, stop_for_rain, time_at,
 }
 import ./state { Role }
 
-fn with_server(scenario: fn()) { scenarios.run(main, scenario) }
-
-test "a plan is saved, unless it can't be followed" with scenarios {
-  with_server(() => {
-    ann = sign_up("ann")
-    expect send_plan(anonymous()).status() == 401
-    expect send_plan(ann).status() == 201
-
-    refused = send_plan(ann, PlanForm { max_rise_mm_per_hour: 100 })
-    expect refused.status() == 400 and refused.contains("at this rise")
-
-    restart()
-    expect stored_rows("pours").size == 1
-  })
-}
-
-test "a layer that's thicker than an hour's rise has to be split" with scenarios {
-  with_server(() => {
-    ann = sign_up("ann")
-    for layer in 0..2 {
-      var plan = PlanForm {}
-      plan.layers[layer].thickness_mm = 600
-      expect send_plan(ann, plan).status() == 201
-      for thickness_mm in [3000, 601] {
-        plan.layers[layer].thickness_mm = thickness_mm
-        refused = send_plan(ann, plan)
-        expect refused.status() == 400 and refused.text_at("message").contains("split the layer")
-      }
-    }
-  })
-}
-
-test "the engineer chooses the crew, and nobody else sees the pour" with scenarios {
-  with_server(() => {
-    site = open_site()
-    Site { path, tester, foreman, .. } = site
-    expect foreman.get("/pours").text_at("pours.0.role") == "foreman"
-    expect foreman.get("{path}/crew").json_at("crew.2") == `{"name":"acme-tom","role":"tester"}`
-    expect foreman.put("{path}/crew/acme-fay", `{"role":"engineer"}`).status() == 403
-    expect site.try_to_seat("nobody", :tester).status() == 404
-    expect site.try_to_seat("ACME-eve", none).text_at("error") == "own_role"
-
-    site.seat("acme-tom", none)
-    expect tester.get("{path}/crew").status() == 404
-    expect tester.get("/pours").int_at("pours.size") == 0
-  })
-}
-
-test "everyone on the crew is shown the same status and record" with scenarios {
-  with_server(() => {
-    site = open_site()
-    site.place(site.approved_load("T1", 8000), 1, 5000)
-    for client in [site.engineer, site.tester, site.foreman] {
-      expect client.get(site.path).json_at("zones") == site.status().json_at("zones")
-      expect client.get("{site.path}/record").json_at("loads") == site.record().json_at("loads")
-    }
-  })
-}
-
-test "a tester judges a truck, and the foreman discards from it" with scenarios {
-  with_server(() => {
-    site = open_site()
-    load = site.deliver("T1", 8000)
-    expect site.foreman.post("{load}/test", approval).status() == 403
-    expect site.tester.post("{load}/test", approval).text_at("approval.by") == "acme-tom"
-    expect site.tester.post("{load}/test", approval).text_at("error") == "already_approved"
-    expect site.tester.post("{site.path}/loads/2/test", approval).status() == 404
-    expect site.discard(load, 500).json_at("liters")
-      == `{"delivered":8000,"placed":0,"waiting":7500,"discarded":500}`
-  })
-}
-
-test "the foreman can receive a truck too, but the engineer can't" with scenarios {
-  with_server(() => {
-    site = open_site()
-    expect site.engineer.post("{site.path}/loads", delivery("T1", 8000)).status() == 403
-    expect site.foreman.post("{site.path}/loads", delivery("T1", 8000)).text_at("arrival.by")
-      == "acme-fay"
-  })
-}
+pub fn with_server(scene: fn()) { scenarios.run(main, scene) }
 
 test "trucks that ask at the same time are sent to different zones" with scenarios {
   with_server(() => {
@@ -149,40 +66,6 @@ test "the foreman is told to finish before the load expires, and a later report 
     expect site.assign(load).int_at("open_assignment.assignment") == 2
     move_clock(90m)
     expect site.report(load, 2, 1000).json_at("placements.1.is_late") == "true"
-  })
-}
-
-test "the record has each note and verdict, and a rejected load's discards" with scenarios {
-  with_server(() => {
-    site = open_site()
-    Site { path, tester, foreman, .. } = site
-    expect tester.post("{path}/loads", delivery("T1", 8000)).status() == 201
-    steps = [
-      (tester, "loads/1/test", `{"verdict":"approved","note":"slump 90"}`),
-      (foreman, "loads/1/discards", `{"liters":500,"note":"primed the pump"}`),
-      (foreman, "loads/1/assignments", ""),
-      (foreman, "loads/1/placements", `{"assignment":1,"liters":700,"note":"hose split"}`),
-      (tester, "loads/1/test", `{"verdict":"rejected","note":"too wet"}`),
-    ]
-
-    for (client, route, body) in steps {
-      expect client.post("{path}/{route}", body).status() == 200
-    }
-
-    site.stop()
-    restart()
-
-    record = site.record()
-    expect record.int_at("loads.0.discards.0.liters") == 500
-    for (entry, by, note) in [
-      ("loads.0.approval", "acme-tom", "slump 90"),
-      ("loads.0.discards.0.signed", "acme-fay", "primed the pump"),
-      ("loads.0.placements.0.reported", "acme-fay", "hose split"),
-      ("loads.0.rejection", "acme-tom", "too wet"),
-      ("stopped", "acme-eve", "rain"),
-    ] {
-      expect record.text_at("{entry}.by") == by and record.text_at("{entry}.note") == note
-    }
   })
 }
 
@@ -306,42 +189,6 @@ test "a read sees the pour as it is at that moment" with scenarios {
     move_clock(1h)
     asked = now()
     expect asked <= time_at(site.status(), "at") <= now()
-  })
-}
-
-test "a load from long ago arrives expired, and one from the future is refused" with scenarios {
-  with_server(() => {
-    site = open_site()
-    ancient = `{"ticket":"T1","liters":8000,"batched_at":"0001-01-01T00:00:00+23:59"}`
-    expect site.tester.post("{site.path}/loads", ancient).int_at("liters.discarded") == 8000
-    expect site.tester.post("{site.path}/loads", ancient.replace("0001", "9999")).text_at("error")
-      == "batched_in_future"
-    expect site.record().text_at("loads.0.condition") == "expired"
-  })
-}
-
-test "a load that was batched in the present millisecond isn't from the future" with scenarios {
-  with_server(() => {
-    site = open_site()
-    loads = "{site.path}/loads"
-    present = time_at(site.tester.post(loads, delivery("T1", 8000)), "arrival.at")
-    set_clock(present - 30s)  // The pour's time now stands still.
-    ticket = json.object().put("ticket", "T2").put("liters", 8000)
-
-    refused = site.tester.post(loads, ticket.put("batched_at", present + 1ms).finish())
-    expect refused.status() == 400 and refused.text_at("error") == "batched_in_future"
-    taken = site.tester.post(loads, ticket.put("batched_at", present + 900us).finish())
-    expect taken.status() == 201 and time_at(taken, "batched_at") == present + 900us
-    restart()
-    expect site.record().json_at("loads.1") == taken.body
-  })
-}
-
-test "a time that RFC 3339 can't give in UTC is kept out of the record" with scenarios {
-  with_server(() => {
-    site = open_site()
-    ticket = `{"ticket":"T1","liters":8000,"batched_at":"0000-01-01T00:00:00+00:01"}`
-    expect site.tester.post("{site.path}/loads", ticket).status() == 400
   })
 }
 
@@ -617,25 +464,6 @@ test "a measure fills a patch at its planned volume, and holds the zone at any o
     restart()
     expect site.zone_states() == [if liters == 5000 { "waiting_for_layer" } else { "held" }, "open"]
     expect site.record().int_at("loads.0.placements.0.liters_to_fill") == 0
-  })
-}
-
-test "a tolerance is a whole percent up to 20, and the record has the plan as it was entered"
-    with scenarios {
-  with_server(() => {
-    ann = sign_up("ann")
-    for percent in [21.0, -1.0, 2.5] {
-      expect send_plan(ann, PlanForm { tolerance_percent: percent }).status() == 400
-    }
-
-    for plan in [
-      PlanForm {},
-      PlanForm { tolerance_percent: 0.0 },
-      PlanForm { tolerance_percent: 20.0 },
-    ] {
-      record = ann.get("/pours/{send_plan(ann, plan).text_at("id")}/record")
-      expect record.json_at("plan") == json.encode(plan)
-    }
   })
 }
 
@@ -1102,66 +930,6 @@ test "a truck that's rejected or expires once it's assigned doesn't hide that mo
   })
 }
 
-test "a member whose name is an email address can be put on a crew, and taken off it"
-    with scenarios {
-  with_server(() => {
-    site = open_site()
-    for i, name in ["tina@site.example", "tina@site", "x@"] {
-      tina = sign_up(name)
-      for j, sent in [copy name, name.replace("@", "%40")] {
-        site.seat(sent, :tester)
-        load = site.deliver("T{i}-{j}", 8000)
-        expect tina.post("{load}/test", approval).text_at("approval.by") == name
-        site.seat(sent, none)
-        expect tina.get(site.path).status() == 404
-      }
-    }
-
-    expect site.try_to_seat("nobody@site.example", :tester).status() == 404
-  })
-}
-
-test "an engineer whose name is an email address can be dismissed" with scenarios {
-  with_server(() => {
-    (ann, eve) = (sign_up("ann@site.example"), sign_up("eve"))
-    path = "/pours/{send_plan(ann).text_at("id")}"
-    expect ann.put("{path}/crew/eve", `{"role":"engineer"}`).status() == 204
-    restart()
-
-    seat = "{path}/crew/ann@site.example"
-    expect ann.put(seat, `{"role":"tester"}`).text_at("error") == "own_role"
-    expect eve.delete(seat).status() == 204
-    expect ann.post("{path}/stop", stop_for_rain).status() == 404
-  })
-}
-
-// Each of these means something in an address or a path, or has another case or spelling.
-const name_parts: List<Text> = [
-  "@", ".", "/", "\\", "%", "%2F", "+", " ", "?", "#", ";", ":", "*", "a", "B", "é", "İ",
-  "site.example",
-]
-
-test "whoever can join can be given a role, and dismissed" (_run: u16) with scenarios {
-  with_server(() => {
-    site = open_site()
-    for _ in 0..10 {
-      name = List.filled_by(1 + Sim.below(4), _ => sim.one_of(name_parts)).join("")
-      login = json.object().put("name", name).put("password", "a long password").finish()
-      joined = anonymous().post("/join", login)
-      if joined.status() != 200 {
-        expect joined.text_at("error") is "bad_name" | "taken"
-        continue
-      }
-
-      (member, role) = (as_user(name).with_login(joined), sim.one_of(Role.all))
-      site.seat(name.percent_encode(), role)
-      expect member.get("/pours").text_at("pours.0.role") == role.name
-      site.seat(name.percent_encode(), none)
-      expect member.get(site.path).status() == 404
-    }
-  })
-}
-
 // A scene saved these before loads could be accepted. Its plan is `PlanForm {}`, but with a first
 // layer of 3,000 mm. T1 put 1,000 liters in north and was rejected, and T2 was then assigned over
 // it.
@@ -1371,19 +1139,6 @@ test "a stranger who dismisses the foreman from another pour doesn't spoil the f
     other = send_plan(stranger).text_at("id")
     expect stranger.delete("/pours/{other}/crew/acme-fay").status() == 204
     expect site.report_with_key(load).status() == 200
-  })
-}
-
-test "a member's pours are listed newest first, 50 at a time, and count toward their quota"
-    with scenarios {
-  with_server(() => {
-    ann = sign_up("ann")
-    ids = List.filled_by(51, _ => send_plan(ann).text_at("id"))
-    first = ann.get("/pours")
-    expect first.int_at("pours.size") == 50 and first.text_at("pours.0.id") == ids[50]
-    last = ann.get("/pours?from={first.text_at("next").percent_encode()}")
-    expect last.int_at("pours.size") == 1 and last.text_at("pours.0.id") == ids[0]
-    expect stored_rows("pours_planned").map(row => copy row.value) == ["51"]
   })
 }
 
