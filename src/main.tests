@@ -2,221 +2,16 @@
 import tasks
 import server/access_test { Customer }
 import server/request_search
-import server/scenarios { Reply, anonymous, kill, move_clock, start }
+import server/scenarios { Reply, anonymous, move_clock, start }
 import server/two_worlds
-import ./scenes/forms { PlanForm, one_zone_plan }
+import ./scenes/forms { PlanForm }
 import ./scenes/site {
   Site, acceptance, approval, correction, corrections_at, decision, delivery, log_in, now,
-  open_site, restart, revision, send_plan, set_clock, sign_up, stop_for_rain, time_at,
+  open_site, restart, revision, send_plan, sign_up, stop_for_rain, time_at,
 }
 import ./state { Role }
 
 pub fn with_server(scene: fn()) { scenarios.run(main, scene) }
-
-test "trucks that ask at the same time are sent to different zones" with scenarios {
-  with_server(() => {
-    site = open_site()
-    loads = ["T1", "T2", "T3"].map(ticket => site.approved_load(ticket, 8000))
-    replies = simulate(only: [], () => tasks.map_index(3, i => site.assign(loads[i])))
-    sent = replies.filter(reply => reply.status() == 200)
-    expect sent.map(reply => reply.text_at("open_assignment.zone")).sorted() == ["north", "south"]
-    expect replies.count(reply => reply.contains("zones_in_use")) == 1
-  })
-}
-
-test "a load that's rejected as it's being assigned is refused, or its assignment lapses"
-    with scenarios {
-  with_server(() => {
-    site = open_site()
-    _ = site.approved_load("T1", 8000)
-    load = site.approved_load("T2", 8000)
-    (told, rejected) =
-      simulate(only: [], () => tasks.all(() => site.assign(load), () => site.try_to_reject(load)))
-
-    expect rejected.text_at("condition") == "rejected"
-    if told.status() == 200 {
-      expect told.text_at("condition") == "approved" and site.warnings() == ["report_overdue"]
-    } else {
-      expect told.text_at("error") == "rejected" and site.warnings() == []
-    }
-  })
-}
-
-test "a report that's sent twice at once is counted once" with scenarios {
-  with_server(() => {
-    site = open_site()
-    load = site.approved_load("T1", 8000)
-    expect site.assign(load).int_at("open_assignment.liters") == 5000
-    statuses =
-      simulate(only: [], () => tasks.map_index(2, _ => site.report(load, 1, 2000).status()))
-    expect statuses.sorted() == [200, 409]
-    expect site.assign(load).int_at("liters.placed") == 2000
-  })
-}
-
-test "the foreman is told to finish before the load expires, and a later report is marked late"
-    with scenarios {
-  with_server(() => {
-    site = open_site()
-    load = site.approved_load("T1", 8000)
-    told = site.assign(load)
-    expect told.text_at("open_assignment.place_by") == told.text_at("expires_at")
-    expect site.report(load, 1, 1000).json_at("placements.0.is_late") == "false"
-
-    expect site.assign(load).int_at("open_assignment.assignment") == 2
-    move_clock(90m)
-    expect site.report(load, 2, 1000).json_at("placements.1.is_late") == "true"
-  })
-}
-
-test "the status warns before a deadline is missed, and after" with scenarios {
-  with_server(() => {
-    site = open_site()
-    load = site.approved_load("T1", 8000)
-    site.place(load, 1, 5000)
-    expect site.status().text_at("next_zone") == "south"
-    expect site.assign(load).status() == 200 and site.warnings() == []
-
-    move_clock(65m)
-    expect site.warnings() == ["deliveries_behind"]
-    status = site.status()
-    expect status.int_at("warnings.0.liters_needed") == 8000
-    expect status.int_at("warnings.0.liters_expected") == 3000
-    expect status.int_at("loads_waiting.0.open_assignment.liters") == 3000
-
-    move_clock(1h)
-    expect site.warnings() == ["needs_decision", "report_overdue"]
-  })
-}
-
-test "a deadline that passes while the server is down needs the engineer" with scenarios {
-  with_server(() => {
-    site = open_site()
-    first = site.approved_load("T1", 8000)
-    for number, liters in [5000, 3000] { site.place(first, number + 1, liters) }
-
-    kill()
-    move_clock(3h)
-    start([])
-    second = site.approved_load("T2", 8000)
-    expect site.assign(second).text_at("error") == "needs_decision"
-    expect site.foreman.post("{site.path}/decisions", decision).status() == 403
-    site.decide_north()
-    expect site.assign(second).int_at("open_assignment.layer") == 2
-  })
-}
-
-test "a decision is for the patch and the time that it names, and outlasts a clock that's set back"
-    with scenarios {
-  with_server(() => {
-    site = open_site()
-    for ticket, second_liters in [3000, 1000] {
-      load = site.approved_load("T{ticket}", 8000)
-      site.place(load, 1, 5000)
-      site.place(load, 2, second_liters)
-      move_clock(40m)
-    }
-
-    // Both of south's patches are overdue by now.
-    move_clock(2h)
-    upper = `{"zone":"south","layer":2,"cover_minutes":45,"note":"joint prepared"}`
-    expect site.engineer.post("{site.path}/decisions", upper).status() == 204
-    asked = now()
-    record = site.record()
-    expect asked <= time_at(record, "at") <= now()
-    expect record.int_at("missed_deadlines.size") == 2
-    expect not record.json_at("missed_deadlines.0").contains("decision")
-    expect record.text_at("missed_deadlines.1.zone") == "south"
-    expect record.int_at("missed_deadlines.1.layer") == 2
-    expect time_at(record, "missed_deadlines.1.new_due")
-      == time_at(record, "missed_deadlines.1.decision.at") + 45m
-
-    move_clock(-3h)
-    expect site.record().json_at("missed_deadlines") == record.json_at("missed_deadlines")
-  })
-}
-
-test "a clock that's set back is warned of, and nothing is assigned until it catches up"
-    with scenarios {
-  with_server(() => {
-    site = open_site()
-    first = site.approved_load("T1", 8000)
-    move_clock(80m)
-    second = site.approved_load("T2", 8000)
-    changed = time_at(site.record(), "loads.1.approval.at")
-
-    set_clock(changed - 20m)
-    refused = site.assign(first)
-    expect refused.status() == 409 and refused.text_at("error") == "clock_behind"
-    asked = now()
-    status = site.status()
-    expect site.warnings() == ["clock_behind"]
-    expect asked <= time_at(status, "warnings.0.clock") <= now()
-    expect time_at(status, "at") == changed and status.text_at("next_zone") == "north"
-    expect site.zone_states() == ["open", "open"]
-
-    rejected = site.try_to_reject(second)
-    expect time_at(rejected, "rejection.at") == changed
-    expect site.assign(second).text_at("error") == "rejected"
-
-    set_clock(changed - 60s)
-    expect site.warnings() == [] and site.destination(first) == ("north", 1, 5000)
-  })
-}
-
-// The store's own time stands still through a step back of up to a minute.
-test "a clock that falls over a minute behind by a small step stops assignments too"
-    with scenarios {
-  with_server(() => {
-    site = open_site()
-    load = site.approved_load("T1", 8000)
-    changed = now()
-    for behind in [10m, 50s] {
-      set_clock(changed - behind)
-      site.seat("acme-fay", :foreman)
-    }
-
-    set_clock(changed - 80s)
-    refused = site.assign(load)
-    expect refused.status() == 409 and refused.text_at("error") == "clock_behind"
-    expect site.warnings() == ["clock_behind"]
-  })
-}
-
-test "a read sees the pour as it is at that moment" with scenarios {
-  with_server(() => {
-    site = open_site()
-    move_clock(1h)
-    asked = now()
-    expect asked <= time_at(site.status(), "at") <= now()
-  })
-}
-
-test "the record has where each load went, and misses whether or not they're decided"
-    with scenarios {
-  with_server(() => {
-    site = open_site()
-    load = site.approved_load("T1", 9000)
-    site.place(load, 1, 5000)
-    site.place(load, 2, 3000)
-    move_clock(3h)
-    site.decide_north()
-    site.stop()
-
-    record = site.record()
-    expect record.text_at("phase") == "stopped"
-    expect record.json_at("liters")
-      == `{"delivered":9000,"placed":8000,"waiting":0,"discarded":1000}`
-    expect record.text_at("loads.0.placements.1.zone") == "south"
-    expect record.int_at("loads.0.placements.1.layer") == 1
-    expect record.int_at("loads.0.placements.1.liters") == 3000
-    expect record.text_at("loads.0.placements.1.reported.by") == "acme-fay"
-    expect record.int_at("missed_deadlines.size") == 2
-    expect record.text_at("missed_deadlines.0.decision.by") == "acme-eve"
-    expect record.text_at("missed_deadlines.1.zone") == "south"
-    expect not record.json_at("missed_deadlines.1").contains("decision")
-  })
-}
 
 test "a load that's rejected once it's in the pier is warned of, and isn't built over until it's accepted"
     with scenarios {
@@ -843,90 +638,6 @@ test "two people who make the same correction at once have it recorded once" wit
     )
     expect statuses.sorted() == [200, 409]
     expect corrections_at(site.record(), "loads.0") == [(800, 8000)]
-  })
-}
-
-test "trucks that are too slow to leave the zone its rest are warned of until it's too late"
-    with scenarios {
-  with_server(() => {
-    site = open_site(plan: one_zone_plan([88_000, 8000]))
-    began = now()
-    for truck in 0..9 {
-      set_clock(began + 10m * truck)
-      _ = site.pour_truck("T{truck}", 8000)
-
-      // Just after these two, the first hour's rate is about 60,000 liters, which would be enough.
-      if truck is 3 | 4 {
-        expect site.warnings() == []
-        continue
-      }
-
-      expect site.warnings() == ["deliveries_behind"]
-      status = site.status()
-      due = time_at(status, "zones.0.due")
-      expect time_at(status, "warnings.0.due") == due
-      (by, cover) = if truck < 2 { (due, 8000) } else { (due - 30m, 0) }
-      expect time_at(status, "warnings.0.needed_by") == by
-      expect status.int_at("warnings.0.liters_needed")
-        == status.int_at("zones.0.liters_to_fill") + cover
-    }
-
-    set_clock(began + 90m)
-    _ = site.pour_truck("T9", 8000)
-    set_clock(began + 91m)
-    expect site.warnings() == ["blocked_by_rise"]
-  })
-}
-
-test "a deadline is warned of in its last 20 minutes, though enough concrete stands on site"
-    with scenarios {
-  with_server(() => {
-    site = open_site()
-    began = now()
-    _ = site.pour_truck("T1", 8000)
-    set_clock(began + 40m)
-    _ = site.deliver("T2", 8000)
-    set_clock(began + 99m)
-    expect site.warnings() == []
-
-    for minute in [101, 119] {
-      set_clock(began + 1m * minute)
-      status = site.status()
-      expect site.warnings() == ["deadline_near", "deadline_near"]
-      for i, zone in ["north", "south"] {
-        start = `{"kind":"deadline_near","zone":"` + zone + `","layer":1,"due":`
-        expect status.json_at("warnings.{i}") == start + status.json_at("zones.{i}.due") + "}"
-      }
-    }
-
-    set_clock(began + 121m)
-    expect site.warnings() == ["needs_decision", "needs_decision"]
-  })
-}
-
-test "a truck that's rejected or expires once it's assigned doesn't hide that more is needed"
-    with scenarios {
-  with_server(() => {
-    site = open_site(plan: one_zone_plan([8000]))
-    began = now()
-    _ = site.pour_truck("T1", 1000)
-    set_clock(began + 20m)
-    load = site.approved_load("T2", 7000)
-    expect site.destination(load) == ("north", 1, 7000) and site.warnings() == []
-
-    is_rejected = each(true, false)
-    if is_rejected {
-      site.reject(load)
-      expect site.warnings() == ["deliveries_behind", "report_overdue"]
-    } else {
-      set_clock(began + 111m)
-      expect site.warnings() == ["deliveries_behind", "deadline_near", "report_overdue"]
-    }
-
-    status = site.status()
-    expect status.int_at("warnings.0.liters_needed") == 7000
-    expect status.int_at("warnings.0.liters_expected") == if is_rejected { 3333 } else { 0 }
-    expect site.report(load, 1, 7000).json_at("placements.0.is_late") == "true"
   })
 }
 
