@@ -69,6 +69,13 @@ test "a patch has to be full one rest before its deadline" {
   expect warnings_at(edit pour, 91) == [:blocked_by_rise(first_patch("north"))]
 }
 
+test "that rest goes by the thickness of the layer above" {
+  layers = [150, 600].map(thickness_mm => Layer { thickness_mm, cover_minutes: 120 })
+  var pour = Pour(Plan { ..two_layers([[30_000, 1000]]).plan, layers }, at(0))
+  pour_truck(edit pour, 0, 8000)
+  expect warnings_at(edit pour, 10) == [behind("north", needed: 22_000, expected: 13_333, by: 60)]
+}
+
 test "trucks that fill a patch in time for its rest get no warning, and miss nothing" {
   var pour = two_layers([[88_000, 8000]])
   for minute in 0..=80 by 8 {

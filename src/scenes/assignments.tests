@@ -59,3 +59,22 @@ test "a report that's sent twice at once is counted once" with scenarios {
     expect site.assign(load).int_at("liters.placed") == 2000
   })
 }
+
+test "when no zone is open, a stop is blamed before a hold, and a hold before a rest"
+    with scenarios {
+  with_server(() => {
+    site = open_site()
+    first = site.pour_truck("T1", 5000)
+    move_clock(20m)
+    _ = site.pour_truck("T2", 3000)
+    move_clock(15m)
+    (third, fourth) = (site.approved_load("T3", 5000), site.approved_load("T4", 5000))
+    expect site.destination(third) == ("north", 2, 5000)
+    expect site.zone_states() == ["in_use", "resting"]
+    expect site.assign(fourth).text_at("error") == "rise_limit"
+    site.reject(first)
+    expect site.assign(fourth).text_at("error") == "needs_decision"
+    site.stop()
+    expect site.assign(fourth).text_at("error") == "pour_stopped"
+  })
+}

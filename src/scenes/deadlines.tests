@@ -1,7 +1,7 @@
 // Missed deadlines, and the engineer's decisions about them.
 import server/scenarios { kill, move_clock, start }
 import ../main { with_server }
-import ./site { decision, now, open_site, time_at }
+import ./site { decision, now, open_site, set_clock, time_at }
 
 test "a deadline that passes while the server is down needs the engineer" with scenarios {
   with_server(() => {
@@ -72,6 +72,51 @@ test "the record has where each load went, and misses whether or not they're dec
     expect record.int_at("missed_deadlines.size") == 2
     expect record.text_at("missed_deadlines.0.decision.by") == "acme-eve"
     expect record.text_at("missed_deadlines.1.zone") == "south"
+    expect not record.json_at("missed_deadlines.1").contains("decision")
+  })
+}
+
+test "concrete misses no deadline until it's reported" with scenarios {
+  with_server(() => {
+    site = open_site()
+    load = site.approved_load("T1", 8000)
+    assigned = time_at(site.assign(load), "open_assignment.signed.at")
+    set_clock(assigned + 89m)
+    expect site.warnings() == []
+    set_clock(assigned + 130m)
+    expect site.warnings() == ["report_overdue"]
+    expect site.record().json_at("missed_deadlines") == "[]"
+
+    expect site.report(load, 1, 5000).json_at("placements.0.is_late") == "true"
+    expect site.zone_states() == ["held", "open"]
+    record = site.record()
+    expect record.int_at("missed_deadlines.size") == 1
+    expect time_at(record, "missed_deadlines.0.due") == assigned + 2h
+  })
+}
+
+test "a late report can miss a second deadline, just after the decision that it waited for"
+    with scenarios {
+  with_server(() => {
+    site = open_site()
+    _ = site.pour_truck("T1", 1000)
+    move_clock(10m)
+    load = site.approved_load("T2", 4000)
+    expect site.destination(load) == ("north", 1, 4000)
+    move_clock(130m)
+    expect site.report(load, 1, 4000).text_at("error") == "needs_decision"
+    site.decide_north()
+    expect site.report(load, 1, 4000).json_at("placements.0.is_late") == "true"
+    expect site.zone_states() == ["held", "open"]
+
+    record = site.record()
+    expect record.int_at("missed_deadlines.size") == 2
+    for i in 0..2 {
+      expect time_at(record, "missed_deadlines.{i}.due")
+        == time_at(record, "loads.{i}.placements.0.assigned.at") + 2h
+    }
+
+    expect record.text_at("missed_deadlines.0.decision.by") == "acme-eve"
     expect not record.json_at("missed_deadlines.1").contains("decision")
   })
 }

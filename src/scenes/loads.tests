@@ -95,3 +95,15 @@ test "the record has each note and verdict, and a rejected load's discards" with
     }
   })
 }
+
+test "a ticket is only a duplicate within its own pour" with scenarios {
+  with_server(() => {
+    (site, other) = (open_site(), open_site("other"))
+    site.reject(site.deliver("T1", 8000))
+    other.seat("acme-tom", :tester)
+    again = site.tester.post("{other.path}/loads", delivery("T1", 8000))
+    expect again.status() == 201 and again.text_at("condition") == "untested"
+    expect site.tester.post("{site.path}/loads", delivery("t1", 8000)).text_at("error")
+      == "duplicate_ticket"
+  })
+}

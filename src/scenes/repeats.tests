@@ -1,6 +1,6 @@
 // Requests that are sent again under the same Idempotency-Key.
 import tasks
-import server/scenarios { Reply, move_clock }
+import server/scenarios { Reply, move_clock, wait }
 import ../main { with_server }
 import ../state { Role }
 import ./site { Site, approval, delivery, now, open_site, send_plan, sign_up, time_at }
@@ -155,5 +155,18 @@ test "a stranger who dismisses the foreman from another pour doesn't spoil the f
     other = send_plan(stranger).text_at("id")
     expect stranger.delete("/pours/{other}/crew/acme-fay").status() == 204
     expect site.report_with_key(load).status() == 200
+  })
+}
+
+test "a key is only remembered for about a day" with scenarios {
+  with_server(() => {
+    site = open_site()
+    load = site.approved_load("T1", 8000)
+    retrying = Site { ..site, tester: site.tester.with_header("idempotency-key", "k") }
+    expect retrying.correct(load, 7000).status() == 200 and site.correct(load, 7500).status() == 200
+    wait(23h)
+    expect retrying.correct(load, 7000).int_at("liters.delivered") == 7500
+    wait(3h)
+    expect retrying.correct(load, 7000).int_at("liters.delivered") == 7000
   })
 }

@@ -32,8 +32,9 @@ pub fn send_plan(member: TestClient, plan: PlanForm = PlanForm {}) -> Reply {
   member.post("/pours", json.encode(plan))
 }
 
-pub fn delivery(ticket: Str, liters: Int) -> Text {
-  json.object().put("ticket", ticket).put("liters", liters).put("batched_at", now() - 1s).finish()
+// `age` is how long ago the load was batched.
+pub fn delivery(ticket: Str, liters: Int, age: Duration = 1s) -> Text {
+  json.object().put("ticket", ticket).put("liters", liters).put("batched_at", now() - age).finish()
 }
 
 pub const approval = `{"verdict":"approved"}`

@@ -2,7 +2,7 @@
 import server/scenarios { move_clock }
 import ../main { with_server }
 import ./forms { one_zone_plan }
-import ./site { now, open_site, set_clock, time_at }
+import ./site { delivery, now, open_site, set_clock, time_at }
 
 test "the status warns before a deadline is missed, and after" with scenarios {
   with_server(() => {
@@ -105,5 +105,18 @@ test "a truck that's rejected or expires once it's assigned doesn't hide that mo
     expect status.int_at("warnings.0.liters_needed") == 7000
     expect status.int_at("warnings.0.liters_expected") == if is_rejected { 3333 } else { 0 }
     expect site.report(load, 1, 7000).json_at("placements.0.is_late") == "true"
+  })
+}
+
+test "a load that expires on site stays in the delivery rate for its hour" with scenarios {
+  with_server(() => {
+    site = open_site()
+    expect site.tester.post("{site.path}/loads", delivery("T1", 8000, age: 80m)).status() == 201
+    move_clock(20m)
+    status = site.status()
+    expect status.int_at("liters.discarded") == 8000
+    expect status.int_at("delivered_per_hour") == 16_000
+    move_clock(41m)
+    expect site.status().int_at("delivered_per_hour") == 0
   })
 }
