@@ -8,15 +8,21 @@ import ./refusal { Refusal }
 import ./safety
 import ./state { database, Role, State }
 
-pub type Action = watch | choose_crew | receive | give_verdict | handle_concrete | decide
+pub type Action =
+  | watch
+  | choose_crew
+  | receive_or_correct
+  | give_verdict
+  | handle_concrete
+  | make_engineer_entry
 
 table may(role: Role, action: Action) -> Bool {
-  _                   | :watch                  => true
-  :engineer           | :choose_crew or :decide => true
-  :tester or :foreman | :receive                => true
-  :tester             | :give_verdict           => true
-  :foreman            | :handle_concrete        => true
-  _                   | _                       => false
+  _                   | :watch                               => true
+  :engineer           | :choose_crew or :make_engineer_entry => true
+  :tester or :foreman | :receive_or_correct                  => true
+  :tester             | :give_verdict                        => true
+  :foreman            | :handle_concrete                     => true
+  _                   | _                                    => false
 }
 
 // Shows that a member is on one pour's crew, in a role that allows what they asked to do.

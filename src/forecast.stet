@@ -79,7 +79,7 @@ fn outlook_for(pour: Pour, per_hour: Int, goal: Goal, among: [Goal]) -> Outlook 
 
   var needed = 0
   for position, zone in pour.zones {
-    needed += zone.patches.first_items(heights[position]).sum(patch => patch.need())
+    needed += zone.patches.first_items(heights[position]).sum(patch => patch.liters_to_fill())
   }
 
   to_come = per_hour.mul_div((goal.by - pour.now).ms(), 3_600_000, :down)
@@ -137,7 +137,7 @@ fn liters_on_site(pour: Pour, heights: [Int]) -> Int {
   var spaces = List<(Moment, Int)>()
   for position, zone in pour.zones {
     for layer in zone.level..min(heights[position], zone.patches.size) {
-      spaces.push((earliest_start(pour, zone, layer), zone.patches[layer].need()))
+      spaces.push((earliest_start(pour, zone, layer), zone.patches[layer].liters_to_fill()))
     }
   }
 

@@ -23,13 +23,13 @@ type LoadNumber = Int where it >= 1
 
 fn deliver(caller: SignedIn<Text>, request: Request, id: Str, delivery: Delivery) -> Response {
   reply = database.write(request, caller, (state, tx) => {
-    access.change_pour(edit state, tx, id, :receive, (pour, by) => {
+    access.change_pour(edit state, tx, id, :receive_or_correct, (pour, by) => {
       position = pour.deliver(delivery, by)
       http.json_of(201, views.show_load(pour, position))
     })
   })
 
-  refresh_repeat(reply, request, caller, id, :receive)
+  refresh_repeat(reply, request, caller, id, :receive_or_correct)
 }
 
 type Verdict = approved | rejected
@@ -117,13 +117,13 @@ fn correct(
   new: NewCorrection,
 ) -> Response {
   reply = database.write(request, caller, (state, tx) => {
-    access.change_pour(edit state, tx, id, :receive, (pour, by) => {
+    access.change_pour(edit state, tx, id, :receive_or_correct, (pour, by) => {
       pour.correct(load - 1, new.liters, by, new.note)
       http.json_of(200, views.show_load(pour, load - 1))
     })
   })
 
-  refresh_repeat(reply, request, caller, id, :receive)
+  refresh_repeat(reply, request, caller, id, :receive_or_correct)
 }
 
 data NewAcceptance is Json { note: Note }
@@ -136,13 +136,13 @@ fn accept(
   new: NewAcceptance,
 ) -> Response {
   reply = database.write(request, caller, (state, tx) => {
-    access.change_pour(edit state, tx, id, :decide, (pour, by) => {
+    access.change_pour(edit state, tx, id, :make_engineer_entry, (pour, by) => {
       pour.accept(load - 1, by, new.note)
       http.json_of(200, views.show_load(pour, load - 1))
     })
   })
 
-  refresh_repeat(reply, request, caller, id, :decide)
+  refresh_repeat(reply, request, caller, id, :make_engineer_entry)
 }
 
 data StoredReply is Json { load: LoadNumber }

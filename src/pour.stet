@@ -13,9 +13,9 @@ pub const max_loads = 2_000
 // The limit on the entries that a crew could otherwise add without end.
 pub const max_entries = 10_000
 
-// A full record still takes decisions until it has this many, since a report may be waiting on one.
-// A revision counts as one.
-const reserved_decisions = 1_000
+// A full record still takes decisions and revisions until it has this many of them, since a report
+// may be waiting on a decision.
+const reserved_decisions_and_revisions = 1_000
 
 // RFC 3339 has no way to write an earlier time in UTC.
 const year_zero = Moment.from_seconds(-62_167_219_200)
@@ -47,7 +47,7 @@ pub type Pour {
     if load.assignment is some(open) {
       open.zone < @zones.size
         and open.layer == @zones[open.zone].level
-        and open.liters <= @zones[open.zone].room()
+        and open.liters <= @zones[open.zone].liters_to_fill()
         and not @zones[open.zone].is_in_doubt()
         and have_reached(@zones, open.layer)
         and every other in 0..position { @loads[other].assignment?.zone != open.zone }
@@ -125,7 +125,8 @@ pub fn Pour.approve(edit self, load: Int, by: Str, note: Note?) {
   claim if succeeds { @loads[load].approval == Signature { by, at: @now, note } }
 
   // State.rules needs this, to show that the tester makes none of the others' entries.
-  claim safety.has_same_decisions(old self, self) and safety.has_same_handling(old self, self)
+  claim safety.has_same_engineer_entries(old self, self)
+    and safety.has_same_handling(old self, self)
 
   @check_load(load)
   @loads[load].approve(@sign(by, note))
@@ -137,7 +138,8 @@ pub fn Pour.reject(edit self, load: Int, by: Str, note: Note?) {
   claim if succeeds { @loads[load].rejection == Signature { by, at: @now, note } }
 
   // State.rules needs this, to show that the tester makes none of the others' entries.
-  claim safety.has_same_decisions(old self, self) and safety.has_same_handling(old self, self)
+  claim safety.has_same_engineer_entries(old self, self)
+    and safety.has_same_handling(old self, self)
 
   @check_load(load)
   @loads[load].reject(@sign(by, note))
@@ -195,7 +197,7 @@ pub fn Pour.correct(edit self, load: Int, liters: Liters, by: Str, note: Note) {
         >= typed.placements.sum(placement => placement.liters)
           + typed.discards.sum(discard => discard.liters)
           + (typed.assignment?.liters else 0)
-      and not (old self).is_full())
+      and not (old self).is_record_full())
 
   // The load gains this correction. What's waiting changes by the difference, or what's discarded
   // if the rest of the load counts as that.
@@ -225,7 +227,7 @@ pub fn Pour.correct(edit self, load: Int, liters: Liters, by: Str, note: Note) {
   // State.rules needs this, to show that a correction is none of the other entries.
   claim safety.has_same_verdicts(old self, self)
     and safety.has_same_handling(old self, self)
-    and safety.has_same_decisions(old self, self)
+    and safety.has_same_engineer_entries(old self, self)
 
   @check_load(load)
   @check_space()
@@ -277,7 +279,10 @@ pub fn Pour.zone_state(self, position: Int) -> ZoneState {
 
   zone = @zones[position]
   if zone.is_done() { return :done }
-  if zone.is_held(@now) or zone.is_in_doubt() or @held_since(position) is not none { return :held }
+  if zone.has_overdue_patch(@now) or zone.is_in_doubt() or @held_since(position) is not none {
+    return :held
+  }
+
   if @stopped is not none { return :stopped }
   if not have_reached(@zones, zone.level) { return :waiting_for_layer }
   if @loads.any(load => load.assignment?.zone == position) { return :in_use }
@@ -371,12 +376,13 @@ pub fn Pour.assign(edit self, load: Int, by: Str, clock: Moment) {
 
   // Good concrete is never turned away while a zone can take it, unless the record is full or the
   // clock is behind. The clock is only blamed if nothing else is in the way.
-  spec would_be_given = (old self).can_send(load) and not (old self).is_full()
+  spec would_be_given = (old self).can_send(load) and not (old self).is_record_full()
   claim succeeds == (would_be_given and @now - clock <= 60s)
   claim (fails Refusal.clock_behind) == (would_be_given and @now - clock > 60s)
 
   // State.rules needs this, to show that the foreman makes none of the others' entries.
-  claim safety.has_same_verdicts(old self, self) and safety.has_same_decisions(old self, self)
+  claim safety.has_same_verdicts(old self, self)
+    and safety.has_same_engineer_entries(old self, self)
 
   @check_load(load)
   if @loads[load].refusal(@now) is some(refusal) { fail refusal }
@@ -389,7 +395,7 @@ pub fn Pour.assign(edit self, load: Int, by: Str, clock: Moment) {
   assignment = Assignment {
     zone: position,
     layer: zone.level,
-    liters: min(zone.room(), @loads[load].tally(@now).waiting),
+    liters: min(zone.liters_to_fill(), @loads[load].tally(@now).waiting),
     place_by: min(fresh_until, zone.due() else fresh_until),
     signed: @sign(by),
   }
@@ -486,7 +492,7 @@ pub fn Pour.report(
         or not safety.has_overdue((old @zones)[made.zone].patches, @now)))
 
   // State.rules needs this, to show that the foreman makes none of the engineer's entries.
-  claim safety.has_same_decisions(old self, self)
+  claim safety.has_same_engineer_entries(old self, self)
 
   @check_load(load)
   assignment = @loads[load].assignment else fail Refusal.no_such_assignment
@@ -507,11 +513,14 @@ pub fn Pour.report(
 pub fn Pour.decide(edit self, zone: Int, layer: Int, minutes: Minutes, by: Str, note: Note) {
   // Only an overdue patch can be decided, and it can be for as long as the record has room.
   claim if succeeds { (old self).is_overdue(zone, layer) }
-  claim if (old self).is_overdue(zone, layer) and not (old self).is_full() { succeeds }
+  claim if (old self).is_overdue(zone, layer) and not (old self).is_record_full() { succeeds }
 
-  // Nothing that the rest of the crew enters can take away the engineer's first 1,000 decisions.
-  claim if (old self).is_overdue(zone, layer) and (old self).decisions_made() < 1_000 { succeeds }
-  claim if (old self).is_full() and (old self).decisions_made() >= 1_000 { fails }
+  // Nothing that the others enter can take away the engineer's first 1,000 decisions and revisions.
+  claim if (old self).is_overdue(zone, layer) and (old self).decisions_and_revisions() < 1_000 {
+    succeeds
+  }
+
+  claim if (old self).is_record_full() and (old self).decisions_and_revisions() >= 1_000 { fails }
 
   // It accepts no load.
   claim @loads == old @loads
@@ -526,7 +535,7 @@ pub fn Pour.decide(edit self, zone: Int, layer: Int, minutes: Minutes, by: Str, 
   }
 
   if not 0 <= zone < @zones.size { fail Refusal.no_such_patch }
-  @check_space_for_decision()
+  @check_space_for_decision_or_revision()
   @zones[zone].decide(layer, 1m * minutes, @sign(by, note))
 }
 
@@ -535,7 +544,7 @@ pub fn Pour.revise(edit self, zone: Int, layer: Int, liters: Liters, by: Str, no
   // Neither a stop nor rejected concrete keeps the engineer from this.
   claim succeeds
     == ((old self).can_revise(zone, layer, liters)
-      and (not (old self).is_full() or (old self).decisions_made() < 1_000))
+      and (not (old self).is_record_full() or (old self).decisions_and_revisions() < 1_000))
 
   // The patch then needs those liters less what's in it, and is full from now if that's none.
   claim if succeeds {
@@ -568,8 +577,8 @@ pub fn Pour.revise(edit self, zone: Int, layer: Int, liters: Liters, by: Str, no
   }
 
   if liters < @zones[zone].patches[layer].placed { fail Refusal.less_than_placed }
-  if @zones[zone].is_held(@now) { fail Refusal.needs_decision }
-  @check_space_for_decision()
+  if @zones[zone].has_overdue_patch(@now) { fail Refusal.needs_decision }
+  @check_space_for_decision_or_revision()
   @zones[zone].revise(layer, Revision { liters, signed: @sign(by, note) })
 }
 
@@ -611,30 +620,30 @@ fn Pour.check_load(self, load: Int) {
   if not 0 <= load < @loads.size { fail Refusal.no_such_load }
 }
 
-spec fn Pour.decisions_made(self) -> Int {
+spec fn Pour.decisions_and_revisions(self) -> Int {
   @zones.sum(zone => zone.patches.sum(patch => patch.decisions.size + patch.revisions.size))
 }
 
-spec fn Pour.is_full(self) -> Bool {
+spec fn Pour.is_record_full(self) -> Bool {
   @loads.sum(load => load.discards.size + load.corrections.size + load.placements.size)
-      + @decisions_made()
+      + @decisions_and_revisions()
     >= 10_000
 }
 
 fn Pour.check_space(self) {
-  claim fails == @is_full()
+  claim fails == @is_record_full()
 
   entries = @loads.sum(load => load.discards.size + load.corrections.size + load.placements.size)
-    + @count_decisions()
+    + @count_decisions_and_revisions()
   if entries >= max_entries { fail Refusal.record_full }
 }
 
-fn Pour.check_space_for_decision(self) {
-  if @count_decisions() >= reserved_decisions { @check_space() }
+fn Pour.check_space_for_decision_or_revision(self) {
+  if @count_decisions_and_revisions() >= reserved_decisions_and_revisions { @check_space() }
 }
 
-fn Pour.count_decisions(self) -> Int {
-  claim result == @decisions_made()
+fn Pour.count_decisions_and_revisions(self) -> Int {
+  claim result == @decisions_and_revisions()
 
   @zones.sum(zone => zone.patches.sum(patch => patch.decisions.size + patch.revisions.size))
 }

@@ -70,7 +70,7 @@ data NewDecision is Json { zone: Name, layer: LayerNumber, cover_minutes: Minute
 
 fn decide(caller: SignedIn<Text>, request: Request, id: Str, new: NewDecision) -> Response {
   database.write(request, caller, (state, tx) => {
-    access.change_pour(edit state, tx, id, :decide, (pour, by) => {
+    access.change_pour(edit state, tx, id, :make_engineer_entry, (pour, by) => {
       zone = pour.plan.find_zone(new.zone) else fail Refusal.no_such_patch
       pour.decide(zone, new.layer - 1, new.cover_minutes, by, new.note)
       http.empty(204)
@@ -82,7 +82,7 @@ data NewRevision is Json { zone: Name, layer: LayerNumber, liters: Liters, note:
 
 fn revise(caller: SignedIn<Text>, request: Request, id: Str, new: NewRevision) -> Response {
   database.write(request, caller, (state, tx) => {
-    access.change_pour(edit state, tx, id, :decide, (pour, by) => {
+    access.change_pour(edit state, tx, id, :make_engineer_entry, (pour, by) => {
       zone = pour.plan.find_zone(new.zone) else fail Refusal.no_such_patch
       pour.revise(zone, new.layer - 1, new.liters, by, new.note)
       http.empty(204)
@@ -94,7 +94,7 @@ data Stop is Json { note: Note }
 
 fn stop(caller: SignedIn<Text>, request: Request, id: Str, why: Stop) -> Response {
   database.write(request, caller, (state, tx) => {
-    access.change_pour(edit state, tx, id, :decide, (pour, by) => {
+    access.change_pour(edit state, tx, id, :make_engineer_entry, (pour, by) => {
       pour.stop(by, why.note)
       http.empty(204)
     })

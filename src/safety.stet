@@ -393,8 +393,8 @@ fn reports_measure(before: Pour, after: Pour, zone: Int, layer: Int, patch: Patc
   }
 }
 
-// These three say that a change left the engineer's, the tester's or the foreman's entries alone.
-pub fn has_same_decisions(before: Pour, after: Pour) -> Bool {
+// Whether a change left the stop, the acceptances, the decisions and the revisions alone.
+pub fn has_same_engineer_entries(before: Pour, after: Pour) -> Bool {
   after.stopped == before.stopped
     and before.loads.size <= after.loads.size
     and (every position, load in before.loads {
@@ -409,6 +409,7 @@ pub fn has_same_decisions(before: Pour, after: Pour) -> Bool {
     }
 }
 
+// Whether a change approved no load, and rejected none.
 pub fn has_same_verdicts(before: Pour, after: Pour) -> Bool {
   before.loads.size <= after.loads.size and every position, load in before.loads {
     later = after.loads[position]
@@ -416,6 +417,7 @@ pub fn has_same_verdicts(before: Pour, after: Pour) -> Bool {
   }
 }
 
+// Whether a change left the assignments, the placements and the discards alone.
 pub fn has_same_handling(before: Pour, after: Pour) -> Bool {
   before.loads.size <= after.loads.size and every position, load in before.loads {
     later = after.loads[position]
@@ -445,7 +447,7 @@ pub proof fn waiting_changes_nothing(saved: Pour, current: Pour, after: Pour) {
   require saved.loads == current.loads and saved.stopped == current.stopped
 
   claim if may_replace(current, after) { may_replace(saved, after) }
-  claim if has_same_decisions(current, after) { has_same_decisions(saved, after) }
+  claim if has_same_engineer_entries(current, after) { has_same_engineer_entries(saved, after) }
   claim if has_same_verdicts(current, after) { has_same_verdicts(saved, after) }
   claim if has_same_handling(current, after) { has_same_handling(saved, after) }
   claim if has_same_deliveries(current, after) { has_same_deliveries(saved, after) }

@@ -98,7 +98,7 @@ fn State.is_engineer(self, pour_id: Str, member_id: Str) -> Bool {
 // This judges a change by what it did to the record, and not by the action that its route named.
 fn is_job_of(role: Role, before: Pour, after: Pour) -> Bool {
   (role is not :engineer or safety.has_same_deliveries(before, after))
-    and (role is :engineer or safety.has_same_decisions(before, after))
+    and (role is :engineer or safety.has_same_engineer_entries(before, after))
     and (role is :tester or safety.has_same_verdicts(before, after))
     and (role is :foreman or safety.has_same_handling(before, after))
 }

@@ -70,7 +70,9 @@ pub fn show(pour: Pour, clock: Moment) -> Status {
   claim warns_of_lapses(result.warnings, pour)
   claim warns_of_rejected_concrete(result.warnings, pour)
   claim warns_of_doubts(result.warnings, pour)
-  claim every deadline in forecast.deadlines(pour) { warns_of(result.warnings, pour, deadline) }
+  claim every deadline in forecast.deadlines(pour) {
+    warns_of_coming_miss(result.warnings, pour, deadline)
+  }
 
   var loads_waiting = List<LoadView>()
   for position, load in pour.loads {
@@ -97,7 +99,7 @@ fn show_zone(pour: Pour, position: Int) -> ZoneView {
     zone: pour.plan.zones[position].name,
     state: pour.zone_state(position),
     layers_full: zone.level,
-    liters_to_fill: zone.room(),
+    liters_to_fill: zone.liters_to_fill(),
     ready_at: zone.ready_at(),
     due: zone.due(),
   }
@@ -108,7 +110,7 @@ fn warnings(pour: Pour, clock: Moment) -> List<Warning> {
   claim warns_of_overdue_patches(result, pour)
   claim warns_of_rejected_concrete(result, pour)
   claim warns_of_doubts(result, pour)
-  claim every deadline in forecast.deadlines(pour) { warns_of(result, pour, deadline) }
+  claim every deadline in forecast.deadlines(pour) { warns_of_coming_miss(result, pour, deadline) }
   claim warns_of_near_deadlines(result, pour)
   claim warns_of_lapses(result, pour)
 
@@ -179,7 +181,7 @@ fn doubts(pour: Pour) -> List<Warning> {
 }
 
 fn coming_misses(pour: Pour) -> List<Warning> {
-  claim every deadline in forecast.deadlines(pour) { warns_of(result, pour, deadline) }
+  claim every deadline in forecast.deadlines(pour) { warns_of_coming_miss(result, pour, deadline) }
 
   var found = List<Warning>()
   for deadline in forecast.deadlines(pour) {
@@ -329,7 +331,7 @@ spec fn warns_of_doubts(warned: [Warning], pour: Pour) -> Bool {
   }
 }
 
-spec fn warns_of(warned: [Warning], pour: Pour, deadline: Deadline) -> Bool {
+spec fn warns_of_coming_miss(warned: [Warning], pour: Pour, deadline: Deadline) -> Bool {
   zone = pour.plan.zones.get(deadline.zone) else return false
   (if deadline.outlook.expected < deadline.outlook.needed {
     any warning in warned {

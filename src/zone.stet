@@ -31,7 +31,7 @@ pub fn Patch.approved(self) -> Liters { @revisions.last()?.liters else @liters }
 pub fn Patch.volume(self) -> Int { @measured else @approved() }
 
 // How many more liters it takes.
-pub fn Patch.need(self) -> Int { @volume() - @placed }
+pub fn Patch.liters_to_fill(self) -> Int { @volume() - @placed }
 
 pub fn Patch.is_in_doubt(self) -> Bool {
   // Volumes are whole liters, so dropping a fraction of one here changes no answer.
@@ -94,8 +94,8 @@ pub fn Zone.follows(self, plan: Plan, zone: ZonePlan) -> Bool {
 pub fn Zone.is_done(self) -> Bool { @level == @patches.size }
 
 // How many liters the next patch still needs.
-pub fn Zone.room(self) -> Int {
-  if @is_done() { 0 } else { @patches[@level].need() }
+pub fn Zone.liters_to_fill(self) -> Int {
+  if @is_done() { 0 } else { @patches[@level].liters_to_fill() }
 }
 
 // Only the next patch can have been measured and not be full.
@@ -123,7 +123,9 @@ pub fn Zone.due(self) -> Moment? {
   @patches.filter_map(patch => patch.due).min()
 }
 
-pub fn Zone.is_held(self, now: Moment) -> Bool { @patches.any(patch => patch.is_overdue(now)) }
+pub fn Zone.has_overdue_patch(self, now: Moment) -> Bool {
+  @patches.any(patch => patch.is_overdue(now))
+}
 
 // The concrete went in at some time from `assigned_at` to `now`. Each limit takes the worse end: it
 // has been setting since the first, and the zone has only been resting since the second.
@@ -134,7 +136,7 @@ pub fn Zone.place(
   assigned_at: Moment,
   now: Moment,
 ) {
-  require not @is_done() and (to_fill is not none or liters <= @room())
+  require not @is_done() and (to_fill is not none or liters <= @liters_to_fill())
   claim if succeeds {
     @patches[old @level].filled_at is none or @patches[old @level].filled_at == now
   }
@@ -148,7 +150,7 @@ pub fn Zone.place(
     if patch.due is some(due) and (old @patches)[layer].due is some(old_due) { due <= old_due }
   }
 
-  if @is_held(now) { fail Refusal.needs_decision }
+  if @has_overdue_patch(now) { fail Refusal.needs_decision }
   layer = @level
   if liters > 0 {
     sets_at = assigned_at + @patches[layer].cover_limit
@@ -167,7 +169,7 @@ pub fn Zone.place(
 // full from now.
 pub fn Zone.revise(edit self, layer: Size, take revision: Revision) {
   require @level <= layer < @patches.size and revision.liters >= @patches[layer].placed
-  require not @is_held(revision.signed.at)
+  require not @has_overdue_patch(revision.signed.at)
 
   now = revision.signed.at
   @patches[layer].revisions.push(revision)
