@@ -3,11 +3,13 @@ import ./load { Load }
 import ./pour { Pour }
 import ./zone { Zone }
 
-// A deadline that hasn't passed yet.
-pub data Deadline {
-  zone: Size,
-  layer: Size,
-  due: Moment,
+// When the patch in this zone and layer has to be covered by.
+pub data Deadline { due: Moment, zone: Size, layer: Size }
+Deadline is Ordered  // By its fields in turn, so the soonest is first.
+
+// Whether a deadline is likely to be met.
+pub data Forecast {
+  deadline: Deadline,
   outlook: Outlook,  // By the deadline, unless it's only short by the start of its zone's rest.
   is_blocked_by_rise: Bool,  // A rest will still hold up its cover then, however much comes.
 }
@@ -20,46 +22,81 @@ pub data Outlook {
 
 pub fn Outlook.is_short(self) -> Bool { @expected < @needed }
 
-// A patch that has to be full by a certain time.
-data Goal { by: Moment, zone: Size, layer: Int }
+// A patch that has to be full by a certain time, for a deadline to be met.
+data Goal { by: Moment, zone: Size, layer_to_fill: Int }
+Goal is Ordered  // By its fields in turn, so the soonest is first.
 
-// How each coming deadline stands, soonest first.
-pub fn deadlines(pour: Pour) -> List<Deadline> {
-  claim every deadline in result {
-    counts_on_good_concrete(deadline.outlook, pour, liters_per_hour(pour))
+// Each deadline that hasn't passed, soonest first. Nobody is trying to meet those of a stopped
+// pour.
+pub fn coming_deadlines(pour: Pour) -> List<Deadline> {
+  claim pour.stopped is not none or every position, zone in pour.zones {
+    every layer, patch in zone.patches {
+      if patch.due is some(due) and pour.now <= due {
+        any deadline in result {
+          deadline.due == due and deadline.zone == position and deadline.layer == layer
+        }
+      }
+    }
   }
 
-  (coming, per_hour) = (coming_deadlines(pour), liters_per_hour(pour))
-  covers = coming.map(((due, zone, layer)) => cover_goal(pour, due, zone, layer))
-  goals = covers + coming.filter_map(((due, zone, layer)) => rest_goal(pour, due, zone, layer))
-
+  if pour.stopped is not none { return [] }
   var found = List<Deadline>()
-  for (due, zone, layer) in coming {
-    cover = cover_goal(pour, due, zone, layer)
+  for position, zone in pour.zones {
+    for layer, patch in zone.patches {
+      due = patch.due else continue
+      if not patch.is_overdue(pour.now) { found.push(Deadline { due, zone: position, layer }) }
+    }
+  }
+
+  found.sorted()
+}
+
+// A forecast for each of the coming deadlines, in their order.
+pub fn forecasts(pour: Pour) -> List<Forecast> {
+  claim every forecast in result {
+    counts_on_good_concrete(forecast.outlook, pour, liters_per_hour(pour))
+  }
+
+  (deadlines, per_hour) = (coming_deadlines(pour), liters_per_hour(pour))
+  covers = deadlines.map(deadline => cover_goal(pour, deadline))
+  rests = deadlines.map(deadline => rest_goal(pour, deadline))
+  covers_and_rests = covers + rests.filter_map(rest => rest)
+
+  var found = List<Forecast>()
+  for index, deadline in deadlines {
+    // The first question is whether there's enough concrete at all, for this cover and the sooner
+    // ones. Rests are left out of that, since they only bring forward when a patch has to be full.
+    cover = covers[index]
     var outlook = outlook_for(pour, per_hour, cover, among: covers)
-    if not outlook.is_short() and rest_goal(pour, due, zone, layer) is some(rest) {
-      before_rest = outlook_for(pour, per_hour, rest, among: goals)
+
+    // Enough concrete can still come too late for the zone's rest. Until that starts, the patch
+    // shares the trucks with whatever has to be full sooner, whether as a cover or for a rest.
+    if not outlook.is_short() and rests[index] is some(rest) {
+      before_rest = outlook_for(pour, per_hour, rest, among: covers_and_rests)
       if before_rest.is_short() { outlook = before_rest }
     }
 
-    is_blocked_by_rise = earliest_start(pour, pour.zones[zone], cover.layer) > due
-    found.push(Deadline { zone, layer, due, outlook, is_blocked_by_rise })
+    cover_starts = earliest_start(pour, pour.zones[cover.zone], cover.layer_to_fill)
+    found.push(Forecast { deadline, outlook, is_blocked_by_rise: cover_starts > deadline.due })
   }
 
   found
 }
 
-fn cover_goal(pour: Pour, due: Moment, zone: Size, layer: Size) -> Goal {
-  Goal { by: due, zone, layer: pour.zones[zone].covering_layer(layer) }
+// The patch that covers this one has to be full by the deadline.
+fn cover_goal(pour: Pour, deadline: Deadline) -> Goal {
+  Deadline { due, zone, layer } = deadline
+  Goal { by: due, zone, layer_to_fill: pour.zones[zone].covering_layer(layer) }
 }
 
 // A patch has to be full one rest before its deadline, or the one above can't go on in time. This
 // is none if it's full already, if it's the top one, or if that time has passed.
-fn rest_goal(pour: Pour, due: Moment, zone: Size, layer: Size) -> Goal? {
+fn rest_goal(pour: Pour, deadline: Deadline) -> Goal? {
+  Deadline { due, zone, layer } = deadline
   if layer < pour.zones[zone].level { return none }
   above = try pour.zones[zone].patches.get(layer + 1)
   by = due - above.rise_time
-  if by < pour.now { none } else { Goal { by, zone, layer } }
+  if by < pour.now { none } else { Goal { by, zone, layer_to_fill: layer } }
 }
 
 // What it takes to meet a goal along with the sooner ones, and what there will be. In a tie, the
@@ -70,11 +107,11 @@ fn outlook_for(pour: Pour, per_hour: Int, goal: Goal, among: [Goal]) -> Outlook 
   // How many layers of each zone have to be full.
   var heights = List.filled(pour.zones.size, 0)
   for other in among {
-    if (other.by, other.zone, other.layer) > (goal.by, goal.zone, goal.layer) { continue }
+    if other > goal { continue }
 
     // A layer can't start until every zone has finished the one below it.
-    for edit height in heights { height = max(height, other.layer) }
-    heights[other.zone] = max(heights[other.zone], other.layer + 1)
+    for edit height in heights { height = max(height, other.layer_to_fill) }
+    heights[other.zone] = max(heights[other.zone], other.layer_to_fill + 1)
   }
 
   var needed = 0
@@ -85,31 +122,6 @@ fn outlook_for(pour: Pour, per_hour: Int, goal: Goal, among: [Goal]) -> Outlook 
   to_come = per_hour.mul_div((goal.by - pour.now).ms(), 3_600_000, :down)
     else panic("a deadline is at most a week away")
   Outlook { by: goal.by, needed, expected: liters_on_site(pour, heights) + to_come }
-}
-
-// Each deadline that hasn't passed, with its zone and layer, soonest first. Nobody is trying to
-// meet those of a stopped pour.
-pub fn coming_deadlines(pour: Pour) -> List<(Moment, Size, Size)> {
-  claim pour.stopped is not none or every position, zone in pour.zones {
-    every layer, patch in zone.patches {
-      if patch.due is some(due) and pour.now <= due {
-        any coming in result {
-          coming.0 == due and coming.1 == position and coming.2 == layer
-        }
-      }
-    }
-  }
-
-  if pour.stopped is not none { return [] }
-  var found = List<(Moment, Size, Size)>()
-  for position, zone in pour.zones {
-    for layer, patch in zone.patches {
-      due = patch.due else continue
-      if not patch.is_overdue(pour.now) { found.push((due, position, layer)) }
-    }
-  }
-
-  found.sorted()
 }
 
 // When the permitted rise would let a zone start a layer, if each patch below that were filled as
@@ -165,15 +177,10 @@ fn liters_on_site(pour: Pour, heights: [Int]) -> Int {
 
 // What a load could yet be assigned, even if it hasn't been tested.
 fn spare_liters(load: Load, now: Moment) -> Int {
-  // A rejected or expired load has nothing to spare.
-  claim result
-    == if load.rejection is none and now < load.expires_at {
-      load.liters_left() - (load.assignment?.liters else 0)
-    } else {
-      0
-    }
+  require not load.is_spoiled(now)
+  claim result == load.liters_left() - (load.assignment?.liters else 0)
 
-  if load.is_spoiled(now) { 0 } else { load.tally(now).waiting - (load.assignment?.liters else 0) }
+  load.tally(now).waiting - (load.assignment?.liters else 0)
 }
 
 // How fast good concrete has come over the last hour. A pour's first hour is measured from its

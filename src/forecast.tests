@@ -1,13 +1,13 @@
 import ./plan { Layer, Plan }
 import ./sample { at, fresh_load, pier, pour_truck, report, send, truck }
 
-expect deadlines(pier()).is_empty()
+expect forecasts(pier()).is_empty()
 
 test "a deadline needs the rest of its layer, its cover, and the covers that are due sooner" {
   var pour = pier()
   pour_truck(edit pour, 0, 5000)
   pour_truck(edit pour, 10, 1000)
-  expect deadlines(pour).map(deadline => (deadline.zone, deadline.due, deadline.outlook.needed))
+  expect forecasts(pour).map(it => (it.deadline.zone, it.deadline.due, it.outlook.needed))
     == [(0, at(120), 2000 + 5000), (1, at(130), 2000 + 5000 + 3000)]
 }
 
@@ -15,14 +15,12 @@ test "a top patch only needs its own concrete" {
   var pour = pier()
   pour_truck(edit pour, 0, 8000)
   pour_truck(edit pour, 30, 6000)
-  expect deadlines(pour).map(deadline => (deadline.zone, deadline.layer, deadline.outlook.needed))
+  expect forecasts(pour).map(it => (it.deadline.zone, it.deadline.layer, it.outlook.needed))
     == [(1, 0, 2000), (0, 1, 2000 + 2000), (1, 1, 2000 + 2000)]
 }
 
 fn short_zones(pour: Pour) -> List<Int> {
-  deadlines(pour)
-    .filter(deadline => deadline.outlook.is_short())
-    .map(deadline => Int(deadline.zone))
+  forecasts(pour).filter(it => it.outlook.is_short()).map(it => Int(it.deadline.zone))
 }
 
 test "deliveries fall behind when trucks stop coming, and catch up when one does" {
@@ -36,23 +34,23 @@ test "deliveries fall behind when trucks stop coming, and catch up when one does
 
   pour.advance_to(at(90))
   load = fresh_load(edit pour, 5000)
-  expect deadlines(pour)[1].outlook.expected == 5000 + 2500 and short_zones(pour) == [1]
+  expect forecasts(pour)[1].outlook.expected == 5000 + 2500 and short_zones(pour) == [1]
 
   // Neither a rejected truck nor one that came too late is any help.
   pour.reject(load, "tom", none)
   _ = pour.deliver(truck("stale", 9000, 0), "tom")
-  expect deadlines(pour)[0].outlook.expected == 0
+  expect forecasts(pour)[0].outlook.expected == 0
 }
 
 test "a patch that's filled too slowly can't be covered within the permitted rise" {
   var pour = pier()
   pour_truck(edit pour, 0, 1000)
   pour.advance_to(at(90))
-  expect not deadlines(pour)[0].is_blocked_by_rise
+  expect not forecasts(pour)[0].is_blocked_by_rise
   pour.advance_to(at(91))
-  expect deadlines(pour)[0].is_blocked_by_rise
+  expect forecasts(pour)[0].is_blocked_by_rise
   pour_truck(edit pour, 91, 4000)
-  expect deadlines(pour)[0].is_blocked_by_rise
+  expect forecasts(pour)[0].is_blocked_by_rise
 }
 
 test "a patch can't be covered while another zone rests below its cover" {
@@ -69,8 +67,8 @@ test "a patch can't be covered while another zone rests below its cover" {
   pour_truck(edit pour, 0, 5000)
   pour_truck(edit pour, south_filled, 3000)
   pour_truck(edit pour, 30, 5000)
-  first = deadlines(pour)[0]
-  expect (first.zone, first.layer, first.due) == (0, 1, at(50))
+  first = forecasts(pour)[0]
+  expect first.deadline == Deadline { due: at(50), zone: 0, layer: 1 }
   expect first.is_blocked_by_rise == (south_filled == 21)
 }
 
@@ -124,6 +122,7 @@ test "concrete that's going into one zone won't cover another" {
   expect send(edit pour, fresh_load(edit pour, 4000)) == (1, 1, 3000)
 
   pour.advance_to(at(90))
-  north = deadlines(pour)[0]
-  expect (north.zone, north.outlook.needed, north.outlook.expected) == (0, 5000, 1000 + 1000)
+  north = forecasts(pour)[0]
+  expect (north.deadline.zone, north.outlook.needed, north.outlook.expected)
+    == (0, 5000, 1000 + 1000)
 }

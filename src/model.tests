@@ -761,7 +761,7 @@ fn Model.expect_mistakes_mended(self, pour: Pour) {
   load = mended.deliver(truck("next", liters + extra, @minute), "tom")
   mended.discard(load, extra, "fay", "entered by mistake")
   expect forecast.liters_per_hour(mended) == forecast.liters_per_hour(right)
-  expect forecast.deadlines(mended) == forecast.deadlines(right)
+  expect forecast.forecasts(mended) == forecast.forecasts(right)
 }
 
 // A mistyped ticket that's corrected later leaves the same totals and forecast as a true one.
@@ -776,7 +776,7 @@ fn Model.expect_corrections_mend(self, pour: Pour) {
   mended.correct(load, liters, "fay", "mistyped")
   expect mended.tally() == right.tally()
   expect forecast.liters_per_hour(mended) == forecast.liters_per_hour(right)
-  expect forecast.deadlines(mended) == forecast.deadlines(right)
+  expect forecast.forecasts(mended) == forecast.forecasts(right)
 }
 
 // A rejected or expired load's assignment leaves the same forecast as if it had been given back.
@@ -784,7 +784,7 @@ fn Model.expect_bad_loads_ignored(self, pour: Pour) {
   for sent in @open.filter(it => @is_bad(it.load)) {
     var given_back = copy pour
     report(edit given_back, sent.load, 0)
-    expect forecast.deadlines(pour) == forecast.deadlines(given_back)
+    expect forecast.forecasts(pour) == forecast.forecasts(given_back)
   }
 }
 

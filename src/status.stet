@@ -1,6 +1,6 @@
 // What the crew looks at during a pour: where the next load goes, and what's going wrong.
 import json { Json }
-import ./forecast { Deadline }
+import ./forecast { Deadline, Forecast }
 import ./load { Tally }
 import ./pour { Phase, Pour, ZoneState }
 import ./safety
@@ -70,8 +70,8 @@ pub fn show(pour: Pour, clock: Moment) -> Status {
   claim warns_of_lapses(result.warnings, pour)
   claim warns_of_rejected_concrete(result.warnings, pour)
   claim warns_of_doubts(result.warnings, pour)
-  claim every deadline in forecast.deadlines(pour) {
-    warns_of_coming_miss(result.warnings, pour, deadline)
+  claim every coming in forecast.forecasts(pour) {
+    warns_of_coming_miss(result.warnings, pour, coming)
   }
 
   var loads_waiting = List<LoadView>()
@@ -110,7 +110,7 @@ fn warnings(pour: Pour, clock: Moment) -> List<Warning> {
   claim warns_of_overdue_patches(result, pour)
   claim warns_of_rejected_concrete(result, pour)
   claim warns_of_doubts(result, pour)
-  claim every deadline in forecast.deadlines(pour) { warns_of_coming_miss(result, pour, deadline) }
+  claim every coming in forecast.forecasts(pour) { warns_of_coming_miss(result, pour, coming) }
   claim warns_of_near_deadlines(result, pour)
   claim warns_of_lapses(result, pour)
 
@@ -134,7 +134,7 @@ fn overdue_patches(pour: Pour) -> List<Warning> {
   for position, zone in pour.zones {
     for layer, patch in zone.patches {
       if patch.due is some(due) and patch.is_overdue(pour.now) {
-        found.push(:needs_decision(show_patch(pour, position, layer, due)))
+        found.push(:needs_decision(show_patch(pour, Deadline { due, zone: position, layer })))
       }
     }
   }
@@ -181,23 +181,23 @@ fn doubts(pour: Pour) -> List<Warning> {
 }
 
 fn coming_misses(pour: Pour) -> List<Warning> {
-  claim every deadline in forecast.deadlines(pour) { warns_of_coming_miss(result, pour, deadline) }
+  claim every coming in forecast.forecasts(pour) { warns_of_coming_miss(result, pour, coming) }
 
   var found = List<Warning>()
-  for deadline in forecast.deadlines(pour) {
-    patch = show_patch(pour, deadline.zone, deadline.layer, deadline.due)
-    if deadline.outlook.is_short() {
+  for Forecast { deadline, outlook, is_blocked_by_rise } in forecast.forecasts(pour) {
+    patch = show_patch(pour, deadline)
+    if outlook.is_short() {
       found.push(:deliveries_behind(Shortfall {
         zone: patch.zone,
         layer: patch.layer,
         due: patch.due,
-        needed_by: deadline.outlook.by,
-        liters_needed: deadline.outlook.needed,
-        liters_expected: deadline.outlook.expected,
+        needed_by: outlook.by,
+        liters_needed: outlook.needed,
+        liters_expected: outlook.expected,
       }))
     }
 
-    if deadline.is_blocked_by_rise { found.push(:blocked_by_rise(patch)) }
+    if is_blocked_by_rise { found.push(:blocked_by_rise(patch)) }
   }
 
   found
@@ -207,10 +207,8 @@ fn near_deadlines(pour: Pour) -> List<Warning> {
   claim warns_of_near_deadlines(result, pour)
 
   var found = List<Warning>()
-  for (due, zone, layer) in forecast.coming_deadlines(pour) {
-    if due - pour.now <= 20m {
-      found.push(:deadline_near(show_patch(pour, zone, layer, due)))
-    }
+  for deadline in forecast.coming_deadlines(pour) {
+    if deadline.due - pour.now <= 20m { found.push(:deadline_near(show_patch(pour, deadline))) }
   }
 
   found
@@ -229,7 +227,8 @@ fn lapses(pour: Pour) -> List<Warning> {
   found
 }
 
-fn show_patch(pour: Pour, zone: Int, layer: Int, due: Moment) -> PatchView {
+fn show_patch(pour: Pour, deadline: Deadline) -> PatchView {
+  Deadline { due, zone, layer } = deadline
   PatchView { zone: pour.plan.zones[zone].name, layer: layer + 1, due }
 }
 
@@ -331,20 +330,21 @@ spec fn warns_of_doubts(warned: [Warning], pour: Pour) -> Bool {
   }
 }
 
-spec fn warns_of_coming_miss(warned: [Warning], pour: Pour, deadline: Deadline) -> Bool {
+spec fn warns_of_coming_miss(warned: [Warning], pour: Pour, coming: Forecast) -> Bool {
+  Forecast { deadline, outlook, is_blocked_by_rise } = coming
   zone = pour.plan.zones.get(deadline.zone) else return false
-  (if deadline.outlook.expected < deadline.outlook.needed {
+  (if outlook.expected < outlook.needed {
     any warning in warned {
       warning is :deliveries_behind(short)
         and short.zone == zone.name
         and short.layer == deadline.layer + 1
         and short.due == deadline.due
-        and short.needed_by == deadline.outlook.by
-        and short.liters_needed == deadline.outlook.needed
-        and short.liters_expected == deadline.outlook.expected
+        and short.needed_by == outlook.by
+        and short.liters_needed == outlook.needed
+        and short.liters_expected == outlook.expected
     }
   })
-    and if deadline.is_blocked_by_rise {
+    and if is_blocked_by_rise {
       any warning in warned {
         warning is :blocked_by_rise(patch)
           and patch.zone == zone.name
