@@ -8,14 +8,7 @@ import ./safety
 import ./signature { Note, Signature }
 import ./zone { Revision, Zone }
 
-pub const max_loads = 2_000
-
-// The limit on the entries that a crew could otherwise add without end.
-pub const max_entries = 10_000
-
-// A full record still takes decisions and revisions until it has this many of them, since a report
-// may be waiting on a decision.
-const reserved_decisions_and_revisions = 1_000
+part pour/choice, pour/lapses, pour/size_limit
 
 // RFC 3339 has no way to write an earlier time in UTC.
 const year_zero = Moment.from_seconds(-62_167_219_200)
@@ -267,90 +260,6 @@ pub fn Pour.phase(self) -> Phase {
   if @zones.all(zone => zone.is_done()) { :complete } else { :pouring }
 }
 
-pub type ZoneState = done | held | stopped | waiting_for_layer | in_use | resting | open
-
-pub fn Pour.zone_state(self, position: Int) -> ZoneState {
-  claim (result is :open) == safety.can_take_concrete(self, position)
-  claim (result is :held)
-    == (safety.has_overdue(@zones[position].patches, @now)
-      or safety.has_doubt(self, position)
-      or (safety.has_rejected_concrete(self, position)
-        and @zones[position].level < @zones[position].patches.size))
-
-  zone = @zones[position]
-  if zone.is_done() { return :done }
-  if zone.has_overdue_patch(@now) or zone.is_in_doubt() or @held_since(position) is not none {
-    return :held
-  }
-
-  if @stopped is not none { return :stopped }
-  if not have_reached(@zones, zone.level) { return :waiting_for_layer }
-  if @loads.any(load => load.assignment?.zone == position) { return :in_use }
-  if zone.is_resting(@now) { :resting } else { :open }
-}
-
-// The first rejection of any load that holds this zone.
-fn Pour.held_since(self, zone: Int) -> Moment? {
-  claim (result is not none) == safety.has_rejected_concrete(self, zone)
-  claim result is none or any load in @loads {
-    safety.is_rejected_in(load, zone) and load.rejection?.at == result
-  }
-
-  claim every load in @loads {
-    if safety.is_rejected_in(load, zone) and load.rejection is some(rejection) {
-      result is some(first) and first <= rejection.at
-    }
-  }
-
-  @loads.filter_map(load => if load.holds(zone) { load.rejection?.at } else { none }).min()
-}
-
-// The zone that the next load should go to, or none if no zone can take one now. It's the open one
-// whose deadline is first, and a tie goes to the one that's first in the plan.
-pub fn Pour.next_zone(self) -> Size? {
-  claim @is_best_of_first(@zones.size, result)
-
-  var best: Size? = none
-  for position in 0..@zones.size {
-    invariant @is_best_of_first(position, best)
-
-    if @zone_state(position) is not :open { continue }
-    if best is some(so_far) and not is_sooner(@zones[position].due(), @zones[so_far].due()) {
-      continue
-    }
-
-    best = position
-  }
-
-  best
-}
-
-// Among the first `count` zones, `choice` is open if any is, and no open one is due before it.
-spec fn Pour.is_best_of_first(self, count: Int, choice: Size?) -> Bool {
-  chosen = choice else return every other in 0..count { @zone_state(other) is not :open }
-  chosen < count and @zone_state(chosen) is :open and every other in 0..count {
-    if @zone_state(other) is :open and @zones[other].due() is some(other_due) {
-      @zones[chosen].due() is some(due) and due <= other_due
-    }
-  }
-}
-
-// Any deadline is sooner than none.
-fn is_sooner(a: Moment?, b: Moment?) -> Bool {
-  first = a else return false
-  second = b else return true
-  first < second
-}
-
-// Why `next_zone` has none.
-fn Pour.holdup(self) -> Refusal {
-  if @stopped is not none { return :pour_stopped }
-  states = List.filled_by(@zones.size, position => @zone_state(position))
-  if states.has(:held) { return :needs_decision }
-  if states.has(:resting) { return :rise_limit }
-  if states.has(:in_use) { :zones_in_use } else { :pour_complete }
-}
-
 // Chooses where a load goes next, and keeps that zone for it until the foreman reports.
 pub fn Pour.assign(edit self, load: Int, by: Str, clock: Moment) {
   claim if succeeds {
@@ -409,27 +318,6 @@ spec fn Pour.can_send(self, position: Int) -> Bool {
     and load.assignment is none
     and load.liters_left() > 0
     and any zone in 0..@zones.size { safety.can_take_concrete(self, zone) }
-}
-
-// When a load's open assignment runs out. A stop cuts it short, and so does the rejection of that
-// load, or of one that's in its zone.
-pub fn Pour.place_by(self, load: Load) -> Moment? {
-  open = try load.assignment
-  ends = min(open.place_by, load.cut_short_at else open.place_by)
-  rejected_at = min(load.rejection?.at else ends, @held_since(open.zone) else ends)
-  min(ends, min(rejected_at, @stopped?.at else ends))
-}
-
-// Whether a load has an assignment that mustn't be acted on any more, and is still to be reported.
-pub fn Pour.has_lapsed_assignment(self, load: Load) -> Bool {
-  claim result == (load.assignment is some(made) and not safety.is_in_force(self, load, made))
-
-  open = load.assignment else return false
-  @now > open.place_by
-    or load.is_spoiled(@now)
-    or @stopped is not none
-    or @held_since(open.zone) is not none
-    or load.cut_short_at is not none
 }
 
 // Closes a load's assignment. This is taken even if the load, or one under it, has since spoiled,
@@ -618,34 +506,6 @@ fn Pour.sign(self, by: Str, note: Note? = none) -> Signature { Signature { by, a
 
 fn Pour.check_load(self, load: Int) {
   if not 0 <= load < @loads.size { fail Refusal.no_such_load }
-}
-
-spec fn Pour.decisions_and_revisions(self) -> Int {
-  @zones.sum(zone => zone.patches.sum(patch => patch.decisions.size + patch.revisions.size))
-}
-
-spec fn Pour.is_record_full(self) -> Bool {
-  @loads.sum(load => load.discards.size + load.corrections.size + load.placements.size)
-      + @decisions_and_revisions()
-    >= 10_000
-}
-
-fn Pour.check_space(self) {
-  claim fails == @is_record_full()
-
-  entries = @loads.sum(load => load.discards.size + load.corrections.size + load.placements.size)
-    + @count_decisions_and_revisions()
-  if entries >= max_entries { fail Refusal.record_full }
-}
-
-fn Pour.check_space_for_decision_or_revision(self) {
-  if @count_decisions_and_revisions() >= reserved_decisions_and_revisions { @check_space() }
-}
-
-fn Pour.count_decisions_and_revisions(self) -> Int {
-  claim result == @decisions_and_revisions()
-
-  @zones.sum(zone => zone.patches.sum(patch => patch.decisions.size + patch.revisions.size))
 }
 
 fn is_same_ticket(a: Str, b: Str) -> Bool { unicode.name_key(a) == unicode.name_key(b) }
