@@ -194,7 +194,7 @@ pub fn liters_per_hour(pour: Pour) -> Int {
 
     // A discard may have been used to put a mistyped ticket right, so its liters may never have
     // come.
-    load.delivered() - load.discards.sum(discard => discard.liters)
+    load.delivered() - load.thrown_out()
   })
 
   liters * 3_600_000 / span.ms()

@@ -77,6 +77,11 @@ pub fn Load.new(take delivery: Delivery, life: Duration, take arrival: Signature
 
 pub fn Load.delivered(self) -> Liters { @corrections.last()?.to else @delivery.liters }
 
+fn Load.placed(self) -> Int { @placements.sum(placement => placement.liters) }
+
+// What the foreman has discarded. The tally's `discarded` can also have the rest of a spoiled load.
+pub fn Load.thrown_out(self) -> Int { @discards.sum(discard => discard.liters) }
+
 pub type Condition = untested | approved | rejected | expired
 pub Condition is Json
 
@@ -167,7 +172,7 @@ pub fn Load.discard(edit self, liters: Liters, take signed: Signature) {
 pub fn Load.correct(edit self, liters: Liters, take signed: Signature) {
   require signed.note is not none
 
-  used = @placements.sum(placement => placement.liters) + @discards.sum(discard => discard.liters)
+  used = @placed() + @thrown_out()
   if liters == @delivered() { fail Refusal.no_change }
   if liters < used { fail Refusal.less_than_used }
   if liters < used + (@assignment?.liters else 0) { fail Refusal.report_awaited }
@@ -237,8 +242,7 @@ pub fn Load.tally(self, now: Moment) -> Tally {
       @liters_left()
     }
 
-  thrown_out = @discards.sum(discard => discard.liters)
-  placed = @placements.sum(placement => placement.liters)
+  (placed, thrown_out) = (@placed(), @thrown_out())
   left = @delivered() - placed - thrown_out
   spoiled = if @is_spoiled(now) and @assignment is none { left } else { 0 }
   Tally {

@@ -159,10 +159,7 @@ pub fn Zone.place(
   }
 
   if to_fill is some(more) { @patches[layer].measured = @patches[layer].placed + more }
-  if not @patches[layer].is_full() { return }
-
-  mark_full(edit @patches, layer, now)
-  @level += 1
+  move_up_if_full(edit @patches, edit @level, layer, now)
 }
 
 // Sets a patch's approved volume, which overrules any measure. If that's just what's in it, it's
@@ -174,17 +171,18 @@ pub fn Zone.revise(edit self, layer: Size, take revision: Revision) {
   now = revision.signed.at
   @patches[layer].revisions.push(revision)
   @patches[layer].measured = none
-  if not @patches[layer].is_full() { return }
-
-  mark_full(edit @patches, layer, now)
-  @level += 1
+  move_up_if_full(edit @patches, edit @level, layer, now)
 }
 
-// A full patch covers the one below it, and the top one needs no cover.
-fn mark_full(edit patches: [Patch], layer: Size, now: Moment) {
+// A full patch covers the one below it, and the top one needs no cover. This is given a zone's
+// fields, since the zone's claims don't hold again until it has returned.
+fn move_up_if_full(edit patches: [Patch], edit level: Size, layer: Size, now: Moment) {
+  if not patches[layer].is_full() { return }
+
   patches[layer].filled_at = now
   if layer > 0 { patches[layer - 1].due = none }
   if layer == patches.size - 1 { patches[layer].due = none }
+  level += 1
 }
 
 // Gives an overdue patch a new deadline, `extension` from now.
