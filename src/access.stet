@@ -67,8 +67,8 @@ pub fn read_pour<View: Owned + Copy>(
 }
 
 // Every change to a pour goes through here. `change` is given the pour as it stands at this moment,
-// and the caller's name to sign with. If it fails, nothing is saved. The handler opens the write,
-// so that the proof of State.rules can see which action it names.
+// and the caller's name to sign with. If it fails, nothing is saved. The caller opens the write,
+// because the proof of State.rules only knows which action it is if that's named inside the write.
 pub fn change_pour(
   edit state: State,
   tx: Tx,

@@ -5,6 +5,8 @@ import server/verbs { Verbs }
 import ./access { Action }
 import ./load { Delivery }
 import ./plan { Liters, LitersToFill }
+import ./pour { Pour }
+import ./refusal { Refusal }
 import ./signature { Note }
 import ./state { database }
 import ./views
@@ -22,14 +24,9 @@ pub fn add_routes(edit router: http.Router<Text>) {
 type LoadNumber = Int where it >= 1
 
 fn deliver(caller: SignedIn<Text>, request: Request, id: Str, delivery: Delivery) -> Response {
-  reply = database.write(request, caller, (state, tx) => {
-    access.change_pour(edit state, tx, id, :receive_or_correct, (pour, by) => {
-      position = pour.deliver(delivery, by)
-      http.json_of(201, views.show_load(pour, position))
-    })
+  write_load(caller, request, id, () => :receive_or_correct, 201, (pour, by, _) => {
+    pour.deliver(delivery, by)
   })
-
-  refresh_repeat(reply, request, caller, id, :receive_or_correct)
 }
 
 type Verdict = approved | rejected
@@ -42,31 +39,24 @@ fn record_test(
   load: LoadNumber,
   tested: TestResult,
 ) -> Response {
-  reply = database.write(request, caller, (state, tx) => {
-    access.change_pour(edit state, tx, id, :give_verdict, (pour, by) => {
-      match tested.verdict {
-        :approved => pour.approve(load - 1, by, tested.note)
-        :rejected => pour.reject(load - 1, by, tested.note)
-      }
+  write_load(caller, request, id, () => :give_verdict, 200, (pour, by, _) => {
+    match tested.verdict {
+      :approved => pour.approve(load - 1, by, tested.note)
+      :rejected => pour.reject(load - 1, by, tested.note)
+    }
 
-      http.json_of(200, views.show_load(pour, load - 1))
-    })
+    load - 1
   })
-
-  refresh_repeat(reply, request, caller, id, :give_verdict)
 }
 
 fn assign(caller: SignedIn<Text>, request: Request, id: Str, load: LoadNumber) -> Response {
-  // `tx.now` stands still through a step back of up to a minute, so it may be ahead of the clock.
+  // The write's `now` stands still through a step back of up to a minute, so it may be ahead of the
+  // clock.
   clock = access.read_clock()
-  reply = database.write(request, caller, (state, tx) => {
-    access.change_pour(edit state, tx, id, :handle_concrete, (pour, by) => {
-      pour.assign(load - 1, by, min(clock, tx.now))
-      http.json_of(200, views.show_load(pour, load - 1))
-    })
+  write_load(caller, request, id, () => :handle_concrete, 200, (pour, by, now) => {
+    pour.assign(load - 1, by, min(clock, now))
+    load - 1
   })
-
-  refresh_repeat(reply, request, caller, id, :handle_concrete)
 }
 
 data Report is Json { assignment: Int, liters: Size, liters_to_fill: LitersToFill?, note: Note? }
@@ -78,14 +68,10 @@ fn report(
   load: LoadNumber,
   new: Report,
 ) -> Response {
-  reply = database.write(request, caller, (state, tx) => {
-    access.change_pour(edit state, tx, id, :handle_concrete, (pour, by) => {
-      pour.report(load - 1, new.assignment, new.liters, by, new.note, new.liters_to_fill)
-      http.json_of(200, views.show_load(pour, load - 1))
-    })
+  write_load(caller, request, id, () => :handle_concrete, 200, (pour, by, _) => {
+    pour.report(load - 1, new.assignment, new.liters, by, new.note, new.liters_to_fill)
+    load - 1
   })
-
-  refresh_repeat(reply, request, caller, id, :handle_concrete)
 }
 
 data NewDiscard is Json { liters: Liters, note: Note? }
@@ -97,14 +83,10 @@ fn discard(
   load: LoadNumber,
   new: NewDiscard,
 ) -> Response {
-  reply = database.write(request, caller, (state, tx) => {
-    access.change_pour(edit state, tx, id, :handle_concrete, (pour, by) => {
-      pour.discard(load - 1, new.liters, by, new.note)
-      http.json_of(200, views.show_load(pour, load - 1))
-    })
+  write_load(caller, request, id, () => :handle_concrete, 200, (pour, by, _) => {
+    pour.discard(load - 1, new.liters, by, new.note)
+    load - 1
   })
-
-  refresh_repeat(reply, request, caller, id, :handle_concrete)
 }
 
 data NewCorrection is Json { liters: Liters, note: Note }
@@ -116,14 +98,10 @@ fn correct(
   load: LoadNumber,
   new: NewCorrection,
 ) -> Response {
-  reply = database.write(request, caller, (state, tx) => {
-    access.change_pour(edit state, tx, id, :receive_or_correct, (pour, by) => {
-      pour.correct(load - 1, new.liters, by, new.note)
-      http.json_of(200, views.show_load(pour, load - 1))
-    })
+  write_load(caller, request, id, () => :receive_or_correct, 200, (pour, by, _) => {
+    pour.correct(load - 1, new.liters, by, new.note)
+    load - 1
   })
-
-  refresh_repeat(reply, request, caller, id, :receive_or_correct)
 }
 
 data NewAcceptance is Json { note: Note }
@@ -135,14 +113,33 @@ fn accept(
   load: LoadNumber,
   new: NewAcceptance,
 ) -> Response {
+  write_load(caller, request, id, () => :make_engineer_entry, 200, (pour, by, _) => {
+    pour.accept(load - 1, by, new.note)
+    load - 1
+  })
+}
+
+// Saves a change to one load, and replies with that load. `change` is given the pour, the caller's
+// name and the time of the write, and returns the load's position.
+//
+// `action` is a function for the sake of the proof of State.rules, which has to see which action
+// goes with each change. It reads the functions that a handler passes in, but not the values.
+fn write_load(
+  caller: SignedIn<Text>,
+  request: Request,
+  id: Str,
+  action: fn() -> Action,
+  status: u16,
+  change: fn(edit Pour, Str, Moment) -> Int fails Refusal,
+) -> Response {
   reply = database.write(request, caller, (state, tx) => {
-    access.change_pour(edit state, tx, id, :make_engineer_entry, (pour, by) => {
-      pour.accept(load - 1, by, new.note)
-      http.json_of(200, views.show_load(pour, load - 1))
+    access.change_pour(edit state, tx, id, action(), (pour, by) => {
+      position = change(edit pour, by, tx.now)
+      http.json_of(status, views.show_load(pour, position))
     })
   })
 
-  refresh_repeat(reply, request, caller, id, :make_engineer_entry)
+  refresh_repeat(reply, request, caller, id, action())
 }
 
 data StoredReply is Json { load: LoadNumber }
