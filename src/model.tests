@@ -171,8 +171,13 @@ fn Model.filled(self, zone: Int, layer: Int) -> Int? {
   max(reported, @revisions(zone, layer).last()?.minute else reported)
 }
 
+// The layer that has to be full for this patch to be covered. For a zone's top one, that's itself.
+fn Model.layer_over(self, zone: Int, layer: Int) -> Int {
+  min(layer + 1, @setup.volumes[zone].size - 1)
+}
+
 fn Model.due(self, zone: Int, layer: Int) -> Int? {
-  if @is_full(zone, min(layer + 1, @setup.volumes[zone].size - 1)) { return none }
+  if @is_full(zone, @layer_over(zone, layer)) { return none }
   decision = @decided.last_where(it => it.zone == zone and it.layer == layer)
   var limits = @poured[(decision?.placements_before else 0)..]
     .filter(it => it.is_in(zone, layer))
@@ -590,7 +595,7 @@ fn Model.patches(self) -> List<(Int, Int)> {
 
 // The patches that have to be full for this one to be covered.
 fn Model.cover_of(self, zone: Int, layer: Int) -> List<(Int, Int)> {
-  cover = min(layer + 1, @setup.volumes[zone].size - 1)
+  cover = @layer_over(zone, layer)
   @patches().filter(patch => patch == (zone, cover) or patch.1 < cover)
 }
 
@@ -633,6 +638,10 @@ fn Model.shortfall_before_rest(self, zone: Int, layer: Int) -> Shortfall? {
   @shortfall(zone, layer, to_fill, by)
 }
 
+fn patch_view(zone: Int, layer: Int, due: Int) -> PatchView {
+  PatchView { zone: zone_names[zone], layer: layer + 1, due: at(due) }
+}
+
 fn Model.forecast_warnings(self) -> List<Warning> {
   if @stopped is not none { return [] }
   deadlines =
@@ -642,12 +651,8 @@ fn Model.forecast_warnings(self) -> List<Warning> {
     to_fill.extend(@cover_of(zone, layer))
     shortfall = @shortfall(zone, layer, to_fill, due) else @shortfall_before_rest(zone, layer)
     if shortfall is some(short) { found.push(:deliveries_behind(short)) }
-    if @earliest_start(zone, min(layer + 1, @setup.volumes[zone].size - 1)) > due {
-      found.push(:blocked_by_rise(PatchView {
-        zone: zone_names[zone],
-        layer: layer + 1,
-        due: at(due),
-      }))
+    if @earliest_start(zone, @layer_over(zone, layer)) > due {
+      found.push(:blocked_by_rise(patch_view(zone, layer, due)))
     }
   }
 
@@ -659,11 +664,7 @@ fn Model.near_warnings(self) -> List<Warning> {
   var found = List<Warning>()
   for minute in @minute..=@minute + 20 {
     for (zone, layer) in @patches().filter(it => @due(it.0, it.1) == minute) {
-      found.push(:deadline_near(PatchView {
-        zone: zone_names[zone],
-        layer: layer + 1,
-        due: at(minute),
-      }))
+      found.push(:deadline_near(patch_view(zone, layer, minute)))
     }
   }
 
@@ -689,9 +690,8 @@ fn Model.rejection_warnings(self) -> List<Warning> {
 }
 
 fn Model.warnings(self) -> List<Warning> {
-  overdue = @overdue().map(((zone, layer, due)) => {
-    Warning.needs_decision(PatchView { zone: zone_names[zone], layer: layer + 1, due: at(due) })
-  })
+  overdue =
+    @overdue().map(((zone, layer, due)) => { Warning.needs_decision(patch_view(zone, layer, due)) })
 
   doubts = @doubts().map(((zone, layer)) => Warning.volume_in_doubt(Doubt {
     zone: zone_names[zone],
@@ -742,7 +742,7 @@ fn Model.expect_warnings(self, pour: Pour) {
   for zone, column in @setup.volumes {
     for layer in 0..column.size {
       due = @due(zone, layer) else continue
-      if due < @minute or @room(zone, min(layer + 1, column.size - 1)) <= on_site { continue }
+      if due < @minute or @room(zone, @layer_over(zone, layer)) <= on_site { continue }
       expect warnings.any(warning => {
         warning is :deliveries_behind(short)
           and short.zone == zone_names[zone]
@@ -752,9 +752,9 @@ fn Model.expect_warnings(self, pour: Pour) {
   }
 }
 
-// A ticket that overstates its load, and is put right with a discard, leaves the same forecast as a
-// true one.
-fn Model.expect_mistakes_mended(self, pour: Pour) {
+// A discard can only put right a ticket that overstates its load. That leaves the same forecast as
+// a true ticket, though not the same totals, which show the surplus as discarded.
+fn Model.expect_discard_mends_ticket(self, pour: Pour) {
   (liters, extra) = (1 + Sim.below(6), 1 + Sim.below(60))
   var right = copy pour, mended = copy pour
   _ = right.deliver(truck("next", liters, @minute), "tom")
@@ -764,8 +764,9 @@ fn Model.expect_mistakes_mended(self, pour: Pour) {
   expect forecast.forecasts(mended) == forecast.forecasts(right)
 }
 
-// A mistyped ticket that's corrected later leaves the same totals and forecast as a true one.
-fn Model.expect_corrections_mend(self, pour: Pour) {
+// A correction puts right a ticket that's too large or too small, even some time later. That leaves
+// the same forecast as a true ticket, and the same totals too.
+fn Model.expect_correction_mends_ticket(self, pour: Pour) {
   (liters, typed) = (2 + Sim.below(6), if Sim.below(2) == 0 { 1 } else { 60 })
   var right = copy pour, mended = copy pour
   _ = right.deliver(truck("next", liters, @minute), "tom")
@@ -814,8 +815,8 @@ fn compare(setup: Setup, first_stop: Int) {
     model.expect_same_status(pour)
     model.expect_warnings(pour)
     model.expect_bad_loads_ignored(pour)
-    if step % 10 == 0 { model.expect_mistakes_mended(pour) }
-    if step % 10 == 5 { model.expect_corrections_mend(pour) }
+    if step % 10 == 0 { model.expect_discard_mends_ticket(pour) }
+    if step % 10 == 5 { model.expect_correction_mends_ticket(pour) }
   }
 
   if not pour.plan.has_thick_layer() { expect_permitted_rise(pour) }
