@@ -1,10 +1,24 @@
 // When an assignment that hasn't been reported may no longer be acted on.
 part of pour
 
+// What ends an assignment at once. The last takes a search of the loads, so it's asked about last.
+type EarlyEnd = stop | own_rejection | accepted_rejection_in_zone | rejection_in_zone
+
+// When that happened to a load's open assignment, if it has.
+fn Pour.time_of(self, end: EarlyEnd, load: Load, open: Assignment) -> Moment? {
+  match end {
+    :stop => @stopped?.at
+    :own_rejection => load.rejection?.at
+    :accepted_rejection_in_zone => load.cut_short_at
+    :rejection_in_zone => @held_since(open.zone)
+  }
+}
+
 // When a load's open assignment runs out.
 pub fn Pour.place_by(self, load: Load) -> Moment? {
   open = try load.assignment
-  min(open.place_by, @ended_early_at(load, open) else open.place_by)
+  ended_at = EarlyEnd.all.filter_map(end => @time_of(end, load, open)).min()
+  min(open.place_by, ended_at else open.place_by)
 }
 
 // Whether a load has an assignment that mustn't be acted on any more, and is still to be reported.
@@ -13,18 +27,9 @@ pub fn Pour.has_lapsed_assignment(self, load: Load) -> Bool {
 
   open = load.assignment else return false
 
-  // `place_by` is never after the expiry. But it's still in time itself, and the expiry isn't.
-  @now > open.place_by or @now >= load.expires_at or @ended_early_at(load, open) is not none
-}
-
-// The first of the entries that end an assignment at once, if any has been made.
-fn Pour.ended_early_at(self, load: Load, open: Assignment) -> Moment? {
-  ends = [
-    @stopped?.at,
-    load.rejection?.at,
-    @held_since(open.zone),  // A load that's in its zone was rejected.
-    load.cut_short_at,       // The same, but that load has since been accepted.
-  ]
-
-  ends.filter_map(end => end).min()
+  // The expiry is never before `place_by`, but an assignment is still good at exactly `place_by`,
+  // and a load isn't at exactly its expiry.
+  @now > open.place_by
+    or @now >= load.expires_at
+    or EarlyEnd.all.any(end => @time_of(end, load, open) is not none)
 }
