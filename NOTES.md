@@ -50,4 +50,6 @@
 - `blocked_by_rise` is given when the zone's own rest, or that of a zone which has to finish the layer below first, ends after the deadline.
 - A plan is refused if a zone's rest before a layer would use up the time limit of the layer below. A new plan is also refused if any layer is thicker than one hour's permitted rise.
 - Apart from `batched_at`, times are the server's. A pour's time never goes back before its last change, even if the clock does, and every write but an assignment is then taken and dated at that change. A change to the crew doesn't count as one. `clock_behind` is only the refusal if the assignment would otherwise be given.
+- A clock that's set back is only noticed while it's more than a minute behind a pour's last change. Expiries and undecided misses since that change are undone, and while it's behind, no load expires, no rest ends and nothing runs out.
+- A clock that jumps ahead gets no warning, and loads expire, deadlines pass and rests end early. A change that's saved then keeps its date, so once the clock is put right, that pour has `clock_behind` until the date comes. If it was ahead by more than a load's life, every truck arrives expired.
 - Sizes: 50 zones, 50 layers, 2,000 loads and 100 people in a pour, and 1,000 pours planned by one member. Once a pour has 10,000 placements, discards, corrections and decisions in all, it takes no new assignment, discard or correction, and no decision after its first 1,000. A revision counts as a decision. A request's body has up to 64 KiB, names 80 bytes, notes 500, time limits a week, volumes (a correction's, a revision's and `liters_to_fill` too) 100,000,000 liters, and a thickness or an hour's rise 100,000 mm. So a patch with more than that volume in it can't be revised.

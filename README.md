@@ -7,7 +7,7 @@ An HTTP service that tells a viaduct crew where each arriving load of concrete s
     stet build
     tmp/main
 
-It listens on `HOST` and `PORT` (127.0.0.1:8080), and keeps its data in the folder `DATA` (data/). Anyone who can reach it can make an account, and one member's pours can take 370 MB of memory, so keep it on the site's own network.
+It listens on `HOST` and `PORT` (127.0.0.1:8080), and keeps its data in the folder `DATA` (data/). Anyone who can reach it can make an account, so keep it on the site's own network.
 
 This takes one truck through a pour:
 
@@ -41,11 +41,12 @@ If a ticket's liters were mistyped, correct them. The load, the totals, new assi
 
 ## The API
 
-Bodies are JSON, times are RFC 3339, and loads and layers are numbered from 1. A refusal has an `error` code and a `message`. A write can be retried safely under the same `Idempotency-Key` header. It isn't done again, and a reply that shows a load shows it as it stands now.
+Bodies are JSON, times are RFC 3339, and loads and layers are numbered from 1. A refusal has an `error` code and a `message`. A write can be retried safely for about a day under the same `Idempotency-Key` header. It isn't done again, and a reply that shows a load shows it as it stands now.
 
 | Request | Who | What it takes, or does |
 |-|-|-|
 | `POST /join`, `POST /login` | anyone | `name`, `password`. Returns a bearer `token`, which `POST /logout` ends |
+| `GET /healthz` | anyone | Answers 200 while the server is up |
 | `POST /pours` | any member | A plan. The caller becomes its engineer |
 | `GET /pours` | any member | Their pours, 50 at a time. Pass `next` back as `?from=` |
 | `GET /pours/:id` | crew | The status: the next zone, warnings, each zone's state, and the loads on site |
@@ -76,14 +77,18 @@ Warnings are in the status, so poll it during a pour. Each has a `kind`:
 | `clock_behind` | The server's `clock` is more than 60 seconds behind the pour's last change, and nothing is assigned until it isn't |
 | `report_overdue` | This load's assignment has lapsed. Stop placing it, and report what went in |
 
-### What a wrong clock can still do
+## Limits
 
-The service can't know the true time. It only notices a clock that's more than a minute behind a pour's last change, so keep the server's clock right.
-
-- **A clock that's set back may give no warning.** It gives none if it stays within a minute of the last change, or after it, and the warning ends as soon as it has caught up, though it's as wrong as before. A load that has really expired can then be assigned, even one that was refused as expired, and a deadline that was missed since that change looks unmissed.
-- **While it's behind, the pour's time stands still.** No load expires, no rest ends, and no deadline or open assignment runs out. Entries are dated at the last change, so a late report may not be marked late, and a truck that was batched since then is refused as `batched_in_future`.
-- **A clock that jumps ahead gives no warning,** even when it's being put right. Loads expire and deadlines pass early. Rests end early too, so the concrete can really rise faster than is permitted.
-- **A change that's saved while it's ahead keeps that date.** Once the clock is put right, that pour has `clock_behind` until the date comes, and if it was ahead by more than a load's life, every truck arrives expired. Nobody can correct a pour's time.
+- **Some entries can't be put right.** A mistyped report, discard or `batched_at` stays in the record, and a ticket can't be corrected to less than was reported and discarded from it. A decision that gives too long can't be shortened.
+- **The service only knows what it's told.** Concrete that hasn't been reported has no deadline, and a ticket that was rejected in one pour is unknown to the next.
+- **The forecast is slow to notice that trucks have stopped,** because its rate covers the last hour.
+- **One warning can hide another.** While one zone has `blocked_by_rise`, the next can fall behind with no `deliveries_behind`.
+- **A miss can be recorded after the crew has acted.** A cover whose volume is in doubt doesn't count until it's revised. A late report can cause a second miss straight after the decision that it waited for.
+- **Every patch has to get some concrete,** since a volume can't be revised to 0.
+- **The server's clock has to be right.** A wrong one can let an expired load be assigned or end a rest early, often with no warning. Nobody can correct a pour's time.
+- **A retry is only safe for about a day.** After that, its `Idempotency-Key` is forgotten and the write is done again.
+- **Any member can put another on a crew,** and so bury their list of pours. Nobody can leave a crew.
+- **One member can take a lot of memory.** 1,500 corrections with long notes and a key each took 735 MB, and that isn't a ceiling. Set `STET_MEMORY` to limit the whole server. With `STET_MEMORY=512M`, the same corrections took 260 MB, because the server stopped keeping their replies, so a retry could get 409 `already_done`. At three quarters of the limit, writes that add data get 507, and reads go on.
 
 ## What's proved
 
