@@ -16,40 +16,59 @@
 13. Only a pour's crew can see it, and each of them can only do their own job. An engineer can give a role to any other member while the crew has room, and can dismiss anyone else on it.
 
 ## Other rules
-- Layers are whole: no zone starts a layer until every zone has finished the one below. So a stepped (advancing face) pour isn't possible, and one held zone ends up holding the pour.
-- A patch's time limit starts when the first concrete that went into it was assigned, which is the earliest that it can have been poured. It ends when the patch above is full, not just begun. A zone's top patch has to be filled within its own limit.
-- After a report or a revision makes a patch full, its zone rests for as long as the next layer's planned thickness takes at the permitted rise. Nobody can waive that. Nothing paces the concrete within a patch.
-- A report that comes after its assignment has lapsed is taken and marked late, since the concrete is in the pier either way. It only waits if a patch in that zone has passed its limit, and then until the engineer's decision.
-- The crew pours only where it's sent, so concrete that went anywhere else can't be reported.
-- A report with `liters_to_fill` may give anything from 0 to all that's left in the truck, and waits for the decision on an overdue patch even with 0 liters. One without it can't exceed its assignment, and fills the patch if it meets the remaining need. A report of 0 liters is never late, and starts no time limit.
-- A patch needs what its latest measure or revision left it needing, less what has gone in since. The status and the forecast go by that even while its volume is in doubt.
-- A volume in doubt holds its zone until the engineer revises that patch, even in a stopped pour. Other zones go on, deadlines keep running, and the refusal is `needs_decision`. No decision or acceptance ends a doubt, and a revision neither decides an overdue patch nor accepts a load.
-- Any patch that isn't full can be revised, begun or not, even in a stopped pour. A revision is refused with the first of `no_such_patch`, `already_full`, `report_awaited`, `less_than_placed`, `needs_decision` and `record_full` that applies. One to just what's in the patch makes it full as of then. One to 0 liters gets 400, as in a plan, so a patch that's measured at 0 has to be given some concrete, or the pour stopped.
-- A truck is never held back while a zone can take it. So a patch is begun even when another zone's rest makes its miss certain, which gives `blocked_by_rise`, and the last truck can go to a less urgent zone while the most urgent one rests.
-- Anyone on the site's own network can make an account, and put any member on the crew of a pour that they plan. A member can't leave a crew. A name may look like an email address, but nobody checks that it's theirs.
-- A person has one role in a pour, so an engineer can't also test or place. A pour may have several engineers, and one can change anyone's role but their own. Accounts and pours are never deleted.
-- A repeat of a load's request is refused once its caller has lost that job. A repeat of any other write still gets its first reply, which has at most the pour's id and name. A reply of over about 1 MB, which takes a load with well over a thousand entries, isn't kept, so its repeat gets 409 `already_done`.
+README.md explains the terms, and has the rules that aren't here.
+
+### Plans and crews
+- A plan is refused if a zone's rest before a layer would use up the time limit of the layer below.
+- A person has one role in a pour. A pour may have several engineers, and one can change anyone's role but their own. Accounts and pours are never deleted, and a member's pours are listed newest first.
+- A name may look like an email address, but nobody checks that it's theirs.
+
+### Loads
+- A ticket can be delivered once in a pour, whatever its letter case. It can't be batched in a later millisecond than the pour's present time, or before the year 0. Trucks are still recorded once the pour is stopped or complete.
+- A load has expired at exactly its `expires_at`, and a rejection is final. What's left of a rejected or expired load counts as discarded, as soon as it has no open assignment.
+- A load's delivered liters are those of its latest correction, wherever they're used. A correction changes nothing else but what's waiting, or what's discarded if the rest of the load counts as that. A load lists its `corrections` oldest first, each with `from`, `to` and `signed`.
+- A load can be corrected more than once, whatever has become of it or the pour. A correction is refused with the first that applies of `no_such_load`, `record_full`, `no_change`, `less_than_used` (it's less than was placed and discarded) and `report_awaited` (it's less than that and the open assignment).
+
+### Assignments and reports
+- If zones tie for the earliest deadline, or none has one, the first in the plan is chosen. If no zone is open, the refusal is the first that applies of `pour_stopped`, `needs_decision`, `rise_limit`, `zones_in_use` and `pour_complete`.
+- A truck is never held back while a zone can take it. So a patch is begun even when another zone's rest makes its miss certain, and the last truck can go to a less urgent zone while the most urgent one rests.
 - A zone takes one truck at a time, and a truck has one assignment at a time. Both stay reserved until the foreman reports, even after the assignment lapses. For two pumps, plan two zones.
-- If zones tie for the earliest deadline, or none has one, the first in the plan is chosen.
-- An assignment lapses at the first of: its load's expiry or rejection, the rejection of a load that's in its zone, a deadline in its zone, its own patch's time limit, and a stop. No acceptance brings it back. It can't be changed, so report 0 liters to give it back.
-- A load has expired at exactly its `expires_at`. A patch is still in time at exactly its deadline.
-- An approved load can still be rejected, and a rejection is final. What's left of a rejected or expired load counts as discarded, as soon as it has no open assignment.
-- A rejected load holds each zone that got any of it, in whichever layer, and whether it was rejected before or after the report. Each such load needs its own acceptance. A finished zone stays `done`, and an unfinished one is `held` even in a stopped pour. Deadlines keep running, and the forecast takes no account of the hold.
-- An acceptance is refused with the first of `not_rejected`, `report_awaited`, `nothing_placed` and `already_accepted` that applies. It's taken even in a stopped or complete pour, or a full record. It doesn't decide an overdue patch, and a decision doesn't accept a load. An engineer who won't accept a load stops the pour.
-- An assignment that an earlier release gave over rejected concrete counts as having lapsed at that rejection, so its `place_by` is before it was given.
-- A ticket can be delivered once in a pour, whatever its letter case, and can't be batched in a later millisecond than the pour's present time, or before the year 0. Only its liters can be corrected.
-- A load's delivered liters are those of its latest correction, in the load, the totals, new assignments and the forecast. What's waiting changes by the difference, or what's discarded if the rest of the load counts as that. Its number, ticket, verdicts, expiry and open assignment stay as they were.
-- A load can't be corrected to less than was placed and discarded from it (`less_than_used`), nor to less than that and its open assignment (`report_awaited`).
-- A load can be corrected more than once, after it's been used, rejected or has expired, and in a stopped or complete pour. A correction is refused with the first of `no_such_load`, `record_full`, `no_change`, `less_than_used` and `report_awaited` that applies.
-- A partly filled patch that passes its limit needs a decision too, even for the rest of its own concrete. A top patch that one assignment fills has no joint, so it can be late but can't miss a deadline.
+- An assignment lapses at the first of: its load's expiry or rejection, the rejection of a load that's in its zone, a deadline in its zone, its own patch's time limit, and a stop. No acceptance brings it back. One that an earlier release gave over rejected concrete lapsed at that rejection, so its `place_by` is before it was given.
+- An assignment can't be changed, so report 0 liters to give it back. Such a report is never late, and starts no time limit. Concrete that went anywhere else can't be reported.
+- A report without a measure can't exceed its assignment, and fills the patch if it meets the remaining need. One with a measure may give anything from 0 to all that's left in the truck.
+- A report is taken even after its assignment has lapsed. But while its zone has an overdue patch, one with any liters or a measure is refused until the decision.
+
+### Deadlines and rests
+- A patch is still in time at exactly its deadline. A stopped pour's uncovered patches go on to miss theirs.
+- A partly filled patch that's overdue needs a decision too, even for the rest of its own concrete. A top patch that one assignment fills has no joint, so it can be late but can't miss a deadline.
 - Only an overdue patch can be decided. If its new deadline passes, that's another miss, and needs another decision. Concrete that's added to the patch afterward gets no more than the plan's limit.
-- After a stop, or once the pour is complete, trucks are still recorded. A stopped pour's uncovered patches go on to miss their deadlines, and it has no forecast.
-- The forecast counts an open assignment toward its own patch alone, and for nothing once its load has been rejected or has expired. Other concrete on site, tested or not, counts toward the patches that can be started before it expires. Placing is taken to need no time, and what's still to come is taken to last until it's needed.
-- A begun patch that isn't full, with a layer above it in its zone, has to be full one rest before its deadline. Up to and at that time, it gets `deliveries_behind` if it won't be. Its `liters_needed` is then its own need, and what other patches must have sooner, to meet a deadline or to start such a rest. In a tie, the zone that's first in the plan is sooner. A patch that can no longer start its rest in time isn't counted toward another's rest. A patch gets one such warning at most. If it's short by its deadline, that's the one shown, and its liters count only deadlines, not rests.
-- The forecast's rate is the liters that came in the last hour, leaving out what the foreman discarded, and loads that were rejected or arrived expired. A load that expires on site stays in the rate for its hour. Corrected liters count as having come when their truck did. In the first hour it's measured from the first truck, over at least 30 minutes. That flatters steady trucks, so `deliveries_behind` can drop out for a few minutes after one comes.
+- A rest starts at the report or revision that makes a patch full, and goes by the next layer's planned thickness. Nobody can waive it, and nothing paces the concrete within a patch.
+
+### Holds
+- Each reason for a hold needs its own entry from the engineer, and so does each rejected load. An engineer who won't accept a load stops the pour.
+- While a zone is held, deadlines keep running, and the forecast takes no account of the hold. Other zones go on until they need its layer finished. An unfinished zone is `held` even in a stopped pour, and a finished one stays `done`.
+- A rejected load holds each zone that got any of it, in whichever layer, and whether it was rejected before or after the report.
+- An acceptance is refused with the first that applies of `not_rejected`, `report_awaited`, `nothing_placed` and `already_accepted`. It's taken even in a stopped or complete pour, or a full record.
+- A patch's measured volume is what's in it plus the foreman's measure. It's in doubt if that's off by more than `tolerance_percent`, a whole number, of its approved volume.
+- A patch needs what its latest measure or revision left it needing, less what has gone in since. The status and the forecast go by that even while its volume is in doubt.
+- Any patch that isn't full can be revised, begun or not, even in a stopped pour. A revision to just what's in it makes it full as of then. A revision is refused with the first that applies of `no_such_patch`, `already_full`, `report_awaited` (the patch has an open assignment), `less_than_placed`, `needs_decision` (its zone has an overdue patch) and `record_full`.
+
+### The status and its forecast
+- A zone that could take a truck is shown as `open`, even if the clock is behind or the record is full.
+- A stopped pour has no forecast and no `deadline_near`. Otherwise `deadline_near` comes whatever is on site or assigned, soonest first.
+- The forecast counts an open assignment toward its own patch alone. Other concrete on site, tested or not, counts toward the patches that can be started before it expires. Placing is taken to need no time, and what's still to come is taken to last until it's needed.
+- The forecast's rate is the liters that came in the last hour, leaving out what the foreman discarded, and loads that were rejected or arrived expired. A load that expires on site stays in the rate for its hour, and corrected liters count as having come when their truck did.
+- In the first hour, the rate is measured from the first truck, over at least 30 minutes. That flatters steady trucks, so `deliveries_behind` can drop out for a few minutes after one comes.
+- A patch gets one `deliveries_behind` at most. If it's short by its deadline, then `needed_by` is its `due`, and the liters count only deadlines, not rests.
+- A begun patch that isn't full, with a layer above it in its zone, also has to be full one rest before its deadline. Up to and at that time, it gets `deliveries_behind` if it won't be, with that time as `needed_by`. Its `liters_needed` is then its own need, and what other patches must have sooner, to meet a deadline or to start such a rest. In a tie, the zone that's first in the plan is sooner. A patch that can no longer start its rest in time isn't counted toward another's rest.
 - `blocked_by_rise` is given when the zone's own rest, or that of a zone which has to finish the layer below first, ends after the deadline.
-- A plan is refused if a zone's rest before a layer would use up the time limit of the layer below. A new plan is also refused if any layer is thicker than one hour's permitted rise.
-- Apart from `batched_at`, times are the server's. A pour's time never goes back before its last change, even if the clock does, and every write but an assignment is then taken and dated at that change. A change to the crew doesn't count as one. `clock_behind` is only the refusal if the assignment would otherwise be given.
-- A clock that's set back is only noticed while it's more than a minute behind a pour's last change. Expiries and undecided misses since that change are undone, and while it's behind, no load expires, no rest ends and nothing runs out.
+
+### The clock
+- Apart from `batched_at`, times are the server's. While its clock is behind a pour's last change, that pour's time stands still, and entries are dated at that change. A change to the crew doesn't count as one. `clock_behind` is only the refusal if the assignment would otherwise be given.
+- A clock that's set back is only noticed while it's more than a minute behind that change. It undoes any expiry or miss that has come since the change.
 - A clock that jumps ahead gets no warning, and loads expire, deadlines pass and rests end early. A change that's saved then keeps its date, so once the clock is put right, that pour has `clock_behind` until the date comes. If it was ahead by more than a load's life, every truck arrives expired.
-- Sizes: 50 zones, 50 layers, 2,000 loads and 100 people in a pour, and 1,000 pours planned by one member. Once a pour has 10,000 placements, discards, corrections and decisions in all, it takes no new assignment, discard or correction, and no decision after its first 1,000. A revision counts as a decision. A request's body has up to 64 KiB, names 80 bytes, notes 500, time limits a week, volumes (a correction's, a revision's and `liters_to_fill` too) 100,000,000 liters, and a thickness or an hour's rise 100,000 mm. So a patch with more than that volume in it can't be revised.
+
+### Retries and sizes
+- A retry of a load's request is refused once its caller has lost that job. A retry of any other write still gets its first reply, which has at most the pour's id and name. A reply of over about 1 MB isn't kept, so its retry gets 409 `already_done`.
+- A pour has up to 50 zones, 50 layers and 2,000 loads. Its record is full once it has 10,000 placements, discards, corrections, decisions and revisions in all. It then takes no new assignment, discard or correction, and no decision or revision after its first 1,000 of those.
+- A request's body has up to 64 KiB, a name 80 bytes and a note 500. A time limit is at most a week, and a thickness or an hour's rise 100,000 mm. Any volume that's sent is at most 100,000,000 liters, so a patch with more than that in it can't be revised.
